@@ -4,9 +4,10 @@ import json { Json }
 import keys
 import sql { Row }
 import server/auth
-import server/http { Staff }
+import server/http
 import server/row_ids { Id }
 import server/tables
+import server/verbs
 
 // ## Callers
 
@@ -15,7 +16,7 @@ pub type Role = packer | inspector | warden
 pub Role is Json
 pub Role is Row
 
-pub type Warden = Staff<Text>
+pub type Warden = verbs.HasRole<Text, 2>
 
 // The first migration adds this account, which is a warden's.
 const admin_id: Str = "1"
@@ -39,18 +40,12 @@ pub fn sign_in(request: http.SignInRequest, admin_token: keys.Key) -> auth.SignI
 }
 
 // ## Tables
-// Everyone works in the same stores, so all but the accounts are shared.
+// Everyone works in the same stores, so no row has an owner.
 
 pub type Accounts {}
+Accounts is tables.Shared { name = "account" }
 
-Accounts is tables.OfMember {
-  name = "account"
-  member_column = "id"
-}
-
-pub fn accounts(warden: Warden) -> sql.Writable<Accounts, sql.Everyone> {
-  Accounts.whole().for_staff(warden)
-}
+pub fn accounts(_: Warden) -> sql.Writable<Accounts, sql.Everyone> { Accounts.rows() }
 
 pub type Rooms {}
 Rooms is tables.Shared { name = "room" }
@@ -62,3 +57,13 @@ pub Rooms is row_ids.Table {
 }
 
 pub fn rooms() -> sql.Writable<Rooms, sql.Everyone> { Rooms.rows() }
+
+pub type Events {}
+Events is tables.Shared { name = "event" }
+
+pub fn events() -> sql.Writable<Events, sql.Everyone> { Events.rows() }
+
+pub type EventCounter {}
+EventCounter is tables.Shared { name = "event_counter" }
+
+pub fn event_counter() -> sql.Writable<EventCounter, sql.Everyone> { EventCounter.rows() }

@@ -31,5 +31,20 @@ pub Migrations is db.Schema {
           kind text not null check (kind in ('clean', 'store')))
         """,
     ),
+    db.step(
+      "create_event",
+      """
+        create table event_counter (latest bigint not null);
+        insert into event_counter values (0);
+        create table event (
+          id bigint primary key,
+          at timestamptz not null default now(),
+          done_by bigint not null references account,
+          action text not null,
+          account_id bigint references account,
+          room_id bigint references room);
+        create index event_by_room on event (room_id, id)
+        """,
+    ),
   ]
 }

@@ -7,6 +7,7 @@ import server/http { Created }
 import server/verbs { Verbs }
 import ./access { RoomId, Warden }
 import ./inputs { Name }
+import ./journal { Entry, Recorded }
 
 pub fn add_routes(edit router: http.Router<Text>) { router.change("POST /rooms", add_room) }
 
@@ -16,12 +17,13 @@ RoomKind is Row
 data Room is Json, Row { id: RoomId, name: Text, kind: RoomKind }
 data NewRoom is Json { name: Name, kind: RoomKind }
 
-fn add_room(_: Warden, edit tx: Tx, new: NewRoom) -> Created<Room> {
+fn add_room(warden: Warden, edit tx: Tx, new: NewRoom) -> Recorded<Created<Room>> {
+  turn = journal.take_turn(edit tx, warden.caller)
   room = tx.execute_one<Room>("""
     insert into {access.rooms()} (name, kind) values ({new.name}, {new.kind})
     on conflict (name) do nothing returning *
     """)
     else fail error.conflict("a room already has that name", code: "name_taken")
 
-  Created(room)
+  turn.finish(Entry { action: :add_room, room_id: room.id }, Created(room))
 }
