@@ -1,0 +1,106 @@
+// What's known about the cleanliness of one lot or container. Only `clear` makes it any better.
+import sql { Row }
+import ../access { RoomId }
+import ../journal { EventId }
+import ./room { Room }
+
+pub type Cause = unchecked | outside_clean_room | packed_with_uncleared | pest
+pub Cause is Row
+
+pub type Clearance {
+  pub readonly exposure: EventId,  // The latest. Arriving from outside is the first.
+  pub readonly cause: Cause,
+  pub readonly inspection: EventId?,  // The one that cleared it, until that's canceled.
+
+  // A pest is found some time after it came, so what it exposed is only known with hindsight. These
+  // are the rooms where finding one would expose this: those that it, or anything it was packed
+  // with, has been in since both its own last inspection and the room's last clear check.
+  pub readonly trail: Set<RoomId>,
+}
+  claim every method except [clear] { @is_no_cleaner_than(old self) }
+
+pub Clearance is Row
+
+pub fn Clearance.arriving(room: Room, now: EventId) -> Clearance {
+  claim not result.is_cleared() and result.has_visited(room)
+
+  cause: Cause = if room.is_infested { :pest } else { :unchecked }
+  Clearance { exposure: now, cause, inspection: none, trail: Set.of([room.id]) }
+}
+
+pub fn Clearance.is_cleared(self) -> Bool {
+  claim result == @was_cleared_after_exposure()
+
+  @inspection is some(event) and event > @exposure
+}
+
+pub fn Clearance.needs_reinspection(self) -> Bool { @cause == :pest and not @is_cleared() }
+
+pub fn Clearance.expose(edit self, cause: Cause, now: EventId) {
+  claim not @is_cleared() and @exposure == now
+
+  // A lesser exposure mustn't take this off the reinspection list.
+  if not @needs_reinspection() { @cause = cause }
+  @exposure = now
+  @inspection = none
+}
+
+// This has been carried into `room`, or opened there.
+pub fn Clearance.visit(edit self, room: Room, is_sealed: Bool, now: EventId) {
+  claim @has_visited(room)
+  claim @is_cleared() == ((old self).is_cleared() and is_harmless(room, is_sealed))
+
+  @trail.add(room.id)
+  if room.is_infested {
+    @expose(:pest, now)
+  } else if room.kind == :store and not is_sealed {
+    @expose(:outside_clean_room, now)
+  }
+}
+
+// This now shares a container with `other`, so it may carry whatever that does.
+pub fn Clearance.touch(edit self, other: Clearance, now: EventId) {
+  claim @is_no_cleaner_than(other)
+  claim @is_cleared() == ((old self).is_cleared() and other.is_cleared())
+
+  @trail.add_all(other.trail)
+  if other.needs_reinspection() {
+    @expose(:pest, now)
+  } else if not other.is_cleared() {
+    @expose(:packed_with_uncleared, now)
+  }
+}
+
+// An inspector has found nothing, in that room or else on the island.
+pub fn Clearance.clear(edit self, room_id: RoomId?, now: EventId) {
+  claim @is_cleared() == (now > old @exposure)
+  claim every id: RoomId { @trail.has(id) == (room_id == id) }
+
+  @inspection = now
+  @trail.clear()
+  if room_id is some(id) { @trail.add(id) }
+}
+
+// ## Terms for claims
+
+pub spec fn Clearance.was_cleared_after_exposure(self) -> Bool {
+  match @inspection {
+    some(event) => @exposure < event
+    none => false
+  }
+}
+
+// Every doubt about `other` is a doubt about this too, even over a pest that's yet to be found.
+pub spec fn Clearance.is_no_cleaner_than(self, other: Clearance) -> Bool {
+  (other.is_cleared() or not @is_cleared())
+    and (@needs_reinspection() or not other.needs_reinspection())
+    and every id: RoomId { @trail.has(id) or not other.trail.has(id) }
+}
+
+pub spec fn Clearance.has_visited(self, room: Room) -> Bool {
+  @trail.has(room.id) and (@needs_reinspection() or not room.is_infested)
+}
+
+pub spec fn is_harmless(room: Room, is_sealed: Bool) -> Bool {
+  not room.is_infested and (is_sealed or room.kind == :clean)
+}
