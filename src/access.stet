@@ -16,6 +16,7 @@ pub type Role = packer | inspector | warden
 pub Role is Json
 pub Role is Row
 
+pub type Packer = verbs.HasRole<Text, 0>
 pub type Warden = verbs.HasRole<Text, 2>
 
 // The first migration adds this account, which is a warden's.
@@ -67,3 +68,25 @@ pub type EventCounter {}
 EventCounter is tables.Shared { name = "event_counter" }
 
 pub fn event_counter() -> sql.Writable<EventCounter, sql.Everyone> { EventCounter.rows() }
+
+pub type Items {}
+Items is tables.Shared { name = "item" }
+pub type ItemId = Id<Items>
+
+pub Items is row_ids.Table {
+  Key = Int
+  fn column() -> row_ids.Column { Items.whole().ids_in("id") }
+}
+
+pub fn items() -> sql.Writable<Items, sql.Everyone> { Items.rows() }
+
+pub type Lots {}
+Lots is tables.Shared { name = "lot" }
+pub type LotId = Id<Lots>
+
+pub Lots is row_ids.Table {
+  Key = Int
+  fn column() -> row_ids.Column { Lots.whole().ids_in("id") }
+}
+
+pub fn lots() -> sql.Writable<Lots, sql.Everyone> { Lots.rows() }

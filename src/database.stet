@@ -28,7 +28,9 @@ pub Migrations is db.Schema {
         create table room (
           id bigserial primary key,
           name text not null unique,
-          kind text not null check (kind in ('clean', 'store')))
+          kind text not null check (kind in ('clean', 'store')),
+          is_infested boolean not null default false,
+          last_clear_check bigint)
         """,
     ),
     db.step(
@@ -44,6 +46,38 @@ pub Migrations is db.Schema {
           account_id bigint references account,
           room_id bigint references room);
         create index event_by_room on event (room_id, id)
+        """,
+    ),
+    db.step(
+      "create_item",
+      """
+        create table item (
+          id bigserial primary key,
+          name text not null unique,
+          kind text not null check (kind in ('food', 'gear')),
+          unit text not null);
+        alter table event add item_id bigint references item
+        """,
+    ),
+    db.step(
+      "create_lot",
+      """
+        create table lot (
+          id bigserial primary key,
+          item_id bigint not null references item,
+          quantity bigint not null check (quantity > 0),
+          room_id bigint references room,
+          exposure bigint not null,
+          cause text not null,
+          inspection bigint,
+          is_cleared boolean not null
+            generated always as (coalesce(inspection > exposure, false)) stored,
+          trail bigint[] not null,
+          check (room_id is null or room_id = any(trail)));
+        create index lot_by_item on lot (item_id, id);
+        create index lot_by_room on lot (room_id, id);
+        alter table event add lot_id bigint references lot, add quantity bigint;
+        create index event_by_lot on event (lot_id, id)
         """,
     ),
   ]

@@ -7,19 +7,26 @@ import server/db { Page, Tx }
 import server/http { SignedIn }
 import server/row
 import server/verbs { Verbs }
-import ./access { RoomId }
+import ./access { ItemId, LotId, RoomId }
 import ./inputs { Paging }
 
 pub fn add_routes(edit router: http.Router<Text>) { router.read("GET /events", list_events) }
 
 pub type EventId = Int
 
-pub type Action = add_account | replace_token | add_room
+pub type Action = add_account | replace_token | add_room | add_item | receive | move
 
 Action is Row
 
 // What was done, and what it was done to.
-pub data Entry { action: Action, account_id: Int? = none, room_id: RoomId? = none }
+pub data Entry {
+  action: Action,
+  account_id: Int? = none,
+  room_id: RoomId? = none,
+  item_id: ItemId? = none,
+  lot_id: LotId? = none,
+  quantity: Int? = none,
+}
 
 Entry is Json
 Entry is Row
@@ -59,11 +66,12 @@ fn StoredEvent.view(self) -> EventView {
   EventView { id: @event.id, at: @at, done_by: @event.done_by, entry: format.Flat(@event.entry) }
 }
 
-data Filter is http.Query { from: EventId = 1, room_id: RoomId? = none }
+data Filter is http.Query { from: EventId = 1, room_id: RoomId? = none, lot_id: LotId? = none }
 
 fn list_events(_: SignedIn<Text>, filter: Filter, paging: Paging) -> Page<EventView> {
   var rows = access.events().where("id >= {filter.from}")
   if filter.room_id is some(id) { rows = rows.where("room_id = {id}") }
+  if filter.lot_id is some(id) { rows = rows.where("lot_id = {id}") }
   page = db.page<StoredEvent>(rows, "id", paging.page())
   Page { items: page.items.map(stored => stored.view()), next: page.next }
 }

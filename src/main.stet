@@ -13,11 +13,15 @@ import ./accounts
 import ./database
 import ./rooms
 import ./journal
+import ./items
+import ./lots
 
 fn add_routes(edit router: http.Router<Text>) {
   accounts.add_routes(edit router)
   rooms.add_routes(edit router)
   journal.add_routes(edit router)
+  items.add_routes(edit router)
+  lots.add_routes(edit router)
   router.health("/healthz", () => true)
 }
 

@@ -1,20 +1,23 @@
 // The routes for rooms.
-import error
 import json { Json }
-import sql { Row }
-import server/db { Tx }
-import server/http { Created }
+import server/db { Page, Tx }
+import server/http { Created, SignedIn }
 import server/verbs { Verbs }
 import ./access { RoomId, Warden }
-import ./inputs { Name }
+import ./inputs { Name, Paging }
 import ./journal { Entry, Recorded }
+import ./rules/refusal { Refusal }
+import ./rules/room { Room, RoomKind }
 
-pub fn add_routes(edit router: http.Router<Text>) { router.change("POST /rooms", add_room) }
+pub fn add_routes(edit router: http.Router<Text>) {
+  router.read("GET /rooms", list_rooms)
+  router.change("POST /rooms", add_room)
+}
 
-type RoomKind = clean | store
-RoomKind is Row
+fn list_rooms(_: SignedIn<Text>, paging: Paging) -> Page<Room> {
+  db.page<Room>(access.rooms(), "id", paging.page())
+}
 
-data Room is Json, Row { id: RoomId, name: Text, kind: RoomKind }
 data NewRoom is Json { name: Name, kind: RoomKind }
 
 fn add_room(warden: Warden, edit tx: Tx, new: NewRoom) -> Recorded<Created<Room>> {
@@ -23,7 +26,7 @@ fn add_room(warden: Warden, edit tx: Tx, new: NewRoom) -> Recorded<Created<Room>
     insert into {access.rooms()} (name, kind) values ({new.name}, {new.kind})
     on conflict (name) do nothing returning *
     """)
-    else fail error.conflict("a room already has that name", code: "name_taken")
+    else fail Refusal.name_taken.error()
 
   turn.finish(Entry { action: :add_room, room_id: room.id }, Created(room))
 }

@@ -46,3 +46,45 @@ pub fn refusal(path: Str, body: Str = "") -> Text {
 pub fn add_room(name: Str, kind: Str) -> Int {
   create("/rooms", json.object().put("name", name).put("kind", kind).finish())
 }
+
+pub fn add_item(name: Str) -> Int {
+  create("/items", json.object().put("name", name).put("kind", "food").put("unit", "kg").finish())
+}
+
+// A body with one field.
+pub fn just(name: Str, value: Int) -> Text { json.object().put(name, value).finish() }
+
+// The ids of a clean room, two stores and two items.
+pub data Depot { lab: Int, shed: Int, barn: Int, rice: Int, tea: Int }
+
+pub fn with_depot(scene: fn(Depot)) {
+  with_server(() => scene(Depot {
+    lab: add_room("Lab", "clean"),
+    shed: add_room("Shed", "store"),
+    barn: add_room("Barn", "store"),
+    rice: add_item("Rice"),
+    tea: add_item("Tea"),
+  }))
+}
+
+// A lot or a container.
+pub data Thing { id: Int, path: Text }
+
+// The item is rice, unless another is given.
+pub fn Depot.receive(self, quantity: Int, room: Int, item: Int? = none) -> Thing {
+  body =
+    json.object().put("item_id", item else @rice).put("quantity", quantity).put("room_id", room)
+  id = create("/lots", body.finish())
+  Thing { id, path: "/lots/{id}" }
+}
+
+pub fn Thing.show(self) -> Reply { warden().get(@path) }
+
+// Returns "cleared", or else the cause of its exposure.
+pub fn Thing.status(self) -> Text {
+  shown = @show()
+  if shown.json_at("clearance.is_cleared") == "true" { return "cleared" }
+  shown.text_at("clearance.exposure_cause")
+}
+
+pub fn Thing.move(self, room: Int) { act("{@path}/move", just("room_id", room)) }

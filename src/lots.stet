@@ -1,0 +1,78 @@
+// The routes by which packers record what happens to goods.
+import json { Json }
+import server/db { Page, Tx }
+import server/http { Created, SignedIn }
+import server/verbs { Verbs }
+import ./access { ItemId, LotId, Packer, RoomId }
+import ./inputs { Paging, Quantity }
+import ./items
+import ./journal { Action, Entry, Recorded }
+import ./rules/clearance { Clearance }
+import ./rules/lot { Lot }
+import ./stock
+import ./views { LotView }
+
+pub fn add_routes(edit router: http.Router<Text>) {
+  router.read("GET /lots", list_lots)
+  router.query("GET /lots/:id", show_lot)
+  router.change("POST /lots", receive)
+  router.change("POST /lots/:id/move", move)
+}
+
+data Filter is http.Query {
+  item_id: ItemId? = none,
+  room_id: RoomId? = none,
+  is_cleared: Bool? = none,
+}
+
+fn list_lots(_: SignedIn<Text>, filter: Filter, paging: Paging) -> Page<LotView> {
+  var rows = access.lots()
+  if filter.item_id is some(id) { rows = rows.where("item_id = {id}") }
+  if filter.room_id is some(id) { rows = rows.where("room_id = {id}") }
+  if filter.is_cleared is some(wanted) { rows = rows.where("is_cleared = {wanted}") }
+  page = db.page<Lot>(rows, "id", paging.page())
+  Page { items: page.items.map(views.of_lot), next: page.next }
+}
+
+fn show_lot(_: SignedIn<Text>, edit tx: Tx, id: LotId) -> LotView {
+  views.of_lot(stock.find_lot(edit tx, id))
+}
+
+pub fn entry(action: Action, lot: Lot) -> Entry {
+  Entry {
+    action,
+    lot_id: lot.id,
+    item_id: lot.item_id,
+    quantity: lot.quantity,
+    room_id: lot.room_id,
+  }
+}
+
+data NewLot is Json { item_id: ItemId, quantity: Quantity, room_id: RoomId }
+
+fn receive(packer: Packer, edit tx: Tx, new: NewLot) -> Recorded<Created<LotView>> {
+  turn = journal.take_turn(edit tx, packer.caller)
+  items.check_exists(edit tx, new.item_id)
+  room = stock.find_room(edit tx, new.room_id)
+  lot = Lot {
+    id: stock.new_lot_id(edit tx),
+    item_id: new.item_id,
+    quantity: new.quantity,
+    room_id: room.id,
+    clearance: Clearance.arriving(room, turn.now),
+  }
+
+  tx.insert(access.lots(), lot)
+  turn.finish(entry(:receive, lot), Created(views.of_lot(lot)))
+}
+
+data ToRoom is Json { room_id: RoomId }
+
+fn move(packer: Packer, edit tx: Tx, id: LotId, to: ToRoom) -> Recorded<LotView> {
+  turn = journal.take_turn(edit tx, packer.caller)
+  before = stock.find_lot(edit tx, id)
+  var lot = copy before
+  lot.move(stock.find_room(edit tx, to.room_id), turn.now)
+  tx.save(access.lots(), before, lot)
+  turn.finish(entry(:move, lot), views.of_lot(lot))
+}

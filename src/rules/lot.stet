@@ -1,0 +1,36 @@
+import sql { Row }
+import ../access { ItemId, LotId, RoomId }
+import ../inputs { Quantity }
+import ../journal { EventId }
+import ./clearance { Clearance, is_harmless }
+import ./room { Room }
+
+// Some of one item, which is handled as a whole.
+pub data Lot {
+  id: LotId,
+  item_id: ItemId,
+  quantity: Quantity,
+  room_id: RoomId?,
+  clearance: Clearance,
+}
+
+pub Lot is Row
+
+pub fn Lot.move(edit self, to: Room, now: EventId) {
+  claim @follows_from(old self)
+  claim if succeeds { @room_id == to.id and @clearance.has_visited(to) }
+  claim if succeeds {
+    @clearance.is_cleared() == ((old @clearance).is_cleared() and is_harmless(to, is_sealed: false))
+  }
+
+  @room_id = to.id
+  @clearance.visit(to, is_sealed: false, now)
+}
+
+// These are the same goods as `earlier`, and no cleaner.
+pub spec fn Lot.follows_from(self, earlier: Lot) -> Bool {
+  @id == earlier.id
+    and @item_id == earlier.item_id
+    and @quantity == earlier.quantity
+    and @clearance.is_no_cleaner_than(earlier.clearance)
+}
