@@ -90,3 +90,14 @@ pub Lots is row_ids.Table {
 }
 
 pub fn lots() -> sql.Writable<Lots, sql.Everyone> { Lots.rows() }
+
+pub type Containers {}
+Containers is tables.Shared { name = "container" }
+pub type ContainerId = Id<Containers>
+
+pub Containers is row_ids.Table {
+  Key = Int
+  fn column() -> row_ids.Column { Containers.whole().ids_in("id") }
+}
+
+pub fn containers() -> sql.Writable<Containers, sql.Everyone> { Containers.rows() }

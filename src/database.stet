@@ -80,5 +80,31 @@ pub Migrations is db.Schema {
         create index event_by_lot on event (lot_id, id)
         """,
     ),
+    db.step(
+      "create_container",
+      """
+        create table container (
+          id bigserial primary key,
+          label text not null,
+          state text not null check (state in ('open', 'sealed', 'aboard', 'sailed')),
+          room_id bigint references room,
+          exposure bigint not null,
+          cause text not null,
+          inspection bigint,
+          is_cleared boolean not null
+            generated always as (coalesce(inspection > exposure, false)) stored,
+          trail bigint[] not null,
+          check ((room_id is not null) = (state in ('open', 'sealed'))),
+          check (room_id is null or room_id = any(trail)));
+        create unique index container_label on container (label) where state <> 'sailed';
+        create index container_by_room on container (room_id, id);
+        alter table lot
+          add container_id bigint references container,
+          add constraint lot_has_one_place check (num_nonnulls(room_id, container_id) = 1);
+        create index lot_by_container on lot (container_id, id);
+        alter table event add container_id bigint references container;
+        create index event_by_container on event (container_id, id)
+        """,
+    ),
   ]
 }

@@ -1,5 +1,7 @@
-// The limits on what a request may hold.
+// The parts of requests that several routes share, with their limits.
+import json { Json }
 import server/owned
+import ./access { RoomId }
 
 // A list's `after` and `limit`.
 pub type Paging = owned.Wanted<100>
@@ -8,3 +10,5 @@ pub type Name = Text
   where it.char_count() <= 100 and not it.is_blank(), "must have 1 to 100 characters"
 
 pub type Quantity = Int where 1 <= it <= 1_000_000_000
+
+pub data ToRoom is Json { room_id: RoomId }

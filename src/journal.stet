@@ -7,14 +7,23 @@ import server/db { Page, Tx }
 import server/http { SignedIn }
 import server/row
 import server/verbs { Verbs }
-import ./access { ItemId, LotId, RoomId }
+import ./access { ContainerId, ItemId, LotId, RoomId }
 import ./inputs { Paging }
 
 pub fn add_routes(edit router: http.Router<Text>) { router.read("GET /events", list_events) }
 
 pub type EventId = Int
 
-pub type Action = add_account | replace_token | add_room | add_item | receive | move
+pub type Action =
+  | add_account
+  | replace_token
+  | add_room
+  | add_item
+  | receive
+  | move
+  | add_container
+  | seal
+  | open
 
 Action is Row
 
@@ -25,6 +34,7 @@ pub data Entry {
   room_id: RoomId? = none,
   item_id: ItemId? = none,
   lot_id: LotId? = none,
+  container_id: ContainerId? = none,
   quantity: Int? = none,
 }
 
@@ -66,12 +76,18 @@ fn StoredEvent.view(self) -> EventView {
   EventView { id: @event.id, at: @at, done_by: @event.done_by, entry: format.Flat(@event.entry) }
 }
 
-data Filter is http.Query { from: EventId = 1, room_id: RoomId? = none, lot_id: LotId? = none }
+data Filter is http.Query {
+  from: EventId = 1,
+  room_id: RoomId? = none,
+  lot_id: LotId? = none,
+  container_id: ContainerId? = none,
+}
 
 fn list_events(_: SignedIn<Text>, filter: Filter, paging: Paging) -> Page<EventView> {
   var rows = access.events().where("id >= {filter.from}")
   if filter.room_id is some(id) { rows = rows.where("room_id = {id}") }
   if filter.lot_id is some(id) { rows = rows.where("lot_id = {id}") }
+  if filter.container_id is some(id) { rows = rows.where("container_id = {id}") }
   page = db.page<StoredEvent>(rows, "id", paging.page())
   Page { items: page.items.map(stored => stored.view()), next: page.next }
 }

@@ -4,7 +4,7 @@ import server/db { Page, Tx }
 import server/http { Created, SignedIn }
 import server/verbs { Verbs }
 import ./access { ItemId, LotId, Packer, RoomId }
-import ./inputs { Paging, Quantity }
+import ./inputs { Paging, Quantity, ToRoom }
 import ./items
 import ./journal { Action, Entry, Recorded }
 import ./rules/clearance { Clearance }
@@ -65,8 +65,6 @@ fn receive(packer: Packer, edit tx: Tx, new: NewLot) -> Recorded<Created<LotView
   tx.insert(access.lots(), lot)
   turn.finish(entry(:receive, lot), Created(views.of_lot(lot)))
 }
-
-data ToRoom is Json { room_id: RoomId }
 
 fn move(packer: Packer, edit tx: Tx, id: LotId, to: ToRoom) -> Recorded<LotView> {
   turn = journal.take_turn(edit tx, packer.caller)

@@ -15,6 +15,7 @@ import ./rooms
 import ./journal
 import ./items
 import ./lots
+import ./containers
 
 fn add_routes(edit router: http.Router<Text>) {
   accounts.add_routes(edit router)
@@ -22,6 +23,7 @@ fn add_routes(edit router: http.Router<Text>) {
   journal.add_routes(edit router)
   items.add_routes(edit router)
   lots.add_routes(edit router)
+  containers.add_routes(edit router)
   router.health("/healthz", () => true)
 }
 

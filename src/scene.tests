@@ -78,6 +78,11 @@ pub fn Depot.receive(self, quantity: Int, room: Int, item: Int? = none) -> Thing
   Thing { id, path: "/lots/{id}" }
 }
 
+pub fn add_bucket(label: Str, room: Int) -> Thing {
+  id = create("/containers", json.object().put("label", label).put("room_id", room).finish())
+  Thing { id, path: "/containers/{id}" }
+}
+
 pub fn Thing.show(self) -> Reply { warden().get(@path) }
 
 // Returns "cleared", or else the cause of its exposure.
@@ -88,3 +93,5 @@ pub fn Thing.status(self) -> Text {
 }
 
 pub fn Thing.move(self, room: Int) { act("{@path}/move", just("room_id", room)) }
+pub fn Thing.seal(self) { act("{@path}/seal") }
+pub fn Thing.open(self) { act("{@path}/open") }

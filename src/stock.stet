@@ -2,7 +2,9 @@
 import error
 import server/db { Tx }
 import server/row
-import ./access { LotId, RoomId }
+import ./access { ContainerId, LotId, RoomId }
+import ./rules/container { Container }
+import ./rules/load { Load }
 import ./rules/lot { Lot }
 import ./rules/room { Room }
 
@@ -12,6 +14,34 @@ pub fn find_room(edit tx: Tx, id: RoomId) -> Room {
 
 pub fn find_lot(edit tx: Tx, id: LotId) -> Lot {
   tx.find<Lot>(access.lots(), id) else fail error.not_found("there's no such lot")
+}
+
+pub fn find_container(edit tx: Tx, id: ContainerId) -> Container {
+  tx.find<Container>(access.containers(), id) else fail error.not_found("there's no such container")
+}
+
+pub fn find_load(edit tx: Tx, id: ContainerId) -> Load {
+  container = find_container(edit tx, id)
+  lots = tx.all<Lot>("select * from {access.lots()} where container_id = {id} order by id")
+  Load { container, lots }
+}
+
+pub fn with_lots(edit tx: Tx, containers: [Container]) -> List<Load> {
+  ids = containers.map(container => container.id)
+  lots = tx.all<Lot>("select * from {access.lots()} where container_id = any({ids}) order by id")
+  var packed_in = lots.group_by(lot => lot.container_id)
+  containers.map(container => Load { container, lots: packed_in.swap_remove(container.id) else [] })
+}
+
+pub fn save_load(edit tx: Tx, before: Load, after: Load) {
+  require before.lots.size == after.lots.size
+
+  tx.save(access.containers(), before.container, after.container)
+  for i, lot in after.lots { tx.save(access.lots(), before.lots[i], lot) }
+}
+
+pub fn new_container_id(edit tx: Tx) -> ContainerId {
+  row.required(tx.execute_one<ContainerId>("select nextval('container_id_seq')"))
 }
 
 pub fn new_lot_id(edit tx: Tx) -> LotId {

@@ -1,8 +1,10 @@
 // How stock is shown in replies.
 import json { Json }
-import ./access { ItemId, LotId, RoomId }
+import ./access { ContainerId, ItemId, LotId, RoomId }
 import ./journal { EventId }
 import ./rules/clearance { Cause, Clearance }
+import ./rules/container { State }
+import ./rules/load { Load }
 import ./rules/lot { Lot }
 
 pub data ClearanceView {
@@ -28,6 +30,7 @@ pub data LotView {
   item_id: ItemId,
   quantity: Int,
   room_id: RoomId?,
+  container_id: ContainerId?,
   clearance: ClearanceView,
 }
 
@@ -39,6 +42,30 @@ pub fn of_lot(lot: Lot) -> LotView {
     item_id: lot.item_id,
     quantity: lot.quantity,
     room_id: lot.room_id,
+    container_id: lot.container_id,
     clearance: of_clearance(lot.clearance),
+  }
+}
+
+pub data ContainerView {
+  id: ContainerId,
+  label: Text,
+  state: State,
+  room_id: RoomId?,
+  clearance: ClearanceView,
+  lots: List<LotView>,
+}
+
+pub ContainerView is Json
+
+pub fn of_load(load: Load) -> ContainerView {
+  container = load.container
+  ContainerView {
+    id: container.id,
+    label: container.label,
+    state: container.state,
+    room_id: container.room_id,
+    clearance: of_clearance(container.clearance),
+    lots: load.lots.map(of_lot),
   }
 }

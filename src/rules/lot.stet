@@ -1,5 +1,5 @@
 import sql { Row }
-import ../access { ItemId, LotId, RoomId }
+import ../access { ContainerId, ItemId, LotId, RoomId }
 import ../inputs { Quantity }
 import ../journal { EventId }
 import ./clearance { Clearance, is_harmless }
@@ -10,7 +10,8 @@ pub data Lot {
   id: LotId,
   item_id: ItemId,
   quantity: Quantity,
-  room_id: RoomId?,
+  room_id: RoomId?,  // It's either loose in a room, or packed in a container.
+  container_id: ContainerId? = none,
   clearance: Clearance,
 }
 

@@ -1,0 +1,68 @@
+// What handling does to a container and the goods in it.
+import ../journal { EventId }
+import ./clearance { is_harmless }
+import ./container { Container }
+import ./lot { Lot }
+import ./room { Room }
+
+pub data Load { container: Container, lots: List<Lot> }
+
+pub fn Load.is_cleared(self) -> Bool {
+  @container.clearance.is_cleared() and @lots.all(lot => lot.clearance.is_cleared())
+}
+
+pub fn Load.seal(edit self) {
+  claim @follows_from(old self)
+  claim succeeds == (old @container.state == :open)
+  claim if succeeds {
+    @container.state == :sealed and @is_cleared() == (old self).is_cleared()
+  }
+
+  @container.check_state(:open)
+  @container.state = :sealed
+}
+
+// `room` is where it stands.
+pub fn Load.open(edit self, room: Room, now: EventId) {
+  claim @follows_from(old self)
+  claim succeeds == (old @container.state == :sealed)
+  claim if succeeds and (room.kind != :clean or room.is_infested) { @has_nothing_cleared() }
+  claim if room.kind == :clean and not room.is_infested { @is_cleared() == (old self).is_cleared() }
+
+  @container.check_state(:sealed)
+  @container.state = :open
+  @visit(room, is_sealed: false, now)
+}
+
+pub fn Load.move(edit self, to: Room, now: EventId) {
+  claim @follows_from(old self)
+  claim if succeeds { @container.room_id == to.id and @has_visited(to) }
+  claim if succeeds and not is_harmless(to, @container.state == :sealed) { @has_nothing_cleared() }
+  claim if is_harmless(to, @container.state == :sealed) { @is_cleared() == (old self).is_cleared() }
+
+  _ = @container.current_room()
+  @container.room_id = to.id
+  @visit(to, is_sealed: @container.state == :sealed, now)
+}
+
+fn Load.visit(edit self, room: Room, is_sealed: Bool, now: EventId) {
+  @container.clearance.visit(room, is_sealed, now)
+  for edit lot in @lots { lot.clearance.visit(room, is_sealed, now) }
+}
+
+// ## Terms for claims
+
+// This holds the same goods as `earlier`, and nothing is any cleaner.
+pub spec fn Load.follows_from(self, earlier: Load) -> Bool {
+  @container.clearance.is_no_cleaner_than(earlier.container.clearance)
+    and @lots.size == earlier.lots.size
+    and every i in 0..@lots.size { @lots[i].follows_from(earlier.lots[i]) }
+}
+
+spec fn Load.has_nothing_cleared(self) -> Bool {
+  not @container.clearance.is_cleared() and every lot in @lots { not lot.clearance.is_cleared() }
+}
+
+spec fn Load.has_visited(self, room: Room) -> Bool {
+  @container.clearance.has_visited(room) and every lot in @lots { lot.clearance.has_visited(room) }
+}
