@@ -24,6 +24,8 @@ pub type Action =
   | add_container
   | seal
   | open
+  | pack
+  | unpack
 
 Action is Row
 

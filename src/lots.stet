@@ -3,12 +3,14 @@ import json { Json }
 import server/db { Page, Tx }
 import server/http { Created, SignedIn }
 import server/verbs { Verbs }
-import ./access { ItemId, LotId, Packer, RoomId }
+import ./access { ContainerId, ItemId, LotId, Packer, RoomId }
 import ./inputs { Paging, Quantity, ToRoom }
 import ./items
 import ./journal { Action, Entry, Recorded }
 import ./rules/clearance { Clearance }
+import ./rules/load { Load }
 import ./rules/lot { Lot }
+import ./rules/refusal { Refusal }
 import ./stock
 import ./views { LotView }
 
@@ -17,6 +19,8 @@ pub fn add_routes(edit router: http.Router<Text>) {
   router.query("GET /lots/:id", show_lot)
   router.change("POST /lots", receive)
   router.change("POST /lots/:id/move", move)
+  router.change("POST /lots/:id/pack", pack)
+  router.change("POST /lots/:id/unpack", unpack)
 }
 
 data Filter is http.Query {
@@ -45,6 +49,7 @@ pub fn entry(action: Action, lot: Lot) -> Entry {
     item_id: lot.item_id,
     quantity: lot.quantity,
     room_id: lot.room_id,
+    container_id: lot.container_id,
   }
 }
 
@@ -73,4 +78,28 @@ fn move(packer: Packer, edit tx: Tx, id: LotId, to: ToRoom) -> Recorded<LotView>
   lot.move(stock.find_room(edit tx, to.room_id), turn.now)
   tx.save(access.lots(), before, lot)
   turn.finish(entry(:move, lot), views.of_lot(lot))
+}
+
+data ToContainer is Json { container_id: ContainerId }
+
+fn pack(packer: Packer, edit tx: Tx, id: LotId, to: ToContainer) -> Recorded<LotView> {
+  turn = journal.take_turn(edit tx, packer.caller)
+  loose = stock.find_lot(edit tx, id)
+  before = stock.find_load(edit tx, to.container_id)
+  var load = copy before
+  load.pack(loose, turn.now)
+  stock.save_load(edit tx, Load { ..before, lots: before.lots + [loose] }, load)
+
+  packed = load.lots[load.lots.size - 1]
+  turn.finish(entry(:pack, packed), views.of_lot(packed))
+}
+
+fn unpack(packer: Packer, edit tx: Tx, id: LotId) -> Recorded<LotView> {
+  turn = journal.take_turn(edit tx, packer.caller)
+  before = stock.find_lot(edit tx, id)
+  container_id = before.container_id else fail Refusal.lot_loose.error()
+  var lot = copy before
+  lot.unpack(stock.find_container(edit tx, container_id))
+  tx.save(access.lots(), before, lot)
+  turn.finish(Entry { ..entry(:unpack, lot), container_id }, views.of_lot(lot))
 }

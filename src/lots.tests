@@ -1,6 +1,7 @@
 import keys { KeyChecks }
+import tasks
 import server/scenarios
-import ./scene { act, warden, with_depot }
+import ./scene { add_bucket, just, refusal, warden, with_depot }
 
 with scenarios
 with Keys, KeyChecks = scene.test_keys()
@@ -32,5 +33,40 @@ test "a lot needs a real item, a real room and a quantity in range" {
     ] {
       expect warden().post("/lots", body).status() == status
     }
+  })
+}
+
+test "goods travel with their container, and only go in or out while it's open" {
+  with_depot(depot => {
+    (lot, bucket) = (depot.receive(5, depot.shed), add_bucket("B1", depot.lab))
+    into_bucket = just("container_id", bucket.id)
+    expect refusal("{lot.path}/unpack") == "lot_loose"
+    expect refusal("{lot.path}/pack", into_bucket) == "different_rooms"
+    lot.move(depot.lab)
+    lot.pack(bucket)
+    expect refusal("{lot.path}/pack", into_bucket) == "lot_packed"
+    expect refusal("{lot.path}/move", just("room_id", depot.shed)) == "lot_packed"
+
+    bucket.seal()
+    bucket.move(depot.barn)
+    expect bucket.show().int_at("lots.0.id") == lot.id
+    expect refusal("{lot.path}/unpack") == "container_sealed"
+    expect refusal("{depot.receive(1, depot.barn).path}/pack", into_bucket) == "container_sealed"
+    bucket.open()
+    lot.unpack()
+    expect lot.show().int_at("room_id") == depot.barn and bucket.show().int_at("lots.size") == 0
+  })
+}
+
+test "when two packers pack a lot at once, it goes in one container" {
+  with_depot(depot => {
+    lot = depot.receive(5, depot.lab)
+    buckets = [add_bucket("B1", depot.lab), add_bucket("B2", depot.lab)]
+    statuses = tasks.map_index(
+      2,
+      i => warden().post("{lot.path}/pack", just("container_id", buckets[i].id)).status(),
+    )
+    expect statuses.sorted() == [200, 409]
+    expect buckets.sum(bucket => bucket.show().int_at("lots.size")) == 1
   })
 }

@@ -95,3 +95,5 @@ pub fn Thing.status(self) -> Text {
 pub fn Thing.move(self, room: Int) { act("{@path}/move", just("room_id", room)) }
 pub fn Thing.seal(self) { act("{@path}/seal") }
 pub fn Thing.open(self) { act("{@path}/open") }
+pub fn Thing.pack(self, into: Thing) { act("{@path}/pack", just("container_id", into.id)) }
+pub fn Thing.unpack(self) { act("{@path}/unpack") }

@@ -3,7 +3,10 @@ import ../journal { EventId }
 import ./clearance { is_harmless }
 import ./container { Container }
 import ./lot { Lot }
+import ./refusal { Refusal }
 import ./room { Room }
+
+const max_lots = 200
 
 pub data Load { container: Container, lots: List<Lot> }
 
@@ -48,6 +51,44 @@ pub fn Load.move(edit self, to: Room, now: EventId) {
 fn Load.visit(edit self, room: Room, is_sealed: Bool, now: EventId) {
   @container.clearance.visit(room, is_sealed, now)
   for edit lot in @lots { lot.clearance.visit(room, is_sealed, now) }
+}
+
+// Everything in a container touches the container, and everything else in it.
+pub fn Load.pack(edit self, lot: Lot, now: EventId) {
+  claim succeeds
+    == (@container.state == :open
+      and lot.room_id is not none
+      and lot.room_id == @container.room_id
+      and old @lots.size < max_lots)
+  claim @container.clearance.is_no_cleaner_than(old @container.clearance)
+  claim if succeeds {
+    @lots.size == old @lots.size + 1
+      and @lots[old @lots.size].follows_from(lot)
+      and @lots[old @lots.size].clearance.is_no_cleaner_than(old @container.clearance)
+      and @container.clearance.is_no_cleaner_than(lot.clearance)
+  }
+
+  claim if succeeds {
+    every i in 0..old @lots.size {
+      @lots[i].follows_from((old @lots)[i])
+        and @lots[i].clearance.is_no_cleaner_than(lot.clearance)
+        and @lots[old @lots.size].clearance.is_no_cleaner_than((old @lots)[i].clearance)
+    }
+  }
+
+  claim if succeeds and not lot.clearance.is_cleared() { @has_nothing_cleared() }
+  claim if (old self).is_cleared() and lot.clearance.is_cleared() { @is_cleared() }
+
+  @container.check_state(:open)
+  if lot.check_loose() != @container.room_id { fail Refusal.different_rooms.error() }
+  if @lots.size >= max_lots { fail Refusal.container_full.error() }
+
+  var packed = Lot { ..lot, room_id: none, container_id: @container.id }
+  packed.clearance.touch(@container.clearance, now)
+  @container.clearance.touch(lot.clearance, now)
+  for neighbor in @lots { packed.clearance.touch(neighbor.clearance, now) }
+  for edit neighbor in @lots { neighbor.clearance.touch(lot.clearance, now) }
+  @lots.push(packed)
 }
 
 // ## Terms for claims

@@ -3,6 +3,8 @@ import ../access { ContainerId, ItemId, LotId, RoomId }
 import ../inputs { Quantity }
 import ../journal { EventId }
 import ./clearance { Clearance, is_harmless }
+import ./container { Container }
+import ./refusal { Refusal }
 import ./room { Room }
 
 // Some of one item, which is handled as a whole.
@@ -17,6 +19,9 @@ pub data Lot {
 
 pub Lot is Row
 
+// Returns the room that it's loose in.
+pub fn Lot.check_loose(self) -> ignorable RoomId { @room_id else fail Refusal.lot_packed.error() }
+
 pub fn Lot.move(edit self, to: Room, now: EventId) {
   claim @follows_from(old self)
   claim if succeeds { @room_id == to.id and @clearance.has_visited(to) }
@@ -24,8 +29,19 @@ pub fn Lot.move(edit self, to: Room, now: EventId) {
     @clearance.is_cleared() == ((old @clearance).is_cleared() and is_harmless(to, is_sealed: false))
   }
 
+  @check_loose()
   @room_id = to.id
   @clearance.visit(to, is_sealed: false, now)
+}
+
+// An open container's goods are already exposed to its room, so the clearance stays as it is.
+pub fn Lot.unpack(edit self, from: Container) {
+  claim @follows_from(old self) and identical(@clearance, old @clearance)
+  claim succeeds == (from.state == :open)
+
+  from.check_state(:open)
+  @container_id = none
+  @room_id = from.room_id
 }
 
 // These are the same goods as `earlier`, and no cleaner.

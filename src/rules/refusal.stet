@@ -7,6 +7,10 @@ pub table Refusal  | message: Literal {
   container_sealed | "the container is sealed, and ashore"
   container_aboard | "the container is on the boat"
   container_sailed | "the container has sailed"
+  container_full   | "the container holds as many lots as it can"
+  different_rooms  | "the lot and the container are in different rooms"
+  lot_packed       | "the lot is in a container, and has to be unpacked first"
+  lot_loose        | "the lot isn't in a container"
 }
 
 pub fn Refusal.error(self) -> error.Error { error.conflict("{@message}", code: "{self}") }
