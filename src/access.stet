@@ -89,7 +89,8 @@ pub Lots is row_ids.Table {
   fn column() -> row_ids.Column { Lots.whole().ids_in("id") }
 }
 
-pub fn lots() -> sql.Writable<Lots, sql.Everyone> { Lots.rows() }
+// A discarded lot's row is only kept for the journal.
+pub fn lots() -> sql.Writable<Lots, sql.Everyone> { Lots.rows().where("not is_discarded") }
 
 pub type Containers {}
 Containers is tables.Shared { name = "container" }

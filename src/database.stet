@@ -106,5 +106,13 @@ pub Migrations is db.Schema {
         create index event_by_container on event (container_id, id)
         """,
     ),
+    db.step(
+      "split_and_discard",
+      """
+        alter table lot add is_discarded boolean not null default false;
+        alter table event add new_lot_id bigint references lot, add note text;
+        create index event_by_new_lot on event (new_lot_id, id)
+        """,
+    ),
   ]
 }

@@ -9,6 +9,7 @@ pub type Paging = owned.Wanted<100>
 pub type Name = Text
   where it.char_count() <= 100 and not it.is_blank(), "must have 1 to 100 characters"
 
+pub type Note = Text where it.char_count() <= 1000
 pub type Quantity = Int where 1 <= it <= 1_000_000_000
 
 pub data ToRoom is Json { room_id: RoomId }

@@ -26,6 +26,8 @@ pub type Action =
   | open
   | pack
   | unpack
+  | split
+  | discard
 
 Action is Row
 
@@ -36,8 +38,10 @@ pub data Entry {
   room_id: RoomId? = none,
   item_id: ItemId? = none,
   lot_id: LotId? = none,
+  new_lot_id: LotId? = none,
   container_id: ContainerId? = none,
   quantity: Int? = none,
+  note: Text? = none,
 }
 
 Entry is Json
@@ -88,7 +92,10 @@ data Filter is http.Query {
 fn list_events(_: SignedIn<Text>, filter: Filter, paging: Paging) -> Page<EventView> {
   var rows = access.events().where("id >= {filter.from}")
   if filter.room_id is some(id) { rows = rows.where("room_id = {id}") }
-  if filter.lot_id is some(id) { rows = rows.where("lot_id = {id}") }
+  if filter.lot_id is some(id) {
+    rows = rows.where_any(["lot_id = {id}", "new_lot_id = {id}"])
+  }
+
   if filter.container_id is some(id) { rows = rows.where("container_id = {id}") }
   page = db.page<StoredEvent>(rows, "id", paging.page())
   Page { items: page.items.map(stored => stored.view()), next: page.next }

@@ -4,7 +4,7 @@ import server/db { Page, Tx }
 import server/http { Created, SignedIn }
 import server/verbs { Verbs }
 import ./access { ContainerId, ItemId, LotId, Packer, RoomId }
-import ./inputs { Paging, Quantity, ToRoom }
+import ./inputs { Note, Paging, Quantity, ToRoom }
 import ./items
 import ./journal { Action, Entry, Recorded }
 import ./rules/clearance { Clearance }
@@ -21,6 +21,8 @@ pub fn add_routes(edit router: http.Router<Text>) {
   router.change("POST /lots/:id/move", move)
   router.change("POST /lots/:id/pack", pack)
   router.change("POST /lots/:id/unpack", unpack)
+  router.change("POST /lots/:id/split", split)
+  router.change("POST /lots/:id/discard", discard)
 }
 
 data Filter is http.Query {
@@ -102,4 +104,29 @@ fn unpack(packer: Packer, edit tx: Tx, id: LotId) -> Recorded<LotView> {
   lot.unpack(stock.find_container(edit tx, container_id))
   tx.save(access.lots(), before, lot)
   turn.finish(Entry { ..entry(:unpack, lot), container_id }, views.of_lot(lot))
+}
+
+data Portion is Json { quantity: Quantity }
+
+fn split(packer: Packer, edit tx: Tx, id: LotId, portion: Portion) -> Recorded<Created<LotView>> {
+  turn = journal.take_turn(edit tx, packer.caller)
+  before = stock.find_lot(edit tx, id)
+  var rest = copy before
+  new = rest.split(portion.quantity, stock.new_lot_id(edit tx))
+  tx.save(access.lots(), before, rest)
+  tx.insert(access.lots(), new)
+  turn.finish(
+    Entry { ..entry(:split, new), lot_id: id, new_lot_id: new.id },
+    Created(views.of_lot(new)),
+  )
+}
+
+data Reason is Json { note: Note }
+
+fn discard(packer: Packer, edit tx: Tx, id: LotId, reason: Reason) -> Recorded<()> {
+  turn = journal.take_turn(edit tx, packer.caller)
+  lot = stock.find_lot(edit tx, id)
+  lot.check_loose()
+  tx.must_change("update {access.lots()} set is_discarded = true where id = {id}")
+  turn.finish(Entry { ..entry(:discard, lot), note: reason.note }, ())
 }

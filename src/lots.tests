@@ -1,7 +1,7 @@
 import keys { KeyChecks }
 import tasks
 import server/scenarios
-import ./scene { add_bucket, just, refusal, warden, with_depot }
+import ./scene { act, add_bucket, just, refusal, warden, with_depot }
 
 with scenarios
 with Keys, KeyChecks = scene.test_keys()
@@ -68,5 +68,34 @@ test "when two packers pack a lot at once, it goes in one container" {
     )
     expect statuses.sorted() == [200, 409]
     expect buckets.sum(bucket => bucket.show().int_at("lots.size")) == 1
+  })
+}
+
+test "a split keeps the total, and both parts have the same past" {
+  with_depot(depot => {
+    lot = depot.receive(5, depot.shed)
+    expect refusal("{lot.path}/split", just("quantity", 5)) == "lot_too_small"
+    new = lot.split(2)
+    expect lot.show().int_at("quantity") == 3 and new.show().int_at("quantity") == 2
+    expect new.show().json_at("clearance") == lot.show().json_at("clearance")
+    expect warden().get("/events?lot_id={new.id}").int_at("items.0.lot_id") == lot.id
+  })
+}
+
+test "a retry doesn't split twice, even if a reply is lost" {
+  with_depot(depot => {
+    (lot, client) = (depot.receive(5, depot.shed), warden().with_header("idempotency-key", "k"))
+    _ = simulate(only: [:lost_reply], () => client.post("{lot.path}/split", just("quantity", 2)))
+    expect client.post("{lot.path}/split", just("quantity", 2)).status() == 201
+    expect lot.show().int_at("quantity") == 3 and warden().get("/lots").int_at("items.size") == 2
+  })
+}
+
+test "a discarded lot leaves the stock, and stays in the journal" {
+  with_depot(depot => {
+    lot = depot.receive(5, depot.shed)
+    act("{lot.path}/discard", `{"note":"Gnawed"}`)
+    expect lot.show().status() == 404 and warden().get("/lots").int_at("items.size") == 0
+    expect warden().get("/events?lot_id={lot.id}").text_at("items.1.note") == "Gnawed"
   })
 }

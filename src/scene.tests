@@ -97,3 +97,8 @@ pub fn Thing.seal(self) { act("{@path}/seal") }
 pub fn Thing.open(self) { act("{@path}/open") }
 pub fn Thing.pack(self, into: Thing) { act("{@path}/pack", just("container_id", into.id)) }
 pub fn Thing.unpack(self) { act("{@path}/unpack") }
+
+pub fn Thing.split(self, quantity: Int) -> Thing {
+  id = create("{@path}/split", just("quantity", quantity))
+  Thing { id, path: "/lots/{id}" }
+}

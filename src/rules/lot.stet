@@ -44,6 +44,21 @@ pub fn Lot.unpack(edit self, from: Container) {
   @room_id = from.room_id
 }
 
+// Takes `quantity` out of this lot, as a new one with the same past.
+pub fn Lot.split(edit self, quantity: Quantity, new_id: LotId) -> Lot {
+  claim succeeds == (@room_id is not none and quantity < old @quantity)
+  claim identical(self, Lot { ..old self, quantity: @quantity })
+  claim if succeeds {
+    identical(result, Lot { ..old self, id: new_id, quantity })
+      and @quantity + quantity == old @quantity
+  }
+
+  @check_loose()
+  if quantity >= @quantity { fail Refusal.lot_too_small.error() }
+  @quantity -= quantity
+  Lot { ..self, id: new_id, quantity }
+}
+
 // These are the same goods as `earlier`, and no cleaner.
 pub spec fn Lot.follows_from(self, earlier: Lot) -> Bool {
   @id == earlier.id

@@ -11,6 +11,7 @@ pub table Refusal  | message: Literal {
   different_rooms  | "the lot and the container are in different rooms"
   lot_packed       | "the lot is in a container, and has to be unpacked first"
   lot_loose        | "the lot isn't in a container"
+  lot_too_small    | "a split has to leave something in the lot"
 }
 
 pub fn Refusal.error(self) -> error.Error { error.conflict("{@message}", code: "{self}") }
