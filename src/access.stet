@@ -17,6 +17,7 @@ pub Role is Json
 pub Role is Row
 
 pub type Packer = verbs.HasRole<Text, 0>
+pub type Inspector = verbs.HasRole<Text, 1>
 pub type Warden = verbs.HasRole<Text, 2>
 
 // The first migration adds this account, which is a warden's.

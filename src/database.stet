@@ -114,5 +114,12 @@ pub Migrations is db.Schema {
         create index event_by_new_lot on event (new_lot_id, id)
         """,
     ),
+    db.step(
+      "index_trails",
+      """
+        create index lot_by_trail on lot using gin (trail);
+        create index container_by_trail on container using gin (trail)
+        """,
+    ),
   ]
 }

@@ -28,6 +28,8 @@ pub type Action =
   | unpack
   | split
   | discard
+  | found_clear
+  | found_pest
 
 Action is Row
 

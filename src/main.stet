@@ -16,6 +16,7 @@ import ./journal
 import ./items
 import ./lots
 import ./containers
+import ./checks
 
 fn add_routes(edit router: http.Router<Text>) {
   accounts.add_routes(edit router)
@@ -24,6 +25,7 @@ fn add_routes(edit router: http.Router<Text>) {
   items.add_routes(edit router)
   lots.add_routes(edit router)
   containers.add_routes(edit router)
+  checks.add_routes(edit router)
   router.health("/healthz", () => true)
 }
 

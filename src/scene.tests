@@ -102,3 +102,19 @@ pub fn Thing.split(self, quantity: Int) -> Thing {
   id = create("{@path}/split", just("quantity", quantity))
   Thing { id, path: "/lots/{id}" }
 }
+
+pub const clear: Str = `{"result":"clear"}`
+pub const pest: Str = `{"result":"pest"}`
+
+pub fn Thing.pass(self) { act("{@path}/checks", clear) }
+pub fn clear_room(room: Int) { act("/rooms/{room}/checks", clear) }
+pub fn find_pest(room: Int) -> ignorable Reply { act("/rooms/{room}/checks", pest) }
+
+// Returns a sealed bucket in the clean room, and the 5 kg of rice that's in it.
+pub fn Depot.cleared_bucket(self, label: Str) -> (Thing, Thing) {
+  (bucket, lot) = (add_bucket(label, @lab), @receive(5, @lab))
+  lot.pack(bucket)
+  bucket.pass()
+  bucket.seal()
+  (bucket, lot)
+}

@@ -1,4 +1,5 @@
 // What handling does to a container and the goods in it.
+import ../access { RoomId }
 import ../journal { EventId }
 import ./clearance { is_harmless }
 import ./container { Container }
@@ -89,6 +90,21 @@ pub fn Load.pack(edit self, lot: Lot, now: EventId) {
   for neighbor in @lots { packed.clearance.touch(neighbor.clearance, now) }
   for edit neighbor in @lots { neighbor.clearance.touch(lot.clearance, now) }
   @lots.push(packed)
+}
+
+// An inspection of a container covers all that's in it. `room` is where it stands.
+pub fn Load.pass_inspection(edit self, room: Room, now: EventId) {
+  claim succeeds == (@container.state == :open and room.kind == :clean and not room.is_infested)
+  claim if succeeds { @has_visited(room) }
+
+  @container.check_state(:open)
+  room.check_fit_for_inspection()
+  @clear(room.id, now)
+}
+
+fn Load.clear(edit self, room_id: RoomId?, now: EventId) {
+  @container.clearance.clear(room_id, now)
+  for edit lot in @lots { lot.clearance.clear(room_id, now) }
 }
 
 // ## Terms for claims

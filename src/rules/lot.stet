@@ -59,6 +59,16 @@ pub fn Lot.split(edit self, quantity: Quantity, new_id: LotId) -> Lot {
   Lot { ..self, id: new_id, quantity }
 }
 
+// `room` is where it lies loose.
+pub fn Lot.pass_inspection(edit self, room: Room, now: EventId) {
+  claim succeeds == (room.kind == :clean and not room.is_infested)
+  claim if succeeds { @clearance.has_visited(room) }
+  claim if succeeds and now > old @clearance.exposure { @clearance.is_cleared() }
+
+  room.check_fit_for_inspection()
+  @clearance.clear(room.id, now)
+}
+
 // These are the same goods as `earlier`, and no cleaner.
 pub spec fn Lot.follows_from(self, earlier: Lot) -> Bool {
   @id == earlier.id

@@ -12,6 +12,8 @@ pub table Refusal  | message: Literal {
   lot_packed       | "the lot is in a container, and has to be unpacked first"
   lot_loose        | "the lot isn't in a container"
   lot_too_small    | "a split has to leave something in the lot"
+  not_a_clean_room | "things can only be cleared in a clean room"
+  room_infested    | "the room has had no clear check since a pest was found in it"
 }
 
 pub fn Refusal.error(self) -> error.Error { error.conflict("{@message}", code: "{self}") }

@@ -2,6 +2,7 @@ import json { Json }
 import sql { Row }
 import ../access { RoomId }
 import ../journal { EventId }
+import ./refusal { Refusal }
 
 pub type RoomKind = clean | store
 pub RoomKind is Json
@@ -18,3 +19,8 @@ pub data Room {
 
 pub Room is Json
 pub Room is Row
+
+pub fn Room.check_fit_for_inspection(self) {
+  if @kind != :clean { fail Refusal.not_a_clean_room.error() }
+  if @is_infested { fail Refusal.room_infested.error() }
+}

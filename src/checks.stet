@@ -1,0 +1,91 @@
+// The routes by which inspectors record checks of rooms, loose lots and containers.
+import json { Json }
+import server/db { Tx }
+import server/http { Created }
+import server/verbs { Verbs }
+import ./access { ContainerId, Inspector, LotId, RoomId }
+import ./containers
+import ./inputs { Note }
+import ./journal { Action, Entry, EventId, Recorded, Turn }
+import ./lots
+import ./stock
+import ./tracing { Exposed }
+
+pub fn add_routes(edit router: http.Router<Text>) {
+  router.change("POST /rooms/:id/checks", check_room)
+  router.change("POST /lots/:id/checks", check_lot)
+  router.change("POST /containers/:id/checks", check_container)
+}
+
+table Finding | action: Action {
+  clear       | :found_clear
+  pest        | :found_pest
+}
+
+data Report is Json { result: Finding, note: Note? = none }
+data Checked is Json { event: EventId, exposed: Exposed }
+
+fn finish(
+  turn: Turn,
+  take entry: Entry,
+  report: Report,
+  exposed: Exposed = Exposed {},
+) -> Recorded<Created<Checked>> {
+  turn.finish(Entry { ..entry, note: report.note }, Created(Checked { event: turn.now, exposed }))
+}
+
+fn check_room(
+  inspector: Inspector,
+  edit tx: Tx,
+  id: RoomId,
+  report: Report,
+) -> Recorded<Created<Checked>> {
+  turn = journal.take_turn(edit tx, inspector.caller)
+  entry = Entry { action: report.result.action, room_id: id }
+  if report.result == :pest {
+    return finish(turn, entry, report, tracing.pest_in_room(edit tx, turn, id))
+  }
+
+  tracing.room_is_clear(edit tx, turn, id)
+  finish(turn, entry, report)
+}
+
+fn check_lot(
+  inspector: Inspector,
+  edit tx: Tx,
+  id: LotId,
+  report: Report,
+) -> Recorded<Created<Checked>> {
+  turn = journal.take_turn(edit tx, inspector.caller)
+  before = stock.find_lot(edit tx, id)
+  entry = lots.entry(report.result.action, before)
+  room = stock.find_room(edit tx, before.check_loose())
+  if report.result == :pest {
+    return finish(turn, entry, report, tracing.pest_in_room(edit tx, turn, room.id))
+  }
+
+  var lot = copy before
+  lot.pass_inspection(room, turn.now)
+  tx.save(access.lots(), before, lot)
+  finish(turn, entry, report)
+}
+
+fn check_container(
+  inspector: Inspector,
+  edit tx: Tx,
+  id: ContainerId,
+  report: Report,
+) -> Recorded<Created<Checked>> {
+  turn = journal.take_turn(edit tx, inspector.caller)
+  before = stock.find_load(edit tx, id)
+  entry = containers.entry(report.result.action, before)
+  room = stock.find_room(edit tx, before.container.current_room())
+  if report.result == :pest {
+    return finish(turn, entry, report, tracing.pest_in_room(edit tx, turn, room.id))
+  }
+
+  var load = copy before
+  load.pass_inspection(room, turn.now)
+  stock.save_load(edit tx, before, load)
+  finish(turn, entry, report)
+}

@@ -1,0 +1,64 @@
+import keys { KeyChecks }
+import server/scenarios
+import ./scene { add_bucket, add_person, clear, refusal, warden, with_depot }
+
+with scenarios
+with Keys, KeyChecks = scene.test_keys()
+
+test "goods are cleared only by an inspector, in a clean room, with the lid off" {
+  with_depot(depot => {
+    (lot, bucket) = (depot.receive(5, depot.shed), add_bucket("B1", depot.shed))
+    for thing in [lot, bucket] {
+      expect refusal("{thing.path}/checks", clear) == "not_a_clean_room"
+    }
+
+    lot.pack(bucket)
+    bucket.seal()
+    bucket.move(depot.lab)
+    expect refusal("{lot.path}/checks", clear) == "lot_packed"
+    expect refusal("{bucket.path}/checks", clear) == "container_sealed"
+    bucket.open()
+    expect add_person("pat", "packer").post("{bucket.path}/checks", clear).status() == 403
+    expect add_person("ines", "inspector").post("{bucket.path}/checks", clear).status() == 201
+    expect lot.status() == "cleared" and bucket.status() == "cleared"
+  })
+}
+
+test "opening a bucket cancels its clearance, except in a clean room" {
+  with_depot(depot => {
+    (bucket, lot) = depot.cleared_bucket("B1")
+    bucket.open()
+    bucket.seal()
+    bucket.move(depot.shed)
+    expect bucket.status() == "cleared" and lot.status() == "cleared"
+    bucket.open()
+    bucket.seal()
+    bucket.move(depot.lab)
+    expect bucket.status() == "outside_clean_room" and lot.status() == "outside_clean_room"
+  })
+}
+
+test "taking unchecked goods out again doesn't bring a clearance back" {
+  with_depot(depot => {
+    (bucket, lot) = depot.cleared_bucket("B1")
+    unchecked = depot.receive(1, depot.lab)
+    bucket.open()
+    unchecked.pack(bucket)
+    unchecked.unpack()
+    for thing in [bucket, lot] { expect thing.status() == "packed_with_uncleared" }
+  })
+}
+
+test "a pest in the goods closes the clean room until its next clear check" {
+  with_depot(depot => {
+    (bucket, _) = depot.cleared_bucket("B1")
+    lot = depot.receive(1, depot.lab)
+    scene.act("{lot.path}/checks", `{"result":"pest","note":"Ants"}`)
+    expect warden().get("/events?lot_id={lot.id}").text_at("items.1.note") == "Ants"
+    expect bucket.status() == "pest" and refusal("{lot.path}/checks", clear) == "room_infested"
+    scene.clear_room(depot.lab)
+    expect lot.status() == "pest"
+    lot.pass()
+    expect lot.status() == "cleared"
+  })
+}
