@@ -103,3 +103,25 @@ pub Containers is row_ids.Table {
 }
 
 pub fn containers() -> sql.Writable<Containers, sql.Everyone> { Containers.rows() }
+
+pub type Islands {}
+Islands is tables.Shared { name = "island" }
+pub type IslandId = Id<Islands>
+
+pub Islands is row_ids.Table {
+  Key = Int
+  fn column() -> row_ids.Column { Islands.whole().ids_in("id") }
+}
+
+pub fn islands() -> sql.Writable<Islands, sql.Everyone> { Islands.rows() }
+
+pub type Sailings {}
+Sailings is tables.Shared { name = "sailing" }
+pub type SailingId = Id<Sailings>
+
+pub Sailings is row_ids.Table {
+  Key = Int
+  fn column() -> row_ids.Column { Sailings.whole().ids_in("id") }
+}
+
+pub fn sailings() -> sql.Writable<Sailings, sql.Everyone> { Sailings.rows() }

@@ -121,5 +121,21 @@ pub Migrations is db.Schema {
         create index container_by_trail on container using gin (trail)
         """,
     ),
+    db.step(
+      "create_sailing",
+      """
+        create table island (id bigserial primary key, name text not null unique);
+        create table sailing (
+          id bigserial primary key,
+          island_id bigint not null references island,
+          departs_at timestamptz not null,
+          has_departed boolean not null default false);
+        create index sailing_by_time on sailing (departs_at, id);
+        alter table event
+          add island_id bigint references island,
+          add sailing_id bigint references sailing;
+        create index event_by_sailing on event (sailing_id, id)
+        """,
+    ),
   ]
 }

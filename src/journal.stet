@@ -7,7 +7,7 @@ import server/db { Page, Tx }
 import server/http { SignedIn }
 import server/row
 import server/verbs { Verbs }
-import ./access { ContainerId, ItemId, LotId, RoomId }
+import ./access { ContainerId, IslandId, ItemId, LotId, RoomId, SailingId }
 import ./inputs { Paging }
 
 pub fn add_routes(edit router: http.Router<Text>) { router.read("GET /events", list_events) }
@@ -30,6 +30,9 @@ pub type Action =
   | discard
   | found_clear
   | found_pest
+  | add_island
+  | add_sailing
+  | reschedule
 
 Action is Row
 
@@ -42,6 +45,8 @@ pub data Entry {
   lot_id: LotId? = none,
   new_lot_id: LotId? = none,
   container_id: ContainerId? = none,
+  island_id: IslandId? = none,
+  sailing_id: SailingId? = none,
   quantity: Int? = none,
   note: Text? = none,
 }
@@ -89,6 +94,7 @@ data Filter is http.Query {
   room_id: RoomId? = none,
   lot_id: LotId? = none,
   container_id: ContainerId? = none,
+  sailing_id: SailingId? = none,
 }
 
 fn list_events(_: SignedIn<Text>, filter: Filter, paging: Paging) -> Page<EventView> {
@@ -99,6 +105,7 @@ fn list_events(_: SignedIn<Text>, filter: Filter, paging: Paging) -> Page<EventV
   }
 
   if filter.container_id is some(id) { rows = rows.where("container_id = {id}") }
+  if filter.sailing_id is some(id) { rows = rows.where("sailing_id = {id}") }
   page = db.page<StoredEvent>(rows, "id", paging.page())
   Page { items: page.items.map(stored => stored.view()), next: page.next }
 }

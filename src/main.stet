@@ -17,6 +17,7 @@ import ./items
 import ./lots
 import ./containers
 import ./checks
+import ./sailings
 
 fn add_routes(edit router: http.Router<Text>) {
   accounts.add_routes(edit router)
@@ -26,6 +27,7 @@ fn add_routes(edit router: http.Router<Text>) {
   lots.add_routes(edit router)
   containers.add_routes(edit router)
   checks.add_routes(edit router)
+  sailings.add_routes(edit router)
   router.health("/healthz", () => true)
 }
 

@@ -118,3 +118,11 @@ pub fn Depot.cleared_bucket(self, label: Str) -> (Thing, Thing) {
   bucket.seal()
   (bucket, lot)
 }
+
+pub fn add_island(name: Str) -> Int { create("/islands", json.object().put("name", name).finish()) }
+
+// The day is in March 2027, and a scene begins on the first.
+pub fn add_sailing(island: Int, day: Int) -> Int {
+  departs_at = "2027-03-{day.zero_pad(2)}T08:00:00Z"
+  create("/sailings", json.object().put("island_id", island).put("departs_at", departs_at).finish())
+}

@@ -14,6 +14,7 @@ pub table Refusal  | message: Literal {
   lot_too_small    | "a split has to leave something in the lot"
   not_a_clean_room | "things can only be cleared in a clean room"
   room_infested    | "the room has had no clear check since a pest was found in it"
+  sailing_departed | "the sailing has departed"
 }
 
 pub fn Refusal.error(self) -> error.Error { error.conflict("{@message}", code: "{self}") }
