@@ -125,3 +125,8 @@ pub Sailings is row_ids.Table {
 }
 
 pub fn sailings() -> sql.Writable<Sailings, sql.Everyone> { Sailings.rows() }
+
+pub type OrderLines {}
+OrderLines is tables.Shared { name = "order_line" }
+
+pub fn order_lines() -> sql.Writable<OrderLines, sql.Everyone> { OrderLines.rows() }

@@ -79,7 +79,7 @@ fn check_container(
   turn = journal.take_turn(edit tx, inspector.caller)
   before = stock.find_load(edit tx, id)
   entry = containers.entry(report.result.action, before)
-  room = stock.find_room(edit tx, before.container.current_room())
+  room = stock.find_room(edit tx, before.container.check_ashore())
   if report.result == :pest {
     return finish(turn, entry, report, tracing.pest_in_room(edit tx, turn, room.id))
   }

@@ -97,7 +97,7 @@ fn open(packer: Packer, edit tx: Tx, id: ContainerId) -> Recorded<ContainerView>
   turn = journal.take_turn(edit tx, packer.caller)
   before = stock.find_load(edit tx, id)
   var load = copy before
-  load.open(stock.find_room(edit tx, load.container.current_room()), turn.now)
+  load.open(stock.find_room(edit tx, load.container.check_ashore()), turn.now)
   stock.save_load(edit tx, before, load)
   turn.finish(entry(:open, load), views.of_load(load))
 }

@@ -137,5 +137,18 @@ pub Migrations is db.Schema {
         create index event_by_sailing on event (sailing_id, id)
         """,
     ),
+    db.step(
+      "create_order_line",
+      """
+        create table order_line (
+          sailing_id bigint not null references sailing,
+          item_id bigint not null references item,
+          quantity bigint not null check (quantity > 0),
+          is_essential boolean not null,
+          primary key (sailing_id, item_id));
+        alter table lot add sailing_id bigint references sailing;
+        create index lot_by_sailing on lot (sailing_id, id)
+        """,
+    ),
   ]
 }

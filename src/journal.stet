@@ -33,6 +33,8 @@ pub type Action =
   | add_island
   | add_sailing
   | reschedule
+  | order
+  | allocate
 
 Action is Row
 

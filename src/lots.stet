@@ -3,7 +3,7 @@ import json { Json }
 import server/db { Page, Tx }
 import server/http { Created, SignedIn }
 import server/verbs { Verbs }
-import ./access { ContainerId, ItemId, LotId, Packer, RoomId }
+import ./access { ContainerId, ItemId, LotId, Packer, RoomId, SailingId }
 import ./inputs { Note, Paging, Quantity, ToRoom }
 import ./items
 import ./journal { Action, Entry, Recorded }
@@ -28,6 +28,7 @@ pub fn add_routes(edit router: http.Router<Text>) {
 data Filter is http.Query {
   item_id: ItemId? = none,
   room_id: RoomId? = none,
+  sailing_id: SailingId? = none,
   is_cleared: Bool? = none,
 }
 
@@ -35,6 +36,7 @@ fn list_lots(_: SignedIn<Text>, filter: Filter, paging: Paging) -> Page<LotView>
   var rows = access.lots()
   if filter.item_id is some(id) { rows = rows.where("item_id = {id}") }
   if filter.room_id is some(id) { rows = rows.where("room_id = {id}") }
+  if filter.sailing_id is some(id) { rows = rows.where("sailing_id = {id}") }
   if filter.is_cleared is some(wanted) { rows = rows.where("is_cleared = {wanted}") }
   page = db.page<Lot>(rows, "id", paging.page())
   Page { items: page.items.map(views.of_lot), next: page.next }

@@ -18,6 +18,7 @@ import ./lots
 import ./containers
 import ./checks
 import ./sailings
+import ./orders
 
 fn add_routes(edit router: http.Router<Text>) {
   accounts.add_routes(edit router)
@@ -28,6 +29,7 @@ fn add_routes(edit router: http.Router<Text>) {
   containers.add_routes(edit router)
   checks.add_routes(edit router)
   sailings.add_routes(edit router)
+  orders.add_routes(edit router)
   router.health("/healthz", () => true)
 }
 

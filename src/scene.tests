@@ -126,3 +126,17 @@ pub fn add_sailing(island: Int, day: Int) -> Int {
   departs_at = "2027-03-{day.zero_pad(2)}T08:00:00Z"
   create("/sailings", json.object().put("island_id", island).put("departs_at", departs_at).finish())
 }
+
+pub fn Thing.allocate(self, sailing: Int) { act("{@path}/allocate", just("sailing_id", sailing)) }
+
+pub fn order(sailing: Int, item: Int, quantity: Int, is_essential: Bool = false) {
+  body = json.object().put("quantity", quantity).put("is_essential", is_essential).finish()
+  expect warden().put("/sailings/{sailing}/order/{item}", body).status() == 204
+}
+
+// The numbers on the first line of a sailing's order.
+pub fn tally_of(sailing: Int) -> List<Int> {
+  shown = warden().get("/sailings/{sailing}/order")
+  fields = ["requested", "cleared", "awaiting_inspection", "missing", "surplus"]
+  fields.map(field => shown.int_at("lines.0.{field}"))
+}

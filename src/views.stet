@@ -1,6 +1,6 @@
 // How stock is shown in replies.
 import json { Json }
-import ./access { ContainerId, ItemId, LotId, RoomId }
+import ./access { ContainerId, ItemId, LotId, RoomId, SailingId }
 import ./journal { EventId }
 import ./rules/clearance { Cause, Clearance }
 import ./rules/container { State }
@@ -31,6 +31,7 @@ pub data LotView {
   quantity: Int,
   room_id: RoomId?,
   container_id: ContainerId?,
+  sailing_id: SailingId?,
   clearance: ClearanceView,
 }
 
@@ -43,6 +44,7 @@ pub fn of_lot(lot: Lot) -> LotView {
     quantity: lot.quantity,
     room_id: lot.room_id,
     container_id: lot.container_id,
+    sailing_id: lot.sailing_id,
     clearance: of_clearance(lot.clearance),
   }
 }

@@ -25,7 +25,10 @@ pub fn Container.check_state(self, wanted: State) {
   if @state != wanted { fail refusal_for(@state).error() }
 }
 
-pub fn Container.current_room(self) -> RoomId { @room_id else fail refusal_for(@state).error() }
+// Returns the room that it's in.
+pub fn Container.check_ashore(self) -> ignorable RoomId {
+  @room_id else fail refusal_for(@state).error()
+}
 
 table refusal_for(state: State) -> Refusal {
   :open   => :container_open

@@ -44,7 +44,7 @@ pub fn Load.move(edit self, to: Room, now: EventId) {
   claim if succeeds and not is_harmless(to, @container.state == :sealed) { @has_nothing_cleared() }
   claim if is_harmless(to, @container.state == :sealed) { @is_cleared() == (old self).is_cleared() }
 
-  _ = @container.current_room()
+  @container.check_ashore()
   @container.room_id = to.id
   @visit(to, is_sealed: @container.state == :sealed, now)
 }

@@ -1,5 +1,5 @@
 import sql { Row }
-import ../access { ContainerId, ItemId, LotId, RoomId }
+import ../access { ContainerId, ItemId, LotId, RoomId, SailingId }
 import ../inputs { Quantity }
 import ../journal { EventId }
 import ./clearance { Clearance, is_harmless }
@@ -14,6 +14,7 @@ pub data Lot {
   quantity: Quantity,
   room_id: RoomId?,  // It's either loose in a room, or packed in a container.
   container_id: ContainerId? = none,
+  sailing_id: SailingId? = none,  // The one whose order it counts toward.
   clearance: Clearance,
 }
 
