@@ -43,7 +43,8 @@ fn show_container(_: SignedIn<Text>, edit tx: Tx, id: ContainerId) -> ContainerV
 }
 
 pub fn entry(action: Action, load: Load) -> Entry {
-  Entry { action, container_id: load.container.id, room_id: load.container.room_id }
+  Container { id, room_id, sailing_id, .. } = load.container
+  Entry { action, container_id: id, room_id, sailing_id }
 }
 
 data NewContainer is Json { label: Name, room_id: RoomId }

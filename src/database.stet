@@ -150,5 +150,14 @@ pub Migrations is db.Schema {
         create index lot_by_sailing on lot (sailing_id, id)
         """,
     ),
+    db.step(
+      "board_containers",
+      """
+        alter table container
+          add sailing_id bigint references sailing,
+          add constraint container_has_one_place check (num_nonnulls(room_id, sailing_id) = 1);
+        create index container_by_sailing on container (sailing_id, id)
+        """,
+    ),
   ]
 }

@@ -35,6 +35,9 @@ pub type Action =
   | reschedule
   | order
   | allocate
+  | board
+  | unload
+  | depart
 
 Action is Row
 

@@ -19,6 +19,7 @@ import ./containers
 import ./checks
 import ./sailings
 import ./orders
+import ./boarding
 
 fn add_routes(edit router: http.Router<Text>) {
   accounts.add_routes(edit router)
@@ -30,6 +31,7 @@ fn add_routes(edit router: http.Router<Text>) {
   checks.add_routes(edit router)
   sailings.add_routes(edit router)
   orders.add_routes(edit router)
+  boarding.add_routes(edit router)
   router.health("/healthz", () => true)
 }
 

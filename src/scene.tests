@@ -140,3 +140,12 @@ pub fn tally_of(sailing: Int) -> List<Int> {
   fields = ["requested", "cleared", "awaiting_inspection", "missing", "surplus"]
   fields.map(field => shown.int_at("lines.0.{field}"))
 }
+
+// A cleared bucket that has gone to the boat by way of that store.
+pub fn Depot.boarded_bucket(self, label: Str, store: Int, sailing: Int) -> Thing {
+  (bucket, lot) = @cleared_bucket(label)
+  lot.allocate(sailing)
+  bucket.move(store)
+  act("{bucket.path}/board", just("sailing_id", sailing))
+  bucket
+}

@@ -54,6 +54,7 @@ pub data ContainerView {
   label: Text,
   state: State,
   room_id: RoomId?,
+  sailing_id: SailingId?,
   clearance: ClearanceView,
   lots: List<LotView>,
 }
@@ -67,6 +68,7 @@ pub fn of_load(load: Load) -> ContainerView {
     label: container.label,
     state: container.state,
     room_id: container.room_id,
+    sailing_id: container.sailing_id,
     clearance: of_clearance(container.clearance),
     lots: load.lots.map(of_lot),
   }

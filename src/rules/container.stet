@@ -1,6 +1,6 @@
 import json { Json }
 import sql { Row }
-import ../access { ContainerId, RoomId }
+import ../access { ContainerId, RoomId, SailingId }
 import ./clearance { Clearance }
 import ./refusal { Refusal }
 
@@ -8,12 +8,13 @@ pub type State = open | sealed | aboard | sailed
 pub State is Json
 pub State is Row
 
-// A bucket, a barrel or a crate. Once it has boarded, it's in no room.
+// A bucket, a barrel or a crate. Once it has boarded, it has a sailing in place of a room.
 pub data Container {
   id: ContainerId,
   label: Text,
   state: State,
   room_id: RoomId?,
+  sailing_id: SailingId? = none,
   clearance: Clearance,
 }
 

@@ -1,5 +1,5 @@
 // What handling does to a container and the goods in it.
-import ../access { RoomId }
+import ../access { RoomId, SailingId }
 import ../journal { EventId }
 import ./clearance { is_harmless }
 import ./container { Container }
@@ -107,6 +107,44 @@ fn Load.clear(edit self, room_id: RoomId?, now: EventId) {
   for edit lot in @lots { lot.clearance.clear(room_id, now) }
 }
 
+// Why this may not go on that sailing, if there's a reason.
+pub fn Load.obstacle(self, sailing: SailingId) -> Refusal? {
+  claim (result is none) == (@container.state != :open and @is_fit_for(sailing))
+
+  if not @is_cleared() { return :not_cleared }
+  if @container.state == :open { return :container_open }
+  if @lots.any(lot => lot.sailing_id != sailing) { return :not_allocated }
+  none
+}
+
+pub fn Load.board(edit self, sailing: SailingId) {
+  claim @follows_from(old self)
+  claim succeeds == (old @container.state == :sealed and (old self).is_fit_for(sailing))
+  claim if succeeds {
+    @container.state == :aboard and @container.sailing_id == sailing
+  } else {
+    identical(self, old self)
+  }
+
+  if @obstacle(sailing) is some(reason) { fail reason.error() }
+  @container.check_state(:sealed)
+  @container.state = :aboard
+  @container.room_id = none
+  @container.sailing_id = sailing
+}
+
+pub fn Load.unload(edit self, to: Room, now: EventId) {
+  claim @follows_from(old self)
+  claim succeeds == (old @container.state == :aboard)
+  claim if succeeds { @has_visited(to) }
+
+  @container.check_state(:aboard)
+  @container.state = :sealed
+  @container.room_id = to.id
+  @container.sailing_id = none
+  @visit(to, is_sealed: true, now)
+}
+
 // ## Terms for claims
 
 // This holds the same goods as `earlier`, and nothing is any cleaner.
@@ -122,4 +160,10 @@ spec fn Load.has_nothing_cleared(self) -> Bool {
 
 spec fn Load.has_visited(self, room: Room) -> Bool {
   @container.clearance.has_visited(room) and every lot in @lots { lot.clearance.has_visited(room) }
+}
+
+spec fn Load.is_fit_for(self, sailing: SailingId) -> Bool {
+  @container.clearance.was_cleared_after_exposure() and every lot in @lots {
+    lot.clearance.was_cleared_after_exposure() and lot.sailing_id == sailing
+  }
 }

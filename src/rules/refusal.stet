@@ -1,5 +1,6 @@
 // The reasons for which a change is refused. A case's name is its code in the API.
 import error
+import json { Json }
 
 pub table Refusal  | message: Literal {
   name_taken       | "that name is taken"
@@ -15,6 +16,11 @@ pub table Refusal  | message: Literal {
   not_a_clean_room | "things can only be cleared in a clean room"
   room_infested    | "the room has had no clear check since a pest was found in it"
   sailing_departed | "the sailing has departed"
+  not_cleared      | "the container, or something in it, hasn't been cleared since it was exposed"
+  not_allocated    | "the container holds goods that aren't allocated to this sailing"
+  uncleared_aboard | "a container on the boat has lost its clearance, and has to be unloaded"
 }
+
+pub Refusal is Json
 
 pub fn Refusal.error(self) -> error.Error { error.conflict("{@message}", code: "{self}") }

@@ -1,0 +1,86 @@
+// Loading the boat, and letting it go.
+import json { Json }
+import server/db { Page, Tx }
+import server/http { SignedIn }
+import server/verbs { Verbs }
+import ./access { ContainerId, Packer, RoomId, SailingId, Warden }
+import ./containers
+import ./inputs { Paging, ToRoom }
+import ./journal { Entry, Recorded }
+import ./rules/container { Container, State }
+import ./rules/load { Load }
+import ./rules/refusal { Refusal }
+import ./sailings { Sailing }
+import ./stock
+import ./views { ContainerView }
+
+pub fn add_routes(edit router: http.Router<Text>) {
+  router.query("GET /sailings/:id/containers", list_decisions)
+  router.change("POST /containers/:id/board", board)
+  router.change("POST /containers/:id/unload", unload)
+  router.change("POST /sailings/:id/depart", depart)
+}
+
+data Decision is Json {
+  id: ContainerId,
+  label: Text,
+  state: State,
+  room_id: RoomId?,
+  may_sail: Bool,
+  obstacle: Refusal?,
+}
+
+fn decide(load: Load, sailing: SailingId) -> Decision {
+  Container { id, label, state, room_id, .. } = load.container
+  obstacle = load.obstacle(sailing)
+  Decision { id, label, state, room_id, may_sail: obstacle is none, obstacle }
+}
+
+// The containers that are on this sailing, or hold goods for it.
+fn list_decisions(_: SignedIn<Text>, edit tx: Tx, id: SailingId, paging: Paging) -> Page<Decision> {
+  sailing = sailings.find(edit tx, id)
+  rows = access.containers().where_any([
+    "sailing_id = {id}",
+    "id in (select lot.container_id from {access.lots()} where lot.sailing_id = {id})",
+  ])
+
+  page = tx.page<Container>(rows, "id", paging.page())
+  loads = stock.with_lots(edit tx, page.items)
+  Page { items: loads.map(load => decide(load, sailing.id)), next: page.next }
+}
+
+data ToSailing is Json { sailing_id: SailingId }
+
+fn board(packer: Packer, edit tx: Tx, id: ContainerId, to: ToSailing) -> Recorded<ContainerView> {
+  turn = journal.take_turn(edit tx, packer.caller)
+  before = stock.find_load(edit tx, id)
+  var load = copy before
+  load.board(sailings.find_upcoming(edit tx, to.sailing_id).id)
+  stock.save_load(edit tx, before, load)
+  turn.finish(containers.entry(:board, load), views.of_load(load))
+}
+
+fn unload(packer: Packer, edit tx: Tx, id: ContainerId, to: ToRoom) -> Recorded<ContainerView> {
+  turn = journal.take_turn(edit tx, packer.caller)
+  before = stock.find_load(edit tx, id)
+  var load = copy before
+  load.unload(stock.find_room(edit tx, to.room_id), turn.now)
+  stock.save_load(edit tx, before, load)
+  entry = Entry { ..containers.entry(:unload, load), sailing_id: before.container.sailing_id }
+  turn.finish(entry, views.of_load(load))
+}
+
+// A pest that's found ashore can cancel the clearance of a container that has already boarded.
+fn depart(warden: Warden, edit tx: Tx, id: SailingId) -> Recorded<Sailing> {
+  turn = journal.take_turn(edit tx, warden.caller)
+  before = sailings.find_upcoming(edit tx, id)
+  aboard = access.containers().where("sailing_id = {id}")
+  if tx.one<Int>("select id from {aboard} where not is_cleared limit 1") is not none {
+    fail Refusal.uncleared_aboard.error()
+  }
+
+  tx.execute("update {aboard} set state = 'sailed' where state = 'aboard'")
+  sailing = Sailing { ..before, has_departed: true }
+  tx.save(access.sailings(), before, sailing)
+  turn.finish(Entry { action: :depart, sailing_id: id }, sailing)
+}
