@@ -1,5 +1,6 @@
 // The tables, and the rules that the database keeps for itself.
 import server/db
+import server/db_rules
 import server/idempotency_sql
 
 pub type Migrations {}
@@ -157,6 +158,36 @@ pub Migrations is db.Schema {
           add sailing_id bigint references sailing,
           add constraint container_has_one_place check (num_nonnulls(room_id, sailing_id) = 1);
         create index container_by_sailing on container (sailing_id, id)
+        """,
+    ),
+    // No route should be able to break these. They're a second line of defense.
+    db_rules.on_update(
+      "only_cleared_containers_sail",
+      "container",
+      """
+        new.state = old.state or new.state in ('open', 'sealed')
+          or (old.state <> 'open' and new.is_cleared
+            and not exists (select 1 from lot where container_id = new.id and not is_cleared))
+        """,
+    ),
+    db_rules.on_update(
+      "only_a_check_clears_a_container",
+      "container",
+      """
+        old.is_cleared or not new.is_cleared or exists (
+          select 1 from event
+          where id = new.inspection and id > old.exposure and action = 'found_clear'
+            and container_id = new.id)
+        """,
+    ),
+    db_rules.on_update(
+      "only_a_check_clears_a_lot",
+      "lot",
+      """
+        old.is_cleared or not new.is_cleared or exists (
+          select 1 from event
+          where id = new.inspection and id > old.exposure and action = 'found_clear'
+            and (lot_id = new.id or container_id = old.container_id))
         """,
     ),
   ]
