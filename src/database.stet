@@ -190,5 +190,13 @@ pub Migrations is db.Schema {
             and (lot_id = new.id or container_id = old.container_id))
         """,
     ),
+    db.step(
+      "index_reinspections",
+      """
+        create index lot_to_reinspect on lot (id) where cause = 'pest' and not is_cleared;
+        create index container_to_reinspect on container (id)
+          where cause = 'pest' and not is_cleared
+        """,
+    ),
   ]
 }

@@ -20,6 +20,7 @@ import ./checks
 import ./sailings
 import ./orders
 import ./boarding
+import ./reinspection
 
 fn add_routes(edit router: http.Router<Text>) {
   accounts.add_routes(edit router)
@@ -32,6 +33,7 @@ fn add_routes(edit router: http.Router<Text>) {
   sailings.add_routes(edit router)
   orders.add_routes(edit router)
   boarding.add_routes(edit router)
+  reinspection.add_routes(edit router)
   router.health("/healthz", () => true)
 }
 

@@ -149,3 +149,16 @@ pub fn Depot.boarded_bucket(self, label: Str, store: Int, sailing: Int) -> Thing
   act("{bucket.path}/board", just("sailing_id", sailing))
   bucket
 }
+
+// The path of everything on the reinspection list, in order.
+pub fn reinspections(page_size: Int = 2) -> List<Text> {
+  var paths = List<Text>(), after = ""
+  loop {
+    page = json.parse(warden().get("/reinspections?limit={page_size}&after={after}").body)
+    for job in page.at("items").items() {
+      paths.push("/{job.at("kind").text()}s/{job.at("id").int()}")
+    }
+
+    after = page.at("next").opt_text() else return paths
+  }
+}

@@ -1,0 +1,53 @@
+import keys { KeyChecks }
+import server/scenarios
+import ./scene { act, add_island, add_sailing, find_pest, order, reinspections, warden, with_depot }
+
+with scenarios
+with Keys, KeyChecks = scene.test_keys()
+
+test "the next sailing's essentials come first, and the list follows a change of plan" {
+  with_depot(depot => {
+    (later, next) = (add_sailing(add_island("Skua"), 20), add_sailing(add_island("Tern"), 10))
+    spare = depot.receive(1, depot.shed)
+    var paths = List<Text>()
+    for sailing in [later, next] {
+      for item in [depot.tea, depot.rice] {
+        order(sailing, item, 5, is_essential: item == depot.rice)
+        lot = depot.receive(5, depot.shed, item)
+        lot.allocate(sailing)
+        paths.push(lot.path)
+      }
+    }
+
+    expect reinspections().is_empty()
+    find_pest(depot.shed)
+    expect reinspections() == paths.reversed() + [spare.path]
+    listed = warden().get("/reinspections")
+    for i, priority in ["next_sailing_essential", "allocated", "allocated", "allocated", "spare"] {
+      expect listed.text_at("items.{i}.priority") == priority
+    }
+
+    // Two sailings at one time are both the next.
+    act("/sailings/{later}/reschedule", `{"departs_at":"2027-03-10T08:00:00Z"}`)
+    expect reinspections() == [paths[1], paths[3], paths[0], paths[2], spare.path]
+  })
+}
+
+test "a container is listed once, by its most urgent goods, which stay listed until inspected" {
+  with_depot(depot => {
+    sailing = add_sailing(add_island("Skua"), 10)
+    order(sailing, depot.rice, 5, is_essential: true)
+    (empty, mixed) = (scene.add_bucket("A", depot.shed), scene.add_bucket("B", depot.shed))
+    (tea, rice) = (depot.receive(1, depot.shed, depot.tea), depot.receive(5, depot.shed))
+    rice.allocate(sailing)
+    for lot in [tea, rice] { lot.pack(mixed) }
+    find_pest(depot.shed)
+    scene.clear_room(depot.shed)
+    expect reinspections() == [mixed.path, empty.path]
+
+    mixed.move(depot.lab)
+    rice.unpack()
+    mixed.pass()
+    expect reinspections() == [rice.path, empty.path]
+  })
+}
