@@ -76,3 +76,14 @@ test "a pest that's reported while the boat is loaded stops it, unless it has al
     expect has_sailed == (latest == ["found_pest", "depart", "board"]) and bucket.status() == "pest"
   })
 }
+
+test "a pest in one container on the boat exposes the rest of the cargo" {
+  with_depot(depot => {
+    sailing = add_sailing(add_island("Skua"), 10)
+    gnawed = depot.boarded_bucket("A", depot.shed, sailing)
+    other = depot.boarded_bucket("B", depot.barn, sailing)
+    act("{gnawed.path}/checks", scene.pest)
+    act("{gnawed.path}/unload", just("room_id", depot.shed))
+    expect other.status() == "pest" and refusal("/sailings/{sailing}/depart") == "uncleared_aboard"
+  })
+}

@@ -8,6 +8,7 @@ import ./containers
 import ./inputs { Note }
 import ./journal { Action, Entry, EventId, Recorded, Turn }
 import ./lots
+import ./rules/container { Container }
 import ./stock
 import ./tracing { Exposed }
 
@@ -79,13 +80,24 @@ fn check_container(
   turn = journal.take_turn(edit tx, inspector.caller)
   before = stock.find_load(edit tx, id)
   entry = containers.entry(report.result.action, before)
-  room = stock.find_room(edit tx, before.container.check_ashore())
   if report.result == :pest {
-    return finish(turn, entry, report, tracing.pest_in_room(edit tx, turn, room.id))
+    return finish(turn, entry, report, trace_pest(edit tx, turn, before.container))
   }
 
   var load = copy before
-  load.pass_inspection(room, turn.now)
+  if load.container.state == :sailed {
+    load.pass_island_inspection(turn.now)
+  } else {
+    load.pass_inspection(stock.find_room(edit tx, load.container.check_ashore()), turn.now)
+  }
+
   stock.save_load(edit tx, before, load)
   finish(turn, entry, report)
+}
+
+fn trace_pest(edit tx: Tx, turn: Turn, found_in: Container) -> Exposed {
+  match found_in.sailing_id {
+    some(sailing) => tracing.pest_in_cargo(edit tx, turn, sailing)
+    none => tracing.pest_in_room(edit tx, turn, found_in.check_ashore())
+  }
 }

@@ -51,3 +51,22 @@ test "a container is listed once, by its most urgent goods, which stay listed un
     expect reinspections() == [rice.path, empty.path]
   })
 }
+
+test "what has already sailed is listed until it's checked on the island" {
+  with_depot(depot => {
+    sailing = add_sailing(add_island("Skua"), 10)
+    exposed = depot.boarded_bucket("A", depot.shed, sailing)
+    beside_it = depot.boarded_bucket("B", depot.barn, sailing)
+    depot.cleared_bucket("Left behind").1.allocate(sailing)
+    act("/sailings/{sailing}/depart")
+    find_pest(depot.shed)
+    expect reinspections() == [exposed.path]
+    expect warden().get("/reinspections").text_at("items.0.priority") == "on_island"
+
+    found = act("{exposed.path}/checks", scene.pest)
+    expect found.json_at("exposed") == `{"lots":2,"containers":2}`
+    expect reinspections() == [exposed.path, beside_it.path]
+    for bucket in [exposed, beside_it] { bucket.pass() }
+    expect reinspections().is_empty()
+  })
+}

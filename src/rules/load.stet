@@ -102,6 +102,14 @@ pub fn Load.pass_inspection(edit self, room: Room, now: EventId) {
   @clear(room.id, now)
 }
 
+// This is how a container that sailed before its exposure came to light gets off the list.
+pub fn Load.pass_island_inspection(edit self, now: EventId) {
+  claim succeeds == (@container.state == :sailed)
+
+  @container.check_state(:sailed)
+  @clear(none, now)
+}
+
 fn Load.clear(edit self, room_id: RoomId?, now: EventId) {
   @container.clearance.clear(room_id, now)
   for edit lot in @lots { lot.clearance.clear(room_id, now) }
