@@ -1,0 +1,137 @@
+import json
+import keys { KeyChecks }
+import random
+import server/scenarios
+import ./model { Model, Place, Step }
+import ./scene { Depot, just, warden, with_depot }
+
+with scenarios
+with Keys, KeyChecks = scene.test_keys()
+
+// Long random days of work, on the service and on the model side by side.
+type Trial { depot: Depot, sailing: Int, model: Model = Model(), things: List<scene.Thing> = [] }
+
+const requested = 10
+const most_things = 9
+
+// The weights keep things moving through inspection, so that a pest has clearances to cancel.
+fn random_step(edit rng: random.Rng, things: [model.Thing]) -> Step {
+  (any, bucket, lot) = (rng.below(things.size), rng.below(3), 3 + rng.below(things.size - 3))
+  places: [Place; 5] = [:lab, :lab, :lab, :shed, :barn]
+  (place, room) = (places[rng.below(5)], places[2 + rng.below(3)])
+  match rng.below(100) {
+    0..=21 => :move(any, place)
+    22..=33 => :seal(bucket)
+    34..=45 => :open(bucket)
+    46..=60 => :pack(lot, bucket)
+    61..=68 => :unpack(lot)
+    69 if things.size < most_things => :split(lot)
+    69..=84 => :inspect(any)
+    85..=88 => :board(bucket)
+    89..=93 => :unload(bucket, place)
+    94..=97 => :find_clear(room)
+    else => :find_pest(room)
+  }
+}
+
+fn Trial.room(self, place: Place) -> Int {
+  match place {
+    :lab => @depot.lab
+    :shed => @depot.shed
+    :barn => @depot.barn
+    :boat => panic("no step names the boat as a room")
+  }
+}
+
+fn Trial.request(self, step: Step) -> (Text, Text) {
+  match step {
+    :receive(place) => {
+      body = json.object().put("item_id", @depot.rice).put("quantity", model.lot_size)
+      ("/lots", body.put("room_id", @room(place)).finish())
+    }
+    :add_bucket(place) => {
+      body = json.object().put("label", "B{@things.size}")
+      ("/containers", body.put("room_id", @room(place)).finish())
+    }
+    :move(i, place) => ("{@things[i].path}/move", just("room_id", @room(place)))
+    :seal(i) => ("{@things[i].path}/seal", "")
+    :open(i) => ("{@things[i].path}/open", "")
+    :pack(i, bucket) => ("{@things[i].path}/pack", just("container_id", @things[bucket].id))
+    :unpack(i) => ("{@things[i].path}/unpack", "")
+    :split(i) => ("{@things[i].path}/split", just("quantity", 1))
+    :inspect(i) => ("{@things[i].path}/checks", scene.clear)
+    :board(i) => ("{@things[i].path}/board", just("sailing_id", @sailing))
+    :unload(i, place) => ("{@things[i].path}/unload", just("room_id", @room(place)))
+    :find_clear(place) => ("/rooms/{@room(place)}/checks", scene.clear)
+    :find_pest(place) => ("/rooms/{@room(place)}/checks", scene.pest)
+  }
+}
+
+fn Trial.attempt(edit self, step: Step) {
+  (path, body) = @request(step)
+  reply = warden().post(path, body)
+  if not @model.allows(step) {
+    expect reply.status() == 409
+    return
+  }
+
+  expect reply.status() is 200 | 201
+  @model.apply(step)
+  if @model.things.get(@things.size) is some(added) {
+    id = reply.int_at("id")
+    thing = scene.Thing {
+      id,
+      path: if added.is_bucket { "/containers/{id}" } else { "/lots/{id}" },
+    }
+
+    if step is :receive(_) { thing.allocate(@sailing) }
+    @things.push(thing)
+  }
+
+  @compare()
+}
+
+// The paths of all that the service calls cleared.
+fn cleared_paths() -> Set<Text> {
+  var paths = Set<Text>()
+  for list in ["/lots", "/containers"] {
+    page = json.parse(warden().get(list).body)
+    for item in page.at("items").items() {
+      if item.at("clearance").at("is_cleared").bool() { paths.add("{list}/{item.at("id").int()}") }
+    }
+  }
+
+  paths
+}
+
+fn Trial.compare(self) {
+  var cleared = Set<Text>(), listed = Set<Text>(), cleared_quantity = 0
+  for i, status in @model.statuses() {
+    if status == :pest and @model.things[i].inside is none { listed.add(@things[i].path) }
+    if status == :cleared {
+      cleared.add(@things[i].path)
+      cleared_quantity += @model.things[i].quantity
+    }
+  }
+
+  expect cleared_paths() == cleared
+  expect Set.of(scene.reinspections(page_size: 100)) == listed
+
+  total = @model.things.sum(thing => thing.quantity)
+  (ready, held) = (min(cleared_quantity, requested), min(total, requested))
+  expect scene.tally_of(@sailing)
+    == [requested, ready, held - ready, requested - held, total - held]
+}
+
+test "the service agrees with a model that replays the whole history" {
+  set_time_limit(5m)
+  seed = each(1..=8)
+  with_depot(depot => {
+    var rng = random.new(seed)
+    var trial = Trial { depot, sailing: scene.add_sailing(scene.add_island("Skua"), 10) }
+    scene.order(trial.sailing, depot.rice, requested)
+    for _ in 0..3 { trial.attempt(:add_bucket(:lab)) }
+    for _ in 0..3 { trial.attempt(:receive(:lab)) }
+    for _ in 0..400 { trial.attempt(random_step(edit rng, trial.model.things)) }
+  })
+}
