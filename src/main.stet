@@ -10,17 +10,17 @@ import server/db { Db, Tx }
 import server/http
 import ./access
 import ./accounts
-import ./database
-import ./rooms
-import ./journal
-import ./items
-import ./lots
-import ./containers
-import ./checks
-import ./sailings
-import ./orders
 import ./boarding
+import ./checks
+import ./containers
+import ./database
+import ./items
+import ./journal
+import ./lots
+import ./orders
 import ./reinspection
+import ./rooms
+import ./sailings
 
 fn add_routes(edit router: http.Router<Text>) {
   accounts.add_routes(edit router)

@@ -1,3 +1,5 @@
+import server/access_test { Customer }
+import server/request_search
 import server/scenarios { anonymous }
 import ./scene { act, add_person, with_server }
 
@@ -12,4 +14,48 @@ test "only wardens hand out tokens, and a new token ends the last one" {
     act("/accounts/2/token")
     expect ann.post("/accounts/2/token", "").status() == 401
   })
+}
+
+// Uses every route once, so that the two tests below have requests to start from.
+fn set_up_team(name: Str) -> Customer {
+  (inspector, packer) = (add_person("{name} i", "inspector"), add_person("{name} p", "packer"))
+  (lab, shed) = (scene.add_room("{name} lab", "clean"), scene.add_room("{name} shed", "store"))
+  rice = scene.add_item("{name} rice")
+  depot = scene.Depot { lab, shed, barn: shed, rice, tea: rice }
+  sailing = scene.add_sailing(scene.add_island(name), 10)
+  scene.order(sailing, rice, 5)
+
+  loose = depot.receive(5, shed)
+  scene.find_pest(shed)
+  scene.clear_room(shed)
+  spare = scene.add_bucket("{name} spare", shed)
+  loose.pack(spare)
+  loose.unpack()
+  loose.split(1).pack(spare)
+  depot.cleared_bucket("{name} reopened").0.open()
+  _ = depot.boarded_bucket("{name} aboard", shed, sailing)
+  act(
+    "{depot.boarded_bucket("{name} unloaded", shed, sailing).path}/unload",
+    scene.just("room_id", shed),
+  )
+
+  planning = "POST PUT DELETE /accounts/* /rooms /items /islands /sailings/*"
+  Customer {
+    people: [add_person("{name} w", "warden"), inspector, packer],
+    refused: [
+      (inspector, planning),
+      (packer, planning),
+      (packer, "POST /rooms/:id/checks /lots/:id/checks /containers/:id/checks"),
+    ],
+  }
+}
+
+test "each role is kept to its own routes" {
+  set_time_limit(10m)
+  access_test.run(with_server, set_up_team, [:shared("/*")])
+}
+
+test "no request breaks a rule or gets a 500" (seed: request_search.Seed) {
+  set_time_limit(10m)
+  request_search.run(with_server, seed, set_up_team)
 }

@@ -69,3 +69,16 @@ test "a bucket that's carried in as the pest is reported is exposed, whichever c
     expect bucket.status() == "pest" and lot.status() == "pest"
   })
 }
+
+test "whatever fails, a pest report takes effect wholly or not at all" {
+  set_time_limit(5m)
+  with_depot(depot => {
+    (bucket, lot) = depot.cleared_bucket("A")
+    reply = simulate(() => scene.warden().post("/rooms/{depot.lab}/checks", scene.pest))
+    is_infested = scene.warden().get("/rooms").json_at("items.0.is_infested") == "true"
+    if reply.end is :status(201) { expect is_infested }
+    for thing in [bucket, lot] {
+      expect thing.status() == if is_infested { "pest" } else { "cleared" }
+    }
+  })
+}
