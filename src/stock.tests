@@ -29,7 +29,7 @@ fn random_step(edit rng: random.Rng, things: [model.Thing]) -> Step {
     69..=84 => :inspect(any)
     85..=88 => :board(bucket)
     89..=93 => :unload(bucket, place)
-    94..=97 => :find_clear(room)
+    94..=96 => :find_clear(room)
     else => :find_pest(room)
   }
 }
@@ -132,6 +132,12 @@ test "the service agrees with a model that replays the whole history" {
     scene.order(trial.sailing, depot.rice, requested)
     for _ in 0..3 { trial.attempt(:add_bucket(:lab)) }
     for _ in 0..3 { trial.attempt(:receive(:lab)) }
-    for _ in 0..400 { trial.attempt(random_step(edit rng, trial.model.things)) }
+    for _ in 0..1000 {
+      step = random_step(edit rng, trial.model.things)
+      if trial.model.allows(step) or rng.below(4) == 0 { trial.attempt(step) }
+
+      // Hindsight only matters in a room that isn't yet known to be infested.
+      if step is :find_pest(room) and rng.below(4) > 0 { trial.attempt(:find_clear(room)) }
+    }
   })
 }
