@@ -2,7 +2,7 @@ import json
 import keys { KeyChecks }
 import random
 import server/scenarios
-import ./model { Model, Place, Step }
+import ./model { Model, Place, Status, Step }
 import ./scene { Depot, just, warden, with_depot }
 
 with scenarios
@@ -28,8 +28,8 @@ fn random_step(edit rng: random.Rng, things: [model.Thing]) -> Step {
     69 if things.size < most_things => :split(lot)
     69..=84 => :inspect(any)
     85..=88 => :board(bucket)
-    89..=93 => :unload(bucket, place)
-    94..=96 => :find_clear(room)
+    89..=92 => :unload(bucket, place)
+    93..=94 => :find_clear(room)
     else => :find_pest(room)
   }
 }
@@ -91,30 +91,47 @@ fn Trial.attempt(edit self, step: Step) {
   @compare()
 }
 
-// The paths of all that the service calls cleared.
-fn cleared_paths() -> Set<Text> {
-  var paths = Set<Text>()
+// Chance alone seldom brings together what these steps need.
+fn Trial.prepare(edit self, step: Step) {
+  if step is :inspect(i) { @attempt(:move(i, :lab)) }
+  if step is :board(i) { @attempt(:seal(i)) }
+  if step is :pack(lot, bucket) {
+    for first in [Step.unpack(lot), :move(lot, :lab), :move(bucket, :lab), :open(bucket)] {
+      @attempt(first)
+    }
+  }
+}
+
+// What the service says of each thing, by its path.
+fn shown_statuses() -> Map<Text, Status> {
+  var shown = Map<Text, Status>()
   for list in ["/lots", "/containers"] {
     page = json.parse(warden().get(list).body)
     for item in page.at("items").items() {
-      if item.at("clearance").at("is_cleared").bool() { paths.add("{list}/{item.at("id").int()}") }
+      known = item.at("clearance")
+      shown["{list}/{item.at("id").int()}"] = if known.at("is_cleared").bool() {
+        :cleared
+      } else if known.at("exposure_cause").text() == "pest" {
+        :pest
+      } else {
+        :uncleared
+      }
     }
   }
 
-  paths
+  shown
 }
 
 fn Trial.compare(self) {
-  var cleared = Set<Text>(), listed = Set<Text>(), cleared_quantity = 0
+  shown = shown_statuses()
+  var listed = Set<Text>(), cleared_quantity = 0
   for i, status in @model.statuses() {
+    expect shown.get(@things[i].path) == status
     if status == :pest and @model.things[i].inside is none { listed.add(@things[i].path) }
-    if status == :cleared {
-      cleared.add(@things[i].path)
-      cleared_quantity += @model.things[i].quantity
-    }
+    if status == :cleared { cleared_quantity += @model.things[i].quantity }
   }
 
-  expect cleared_paths() == cleared
+  expect shown.size == @things.size
   expect Set.of(scene.reinspections(page_size: 100)) == listed
 
   total = @model.things.sum(thing => thing.quantity)
@@ -132,9 +149,10 @@ test "the service agrees with a model that replays the whole history" {
     scene.order(trial.sailing, depot.rice, requested)
     for _ in 0..3 { trial.attempt(:add_bucket(:lab)) }
     for _ in 0..3 { trial.attempt(:receive(:lab)) }
-    for _ in 0..1000 {
+    for _ in 0..400 {
       step = random_step(edit rng, trial.model.things)
-      if trial.model.allows(step) or rng.below(4) == 0 { trial.attempt(step) }
+      if rng.below(4) > 0 { trial.prepare(step) }
+      trial.attempt(step)
 
       // Hindsight only matters in a room that isn't yet known to be infested.
       if step is :find_pest(room) and rng.below(4) > 0 { trial.attempt(:find_clear(room)) }
