@@ -80,6 +80,14 @@ fn depart(warden: Warden, edit tx: Tx, id: SailingId) -> Recorded<Sailing> {
   }
 
   tx.execute("update {aboard} set state = 'sailed' where state = 'aboard'")
+
+  // What missed the boat is spare again, so the order shows just what went.
+  tx.execute("""
+    update {access.lots()} set sailing_id = null
+    where sailing_id = {id}
+      and not exists (select 1 from {aboard} where container.id = lot.container_id)
+    """)
+
   sailing = Sailing { ..before, has_departed: true }
   tx.save(access.sailings(), before, sailing)
   turn.finish(Entry { action: :depart, sailing_id: id }, sailing)

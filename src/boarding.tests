@@ -87,3 +87,16 @@ test "a pest in one container on the boat exposes the rest of the cargo" {
     expect other.status() == "pest" and refusal("/sailings/{sailing}/depart") == "uncleared_aboard"
   })
 }
+
+test "goods that miss the boat go back to spare stock, and show as missing from its order" {
+  with_depot(depot => {
+    sailing = add_sailing(add_island("Skua"), 10)
+    scene.order(sailing, depot.rice, 20)
+    _ = depot.boarded_bucket("A", depot.barn, sailing)
+    for lot in [depot.receive(3, depot.shed), depot.cleared_bucket("B").1] { lot.allocate(sailing) }
+    act("/sailings/{sailing}/depart")
+    expect scene.tally_of(sailing) == [20, 5, 0, 15, 0]
+    find_pest(depot.shed)
+    expect warden().get("/reinspections").text_at("items.0.priority") == "spare"
+  })
+}
