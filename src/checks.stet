@@ -8,7 +8,9 @@ import ./containers
 import ./inputs { Note }
 import ./journal { Action, Entry, EventId, Recorded, Turn }
 import ./lots
+import ./rules/clearance { Clearance }
 import ./rules/container { Container }
+import ./rules/refusal { Refusal }
 import ./stock
 import ./tracing { Exposed }
 
@@ -25,6 +27,17 @@ table Finding | action: Action {
 
 data Report is Json { result: Finding, note: Note? = none }
 data Checked is Json { event: EventId, exposed: Exposed }
+
+// What the inspector was shown before they began. It keeps a check from clearing an exposure that
+// came while they worked, as when a packer adds goods to the bucket.
+data Seen { exposure_event: EventId? = none }
+Seen is http.Query { null_is_none = false }
+
+fn Seen.check_current(self, clearance: Clearance) {
+  if @exposure_event is some(seen) and seen != clearance.exposure {
+    fail Refusal.exposed_since.error()
+  }
+}
 
 fn finish(
   turn: Turn,
@@ -55,6 +68,7 @@ fn check_lot(
   inspector: Inspector,
   edit tx: Tx,
   id: LotId,
+  seen: Seen,
   report: Report,
 ) -> Recorded<Created<Checked>> {
   turn = journal.take_turn(edit tx, inspector.caller)
@@ -65,6 +79,7 @@ fn check_lot(
     return finish(turn, entry, report, tracing.pest_in_room(edit tx, turn, room.id))
   }
 
+  seen.check_current(before.clearance)
   var lot = copy before
   lot.pass_inspection(room, turn.now)
   tx.save(access.lots(), before, lot)
@@ -75,6 +90,7 @@ fn check_container(
   inspector: Inspector,
   edit tx: Tx,
   id: ContainerId,
+  seen: Seen,
   report: Report,
 ) -> Recorded<Created<Checked>> {
   turn = journal.take_turn(edit tx, inspector.caller)
@@ -84,6 +100,7 @@ fn check_container(
     return finish(turn, entry, report, trace_pest(edit tx, turn, before.container))
   }
 
+  seen.check_current(before.container.clearance)
   var load = copy before
   if load.container.state == :sailed {
     load.pass_island_inspection(turn.now)

@@ -15,6 +15,7 @@ pub table Refusal  | message: Literal {
   lot_too_small    | "a split has to leave something in the lot"
   not_a_clean_room | "things can only be cleared in a clean room"
   room_infested    | "the room has had no clear check since a pest was found in it"
+  exposed_since    | "it has been exposed again since the inspection began"
   sailing_departed | "the sailing has departed"
   not_cleared      | "the container, or something in it, hasn't been cleared since it was exposed"
   not_allocated    | "the container holds goods that aren't allocated to this sailing"
