@@ -40,6 +40,7 @@ pub fn Load.open(edit self, room: Room, now: EventId) {
 
 pub fn Load.move(edit self, to: Room, now: EventId) {
   claim @follows_from(old self)
+  claim succeeds == (old @container.room_id is not none)
   claim if succeeds { @container.room_id == to.id and @has_visited(to) }
   claim if succeeds and not is_harmless(to, @container.state == :sealed) { @has_nothing_cleared() }
   claim if is_harmless(to, @container.state == :sealed) { @is_cleared() == (old self).is_cleared() }
