@@ -4,6 +4,7 @@
 - **Does a seal protect a bucket from a pest in its room?** Here it doesn't, since mice gnaw, and ants and seeds ride on the outside. The bucket and its goods are inspected again. A seal only keeps a clearance in a store where no pest turns up.
 - **Does exposure spread?** Here it passes between things that share a container, through any number of repackings. It doesn't pass to a room, or between things that only stand in the same room or on the same boat.
 - **Where did a pest come from, if an inspection finds it?** Here it counts against the room of the inspection. The inspector is shown the other rooms that the goods passed through, and decides whether to report those too.
+- **May an inspector clear what they packed themselves?** Here they may, since a team can be small. The journal shows who did each.
 
 ## Rules that must always hold
 1. A container boards only if it's sealed, and it and everything in it were cleared after their latest exposure. The boat doesn't leave with one that has since lost its clearance.
@@ -12,3 +13,21 @@
 4. When a pest turns up, nothing that was exposed since the room's last clear check is missed, wherever it has gone.
 5. The next sailing's essentials come first on the reinspection list.
 6. An order's cleared, awaiting and missing quantities add up to what was requested, and no goods are counted twice.
+
+## Other rules
+- Things count as happening when they're recorded. Nothing can be backdated or undone.
+- New goods and new containers are unchecked. Cleared goods lose their clearance in an uncleared container, or loose in a store.
+- A clearance doesn't expire.
+- Ashore, only a loose lot or an open container can be cleared, and only in a clean room. A container's check covers all that's in it.
+- A room with a pest exposes whatever enters it, and nothing can be cleared there, until its next clear check. That check clears no goods.
+- In a room that has never had a clear check, a pest counts from the beginning.
+- A lot has to be unpacked before it's moved, split, discarded or checked by itself.
+- A sailing goes to one island, and carries one order. An island's order is that of its next sailing.
+- The next sailing is the earliest that hasn't departed, even if it's overdue. Sailings at the same time are all the next.
+- Only goods that are allocated to a sailing count toward its order, or as its essentials. Cleared goods fill the request first.
+- After the next sailing's essentials, the reinspection list has what's already on an island, then other allocated goods by sailing time with essentials first, and then spare stock.
+- A container on the boat has to be unloaded before it's opened or cleared. One that has sailed is cleared by a check on the island.
+- A pest in a container on the boat or the island exposes all the containers that are then on that sailing.
+- Goods that miss the boat go back to spare stock. What's missing isn't carried over to the next order.
+- A container that comes back from an island is added as a new one, and may use its old label.
+- A quantity is a whole number of its item's unit, up to a billion. A container holds up to 200 lots. A name has up to 100 characters, and a note up to 1,000.

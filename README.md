@@ -1,3 +1,90 @@
 # Clean Stores for the Island
 
 An HTTP service on Postgres that follows supplies through inspection, sealing and storage on their way to pest-free islands, and decides which containers may board the boat.
+
+## Running it
+Build it with `stet build`. It needs Postgres 14 or later, and creates its own tables.
+
+    export ADMIN_TOKEN=$(openssl rand -hex 16)
+    kit/bin/with-database tmp/main &
+
+That uses a development database, unless `DATABASE_URL` names another. It listens on `HOST` and `PORT`, which default to 127.0.0.1 and 8080, and `HOSTS` lists any names that it answers to. Several copies can share a database.
+
+## A first bucket
+A *lot* is a quantity of one item. It lies loose in a room, or is packed in a *container*.
+
+    api() { curl -s -w '\n' -H "Authorization: Bearer $ADMIN_TOKEN" -X "$1" "127.0.0.1:8080$2" ${3:+--json} ${3:+"$3"}; }
+    api POST /rooms '{"name": "Lab", "kind": "clean"}'
+    api POST /rooms '{"name": "Shed", "kind": "store"}'
+    api POST /items '{"name": "Rice", "kind": "food", "unit": "kg"}'
+    api POST /islands '{"name": "Skua Rock"}'
+    api POST /sailings '{"island_id": 1, "departs_at": "2027-03-10T08:00:00Z"}'
+    api PUT /sailings/1/order/1 '{"quantity": 20, "is_essential": true}'
+
+    api POST /lots '{"item_id": 1, "quantity": 15, "room_id": 1}'
+    api POST /lots/1/allocate '{"sailing_id": 1}'
+    api POST /containers '{"label": "Blue 7", "room_id": 1}'
+    api POST /lots/1/pack '{"container_id": 1}'
+    api POST /containers/1/checks '{"result": "clear"}'
+    api POST /containers/1/seal
+    api POST /containers/1/move '{"room_id": 2}'
+    api GET /islands/1/order                          # 15 cleared, 0 awaiting inspection, 5 missing
+
+    api POST /rooms/2/checks '{"result": "pest", "note": "Mouse droppings"}'
+    api GET /reinspections                            # Blue 7, a next_sailing_essential
+    api POST /containers/1/board '{"sailing_id": 1}'  # 409, not_cleared
+
+## The API
+Every route but `/healthz` needs a bearer token. The roles are `packer`, `inspector` and `warden`, and each may do all that those before it may. `ADMIN_TOKEN` is a warden's.
+
+| Role | Change | Body |
+|-|-|-|
+| packer | `POST /lots` | `item_id`, `quantity`, `room_id` |
+| | `POST /lots/:id/move` | `room_id` |
+| | `POST /lots/:id/pack` | `container_id` |
+| | `POST /lots/:id/unpack` | |
+| | `POST /lots/:id/split` | `quantity` for the new lot |
+| | `POST /lots/:id/discard` | `note` |
+| | `POST /lots/:id/allocate` | `sailing_id`, or null for spare stock |
+| | `POST /containers` | `label`, `room_id` |
+| | `POST /containers/:id/seal`, `/open` | |
+| | `POST /containers/:id/move`, `/unload` | `room_id` |
+| | `POST /containers/:id/board` | `sailing_id` |
+| inspector | `POST /rooms/:id/checks`, `/lots/:id/checks`, `/containers/:id/checks` | `result` (`clear` or `pest`), and any `note` |
+| warden | `POST /accounts` | `name`, `role` |
+| | `POST /accounts/:id/token`, which ends the last token | |
+| | `POST /rooms` | `name`, `kind` (`clean` or `store`) |
+| | `POST /items` | `name`, `kind` (`food` or `gear`), `unit` |
+| | `POST /islands` | `name` |
+| | `POST /sailings` | `island_id`, `departs_at` |
+| | `POST /sailings/:id/reschedule` | `departs_at` |
+| | `PUT /sailings/:id/order/:item_id`, or `DELETE` | `quantity`, `is_essential` |
+| | `POST /sailings/:id/depart` | |
+
+| `GET` | Shows | Filters |
+|-|-|-|
+| `/islands/:id/order`, `/sailings/:id/order` | Each item's `requested`, `cleared`, `awaiting_inspection` and `missing`, and any `surplus` beyond them | |
+| `/sailings/:id/containers` | Whether each container `may_sail`, or else its `obstacle` | |
+| `/reinspections` | The containers and loose lots that pests have exposed, most urgent first | |
+| `/lots`, `/lots/:id` | Goods and their clearance | `item_id`, `room_id` (loose there), `sailing_id`, `is_cleared` |
+| `/containers`, `/containers/:id` | Containers and their goods | `label`, `room_id`, `state` |
+| `/events` | Who did what, in order | `from`, `room_id`, `lot_id`, `container_id`, `sailing_id` |
+| `/sailings` | Sailings by time | `has_departed` |
+| `/rooms`, `/items`, `/islands`, and for wardens `/accounts` | | |
+
+- A list has up to 100 `items`. Pass its `next` as `after` for more.
+- A refused change gets 409, with a `code` from src/rules/refusal.stet.
+- Send an `Idempotency-Key` header to make a change safe to retry.
+- Add `?exposure_event=N` to a lot's or a container's check, with the number that its clearance showed when the inspection began. A `clear` is then refused if it has been exposed since.
+- A clearance's `trail` lists the rooms where finding a pest would expose it.
+
+## What's proved, and what's tested
+These are proved for every input, of the functions in src/rules that make the decisions:
+- A container is let aboard exactly when it's sealed, it and all its goods were cleared after their latest recorded exposure, and the goods are allocated to that sailing.
+- Moving, sealing, opening, packing, unpacking, splitting, boarding and unloading never clear anything, never forget a pest or a room on a trail, and keep the total quantity.
+- Opening a container outside a clean room, or adding uncleared goods, leaves nothing in it cleared. Opening it in a clean room that has no pest, or adding cleared goods, keeps its clearance.
+- Given the totals of cleared and uncleared stock, an order's three quantities add up to the request, none is negative, and none counts goods that aren't there.
+
+These are only tested: tracing what a pest has exposed, the reinspection list and its order, totaling the stock for an order, stopping a departure, loading and saving rows, roles, retries, and changes that are made at the same time. Long random runs of the service are also compared with a model that replays the whole history.
+
+At each commit, Postgres checks that no uncleared container or lot boards or sails, and that nothing uncleared becomes cleared without a later check in the journal.
