@@ -66,17 +66,13 @@ test "a pest in the goods closes the clean room until its next clear check" {
 test "a check that names the exposure it saw doesn't clear a later one" {
   with_depot(depot => {
     (bucket, lot) = (add_bucket("B1", depot.lab), depot.receive(1, depot.lab))
-    stale = [bucket, lot].map(check_as_shown)
+    stale = [bucket, lot].map(thing => thing.check_path())
     lot.pack(bucket)
     lot.unpack()
     for path in stale { expect refusal(path, clear) == "exposed_since" }
     for thing in [bucket, lot] {
-      scene.act(check_as_shown(thing), clear)
+      scene.act(thing.check_path(), clear)
       expect thing.status() == "cleared"
     }
   })
-}
-
-fn check_as_shown(thing: scene.Thing) -> Text {
-  "{thing.path}/checks?exposure_event={thing.show().int_at("clearance.exposure_event")}"
 }

@@ -32,7 +32,9 @@ fn set_up_team(name: Str) -> Customer {
   loose.pack(spare)
   loose.unpack()
   loose.split(1).pack(spare)
-  depot.cleared_bucket("{name} reopened").0.open()
+  (reopened, _) = depot.cleared_bucket("{name} reopened")
+  reopened.open()
+  act(reopened.check_path(), scene.clear)
   _ = depot.boarded_bucket("{name} aboard", shed, sailing)
   act(
     "{depot.boarded_bucket("{name} unloaded", shed, sailing).path}/unload",

@@ -106,6 +106,11 @@ pub fn Thing.split(self, quantity: Int) -> Thing {
 pub const clear: Str = `{"result":"clear"}`
 pub const pest: Str = `{"result":"pest"}`
 
+// The path for a check that names the exposure which is shown now.
+pub fn Thing.check_path(self) -> Text {
+  "{@path}/checks?exposure_event={@show().int_at("clearance.exposure_event")}"
+}
+
 pub fn Thing.pass(self) { act("{@path}/checks", clear) }
 pub fn clear_room(room: Int) { act("/rooms/{room}/checks", clear) }
 pub fn find_pest(room: Int) -> ignorable Reply { act("/rooms/{room}/checks", pest) }
