@@ -22,6 +22,29 @@ import ./reinspection
 import ./rooms
 import ./sailings
 
+// A change takes its turn before it sends any other statement, so nothing that it reads is stale.
+// It can't skip its turn, since it has to return an event, and only a `Turn` makes one. The library
+// runs each attempt at a handler in its own `Tx.lend`, whereas `db.change` would span the retries.
+claim before journal.take_turn inside Tx.lend { not has_sent_a_statement() }
+
+spec fn has_sent_a_statement() -> Bool {
+  has_read = Tx.find called or Tx.one called or Tx.all called or Tx.page called or db.page called
+  has_run = Tx.execute called or Tx.execute_one called or Tx.execute_and_count called
+  has_read or has_run or Tx.must_change called or Tx.insert called or Tx.save called
+}
+
+// There's no other way to send one, apart from signing in. If you add one here, add it above too.
+claim never uses Db.read except [Tx.find, Tx.one, Tx.all, Tx.page, db.page, access.sign_in]
+
+claim never uses Db.write except [
+  Tx.execute,
+  Tx.execute_one,
+  Tx.execute_and_count,
+  Tx.must_change,
+  Tx.insert,
+  Tx.save,
+]
+
 fn add_routes(edit router: http.Router<Text>) {
   accounts.add_routes(edit router)
   rooms.add_routes(edit router)
