@@ -30,6 +30,7 @@ pub fn Load.seal(edit self) {
 pub fn Load.open(edit self, room: Room, now: EventId) {
   claim @follows_from(old self)
   claim succeeds == (old @container.state == :sealed)
+  claim if succeeds { @container.state == :open }
   claim if succeeds and (room.kind != :clean or room.is_infested) { @has_nothing_cleared() }
   claim if room.kind == :clean and not room.is_infested { @is_cleared() == (old self).is_cleared() }
 
@@ -41,6 +42,7 @@ pub fn Load.open(edit self, room: Room, now: EventId) {
 pub fn Load.move(edit self, to: Room, now: EventId) {
   claim @follows_from(old self)
   claim succeeds == (old @container.room_id is not none)
+  claim @container.state == old @container.state
   claim if succeeds { @container.room_id == to.id and @has_visited(to) }
   claim if succeeds and not is_harmless(to, @container.state == :sealed) { @has_nothing_cleared() }
   claim if is_harmless(to, @container.state == :sealed) { @is_cleared() == (old self).is_cleared() }
@@ -66,6 +68,7 @@ pub fn Load.pack(edit self, lot: Lot, now: EventId) {
   claim if succeeds {
     @lots.size == old @lots.size + 1
       and @lots[old @lots.size].follows_from(lot)
+      and @lots[old @lots.size].container_id == @container.id
       and @lots[old @lots.size].clearance.is_no_cleaner_than(old @container.clearance)
       and @container.clearance.is_no_cleaner_than(lot.clearance)
   }
@@ -73,6 +76,7 @@ pub fn Load.pack(edit self, lot: Lot, now: EventId) {
   claim if succeeds {
     every i in 0..old @lots.size {
       @lots[i].follows_from((old @lots)[i])
+        and @lots[i].differs_only_in_clearance((old @lots)[i])
         and @lots[i].clearance.is_no_cleaner_than(lot.clearance)
         and @lots[old @lots.size].clearance.is_no_cleaner_than((old @lots)[i].clearance)
     }
@@ -96,7 +100,9 @@ pub fn Load.pack(edit self, lot: Lot, now: EventId) {
 // An inspection of a container covers all that's in it. `room` is where it stands.
 pub fn Load.pass_inspection(edit self, room: Room, now: EventId) {
   claim succeeds == (@container.state == :open and room.kind == :clean and not room.is_infested)
+  claim @differs_only_in_clearance(old self)
   claim if succeeds { @has_visited(room) }
+  claim if succeeds { @is_cleared() == (old self).was_last_exposed_before(now) }
 
   @container.check_state(:open)
   room.check_fit_for_inspection()
@@ -106,6 +112,8 @@ pub fn Load.pass_inspection(edit self, room: Room, now: EventId) {
 // This is how a container that sailed before its exposure came to light gets off the list.
 pub fn Load.pass_island_inspection(edit self, now: EventId) {
   claim succeeds == (@container.state == :sailed)
+  claim @differs_only_in_clearance(old self)
+  claim if succeeds { @is_cleared() == (old self).was_last_exposed_before(now) }
 
   @container.check_state(:sailed)
   @clear(none, now)
@@ -130,7 +138,7 @@ pub fn Load.board(edit self, sailing: SailingId) {
   claim @follows_from(old self)
   claim succeeds == (old @container.state == :sealed and (old self).is_fit_for(sailing))
   claim if succeeds {
-    @container.state == :aboard and @container.sailing_id == sailing
+    @container.state == :aboard and @container.sailing_id == sailing and @is_fit_for(sailing)
   } else {
     identical(self, old self)
   }
@@ -145,7 +153,12 @@ pub fn Load.board(edit self, sailing: SailingId) {
 pub fn Load.unload(edit self, to: Room, now: EventId) {
   claim @follows_from(old self)
   claim succeeds == (old @container.state == :aboard)
-  claim if succeeds { @has_visited(to) }
+  claim if succeeds {
+    @container.state == :sealed and @container.sailing_id is none
+  }
+
+  claim if succeeds { @container.room_id == to.id and @has_visited(to) }
+  claim if not to.is_infested { @is_cleared() == (old self).is_cleared() }
 
   @container.check_state(:aboard)
   @container.state = :sealed
@@ -159,8 +172,23 @@ pub fn Load.unload(edit self, to: Room, now: EventId) {
 // This holds the same goods as `earlier`, and nothing is any cleaner.
 pub spec fn Load.follows_from(self, earlier: Load) -> Bool {
   @container.clearance.is_no_cleaner_than(earlier.container.clearance)
-    and @lots.size == earlier.lots.size
+    and @holds_same_goods(earlier)
     and every i in 0..@lots.size { @lots[i].follows_from(earlier.lots[i]) }
+}
+
+spec fn Load.holds_same_goods(self, earlier: Load) -> Bool {
+  @container.id == earlier.container.id
+    and @lots.size == earlier.lots.size
+    and every i in 0..@lots.size { @lots[i].differs_only_in_clearance(earlier.lots[i]) }
+}
+
+spec fn Load.differs_only_in_clearance(self, earlier: Load) -> Bool {
+  identical(@container, Container { ..earlier.container, clearance: @container.clearance })
+    and @holds_same_goods(earlier)
+}
+
+spec fn Load.was_last_exposed_before(self, event: EventId) -> Bool {
+  @container.clearance.exposure < event and every lot in @lots { lot.clearance.exposure < event }
 }
 
 spec fn Load.has_nothing_cleared(self) -> Bool {

@@ -40,6 +40,7 @@ pub fn Lot.move(edit self, to: Room, now: EventId) {
 pub fn Lot.unpack(edit self, from: Container) {
   claim @follows_from(old self) and identical(@clearance, old @clearance)
   claim succeeds == (from.state == :open)
+  claim if succeeds { @container_id is none and @room_id == from.room_id }
 
   from.check_state(:open)
   @container_id = none
@@ -64,6 +65,7 @@ pub fn Lot.split(edit self, quantity: Quantity, new_id: LotId) -> Lot {
 // `room` is where it lies loose.
 pub fn Lot.pass_inspection(edit self, room: Room, now: EventId) {
   claim succeeds == (room.kind == :clean and not room.is_infested)
+  claim @differs_only_in_clearance(old self)
   claim if succeeds { @clearance.has_visited(room) }
   claim if succeeds and now > old @clearance.exposure { @clearance.is_cleared() }
 
@@ -71,10 +73,17 @@ pub fn Lot.pass_inspection(edit self, room: Room, now: EventId) {
   @clearance.clear(room.id, now)
 }
 
-// These are the same goods as `earlier`, and no cleaner.
+// ## Terms for claims
+
+pub spec fn Lot.differs_only_in_clearance(self, earlier: Lot) -> Bool {
+  identical(self, Lot { ..earlier, clearance: @clearance })
+}
+
+// These are the same goods as `earlier`, for the same sailing, and no cleaner.
 pub spec fn Lot.follows_from(self, earlier: Lot) -> Bool {
   @id == earlier.id
     and @item_id == earlier.item_id
     and @quantity == earlier.quantity
+    and @sailing_id == earlier.sailing_id
     and @clearance.is_no_cleaner_than(earlier.clearance)
 }
