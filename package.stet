@@ -9,3 +9,8 @@ limits src/main.stet
   only src/access may use server/tables
   only src/journal may use src/access.events, src/access.event_counter
   nobody may use db.unchecked
+
+  // Only the inspectors' routes can clear anything.
+  only src/rules/load, src/rules/lot may use src/rules/clearance.Clearance.clear
+  only src/checks may use src/rules/lot.Lot.pass_inspection, src/rules/load.Load.pass_inspection
+  only src/checks may use src/rules/load.Load.pass_island_inspection

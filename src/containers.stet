@@ -66,7 +66,7 @@ fn add_container(
   }
 
   tx.insert(access.containers(), container)
-  load = Load { container, lots: [] }
+  load = Load(container, [])
   turn.finish(entry(:add_container, load), Created(views.of_load(load)))
 }
 

@@ -92,7 +92,7 @@ fn pack(packer: Packer, edit tx: Tx, id: LotId, to: ToContainer) -> Recorded<Lot
   before = stock.find_load(edit tx, to.container_id)
   var load = copy before
   load.pack(loose, turn.now)
-  stock.save_load(edit tx, Load { ..before, lots: before.lots + [loose] }, load)
+  stock.save_load(edit tx, Load(before.container, before.lots + [loose]), load)
 
   packed = load.lots[load.lots.size - 1]
   turn.finish(entry(:pack, packed), views.of_lot(packed))

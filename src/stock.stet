@@ -23,14 +23,14 @@ pub fn find_container(edit tx: Tx, id: ContainerId) -> Container {
 pub fn find_load(edit tx: Tx, id: ContainerId) -> Load {
   container = find_container(edit tx, id)
   lots = tx.all<Lot>("select * from {access.lots()} where container_id = {id} order by id")
-  Load { container, lots }
+  Load(container, lots)
 }
 
 pub fn with_lots(edit tx: Tx, containers: [Container]) -> List<Load> {
   ids = containers.map(container => container.id)
   lots = tx.all<Lot>("select * from {access.lots()} where container_id = any({ids}) order by id")
   var packed_in = lots.group_by(lot => lot.container_id)
-  containers.map(container => Load { container, lots: packed_in.swap_remove(container.id) else [] })
+  containers.map(container => Load(container, packed_in.swap_remove(container.id) else []))
 }
 
 pub fn save_load(edit tx: Tx, before: Load, after: Load) {

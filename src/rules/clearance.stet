@@ -61,7 +61,7 @@ pub fn Clearance.visit(edit self, room: Room, is_sealed: Bool, now: EventId) {
 // This now shares a container with `other`, so it may carry whatever that does.
 pub fn Clearance.touch(edit self, other: Clearance, now: EventId) {
   claim @is_no_cleaner_than(other)
-  claim @is_cleared() == ((old self).is_cleared() and other.is_cleared())
+  claim @combines(old self, other)
 
   @trail.add_all(other.trail)
   if other.needs_reinspection() {
@@ -95,6 +95,15 @@ pub spec fn Clearance.is_no_cleaner_than(self, other: Clearance) -> Bool {
   (other.is_cleared() or not @is_cleared())
     and (@needs_reinspection() or not other.needs_reinspection())
     and every id: RoomId { @trail.has(id) or not other.trail.has(id) }
+}
+
+// This has the doubts of both, and no others.
+pub spec fn Clearance.combines(self, first: Clearance, second: Clearance) -> Bool {
+  @is_cleared() == (first.is_cleared() and second.is_cleared())
+    and @needs_reinspection() == (first.needs_reinspection() or second.needs_reinspection())
+    and every id: RoomId {
+      @trail.has(id) == (first.trail.has(id) or second.trail.has(id))
+    }
 }
 
 pub spec fn Clearance.has_visited(self, room: Room) -> Bool {

@@ -9,7 +9,16 @@ import ./room { Room }
 
 const max_lots = 200
 
-pub data Load { container: Container, lots: List<Lot> }
+pub type Load { pub readonly container: Container, pub readonly lots: List<Lot> }
+  // An order reads only the lots' clearances, and a departure only the container's. The
+  // inspections have claims of their own, since they rely on events being numbered in order.
+  claim every method except [pass_inspection, pass_island_inspection, clear] {
+    if (old self).is_uniform() { @is_uniform() }
+  }
+
+pub fn Load.new(take container: Container, take lots: List<Lot>) -> Load {
+  Load { container, lots }
+}
 
 pub fn Load.is_cleared(self) -> Bool {
   @container.clearance.is_cleared() and @lots.all(lot => lot.clearance.is_cleared())
@@ -92,7 +101,15 @@ pub fn Load.pack(edit self, lot: Lot, now: EventId) {
   var packed = Lot { ..lot, room_id: none, container_id: @container.id }
   packed.clearance.touch(@container.clearance, now)
   @container.clearance.touch(lot.clearance, now)
-  for neighbor in @lots { packed.clearance.touch(neighbor.clearance, now) }
+  for at, neighbor in @lots {
+    invariant every i in 0..at { packed.clearance.is_no_cleaner_than(@lots[i].clearance) }
+    invariant if (old self).is_uniform() {
+      packed.clearance.combines(lot.clearance, old @container.clearance)
+    }
+
+    packed.clearance.touch(neighbor.clearance, now)
+  }
+
   for edit neighbor in @lots { neighbor.clearance.touch(lot.clearance, now) }
   @lots.push(packed)
 }
@@ -103,6 +120,8 @@ pub fn Load.pass_inspection(edit self, room: Room, now: EventId) {
   claim @differs_only_in_clearance(old self)
   claim if succeeds { @has_visited(room) }
   claim if succeeds { @is_cleared() == (old self).was_last_exposed_before(now) }
+  claim if succeeds and @is_cleared() { @is_uniform() }
+  claim if fails { identical(self, old self) }
 
   @container.check_state(:open)
   room.check_fit_for_inspection()
@@ -114,6 +133,8 @@ pub fn Load.pass_island_inspection(edit self, now: EventId) {
   claim succeeds == (@container.state == :sailed)
   claim @differs_only_in_clearance(old self)
   claim if succeeds { @is_cleared() == (old self).was_last_exposed_before(now) }
+  claim if succeeds and @is_cleared() { @is_uniform() }
+  claim if fails { identical(self, old self) }
 
   @container.check_state(:sailed)
   @clear(none, now)
@@ -189,6 +210,14 @@ spec fn Load.differs_only_in_clearance(self, earlier: Load) -> Bool {
 
 spec fn Load.was_last_exposed_before(self, event: EventId) -> Bool {
   @container.clearance.exposure < event and every lot in @lots { lot.clearance.exposure < event }
+}
+
+// The container and each of its lots agree on being cleared, on any pest, and on their trail.
+spec fn Load.is_uniform(self) -> Bool {
+  every lot in @lots {
+    lot.clearance.is_no_cleaner_than(@container.clearance)
+      and @container.clearance.is_no_cleaner_than(lot.clearance)
+  }
 }
 
 spec fn Load.has_nothing_cleared(self) -> Bool {
