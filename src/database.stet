@@ -198,5 +198,29 @@ pub Migrations is db.Schema {
           where cause = 'pest' and not is_cleared
         """,
     ),
+    db_rules.on_insert(
+      "a_container_starts_unchecked",
+      "container",
+      "new.state = 'open' and not new.is_cleared",
+    ),
+    db_rules.on_insert(
+      "only_a_split_lot_starts_cleared",
+      "lot",
+      """
+        not new.is_cleared or exists (
+          select 1 from event where new_lot_id = new.id and lot_id <> new.id and action = 'split')
+        """,
+    ),
+    db_rules.on_insert(
+      "a_split_keeps_the_past",
+      "lot",
+      """
+        not exists (
+          select 1 from event join lot on lot.id = event.lot_id
+          where event.new_lot_id = new.id
+            and not (lot.is_cleared = new.is_cleared and lot.exposure = new.exposure
+              and lot.cause = new.cause and lot.trail <@ new.trail))
+        """,
+    ),
   ]
 }

@@ -9,11 +9,18 @@ from service import running
 STOCK = """
 insert into item (name, kind, unit) select 'Item ' || n, 'food', 'g' from generate_series(1, 2000) n;
 insert into order_line select 1, id, 1000000000, id = 2000 from item;
-insert into container (label, state, room_id, exposure, cause, inspection, trail)
-  select 'B' || n, 'sealed', 2, 1, 'unchecked', 2, '{1,2}' from generate_series(1, 100) n;
-insert into lot (item_id, quantity, container_id, sailing_id, exposure, cause, inspection, trail)
-  select 1 + n / 10, 1000000000, 1 + n / 200, 1, 1, 'unchecked', 2, '{1,2}'
+insert into container (label, state, room_id, exposure, cause, trail)
+  select 'B' || n, 'open', 1, 1, 'unchecked', '{1}' from generate_series(1, 100) n;
+insert into lot (item_id, quantity, container_id, sailing_id, exposure, cause, trail)
+  select 1 + n / 10, 1000000000, 1 + n / 200, 1, 1, 'unchecked', '{1}'
   from generate_series(0, 19999) n;
+
+-- The database clears nothing without a check in the journal.
+insert into event (id, done_by, action, container_id) select 100 + id, 1, 'found_clear', id from container;
+update event_counter set latest = 200;
+update container set inspection = 100 + id, state = 'sealed', room_id = 2, trail = '{1,2}';
+update lot set inspection = 100 + container_id, trail = '{1,2}';
+
 insert into lot (item_id, quantity, room_id, exposure, cause, trail)
   select 1, 1, 2, 1, 'unchecked', '{2}' from generate_series(1, 20000);
 analyze item, order_line, container, lot;
