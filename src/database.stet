@@ -222,5 +222,28 @@ pub Migrations is db.Schema {
               and lot.cause = new.cause and lot.trail <@ new.trail))
         """,
     ),
+    // This is a rule of the container, so that a pest report checks each once, and not once a lot.
+    db_rules.always(
+      "a_container_and_its_goods_agree",
+      "container",
+      """
+        not exists (
+          select 1 from lot
+          where lot.container_id = container.id
+            and not (lot.is_cleared = container.is_cleared
+              and (lot.is_cleared or (lot.cause = 'pest') = (container.cause = 'pest'))
+              and lot.trail @> container.trail and lot.trail <@ container.trail))
+        """,
+    ),
+    db_rules.always(
+      "a_cleared_container_stands_safe",
+      "container",
+      """
+        not is_cleared or not exists (
+          select 1 from room
+          where room.id = container.room_id
+            and (is_infested or (kind <> 'clean' and container.state = 'open')))
+        """,
+    ),
   ]
 }

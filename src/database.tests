@@ -8,20 +8,20 @@ with scenarios
 with Keys, KeyChecks = scene.test_keys()
 
 // Sends statements straight to the scene's database in one transaction, as a faulty route would.
-fn are_refused(statements: [sql.Statement]) -> Bool {
+// Returns the rule that refused them, so that a test can't pass on the strength of another.
+fn broken_rule(statements: [sql.Statement]) -> Text? {
   with db.Pool = db.new_pool(), db.Db = test_db.of_scene() {
     db.transaction(tx => {
       for statement in statements { tx.execute(statement) }
     }) catch e {
       expect e.cause == :rejected
-      return true
+      message = "{e}"
+      return message.trim_prefix("it broke the rule ")
     }
   }
 
-  false
+  none
 }
-
-fn is_refused(statement: sql.Statement) -> Bool { are_refused([statement]) }
 
 test "the database lets no exposed container board or sail" {
   with_depot(depot => {
@@ -29,15 +29,16 @@ test "the database lets no exposed container board or sail" {
     _ = depot.boarded_bucket("A", depot.shed, sailing)
     for label in ["B", "C"] { _ = depot.cleared_bucket(label) }
     find_pest(depot.shed)
-    expect is_refused("update container set state = 'sailed' where id = 1")
+    rule = "only_cleared_containers_sail"
+    expect broken_rule(["update container set state = 'sailed' where id = 1"]) == rule
+    expect broken_rule([
+      "update container set state = 'aboard', room_id = null, sailing_id = 1 where id = 2",
+      "update lot set inspection = null where container_id = 2",
+    ]) == rule
 
-    expect not is_refused("update lot set inspection = null where container_id = 2")
-    expect is_refused(
-      "update container set state = 'aboard', room_id = null, sailing_id = 1 where id = 2"
-    )
-    expect not is_refused(
-      "update container set state = 'aboard', room_id = null, sailing_id = 1 where id = 3"
-    )
+    expect broken_rule([
+      "update container set state = 'aboard', room_id = null, sailing_id = 1 where id = 3",
+    ]) is none
   })
 }
 
@@ -45,49 +46,55 @@ test "the database clears nothing without a later check in the journal" {
   with_depot(depot => {
     _ = depot.cleared_bucket("A")
     find_pest(depot.lab)
-    expect is_refused("update lot set inspection = exposure + 1")
-    expect is_refused("update container set inspection = exposure + 1")
-    expect is_refused(
-      "update lot set exposure = 1, inspection = (select id from event where action = 'found_clear')"
-    )
+    expect broken_rule(["update lot set inspection = exposure + 1"]) == "only_a_check_clears_a_lot"
+    expect broken_rule(["update container set inspection = exposure + 1"])
+      == "only_a_check_clears_a_container"
+    expect broken_rule([
+      "update lot set exposure = 1, inspection = (select id from event where action = 'found_clear')",
+    ]) == "only_a_check_clears_a_lot"
   })
 }
 
 test "the database takes no goods that arrive cleared" {
   with_depot(depot => {
     _ = depot.cleared_bucket("A")
-    for is_cleared in [true, false] {
-      expect is_cleared == is_refused("""
-        insert into lot (item_id, quantity, room_id, exposure, cause, inspection, trail)
-        select item_id, 1, {depot.lab}, exposure, cause, case when {is_cleared} then inspection end, trail
+    outcomes = [true, false].map(is_cleared => broken_rule([
+      """
+        insert into lot (item_id, quantity, room_id, exposure, cause, trail, inspection)
+        select item_id, 1, {depot.lab}, exposure, cause, trail,
+          case when {is_cleared} then inspection end
         from lot where id = 1
-        """)
-    }
+        """,
+    ]))
+
+    expect outcomes[0] == "only_a_split_lot_starts_cleared" and outcomes[1] is none
   })
+}
+
+fn copy_first_container(state: Str, is_cleared: Bool) -> Text? {
+  broken_rule([
+    """
+      insert into container (label, state, room_id, exposure, cause, trail, inspection)
+      select 'B', {state}, room_id, exposure, cause, trail, case when {is_cleared} then inspection end
+      from container where id = 1
+      """,
+  ])
 }
 
 test "the database takes a new container only if it's open and unchecked" {
   with_depot(depot => {
     _ = depot.cleared_bucket("A")
-    for (state, is_cleared, is_wrong) in [
-      ("open", true, true),
-      ("sealed", false, true),
-      ("open", false, false),
-    ] {
-      expect is_wrong == is_refused("""
-        insert into container (label, state, room_id, exposure, cause, inspection, trail)
-        select 'B', {state}, room_id, exposure, cause, case when {is_cleared} then inspection end, trail
-        from container where id = 1
-        """)
-    }
+    expect copy_first_container("open", is_cleared: true) == "a_container_starts_unchecked"
+    expect copy_first_container("sealed", is_cleared: false) == "a_container_starts_unchecked"
+    expect copy_first_container("open", is_cleared: false) is none
   })
 }
 
 // How a faulty split might give the new lot a better past than the old one's.
 type Slip = cleared | pest_forgotten | trail_forgotten | exposed_earlier
 
-fn is_split_refused(lot: Int, slip: Slip?) -> Bool {
-  are_refused([
+fn split_by_sql(lot: Int, slip: Slip?) -> Text? {
+  broken_rule([
     """
       insert into lot (id, item_id, quantity, room_id, inspection, cause, trail, exposure)
       select 100, item_id, 1, room_id,
@@ -108,7 +115,49 @@ test "the database lets no split make goods any cleaner" {
     cleared.pass()
     find_pest(depot.shed)
     expect cleared.split(1).status() == "cleared"
-    for slip in Slip.all { expect is_split_refused(exposed.id, slip) }
-    expect not is_split_refused(exposed.id, none)
+    for slip in Slip.all {
+      expect split_by_sql(exposed.id, slip) == "a_split_keeps_the_past"
+    }
+
+    expect split_by_sql(exposed.id, none) is none
+  })
+}
+
+test "the database keeps a container and its goods in agreement" {
+  with_depot(depot => {
+    _ = depot.cleared_bucket("A")
+    depot.cleared_bucket("B").0.move(depot.shed)
+    unchecked = depot.receive(1, depot.lab)
+    find_pest(depot.shed)
+    slips: List<sql.Statement> = [
+      "update lot set inspection = null where id = 1",
+      "update container set inspection = null where id = 1",
+      "update lot set room_id = null, container_id = 1 where id = {unchecked.id}",
+      "update lot set cause = 'unchecked' where id = 2",
+      "update container set cause = 'unchecked' where id = 2",
+      "update lot set trail = array[{depot.shed}::bigint] where id = 2",
+      "update container set trail = array[room_id] where id = 2",
+    ]
+
+    for slip in slips {
+      expect broken_rule([slip]) == "a_container_and_its_goods_agree"
+    }
+  })
+}
+
+test "the database leaves no container cleared that's open in a store, or stands with a pest" {
+  with_depot(depot => {
+    _ = depot.cleared_bucket("A")
+    depot.cleared_bucket("B").0.move(depot.shed)
+    slips: List<sql.Statement> = [
+      "update container set state = 'open' where id = 2",
+      "update room set is_infested = true where id = {depot.shed}",
+    ]
+
+    for slip in slips {
+      expect broken_rule([slip]) == "a_cleared_container_stands_safe"
+    }
+
+    expect broken_rule(["update container set state = 'open' where id = 1"]) is none
   })
 }
