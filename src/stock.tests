@@ -9,27 +9,41 @@ with scenarios
 with Keys, KeyChecks = scene.test_keys()
 
 // Long random days of work, on the service and on the model side by side.
-type Trial { depot: Depot, sailing: Int, model: Model = Model(), things: List<scene.Thing> = [] }
+type Trial {
+  depot: Depot,
+  annex: Int,
+  sailing: Int,
+  model: Model = Model(),
+  things: List<scene.Thing> = [],
+}
 
 const requested = 10
-const most_things = 9
+const buckets = 3  // They're the first things.
+const most_lots = 6
+
+fn pick<T: Copy>(edit rng: random.Rng, choices: [T]) -> T { choices[rng.below(choices.size)] }
 
 // The weights keep things moving through inspection, so that a pest has clearances to cancel.
 fn random_step(edit rng: random.Rng, things: [model.Thing]) -> Step {
-  (any, bucket, lot) = (rng.below(things.size), rng.below(3), 3 + rng.below(things.size - 3))
-  places: [Place; 5] = [:lab, :lab, :lab, :shed, :barn]
-  (place, room) = (places[rng.below(5)], places[2 + rng.below(3)])
-  match rng.below(100) {
+  lots = List.filled_by(things.size, i => i).filter(i => i >= buckets and things[i].place != :bin)
+  (bucket, lot) = (rng.below(buckets), pick(edit rng, lots))
+  any = pick(edit rng, [bucket, lot])
+  place = pick(edit rng, [Place.lab, :lab, :annex, :shed, :barn])
+  room = pick(edit rng, [Place.lab, :annex, :shed, :barn])
+  if lots.size < 3 { return :receive(room) }
+  match rng.below(105) {
     0..=21 => :move(any, place)
     22..=33 => :seal(bucket)
     34..=45 => :open(bucket)
     46..=60 => :pack(lot, bucket)
     61..=68 => :unpack(lot)
-    69 if things.size < most_things => :split(lot)
+    69..=70 if lots.size < most_lots => :split(lot)
     69..=84 => :inspect(any)
     85..=88 => :board(bucket)
     89..=92 => :unload(bucket, place)
-    93..=94 => :find_clear(room)
+    93..=95 => :find_clear(room)
+    96..=98 => :discard(lot)
+    99..=100 => :find_pest_in(any)
     else => :find_pest(room)
   }
 }
@@ -37,9 +51,10 @@ fn random_step(edit rng: random.Rng, things: [model.Thing]) -> Step {
 fn Trial.room(self, place: Place) -> Int {
   match place {
     :lab => @depot.lab
+    :annex => @annex
     :shed => @depot.shed
     :barn => @depot.barn
-    :boat => panic("no step names the boat as a room")
+    :boat | :bin => panic("no step names that as a room")
   }
 }
 
@@ -59,6 +74,8 @@ fn Trial.request(self, step: Step) -> (Text, Text) {
     :pack(i, bucket) => ("{@things[i].path}/pack", just("container_id", @things[bucket].id))
     :unpack(i) => ("{@things[i].path}/unpack", "")
     :split(i) => ("{@things[i].path}/split", just("quantity", 1))
+    :discard(i) => ("{@things[i].path}/discard", `{"note":"Damp"}`)
+    :find_pest_in(i) => ("{@things[i].path}/checks", scene.pest)
     :inspect(i) => ("{@things[i].path}/checks", scene.clear)
     :board(i) => ("{@things[i].path}/board", just("sailing_id", @sailing))
     :unload(i, place) => ("{@things[i].path}/unload", just("room_id", @room(place)))
@@ -75,7 +92,12 @@ fn Trial.attempt(edit self, step: Step) {
     return
   }
 
-  expect reply.status() is 200 | 201
+  if step is :discard(_) {
+    expect reply.status() == 204
+  } else {
+    expect reply.status() is 200 | 201
+  }
+
   @model.apply(step)
   if @model.things.get(@things.size) is some(added) {
     id = reply.int_at("id")
@@ -92,11 +114,16 @@ fn Trial.attempt(edit self, step: Step) {
 }
 
 // Chance alone seldom brings together what these steps need.
-fn Trial.prepare(edit self, step: Step) {
-  if step is :inspect(i) { @attempt(:move(i, :lab)) }
+fn Trial.prepare(edit self, step: Step, clean_room: Place) {
+  if step is :inspect(i) { @attempt(:move(i, clean_room)) }
   if step is :board(i) { @attempt(:seal(i)) }
   if step is :pack(lot, bucket) {
-    for first in [Step.unpack(lot), :move(lot, :lab), :move(bucket, :lab), :open(bucket)] {
+    for first in [
+      Step.unpack(lot),
+      :move(lot, clean_room),
+      :move(bucket, clean_room),
+      :open(bucket),
+    ] {
       @attempt(first)
     }
   }
@@ -126,12 +153,13 @@ fn Trial.compare(self) {
   shown = shown_statuses()
   var listed = Set<Text>(), cleared_quantity = 0
   for i, status in @model.statuses() {
+    if @model.things[i].place == :bin { continue }
     expect shown.get(@things[i].path) == status
     if status == :pest and @model.things[i].inside is none { listed.add(@things[i].path) }
     if status == :cleared { cleared_quantity += @model.things[i].quantity }
   }
 
-  expect shown.size == @things.size
+  expect shown.size == @model.things.count(thing => thing.place != :bin)
   expect Set.of(scene.reinspections(page_size: 100)) == listed
 
   total = @model.things.sum(thing => thing.quantity)
@@ -145,17 +173,24 @@ test "the service agrees with a model that replays the whole history" {
   seed = each(1..=8)
   with_depot(depot => {
     var rng = random.new(seed)
-    var trial = Trial { depot, sailing: scene.add_sailing(scene.add_island("Skua"), 10) }
+    var trial = Trial {
+      depot,
+      annex: scene.add_room("Annex", "clean"),
+      sailing: scene.add_sailing(scene.add_island("Skua"), 10),
+    }
+
     scene.order(trial.sailing, depot.rice, requested)
-    for _ in 0..3 { trial.attempt(:add_bucket(:lab)) }
+    for _ in 0..buckets { trial.attempt(:add_bucket(:lab)) }
     for _ in 0..3 { trial.attempt(:receive(:lab)) }
     for _ in 0..400 {
       step = random_step(edit rng, trial.model.things)
-      if rng.below(4) > 0 { trial.prepare(step) }
+      if rng.below(4) > 0 { trial.prepare(step, pick(edit rng, [Place.lab, :annex])) }
       trial.attempt(step)
 
       // Hindsight only matters in a room that isn't yet known to be infested.
-      if step is :find_pest(room) and rng.below(4) > 0 { trial.attempt(:find_clear(room)) }
+      if trial.model.room_of_new_pest() is some(room) and rng.below(4) > 0 {
+        trial.attempt(:find_clear(room))
+      }
     }
   })
 }
