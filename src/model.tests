@@ -1,14 +1,19 @@
 // A slow, plain account of the spec, which shares no code with the service. It keeps no trails.
 // It remembers where everything was after each step, and judges that whole history with hindsight.
 
-pub type Place = lab | annex | shed | barn | boat | bin
+pub type Place = lab | annex | shed | barn | boat | island | bin
+pub type Item = rice | tea
 pub type Status = cleared | uncleared | pest  // From best to worst.
+
+pub const rooms: [Place; 4] = [:lab, :annex, :shed, :barn]
 
 fn Place.is_clean_room(self) -> Bool { self is :lab | :annex }
 
-// A number is a thing's position in `things`.
+// A thing and a sailing are named by their positions in the model's lists.
+pub type SailingNumber = Int
+
 pub type Step =
-  | receive(Place)
+  | receive(Place, Item)
   | add_bucket(Place)
   | move(Int, Place)
   | seal(Int)
@@ -18,20 +23,34 @@ pub type Step =
   | split(Int)
   | discard(Int)
   | inspect(Int)
-  | board(Int)
+  | board(Int, SailingNumber)
   | unload(Int, Place)
   | find_clear(Place)
   | find_pest(Place)
   | find_pest_in(Int)
+  | allocate(Int, SailingNumber?)
+  | plan(day: Int)
+  | reschedule(SailingNumber, Int)
+  | order(SailingNumber, Item, Line)
+  | depart(SailingNumber)
 
-// A bucket has no quantity.
+// An item that isn't ordered has a quantity of 0.
+pub data Line { quantity: Int = 0, is_essential: Bool = false }
+pub data Sailing { day: Int, has_departed: Bool = false, lines: [Line; 2] = [Line {}; 2] }
+
+// A bucket has no item or quantity. Its sailing is the one it's on, and a lot's is the one it's
+// for.
 pub data Thing {
   is_bucket: Bool,
   place: Place,
+  item: Item? = none,
   quantity: Int = 0,
+  sailing: SailingNumber? = none,
   inside: Int? = none,
   is_sealed: Bool = false,
 }
+
+fn Thing.is_ashore(self) -> Bool { rooms.has(@place) }
 
 data Frame { step: Step, things: List<Thing> }
 
@@ -44,7 +63,17 @@ fn Frame.pest_place(self) -> Place? {
   }
 }
 
-pub type Model { pub readonly things: List<Thing> = [], history: List<Frame> = [] }
+// A sailing has no clear checks, so a pest counts against what's on it at the time.
+fn Frame.finds_pest_in_cargo_with(self, thing: Thing) -> Bool {
+  :find_pest_in(i) = @step else return false
+  not @things[i].is_ashore() and not thing.is_ashore() and thing.sailing == @things[i].sailing
+}
+
+pub type Model {
+  pub readonly things: List<Thing> = [],
+  pub readonly sailings: List<Sailing> = [],
+  history: List<Frame> = [],
+}
 
 pub fn Model.new() -> Model { Model {} }
 
@@ -52,30 +81,56 @@ pub const lot_size = 4
 
 pub fn Model.allows(self, step: Step) -> Bool {
   match step {
-    :receive(_) | :add_bucket(_) | :find_clear(_) | :find_pest(_) => true
-    :move(i, _) => @things[i].inside is none and @things[i].place != :boat
+    :receive(_, _) | :add_bucket(_) | :find_clear(_) | :find_pest(_) | :plan(_) => true
+    :move(i, _) => @things[i].inside is none and @things[i].is_ashore()
     :seal(i) => not @things[i].is_sealed
-    :open(i) => @things[i].is_sealed and @things[i].place != :boat
+    :open(i) => @things[i].is_sealed and @things[i].is_ashore()
     :pack(i, bucket) => @things[i].inside is none
       and not @things[bucket].is_sealed
       and @things[i].place == @things[bucket].place
     :unpack(i) => @things[i].inside is not none and not @things[i].is_sealed
     :split(i) => @things[i].inside is none and @things[i].quantity > 1
     :discard(i) | :find_pest_in(i) => @things[i].inside is none
+    :inspect(i) if @things[i].place == :island => @things[i].is_bucket
     :inspect(i) => @things[i].inside is none
       and not @things[i].is_sealed
       and @things[i].place.is_clean_room()
       and not @had_pest(@things[i].place, @history.size - 1)
-    :board(i) => @things[i].is_sealed and @things[i].place != :boat and @statuses()[i] == :cleared
+    :board(i, sailing) =>
+      @is_upcoming(sailing) and @things[i].is_ashore() and @may_sail(i, sailing, @statuses())
     :unload(i, _) => @things[i].place == :boat
+    :allocate(i, none) => @things[i].is_ashore()
+    :allocate(i, some(sailing)) => @things[i].is_ashore() and @is_upcoming(sailing)
+    :reschedule(sailing, _) | :order(sailing, _, _) => @is_upcoming(sailing)
+    :depart(sailing) => {
+      statuses = @statuses()
+      aboard = @which(thing => thing.place == :boat and thing.sailing == sailing)
+      @is_upcoming(sailing) and aboard.all(i => statuses[i] == :cleared)
+    }
   }
+}
+
+pub fn Model.which(self, is_wanted: fn(Thing) -> Bool) -> List<Int> {
+  List.filled_by(@things.size, i => i).filter(i => is_wanted(@things[i]))
+}
+
+pub fn Model.is_upcoming(self, sailing: SailingNumber) -> Bool {
+  not @sailings[sailing].has_departed
+}
+
+fn Model.may_sail(self, bucket: Int, sailing: SailingNumber, statuses: [Status]) -> Bool {
+  goods = @which(thing => thing.inside == bucket)
+  @things[bucket].is_sealed
+    and statuses[bucket] == :cleared
+    and goods.all(i => statuses[i] == :cleared and @things[i].sailing == sailing)
 }
 
 pub fn Model.apply(edit self, step: Step) {
   match step {
-    :receive(place) => @things.push(Thing { is_bucket: false, place, quantity: lot_size })
+    :receive(place, item) =>
+      @things.push(Thing { is_bucket: false, place, item, quantity: lot_size })
     :add_bucket(place) => @things.push(Thing { is_bucket: true, place })
-    :move(i, place) | :unload(i, place) => @things[i].place = place
+    :move(i, place) => @things[i].place = place
     :seal(i) => @things[i].is_sealed = true
     :open(i) => @things[i].is_sealed = false
     :pack(i, bucket) => @things[i].inside = bucket
@@ -84,7 +139,19 @@ pub fn Model.apply(edit self, step: Step) {
       @things[i].quantity -= 1
       @things.push(Thing { ..@things[i], quantity: 1 })
     }
-    :board(i) => @things[i].place = :boat
+    :board(i, sailing) => @things[i] = Thing { ..@things[i], place: :boat, sailing }
+    :unload(i, place) => @things[i] = Thing { ..@things[i], place, sailing: none }
+    :allocate(i, sailing) => @things[i].sailing = sailing
+    :plan(day) => @sailings.push(Sailing { day })
+    :reschedule(sailing, day) => @sailings[sailing].day = day
+    :order(sailing, item, line) => @sailings[sailing].lines[Int(item)] = line
+    :depart(sailing) => {
+      @sailings[sailing].has_departed = true
+      for edit thing in @things {
+        if thing.sailing != sailing { continue }
+        if thing.place == :boat { thing.place = :island } else { thing.sailing = none }
+      }
+    }
     :discard(i) => @things[i] = Thing { is_bucket: false, place: :bin }
     :inspect(_) | :find_clear(_) | :find_pest(_) | :find_pest_in(_) => {}
   }
@@ -101,7 +168,7 @@ pub fn Model.apply(edit self, step: Step) {
 // The room, if the last step found a pest in one.
 pub fn Model.room_of_new_pest(self) -> Place? {
   place = try (try @history.last()).pest_place()
-  if place == :boat { none } else { place }
+  if rooms.has(place) { place } else { none }
 }
 
 // Whether a pest was found there, earlier or later, with no clear check in between.
@@ -127,25 +194,59 @@ pub fn Model.statuses(self) -> List<Status> {
       if frame.step is :split(i) { statuses[i] } else { :uncleared },
     )
 
-    // The boat has no clear checks, so a pest counts against what's on it at the time.
-    infested = Place.all.filter(place => if place == :boat { frame.pest_place() == place } else { @had_pest(place, time) })
+    infested = rooms.filter(room => @had_pest(room, time))
     for i, thing in frame.things {
       if frame.step == :inspect(thing.inside else i) { statuses[i] = :cleared }
       if not thing.place.is_clean_room() and not thing.is_sealed {
         statuses[i] = worse(statuses[i], :uncleared)
       }
 
-      if infested.has(thing.place) { statuses[i] = :pest }
+      if infested.has(thing.place) or frame.finds_pest_in_cargo_with(thing) { statuses[i] = :pest }
     }
 
+    // A bucket and all that's in it are as bad as the worst of them.
     for i, thing in frame.things {
-      for j, other in frame.things {
-        if (thing.inside else i) == (other.inside else j) {
-          statuses[i] = worse(statuses[i], statuses[j])
-        }
-      }
+      if thing.inside is some(bucket) { statuses[bucket] = worse(statuses[bucket], statuses[i]) }
     }
+
+    for i, thing in frame.things { statuses[i] = statuses[thing.inside else i] }
   }
 
   statuses
+}
+
+// ## What the service should show
+
+// Each item's requested, cleared, awaiting, missing and surplus, handed out a unit at a time.
+pub fn Model.order(self, sailing: SailingNumber, statuses: [Status]) -> List<(Item, List<Int>)> {
+  Item.all.filter_map(item => {
+    lots = @which(thing => thing.item == item and thing.sailing == sailing)
+    units = lots
+      .flat_map(i => List.filled(@things[i].quantity, statuses[i]))
+      .sorted_by(status => Int(status))
+    requested = @sailings[sailing].lines[Int(item)].quantity
+    if requested == 0 and units.is_empty() { return none }
+    used = units.first_items(requested)
+    (cleared, awaiting) =
+      (used.count(unit => unit == :cleared), used.count(unit => unit != :cleared))
+    numbers: List<Int> = [
+      requested,
+      cleared,
+      awaiting,
+      requested - used.size,
+      units.size - used.size,
+    ]
+    some((item, numbers))
+  })
+}
+
+// The buckets that are on this sailing or hold goods for it, and whether each may go.
+pub fn Model.decisions(self, sailing: SailingNumber, statuses: [Status]) -> Map<Int, Bool> {
+  var decisions = Map<Int, Bool>()
+  for i in @which(thing => thing.sailing == sailing) {
+    bucket = @things[i].inside else i
+    if @things[bucket].is_bucket { decisions[bucket] = @may_sail(bucket, sailing, statuses) }
+  }
+
+  decisions
 }

@@ -127,8 +127,10 @@ pub fn Depot.cleared_bucket(self, label: Str) -> (Thing, Thing) {
 pub fn add_island(name: Str) -> Int { create("/islands", json.object().put("name", name).finish()) }
 
 // The day is in March 2027, and a scene begins on the first.
+pub fn morning_of(day: Int) -> Text { "2027-03-{day.zero_pad(2)}T08:00:00Z" }
+
 pub fn add_sailing(island: Int, day: Int) -> Int {
-  departs_at = "2027-03-{day.zero_pad(2)}T08:00:00Z"
+  departs_at = morning_of(day)
   create("/sailings", json.object().put("island_id", island).put("departs_at", departs_at).finish())
 }
 
@@ -139,11 +141,14 @@ pub fn order(sailing: Int, item: Int, quantity: Int, is_essential: Bool = false)
   expect warden().put("/sailings/{sailing}/order/{item}", body).status() == 204
 }
 
+pub const tally_fields: List<Text> = [
+  "requested", "cleared", "awaiting_inspection", "missing", "surplus",
+]
+
 // The numbers on the first line of a sailing's order.
 pub fn tally_of(sailing: Int) -> List<Int> {
   shown = warden().get("/sailings/{sailing}/order")
-  fields = ["requested", "cleared", "awaiting_inspection", "missing", "surplus"]
-  fields.map(field => shown.int_at("lines.0.{field}"))
+  tally_fields.map(field => shown.int_at("lines.0.{field}"))
 }
 
 // A cleared bucket that has gone to the boat by way of that store.

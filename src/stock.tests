@@ -1,8 +1,8 @@
 import json
 import keys { KeyChecks }
 import random
-import server/scenarios
-import ./model { Model, Place, Status, Step }
+import server/scenarios { Reply }
+import ./model { Item, Line, Model, Place, Status, Step }
 import ./scene { Depot, just, warden, with_depot }
 
 with scenarios
@@ -12,40 +12,90 @@ with Keys, KeyChecks = scene.test_keys()
 type Trial {
   depot: Depot,
   annex: Int,
-  sailing: Int,
+  island: Int,
   model: Model = Model(),
   things: List<scene.Thing> = [],
+  sailings: List<Int> = [],
 }
 
-const requested = 10
-const buckets = 3  // They're the first things.
-const most_lots = 6
+// ## Choosing steps
 
 fn pick<T: Copy>(edit rng: random.Rng, choices: [T]) -> T { choices[rng.below(choices.size)] }
 
 // The weights keep things moving through inspection, so that a pest has clearances to cancel.
-fn random_step(edit rng: random.Rng, things: [model.Thing]) -> Step {
-  lots = List.filled_by(things.size, i => i).filter(i => i >= buckets and things[i].place != :bin)
-  (bucket, lot) = (rng.below(buckets), pick(edit rng, lots))
-  any = pick(edit rng, [bucket, lot])
-  place = pick(edit rng, [Place.lab, :lab, :annex, :shed, :barn])
-  room = pick(edit rng, [Place.lab, :annex, :shed, :barn])
-  if lots.size < 3 { return :receive(room) }
-  match rng.below(105) {
-    0..=21 => :move(any, place)
-    22..=33 => :seal(bucket)
-    34..=45 => :open(bucket)
-    46..=60 => :pack(lot, bucket)
-    61..=68 => :unpack(lot)
-    69..=70 if lots.size < most_lots => :split(lot)
-    69..=84 => :inspect(any)
-    85..=88 => :board(bucket)
-    89..=92 => :unload(bucket, place)
-    93..=95 => :find_clear(room)
-    96..=98 => :discard(lot)
-    99..=100 => :find_pest_in(any)
-    else => :find_pest(room)
+fn random_step(edit rng: random.Rng, world: Model) -> Step {
+  buckets = world.which(thing => thing.is_bucket and thing.place != :island)
+  lots = world.which(thing => thing.quantity > 0 and thing.place != :island)
+  landed = world.which(thing => thing.place == :island)
+  upcoming = List.filled_by(world.sailings.size, n => n).filter(n => world.is_upcoming(n))
+  (room, item) = (pick(edit rng, model.rooms), pick(edit rng, Item.all))
+  day = pick(edit rng, [1, 10, 20])  // So few that sailings often tie. The first is overdue.
+
+  // Replace what has sailed or been thrown away.
+  if upcoming.size < 2 { return :plan(day) }
+  if buckets.size < 3 { return :add_bucket(room) }
+  if lots.size < 4 { return :receive(room, item) }
+
+  (bucket, lot) = (pick(edit rng, buckets), pick(edit rng, lots))
+  any = if rng.below(8) == 0 and not landed.is_empty() {
+    pick(edit rng, landed)
+  } else {
+    pick(edit rng, [bucket, lot])
   }
+
+  sailing = if rng.below(8) == 0 {
+    rng.below(world.sailings.size)
+  } else {
+    pick(edit rng, upcoming)
+  }
+
+  goods = world.things.first_where(thing => thing.inside == bucket)
+  line = Line { quantity: 1 + rng.below(10), is_essential: rng.below(3) > 0 }
+  match rng.below(130) {
+    0..=21 => :move(any, room)
+    22..=33 => :seal(bucket)
+    34..=43 => :open(bucket)
+    44..=58 => :pack(lot, bucket)
+    59..=66 => :unpack(lot)
+    67..=68 if lots.size < 6 => :split(lot)
+    67..=82 => :inspect(any)
+    83..=88 => :board(bucket, goods?.sailing else sailing)
+    89..=92 => :unload(bucket, room)
+    93..=95 => :find_clear(room)
+    96..=97 => :discard(lot)
+    98..=101 => :find_pest_in(any)
+    102..=106 => :find_pest(room)
+    107..=116 => :allocate(lot, sailing)
+    117 => :allocate(lot, none)
+    118 if world.sailings[sailing].lines[Int(item)].quantity > 0 => :order(sailing, item, Line {})
+    118..=125 => :order(sailing, item, line)
+    126..=127 => :reschedule(sailing, day)
+    else => :depart(world.things[bucket].sailing else sailing)
+  }
+}
+
+// Chance alone seldom brings together what these steps need.
+fn preparation(step: Step, world: Model, clean_room: Place) -> List<Step> {
+  match step {
+    :inspect(i) => [:move(i, clean_room)]
+    :board(bucket, sailing) => {
+      goods = world.which(thing => thing.inside == bucket and thing.sailing != sailing)
+      goods.map(lot => Step.allocate(lot, sailing)) + [Step.seal(bucket)]
+    }
+    :pack(lot, bucket) => [
+      :unpack(lot),
+      :move(lot, clean_room),
+      :move(bucket, clean_room),
+      :open(bucket),
+    ]
+    else => []
+  }
+}
+
+// ## Taking a step
+
+fn Trial.item(self, item: Item) -> Int {
+  if item == :rice { @depot.rice } else { @depot.tea }
 }
 
 fn Trial.room(self, place: Place) -> Int {
@@ -54,14 +104,14 @@ fn Trial.room(self, place: Place) -> Int {
     :annex => @annex
     :shed => @depot.shed
     :barn => @depot.barn
-    :boat | :bin => panic("no step names that as a room")
+    :boat | :island | :bin => panic("no step names that as a room")
   }
 }
 
 fn Trial.request(self, step: Step) -> (Text, Text) {
   match step {
-    :receive(place) => {
-      body = json.object().put("item_id", @depot.rice).put("quantity", model.lot_size)
+    :receive(place, item) => {
+      body = json.object().put("item_id", @item(item)).put("quantity", model.lot_size)
       ("/lots", body.put("room_id", @room(place)).finish())
     }
     :add_bucket(place) => {
@@ -77,57 +127,63 @@ fn Trial.request(self, step: Step) -> (Text, Text) {
     :discard(i) => ("{@things[i].path}/discard", `{"note":"Damp"}`)
     :find_pest_in(i) => ("{@things[i].path}/checks", scene.pest)
     :inspect(i) => ("{@things[i].path}/checks", scene.clear)
-    :board(i) => ("{@things[i].path}/board", just("sailing_id", @sailing))
+    :board(i, sailing) => ("{@things[i].path}/board", just("sailing_id", @sailings[sailing]))
     :unload(i, place) => ("{@things[i].path}/unload", just("room_id", @room(place)))
     :find_clear(place) => ("/rooms/{@room(place)}/checks", scene.clear)
     :find_pest(place) => ("/rooms/{@room(place)}/checks", scene.pest)
+    :allocate(i, none) => ("{@things[i].path}/allocate", `{"sailing_id":null}`)
+    :allocate(i, some(n)) => ("{@things[i].path}/allocate", just("sailing_id", @sailings[n]))
+    :plan(day) => {
+      body = json.object().put("island_id", @island).put("departs_at", scene.morning_of(day))
+      ("/sailings", body.finish())
+    }
+    :reschedule(sailing, day) => {
+      body = json.object().put("departs_at", scene.morning_of(day))
+      ("/sailings/{@sailings[sailing]}/reschedule", body.finish())
+    }
+    :order(sailing, item, line) => {
+      body = json.object().put("quantity", line.quantity).put("is_essential", line.is_essential)
+      ("/sailings/{@sailings[sailing]}/order/{@item(item)}", body.finish())
+    }
+    :depart(sailing) => ("/sailings/{@sailings[sailing]}/depart", "")
   }
 }
 
-fn Trial.attempt(edit self, step: Step) {
+fn Trial.send(self, step: Step) -> Reply {
   (path, body) = @request(step)
-  reply = warden().post(path, body)
+  :order(_, _, line) = step else return warden().post(path, body)
+  if line.quantity == 0 { warden().delete(path) } else { warden().put(path, body) }
+}
+
+fn Trial.attempt(edit self, step: Step) {
+  reply = @send(step)
   if not @model.allows(step) {
     expect reply.status() == 409
     return
   }
 
-  if step is :discard(_) {
+  if step is :discard(_) | :order(_, _, _) {
     expect reply.status() == 204
   } else {
     expect reply.status() is 200 | 201
   }
 
   @model.apply(step)
+  if step is :plan(_) { @sailings.push(reply.int_at("id")) }
   if @model.things.get(@things.size) is some(added) {
     id = reply.int_at("id")
-    thing = scene.Thing {
-      id,
-      path: if added.is_bucket { "/containers/{id}" } else { "/lots/{id}" },
-    }
-
-    if step is :receive(_) { thing.allocate(@sailing) }
-    @things.push(thing)
+    path = if added.is_bucket { "/containers/{id}" } else { "/lots/{id}" }
+    @things.push(scene.Thing { id, path })
   }
 
-  @compare()
-}
-
-// Chance alone seldom brings together what these steps need.
-fn Trial.prepare(edit self, step: Step, clean_room: Place) {
-  if step is :inspect(i) { @attempt(:move(i, clean_room)) }
-  if step is :board(i) { @attempt(:seal(i)) }
-  if step is :pack(lot, bucket) {
-    for first in [
-      Step.unpack(lot),
-      :move(lot, clean_room),
-      :move(bucket, clean_room),
-      :open(bucket),
-    ] {
-      @attempt(first)
-    }
+  statuses = @model.statuses()
+  @compare_stock(statuses)
+  for sailing in 0..@sailings.size {
+    if @model.is_upcoming(sailing) or step is :depart(_) { @compare_sailing(sailing, statuses) }
   }
 }
+
+// ## Comparing the two
 
 // What the service says of each thing, by its path.
 fn shown_statuses() -> Map<Text, Status> {
@@ -149,42 +205,53 @@ fn shown_statuses() -> Map<Text, Status> {
   shown
 }
 
-fn Trial.compare(self) {
+fn Trial.compare_stock(self, statuses: [Status]) {
   shown = shown_statuses()
-  var listed = Set<Text>(), cleared_quantity = 0
-  for i, status in @model.statuses() {
+  var listed = Set<Text>()
+  for i, status in statuses {
     if @model.things[i].place == :bin { continue }
     expect shown.get(@things[i].path) == status
     if status == :pest and @model.things[i].inside is none { listed.add(@things[i].path) }
-    if status == :cleared { cleared_quantity += @model.things[i].quantity }
   }
 
   expect shown.size == @model.things.count(thing => thing.place != :bin)
   expect Set.of(scene.reinspections(page_size: 100)) == listed
+}
 
-  total = @model.things.sum(thing => thing.quantity)
-  (ready, held) = (min(cleared_quantity, requested), min(total, requested))
-  expect scene.tally_of(@sailing)
-    == [requested, ready, held - ready, requested - held, total - held]
+fn Trial.compare_sailing(self, sailing: Int, statuses: [Status]) {
+  order = json.parse(warden().get("/sailings/{@sailings[sailing]}/order").body)
+  expect order.at("lines")
+      .items()
+      .map(
+        line => (line.at("item_id").int(), scene.tally_fields.map(field => line.at(field).int()))
+      )
+    == @model.order(sailing, statuses).map(((item, numbers)) => (@item(item), copy numbers))
+
+  page = json.parse(warden().get("/sailings/{@sailings[sailing]}/containers").body)
+  expect page.at("items")
+      .items()
+      .map(bucket => (bucket.at("id").int(), bucket.at("may_sail").bool()))
+    == @model.decisions(sailing, statuses).map((i, may_sail) => (@things[i].id, may_sail)).sorted()
 }
 
 test "the service agrees with a model that replays the whole history" {
-  set_time_limit(5m)
+  set_time_limit(10m)
   seed = each(1..=8)
   with_depot(depot => {
     var rng = random.new(seed)
     var trial = Trial {
       depot,
       annex: scene.add_room("Annex", "clean"),
-      sailing: scene.add_sailing(scene.add_island("Skua"), 10),
+      island: scene.add_island("Skua"),
     }
 
-    scene.order(trial.sailing, depot.rice, requested)
-    for _ in 0..buckets { trial.attempt(:add_bucket(:lab)) }
-    for _ in 0..3 { trial.attempt(:receive(:lab)) }
-    for _ in 0..400 {
-      step = random_step(edit rng, trial.model.things)
-      if rng.below(4) > 0 { trial.prepare(step, pick(edit rng, [Place.lab, :annex])) }
+    for _ in 0..550 {
+      step = random_step(edit rng, trial.model)
+      if rng.below(4) > 0 {
+        clean_room = pick(edit rng, [Place.lab, :annex])
+        for first in preparation(step, trial.model, clean_room) { trial.attempt(first) }
+      }
+
       trial.attempt(step)
 
       // Hindsight only matters in a room that isn't yet known to be infested.
