@@ -250,3 +250,42 @@ pub fn Model.decisions(self, sailing: SailingNumber, statuses: [Status]) -> Map<
 
   decisions
 }
+
+pub type Priority = next_sailing_essential | on_island | allocated | spare  // Most urgent first.
+
+// How soon one thing is needed.
+data Need { priority: Priority, day: Int = 0, is_essential: Bool = false }
+
+fn Need.rank(self) -> (Int, Int, Bool) { (Int(@priority), @day, not @is_essential) }
+
+fn Model.need_for(self, thing: Thing) -> Need {
+  sailing = @sailings[thing.sailing else return Need { priority: :spare }]
+  is_essential = thing.item is some(item) and sailing.lines[Int(item)].is_essential
+  is_next = @sailings.all(other => other.has_departed or other.day >= sailing.day)
+  priority: Priority = if sailing.has_departed {
+    :on_island
+  } else if is_next and is_essential {
+    :next_sailing_essential
+  } else {
+    :allocated
+  }
+
+  Need { priority, day: sailing.day, is_essential }
+}
+
+// The exposed buckets and loose lots, in order. In a tie, buckets come first, and then the oldest.
+pub fn Model.reinspections(self, statuses: [Status]) -> List<(Int, Priority)> {
+  var jobs = List<(Int, Need)>()
+  for i, thing in @things {
+    if statuses[i] != :pest or thing.inside is not none or thing.place == :bin { continue }
+    var need = @need_for(thing)
+    for lot in @things {
+      if lot.inside == i and @need_for(lot).rank() < need.rank() { need = @need_for(lot) }
+    }
+
+    jobs.push((i, need))
+  }
+
+  jobs.sort_by(((i, need)) => (need.rank(), not @things[i].is_bucket))
+  jobs.map(((i, need)) => (i, need.priority))
+}

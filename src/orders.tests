@@ -48,7 +48,10 @@ test "an island's order is that of its next sailing, even an overdue one" {
   with_depot(_ => {
     island = add_island("Skua")
     expect warden().get("/islands/{island}/order").status() == 404
-    (_, overdue) = (add_sailing(island, 10), add_sailing(island, 1))
+    (later, overdue) = (add_sailing(island, 10), add_sailing(island, 1))
+    _ = add_sailing(add_island("Tern"), 5)
     expect warden().get("/islands/{island}/order").int_at("sailing.id") == overdue
+    scene.act("/sailings/{overdue}/depart")
+    expect warden().get("/islands/{island}/order").int_at("sailing.id") == later
   })
 }

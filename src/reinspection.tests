@@ -70,3 +70,53 @@ test "what has already sailed is listed until it's checked on the island" {
     expect reinspections().is_empty()
   })
 }
+
+test "once a boat has left, the following one's essentials come first, and then what's on the island" {
+  with_depot(depot => {
+    island = add_island("Skua")
+    (first, second) = (add_sailing(island, 10), add_sailing(island, 20))
+    for sailing in [first, second] { order(sailing, depot.rice, 5, is_essential: true) }
+    spare = depot.receive(1, depot.shed)
+    (tea, rice) = (depot.receive(5, depot.shed, depot.tea), depot.receive(5, depot.shed))
+    for lot in [tea, rice] { lot.allocate(second) }
+    landed = depot.boarded_bucket("A", depot.barn, first)
+    find_pest(depot.shed)
+    expect scene.reinspection_jobs()[0] == (rice.path, "allocated")
+
+    act("/sailings/{first}/depart")
+    find_pest(depot.barn)
+    expect scene.reinspection_jobs() == [
+      (rice.path, "next_sailing_essential"),
+      (landed.path, "on_island"),
+      (tea.path, "allocated"),
+      (spare.path, "spare"),
+    ]
+  })
+}
+
+test "sailings that are centuries or a microsecond apart are ranked by time, across pages" {
+  with_depot(depot => {
+    island = add_island("Skua")
+    latest_first = [
+      "9999-12-31T23:59:59Z",
+      "2027-03-10T08:00:00.000001Z",
+      "2027-03-10T21:00:00+13:00",
+      "1969-12-31T23:59:59Z",
+      "0001-01-01T00:00:00Z",
+    ]
+
+    paths = latest_first.map(time => {
+      sailing = add_sailing(island, 10)
+      act("/sailings/{sailing}/reschedule", json.object().put("departs_at", time).finish())
+      order(sailing, depot.rice, 5, is_essential: true)
+      lot = depot.receive(5, depot.shed)
+      lot.allocate(sailing)
+      copy lot.path
+    })
+
+    find_pest(depot.shed)
+    jobs = scene.reinspection_jobs(page_size: 1)
+    expect jobs.map(job => job.0) == paths.reversed()
+    expect jobs.count(job => job.1 == "next_sailing_essential") == 1
+  })
+}

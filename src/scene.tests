@@ -160,15 +160,17 @@ pub fn Depot.boarded_bucket(self, label: Str, store: Int, sailing: Int) -> Thing
   bucket
 }
 
-// The path of everything on the reinspection list, in order.
-pub fn reinspections(page_size: Int = 2) -> List<Text> {
-  var paths = List<Text>(), after = ""
+// The path and the priority of everything on the reinspection list, in order.
+pub fn reinspection_jobs(page_size: Int = 2) -> List<(Text, Text)> {
+  var jobs = List<(Text, Text)>(), after = ""
   loop {
     page = json.parse(warden().get("/reinspections?limit={page_size}&after={after}").body)
     for job in page.at("items").items() {
-      paths.push("/{job.at("kind").text()}s/{job.at("id").int()}")
+      jobs.push(("/{job.at("kind").text()}s/{job.at("id").int()}", job.at("priority").text()))
     }
 
-    after = page.at("next").opt_text() else return paths
+    after = page.at("next").opt_text() else return jobs
   }
 }
+
+pub fn reinspections() -> List<Text> { reinspection_jobs().map(((path, _)) => copy path) }

@@ -207,15 +207,14 @@ fn shown_statuses() -> Map<Text, Status> {
 
 fn Trial.compare_stock(self, statuses: [Status]) {
   shown = shown_statuses()
-  var listed = Set<Text>()
   for i, status in statuses {
     if @model.things[i].place == :bin { continue }
     expect shown.get(@things[i].path) == status
-    if status == :pest and @model.things[i].inside is none { listed.add(@things[i].path) }
   }
 
   expect shown.size == @model.things.count(thing => thing.place != :bin)
-  expect Set.of(scene.reinspections(page_size: 100)) == listed
+  expect scene.reinspection_jobs(page_size: 5)
+    == @model.reinspections(statuses).map(((i, priority)) => (copy @things[i].path, "{priority}"))
 }
 
 fn Trial.compare_sailing(self, sailing: Int, statuses: [Status]) {
