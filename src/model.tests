@@ -102,11 +102,7 @@ pub fn Model.allows(self, step: Step) -> Bool {
     :allocate(i, none) => @things[i].is_ashore()
     :allocate(i, some(sailing)) => @things[i].is_ashore() and @is_upcoming(sailing)
     :reschedule(sailing, _) | :order(sailing, _, _) => @is_upcoming(sailing)
-    :depart(sailing) => {
-      statuses = @statuses()
-      aboard = @which(thing => thing.place == :boat and thing.sailing == sailing)
-      @is_upcoming(sailing) and aboard.all(i => statuses[i] == :cleared)
-    }
+    :depart(sailing) => @is_upcoming(sailing) and not @is_held(sailing, @statuses())
   }
 }
 
@@ -116,6 +112,11 @@ pub fn Model.which(self, is_wanted: fn(Thing) -> Bool) -> List<Int> {
 
 pub fn Model.is_upcoming(self, sailing: SailingNumber) -> Bool {
   not @sailings[sailing].has_departed
+}
+
+pub fn Model.is_held(self, sailing: SailingNumber, statuses: [Status]) -> Bool {
+  aboard = @which(thing => thing.place == :boat and thing.sailing == sailing)
+  aboard.any(i => statuses[i] != :cleared)
 }
 
 fn Model.may_sail(self, bucket: Int, sailing: SailingNumber, statuses: [Status]) -> Bool {

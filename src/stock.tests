@@ -16,7 +16,11 @@ type Trial {
   model: Model = Model(),
   things: List<scene.Thing> = [],
   sailings: List<Int> = [],
+  reached: Set<Milestone> = Set(),
 }
+
+// What every run has to reach, so that a change to the weights can't quietly empty the test.
+type Milestone = boat_held | pest_in_cargo | island_check | essential_ahead_of_island
 
 // ## Choosing steps
 
@@ -26,6 +30,7 @@ fn pick<T: Copy>(edit rng: random.Rng, choices: [T]) -> T { choices[rng.below(ch
 fn random_step(edit rng: random.Rng, world: Model) -> Step {
   buckets = world.which(thing => thing.is_bucket and thing.place != :island)
   lots = world.which(thing => thing.quantity > 0 and thing.place != :island)
+  aboard = world.which(thing => thing.is_bucket and thing.place == :boat)
   landed = world.which(thing => thing.place == :island)
   upcoming = List.filled_by(world.sailings.size, n => n).filter(n => world.is_upcoming(n))
   (room, item) = (pick(edit rng, model.rooms), pick(edit rng, Item.all))
@@ -59,9 +64,10 @@ fn random_step(edit rng: random.Rng, world: Model) -> Step {
     59..=66 => :unpack(lot)
     67..=68 if lots.size < 6 => :split(lot)
     67..=82 => :inspect(any)
-    83..=88 => :board(bucket, goods?.sailing else sailing)
-    89..=92 => :unload(bucket, room)
-    93..=95 => :find_clear(room)
+    83..=86 => :board(bucket, goods?.sailing else sailing)
+    87..=91 => :unload(aboard.first() else bucket, room)
+    92 if not aboard.is_empty() => :find_pest_in(aboard[0])
+    92..=95 => :find_clear(room)
     96..=97 => :discard(lot)
     98..=101 => :find_pest_in(any)
     102..=106 => :find_pest(room)
@@ -70,24 +76,39 @@ fn random_step(edit rng: random.Rng, world: Model) -> Step {
     118 if world.sailings[sailing].lines[Int(item)].quantity > 0 => :order(sailing, item, Line {})
     118..=125 => :order(sailing, item, line)
     126..=127 => :reschedule(sailing, day)
-    else => :depart(world.things[bucket].sailing else sailing)
+    else => :depart(world.things[aboard.first() else bucket].sailing else sailing)
   }
 }
 
 // Chance alone seldom brings together what these steps need.
-fn preparation(step: Step, world: Model, clean_room: Place) -> List<Step> {
+fn preparation(edit rng: random.Rng, step: Step, world: Model) -> List<Step> {
+  (clean_room, store) = (pick(edit rng, [Place.lab, :annex]), pick(edit rng, [Place.shed, :barn]))
   match step {
-    :inspect(i) => [:move(i, clean_room)]
+    :inspect(i) => {
+      var steps: List<Step> = [:move(i, clean_room)]
+      if world.things[i].is_bucket { steps.push(:open(i)) }
+      steps
+    }
     :board(bucket, sailing) => {
       goods = world.which(thing => thing.inside == bucket and thing.sailing != sailing)
-      goods.map(lot => Step.allocate(lot, sailing)) + [Step.seal(bucket)]
+      var steps = goods.map(lot => Step.allocate(lot, sailing))
+      if rng.below(4) > 0 {
+        steps.append([:move(bucket, clean_room), :open(bucket), :inspect(bucket)])
+      }
+
+      steps + [Step.seal(bucket), :move(bucket, store)]
     }
-    :pack(lot, bucket) => [
-      :unpack(lot),
-      :move(lot, clean_room),
-      :move(bucket, clean_room),
-      :open(bucket),
-    ]
+    :pack(lot, bucket) => {
+      [:unpack(lot), :move(lot, clean_room), :move(bucket, clean_room), :open(bucket)]
+    }
+    :depart(sailing) => {
+      statuses = world.statuses()
+      aboard = world.which(thing => thing.is_bucket and thing.place == :boat)
+      unloads = aboard.filter(i => statuses[i] != :cleared).map(i => Step.unload(i, store))
+      ashore = world.which(thing => thing.is_bucket and model.rooms.has(thing.place))
+      board = Step.board(ashore.first() else return unloads, sailing)
+      unloads + preparation(edit rng, board, world) + [board]
+    }
     else => []
   }
 }
@@ -177,9 +198,23 @@ fn Trial.attempt(edit self, step: Step) {
   }
 
   statuses = @model.statuses()
+  @note_milestones(step, statuses)
   @compare_stock(statuses)
   for sailing in 0..@sailings.size {
     if @model.is_upcoming(sailing) or step is :depart(_) { @compare_sailing(sailing, statuses) }
+    if @model.is_held(sailing, statuses) {
+      expect scene.refusal("/sailings/{@sailings[sailing]}/depart") == "uncleared_aboard"
+      @reached.add(:boat_held)
+    }
+  }
+}
+
+fn Trial.note_milestones(edit self, step: Step, statuses: [Status]) {
+  if step is :find_pest_in(_) and @model.room_of_new_pest() is none { @reached.add(:pest_in_cargo) }
+  if step is :inspect(i) and @model.things[i].place == :island { @reached.add(:island_check) }
+  listed = @model.reinspections(statuses).map(((_, priority)) => priority)
+  if listed.has(:next_sailing_essential) and listed.has(:on_island) {
+    @reached.add(:essential_ahead_of_island)
   }
 }
 
@@ -244,11 +279,11 @@ test "the service agrees with a model that replays the whole history" {
       island: scene.add_island("Skua"),
     }
 
-    for _ in 0..550 {
+    for count in 0..1500 {
+      if count >= 550 and trial.reached.size == Milestone.all.size { break }
       step = random_step(edit rng, trial.model)
       if rng.below(4) > 0 {
-        clean_room = pick(edit rng, [Place.lab, :annex])
-        for first in preparation(step, trial.model, clean_room) { trial.attempt(first) }
+        for first in preparation(edit rng, step, trial.model) { trial.attempt(first) }
       }
 
       trial.attempt(step)
@@ -258,5 +293,7 @@ test "the service agrees with a model that replays the whole history" {
         trial.attempt(:find_clear(room))
       }
     }
+
+    for milestone in Milestone.all { expect trial.reached.has(milestone) }
   })
 }
