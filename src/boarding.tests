@@ -100,3 +100,16 @@ test "goods that miss the boat go back to spare stock, and show as missing from 
     expect warden().get("/reinspections").text_at("items.0.priority") == "spare"
   })
 }
+
+test "a pest on one boat doesn't hold up another" {
+  with_depot(depot => {
+    (held, free) = (add_sailing(add_island("Skua"), 10), add_sailing(add_island("Tern"), 10))
+    gnawed = depot.boarded_bucket("A", depot.shed, held)
+    other = depot.boarded_bucket("B", depot.shed, free)
+    act("{gnawed.path}/checks", scene.pest)
+    act("/sailings/{free}/depart")
+    expect other.status() == "cleared" and other.show().text_at("state") == "sailed"
+    expect gnawed.show().text_at("state") == "aboard"
+    expect refusal("/sailings/{held}/depart") == "uncleared_aboard"
+  })
+}
