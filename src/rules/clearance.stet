@@ -34,7 +34,11 @@ pub fn Clearance.is_cleared(self) -> Bool {
   @inspection is some(event) and event > @exposure
 }
 
-pub fn Clearance.needs_reinspection(self) -> Bool { @cause == :pest and not @is_cleared() }
+pub fn Clearance.needs_reinspection(self) -> Bool {
+  claim result == (@cause == :pest and not @was_cleared_after_exposure())
+
+  @cause == :pest and not @is_cleared()
+}
 
 pub fn Clearance.expose(edit self, cause: Cause, now: EventId) {
   claim not @is_cleared() and @exposure == now
@@ -49,6 +53,8 @@ pub fn Clearance.expose(edit self, cause: Cause, now: EventId) {
 pub fn Clearance.visit(edit self, room: Room, is_sealed: Bool, now: EventId) {
   claim @has_visited(room)
   claim @is_cleared() == ((old self).is_cleared() and is_harmless(room, is_sealed))
+  claim @needs_reinspection() == ((old self).needs_reinspection() or room.is_infested)
+  claim @exposure == if is_harmless(room, is_sealed) { old @exposure } else { now }
 
   @trail.add(room.id)
   if room.is_infested {
@@ -62,6 +68,7 @@ pub fn Clearance.visit(edit self, room: Room, is_sealed: Bool, now: EventId) {
 pub fn Clearance.touch(edit self, other: Clearance, now: EventId) {
   claim @is_no_cleaner_than(other)
   claim @combines(old self, other)
+  claim @exposure == if other.is_cleared() { old @exposure } else { now }
 
   @trail.add_all(other.trail)
   if other.needs_reinspection() {

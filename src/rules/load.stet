@@ -21,6 +21,10 @@ pub fn Load.new(take container: Container, take lots: List<Lot>) -> Load {
 }
 
 pub fn Load.is_cleared(self) -> Bool {
+  claim result
+    == (@container.clearance.was_cleared_after_exposure()
+      and every lot in @lots { lot.clearance.was_cleared_after_exposure() })
+
   @container.clearance.is_cleared() and @lots.all(lot => lot.clearance.is_cleared())
 }
 
@@ -74,6 +78,7 @@ pub fn Load.pack(edit self, lot: Lot, now: EventId) {
       and lot.room_id == @container.room_id
       and old @lots.size < max_lots)
   claim @container.clearance.is_no_cleaner_than(old @container.clearance)
+  claim identical(@container, Container { ..old @container, clearance: @container.clearance })
   claim if succeeds {
     @lots.size == old @lots.size + 1
       and @lots[old @lots.size].follows_from(lot)
