@@ -4,6 +4,7 @@
 - **Does a seal protect a bucket from a pest in its room?** Here it doesn't, since mice gnaw, and ants and seeds ride on the outside. The bucket and its goods are inspected again. A seal only keeps a clearance in a store where no pest turns up.
 - **Does exposure spread?** Here it passes between things that share a container, through any number of repackings. It doesn't pass to a room, or between things that only stand in the same room or on the same boat.
 - **Where did a pest come from, if an inspection finds it?** Here it counts against the room of the inspection. The inspector is shown the other rooms that the goods passed through, and decides whether to report those too.
+- **Does a pest on the boat count against what was unloaded earlier?** Here it doesn't, nor against what boards later, since the boat has no clear checks to count from. It exposes all the containers that are on that sailing when it's found, and so does one on the island.
 - **May an inspector clear what they packed themselves?** Here they may, since a team can be small. The journal shows who did each.
 
 ## Rules that must always hold
@@ -25,9 +26,8 @@
 - A sailing goes to one island, and carries one order. An island's order is that of its next sailing.
 - The next sailing is the earliest that hasn't departed, even if it's overdue. Sailings at the same time are all the next.
 - Only goods that are allocated to a sailing count toward its order, or as its essentials. Cleared goods fill the request first.
-- After the next sailing's essentials, the reinspection list has what's already on an island, then other allocated goods by sailing time with essentials first, and then spare stock.
+- After the next sailing's essentials, the reinspection list has what's already on an island, then other allocated goods by sailing time with essentials first, and then spare stock. A container is as urgent as the most urgent goods in it. In a tie, containers come before loose lots, and older ones first.
 - A container on the boat has to be unloaded before it's opened or cleared. One that has sailed is cleared by a check on the island.
-- A pest in a container on the boat or the island exposes all the containers that are then on that sailing.
 - Goods that miss the boat go back to spare stock. What's missing isn't carried over to the next order.
 - A container that comes back from an island is added as a new one, and may use its old label.
 - A quantity is a whole number of its item's unit, up to a billion. A container holds up to 200 lots. A name has up to 100 characters, and a note up to 1,000.
