@@ -76,3 +76,19 @@ test "a check that names the exposure it saw doesn't clear a later one" {
     }
   })
 }
+
+test "a check that names the exposure it saw doesn't vouch for cleared goods that were added later" {
+  with_depot(depot => {
+    (carrier, rice) = depot.cleared_bucket("A")
+    for room in [depot.shed, depot.lab] { carrier.move(room) }
+    carrier.open()
+    rice.unpack()
+
+    bucket = add_bucket("B", depot.lab)
+    begun = bucket.check_path()
+    rice.pack(bucket)
+    expect refusal(begun, clear) == "exposed_since"
+    scene.find_pest(depot.shed)
+    expect rice.status() == "pest" and bucket.status() == "pest"
+  })
+}
