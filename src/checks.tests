@@ -1,6 +1,7 @@
 import keys { KeyChecks }
 import server/scenarios
-import ./scene { add_bucket, add_person, clear, refusal, warden, with_depot }
+import server/test_db
+import ./scene { Depot, Thing, add_bucket, add_person, clear, refusal, warden, with_depot }
 
 with scenarios
 with Keys, KeyChecks = scene.test_keys()
@@ -90,5 +91,87 @@ test "a check that names the exposure it saw doesn't vouch for cleared goods tha
     expect refusal(begun, clear) == "exposed_since"
     scene.find_pest(depot.shed)
     expect rice.status() == "pest" and bucket.status() == "pest"
+  })
+}
+
+// What others may do between an inspection and its being recorded. Each ends in the lab, lid off.
+type Meanwhile =
+  | nothing
+  | reseal
+  | trip_to_store
+  | trip_to_annex
+  | meet_cleared
+  | meet_unchecked
+  | other_check
+
+fn Thing.is_bucket(self) -> Bool { @path.starts_with("/containers") }
+
+fn Depot.interfere(self, annex: Int, thing: Thing, how: Meanwhile) {
+  match how {
+    :nothing => {}
+    :other_check => thing.pass()
+    :reseal => thing.carry([])
+    :trip_to_store => thing.carry([@shed, @lab])
+    :trip_to_annex => thing.carry([annex, @lab])
+    :meet_cleared | :meet_unchecked => {
+      (bucket, lot) = @cleared_bucket(new_label())
+      for room in [@barn, @lab] { bucket.move(room) }
+      bucket.open()
+      if how == :meet_unchecked { @receive(1, @lab).pack(bucket) }
+      lot.unpack()
+      (goods, into) = if thing.is_bucket() { (lot, thing) } else { (thing, bucket) }
+      goods.pack(into)
+      if not thing.is_bucket() { thing.unpack() }
+    }
+  }
+}
+
+fn Thing.carry(self, rooms: [Int]) {
+  if @is_bucket() { @seal() }
+  for room in rooms { @move(room) }
+  if @is_bucket() { @open() }
+}
+
+fn new_label() -> Text {
+  test_db.rows("select 'B' || count(*) from container")[0][0] else ""
+}
+
+test "a check that's recorded late leaves nothing cleaner than it would have on time" {
+  set_time_limit(5m)
+  (is_bucket, starts_cleared, first) = (each(true, false), each(true, false), each(Meanwhile.all))
+  with_depot(depot => {
+    annex = scene.add_room("Annex", "clean")
+    pairs = Meanwhile.all.map(second => {
+      twins = List.filled_by(2, _ => {
+        if is_bucket { add_bucket(new_label(), depot.lab) } else { depot.receive(1, depot.lab) }
+      })
+
+      if starts_cleared {
+        for twin in twins { twin.pass() }
+      }
+
+      scene.act(twins[0].check_path(), clear)
+      begun = twins[1].check_path()
+      for twin in twins {
+        for how in [first, second] { depot.interfere(annex, twin, how) }
+      }
+
+      reply = warden().post(begun, clear)
+      if [first, second].all(how => how is :nothing | :reseal | :other_check) {
+        expect reply.status() == 201 and twins[1].status() == "cleared"
+      } else {
+        expect reply.status() == 201 or reply.text_at("code") == "exposed_since"
+      }
+
+      (copy twins[0], copy twins[1])
+    })
+
+    for room in [depot.shed, depot.barn, annex] {
+      scene.find_pest(room)
+      for (prompt, late) in pairs {
+        if late.status() == "cleared" { expect prompt.status() == "cleared" }
+        if prompt.status() == "pest" { expect late.status() == "pest" }
+      }
+    }
   })
 }

@@ -113,6 +113,11 @@ pub spec fn Clearance.combines(self, first: Clearance, second: Clearance) -> Boo
     }
 }
 
+// Unless this is cleared, its exposure is that event, so a check that names an earlier one is late.
+pub spec fn Clearance.outdates_checks_before(self, event: EventId) -> Bool {
+  @is_cleared() or @exposure == event
+}
+
 pub spec fn Clearance.has_visited(self, room: Room) -> Bool {
   @trail.has(room.id) and (@needs_reinspection() or not room.is_infested)
 }

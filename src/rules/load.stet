@@ -59,6 +59,7 @@ pub fn Load.move(edit self, to: Room, now: EventId) {
   claim if succeeds { @container.room_id == to.id and @has_visited(to) }
   claim if succeeds and not is_harmless(to, @container.state == :sealed) { @has_nothing_cleared() }
   claim if is_harmless(to, @container.state == :sealed) { @is_cleared() == (old self).is_cleared() }
+  claim if succeeds { @container.clearance.outdates_checks_before(now) }
 
   @container.check_ashore()
   @container.room_id = to.id
@@ -98,6 +99,10 @@ pub fn Load.pack(edit self, lot: Lot, now: EventId) {
 
   claim if succeeds and not lot.clearance.is_cleared() { @has_nothing_cleared() }
   claim if (old self).is_cleared() and lot.clearance.is_cleared() { @is_cleared() }
+  claim if succeeds {
+    @container.clearance.outdates_checks_before(now)
+      and every packed in @lots { packed.clearance.outdates_checks_before(now) }
+  }
 
   @container.check_state(:open)
   if lot.check_loose() != @container.room_id { fail Refusal.different_rooms.error() }
@@ -185,6 +190,7 @@ pub fn Load.unload(edit self, to: Room, now: EventId) {
 
   claim if succeeds { @container.room_id == to.id and @has_visited(to) }
   claim if not to.is_infested { @is_cleared() == (old self).is_cleared() }
+  claim if succeeds { @container.clearance.outdates_checks_before(now) }
 
   @container.check_state(:aboard)
   @container.state = :sealed

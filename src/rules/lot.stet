@@ -27,6 +27,7 @@ pub fn Lot.move(edit self, to: Room, now: EventId) {
   claim @follows_from(old self)
   claim succeeds == (old @room_id is not none)
   claim if succeeds { @room_id == to.id and @clearance.has_visited(to) }
+  claim if succeeds { @clearance.outdates_checks_before(now) }
   claim if succeeds {
     @clearance.is_cleared() == ((old @clearance).is_cleared() and is_harmless(to, is_sealed: false))
   }
