@@ -39,6 +39,12 @@ fn Seen.check_current(self, clearance: Clearance) {
   }
 }
 
+// Something that's cleared can be carried about and added to with no new exposure, so the number
+// can't show that the check came after that. It then keeps the clearance and the trail that it has.
+fn Seen.vouches_for(self, clearance: Clearance) -> Bool {
+  @exposure_event is none or not clearance.is_cleared()
+}
+
 fn finish(
   turn: Turn,
   take entry: Entry,
@@ -82,7 +88,7 @@ fn check_lot(
   seen.check_current(before.clearance)
   var lot = copy before
   lot.pass_inspection(room, turn.now)
-  tx.save(access.lots(), before, lot)
+  if seen.vouches_for(before.clearance) { tx.save(access.lots(), before, lot) }
   finish(turn, entry, report)
 }
 
@@ -108,7 +114,7 @@ fn check_container(
     load.pass_inspection(stock.find_room(edit tx, load.container.check_ashore()), turn.now)
   }
 
-  stock.save_load(edit tx, before, load)
+  if seen.vouches_for(before.container.clearance) { stock.save_load(edit tx, before, load) }
   finish(turn, entry, report)
 }
 

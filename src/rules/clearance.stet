@@ -8,7 +8,9 @@ pub type Cause = unchecked | outside_clean_room | packed_with_uncleared | pest
 pub Cause is Row
 
 pub type Clearance {
-  pub readonly exposure: EventId,  // The latest. Arriving from outside is the first.
+  // The latest. Arriving from outside is the first. Until this is cleared, each move or contact is
+  // another, since a check that began earlier can't vouch for it.
+  pub readonly exposure: EventId,
   pub readonly cause: Cause,
   pub readonly inspection: EventId?,  // The one that cleared it, until that's canceled.
 
@@ -54,13 +56,15 @@ pub fn Clearance.visit(edit self, room: Room, is_sealed: Bool, now: EventId) {
   claim @has_visited(room)
   claim @is_cleared() == ((old self).is_cleared() and is_harmless(room, is_sealed))
   claim @needs_reinspection() == ((old self).needs_reinspection() or room.is_infested)
-  claim @exposure == if is_harmless(room, is_sealed) { old @exposure } else { now }
+  claim @exposure == if @is_cleared() { old @exposure } else { now }
 
   @trail.add(room.id)
   if room.is_infested {
     @expose(:pest, now)
   } else if room.kind == :store and not is_sealed {
     @expose(:outside_clean_room, now)
+  } else if not @is_cleared() {
+    @expose(@cause, now)
   }
 }
 
@@ -68,13 +72,15 @@ pub fn Clearance.visit(edit self, room: Room, is_sealed: Bool, now: EventId) {
 pub fn Clearance.touch(edit self, other: Clearance, now: EventId) {
   claim @is_no_cleaner_than(other)
   claim @combines(old self, other)
-  claim @exposure == if other.is_cleared() { old @exposure } else { now }
+  claim @exposure == if @is_cleared() { old @exposure } else { now }
 
   @trail.add_all(other.trail)
   if other.needs_reinspection() {
     @expose(:pest, now)
   } else if not other.is_cleared() {
     @expose(:packed_with_uncleared, now)
+  } else if not @is_cleared() {
+    @expose(@cause, now)
   }
 }
 

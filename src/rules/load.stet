@@ -49,7 +49,9 @@ pub fn Load.open(edit self, room: Room, now: EventId) {
 
   @container.check_state(:sealed)
   @container.state = :open
-  @visit(room, is_sealed: false, now)
+
+  // Taking the lid off in a clean room is part of an inspection, so it mustn't outdate that.
+  if room.kind != :clean or room.is_infested { @visit(room, is_sealed: false, now) }
 }
 
 pub fn Load.move(edit self, to: Room, now: EventId) {
