@@ -1,10 +1,40 @@
 import keys { KeyChecks }
 import server/scenarios
-import ./scene { refusal, with_server }
+import server/test_db
+import ./database
+import ./main
+import ./scene { add_person, refusal, warden, with_server, with_token }
 
 with scenarios
 with Keys, KeyChecks = scene.test_keys()
 
 test "the admin's token is a setting, so a warden is told that it can't be replaced" {
   with_server(() => { expect refusal("/accounts/1/token") == "token_is_a_setting" })
+}
+
+test "whoever's token is replaced, the old one stops working and the others don't" {
+  with_server(() => {
+    people = [warden()] + ["packer", "inspector", "warden"].map(role => add_person(role, role))
+    chosen = each(0..4)
+    reply = people[3].post("/accounts/{chosen + 1}/token", "")
+    expect reply.status() == if chosen == 0 { 409 } else { 201 }
+    for i, person in people {
+      is_ended = i == chosen and reply.status() == 201
+      expect person.get("/rooms").status() == if is_ended { 401 } else { 200 }
+    }
+  })
+}
+
+test "an upgrade ends any token that was stored for the admin, and no other" {
+  earlier = database.Migrations.steps[..22]
+  stored: List<Sql> = [
+    "update account set token_hash = sha256('a second token for the admin')",
+    "insert into account (name, role, token_hash) values ('ann', 'packer', sha256('the token for ann'))",
+  ]
+
+  test_db.run(main.main, earlier, inserts: stored, () => {
+    expect with_token("admin", "a second token for the admin").get("/rooms").status() == 401
+    expect with_token("ann", "the token for ann").get("/rooms").status() == 200
+    expect warden().get("/rooms").status() == 200
+  })
 }

@@ -245,5 +245,8 @@ pub Migrations is db.Schema {
             and (is_infested or (kind <> 'clean' and container.state = 'open')))
         """,
     ),
+    // The admin's token is a setting. A stored one would outlive a change of that.
+    db.step("end_stored_admin_token", "update account set token_hash = null where id = 1"),
+    db_rules.always("the_admin_has_no_stored_token", "account", "id <> 1 or token_hash is null"),
   ]
 }

@@ -161,3 +161,12 @@ test "the database leaves no container cleared that's open in a store, or stands
     expect broken_rule(["update container set state = 'open' where id = 1"]) is none
   })
 }
+
+test "the database stores no token for the admin" {
+  with_depot(_ => {
+    _ = scene.add_person("ann", "warden")
+    expect broken_rule(["update account set token_hash = sha256('x') where id = 1"])
+      == "the_admin_has_no_stored_token"
+    expect broken_rule(["update account set token_hash = sha256('x') where id = 2"]) is none
+  })
+}
