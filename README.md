@@ -35,7 +35,7 @@ A *lot* is a quantity of one item. It lies loose in a room, or is packed in a *c
     api POST /containers/1/board '{"sailing_id": 1}'  # 409, not_cleared
 
 ## The API
-Every route but `/healthz` needs a bearer token. The roles are `packer`, `inspector` and `warden`, and each may do all that those before it may. `ADMIN_TOKEN` is a warden's.
+Every route but `/healthz` needs a bearer token. The roles are `packer`, `inspector` and `warden`, and each may do all that those before it may. `ADMIN_TOKEN` is a warden's, that of account 1. To replace it, change the setting and restart.
 
 | Role | Change | Body |
 |-|-|-|

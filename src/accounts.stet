@@ -9,6 +9,7 @@ import server/verbs { Verbs }
 import ./access { Role, Warden }
 import ./inputs { Name, Paging }
 import ./journal { Entry, Recorded }
+import ./rules/refusal { Refusal }
 
 pub fn add_routes(edit router: http.Router<Text>) {
   router.read("GET /accounts", list_accounts)
@@ -41,6 +42,7 @@ fn add_account(warden: Warden, edit tx: Tx, new: NewAccount) -> Recorded<Created
 // The account's last token stops working.
 fn replace_token(warden: Warden, edit tx: Tx, id: Int) -> Recorded<http.Response> {
   turn = journal.take_turn(edit tx, warden.caller)
+  if id == access.admin_id { fail Refusal.token_is_a_setting.error() }
   token = auth.new_token()
   tx.must_change("update {access.accounts(warden)} set token_hash = {token.hash} where id = {id}")
   turn.finish(

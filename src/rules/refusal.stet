@@ -2,24 +2,25 @@
 import error
 import json { Json }
 
-pub table Refusal  | message: Literal {
-  name_taken       | "that name is taken"
-  container_open   | "the container is open"
-  container_sealed | "the container is sealed, and ashore"
-  container_aboard | "the container is on the boat"
-  container_sailed | "the container has sailed"
-  container_full   | "the container holds as many lots as it can"
-  different_rooms  | "the lot and the container are in different rooms"
-  lot_packed       | "the lot is in a container, and has to be unpacked first"
-  lot_loose        | "the lot isn't in a container"
-  lot_too_small    | "a split has to leave something in the lot"
-  not_a_clean_room | "things can only be cleared in a clean room"
-  room_infested    | "the room has had no clear check since a pest was found in it"
-  exposed_since    | "it has been exposed again since the inspection began"
-  sailing_departed | "the sailing has departed"
-  not_cleared      | "the container, or something in it, hasn't been cleared since it was exposed"
-  not_allocated    | "the container holds goods that aren't allocated to this sailing"
-  uncleared_aboard | "a container on the boat has lost its clearance, and has to be unloaded"
+pub table Refusal    | message: Literal {
+  name_taken         | "that name is taken"
+  token_is_a_setting | "the admin's token is ADMIN_TOKEN, so change that and restart"
+  container_open     | "the container is open"
+  container_sealed   | "the container is sealed, and ashore"
+  container_aboard   | "the container is on the boat"
+  container_sailed   | "the container has sailed"
+  container_full     | "the container holds as many lots as it can"
+  different_rooms    | "the lot and the container are in different rooms"
+  lot_packed         | "the lot is in a container, and has to be unpacked first"
+  lot_loose          | "the lot isn't in a container"
+  lot_too_small      | "a split has to leave something in the lot"
+  not_a_clean_room   | "things can only be cleared in a clean room"
+  room_infested      | "the room has had no clear check since a pest was found in it"
+  exposed_since      | "it has been exposed again since the inspection began"
+  sailing_departed   | "the sailing has departed"
+  not_cleared        | "the container, or something in it, hasn't been cleared since it was exposed"
+  not_allocated      | "the container holds goods that aren't allocated to this sailing"
+  uncleared_aboard   | "a container on the boat has lost its clearance, and has to be unloaded"
 }
 
 pub Refusal is Json
