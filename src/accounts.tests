@@ -1,4 +1,5 @@
 import keys { KeyChecks }
+import tasks
 import server/scenarios
 import server/test_db
 import ./database
@@ -36,5 +37,28 @@ test "an upgrade ends any token that was stored for the admin, and no other" {
     expect with_token("admin", "a second token for the admin").get("/rooms").status() == 401
     expect with_token("ann", "the token for ann").get("/rooms").status() == 200
     expect warden().get("/rooms").status() == 200
+  })
+}
+
+// Sends `request` while the admin replaces account 2's token. Returns the token that the admin got.
+fn replace_token_during(request: fn()) -> Text {
+  replacer = each(0, 1)
+  tokens = tasks.map_index(2, i => {
+    if i == replacer { return scene.act("/accounts/2/token").text_at("token") }
+    request()
+    ""
+  })
+
+  tokens[replacer]
+}
+
+test "a stolen token can't take the account back while it's being replaced" {
+  with_server(() => {
+    thief = add_person("wendy", "warden")
+    token = replace_token_during(() => {
+      expect thief.post("/accounts/2/token", "").status() is 201 | 401
+    })
+
+    expect with_token("wendy", token).get("/rooms").status() == 200
   })
 }
