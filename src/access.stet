@@ -16,9 +16,12 @@ pub type Role = packer | inspector | warden
 pub Role is Json
 pub Role is Row
 
-pub type Packer = verbs.HasRole<Text, 0>
-pub type Inspector = verbs.HasRole<Text, 1>
-pub type Warden = verbs.HasRole<Text, 2>
+// The admin's token is a setting, so it has no stored hash.
+pub type Caller { pub readonly account_id: Int, token_hash: [u8; 32]? }
+
+pub type Packer = verbs.HasRole<Caller, 0>
+pub type Inspector = verbs.HasRole<Caller, 1>
+pub type Warden = verbs.HasRole<Caller, 2>
 
 // The first migration adds this account, which is a warden's.
 pub const admin_id = 1
@@ -26,20 +29,23 @@ pub const admin_id = 1
 data TokenOwner is Row { id: Int, role: Role }
 
 // The admin's token is a setting. Every other is stored, as its hash.
-pub fn sign_in(request: http.SignInRequest, admin_token: keys.Key) -> auth.SignIn<Text> {
+pub fn sign_in(request: http.SignInRequest, admin_token: keys.Key) -> auth.SignIn<Caller> {
   proof = auth.verify_key("ADMIN_TOKEN", request.bearer(), admin_token) catch e {
     return auth.key_unavailable(e)
   }
 
   if proof is not none {
-    return auth.by_proof_lookup(proof, _ => :found("{admin_id}", Int(Role.warden)))
+    admin = Caller { account_id: admin_id, token_hash: none }
+    return auth.by_proof_lookup_with_id(proof, _ => :found(admin, Int(Role.warden)), Caller.name)
   }
 
-  auth.by_hash(request.bearer(), hash => {
+  auth.by_hash_with_id(request.bearer(), hash => {
     owner = Accounts.whole().find_by_token<TokenOwner>("token_hash", hash) else return :unknown
-    :found("{owner.id}", Int(owner.role))
-  })
+    :found(Caller { account_id: owner.id, token_hash: hash }, Int(owner.role))
+  }, Caller.name)
 }
+
+fn Caller.name(self) -> Text { "{@account_id}" }
 
 // ## Tables
 // Everyone works in the same stores, so no row has an owner.

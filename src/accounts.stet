@@ -6,12 +6,12 @@ import server/db { Page, Tx }
 import server/http { Created }
 import server/row
 import server/verbs { Verbs }
-import ./access { Role, Warden }
+import ./access { Caller, Role, Warden }
 import ./inputs { Name, Paging }
 import ./journal { Entry, Recorded }
 import ./rules/refusal { Refusal }
 
-pub fn add_routes(edit router: http.Router<Text>) {
+pub fn add_routes(edit router: http.Router<Caller>) {
   router.read("GET /accounts", list_accounts)
   router.change("POST /accounts", add_account)
 

@@ -3,7 +3,7 @@ import json { Json }
 import server/db { Page, Tx }
 import server/http { SignedIn }
 import server/verbs { Verbs }
-import ./access { ContainerId, Packer, RoomId, SailingId, Warden }
+import ./access { Caller, ContainerId, Packer, RoomId, SailingId, Warden }
 import ./containers
 import ./inputs { Paging, ToRoom }
 import ./journal { Entry, Recorded }
@@ -14,7 +14,7 @@ import ./sailings { Sailing }
 import ./stock
 import ./views { ContainerView }
 
-pub fn add_routes(edit router: http.Router<Text>) {
+pub fn add_routes(edit router: http.Router<Caller>) {
   router.query("GET /sailings/:id/containers", list_decisions)
   router.change("POST /containers/:id/board", board)
   router.change("POST /containers/:id/unload", unload)
@@ -37,7 +37,12 @@ fn decide(load: Load, sailing: SailingId) -> Decision {
 }
 
 // The containers that are on this sailing, or hold goods for it.
-fn list_decisions(_: SignedIn<Text>, edit tx: Tx, id: SailingId, paging: Paging) -> Page<Decision> {
+fn list_decisions(
+  _: SignedIn<Caller>,
+  edit tx: Tx,
+  id: SailingId,
+  paging: Paging,
+) -> Page<Decision> {
   sailing = sailings.find(edit tx, id)
   rows = access.containers().where_any([
     "sailing_id = {id}",

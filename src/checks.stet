@@ -3,7 +3,7 @@ import json { Json }
 import server/db { Tx }
 import server/http { Created }
 import server/verbs { Verbs }
-import ./access { ContainerId, Inspector, LotId, RoomId }
+import ./access { Caller, ContainerId, Inspector, LotId, RoomId }
 import ./containers
 import ./inputs { Note }
 import ./journal { Action, Entry, EventId, Recorded, Turn }
@@ -14,7 +14,7 @@ import ./rules/refusal { Refusal }
 import ./stock
 import ./tracing { Exposed }
 
-pub fn add_routes(edit router: http.Router<Text>) {
+pub fn add_routes(edit router: http.Router<Caller>) {
   router.change("POST /rooms/:id/checks", check_room)
   router.change("POST /lots/:id/checks", check_lot)
   router.change("POST /containers/:id/checks", check_container)

@@ -3,7 +3,7 @@ import json { Json }
 import server/db { Page, Tx }
 import server/http { Created, SignedIn }
 import server/verbs { Verbs }
-import ./access { ContainerId, Packer, RoomId }
+import ./access { Caller, ContainerId, Packer, RoomId }
 import ./inputs { Name, Paging, ToRoom }
 import ./journal { Action, Entry, Recorded }
 import ./rules/clearance { Clearance }
@@ -13,7 +13,7 @@ import ./rules/refusal { Refusal }
 import ./stock
 import ./views { ContainerView }
 
-pub fn add_routes(edit router: http.Router<Text>) {
+pub fn add_routes(edit router: http.Router<Caller>) {
   router.query("GET /containers", list_containers)
   router.query("GET /containers/:id", show_container)
   router.change("POST /containers", add_container)
@@ -25,7 +25,7 @@ pub fn add_routes(edit router: http.Router<Text>) {
 data Filter is http.Query { label: Name? = none, room_id: RoomId? = none, state: State? = none }
 
 fn list_containers(
-  _: SignedIn<Text>,
+  _: SignedIn<Caller>,
   edit tx: Tx,
   filter: Filter,
   paging: Paging,
@@ -38,7 +38,7 @@ fn list_containers(
   Page { items: stock.with_lots(edit tx, page.items).map(views.of_load), next: page.next }
 }
 
-fn show_container(_: SignedIn<Text>, edit tx: Tx, id: ContainerId) -> ContainerView {
+fn show_container(_: SignedIn<Caller>, edit tx: Tx, id: ContainerId) -> ContainerView {
   views.of_load(stock.find_load(edit tx, id))
 }
 

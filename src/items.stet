@@ -5,12 +5,12 @@ import sql { Row }
 import server/db { Page, Tx }
 import server/http { Created, SignedIn }
 import server/verbs { Verbs }
-import ./access { ItemId, Warden }
+import ./access { Caller, ItemId, Warden }
 import ./inputs { Name, Paging }
 import ./journal { Entry, Recorded }
 import ./rules/refusal { Refusal }
 
-pub fn add_routes(edit router: http.Router<Text>) {
+pub fn add_routes(edit router: http.Router<Caller>) {
   router.read("GET /items", list_items)
   router.change("POST /items", add_item)
 }
@@ -25,7 +25,7 @@ pub fn check_exists(edit tx: Tx, id: ItemId) {
   if tx.find<Item>(access.items(), id) is none { fail error.not_found("there's no such item") }
 }
 
-fn list_items(_: SignedIn<Text>, paging: Paging) -> Page<Item> {
+fn list_items(_: SignedIn<Caller>, paging: Paging) -> Page<Item> {
   db.page<Item>(access.items(), "id", paging.page())
 }
 

@@ -7,10 +7,10 @@ import server/db { Page, Tx }
 import server/http { SignedIn }
 import server/row
 import server/verbs { Verbs }
-import ./access { ContainerId, IslandId, ItemId, LotId, RoomId, SailingId }
+import ./access { Caller, ContainerId, IslandId, ItemId, LotId, RoomId, SailingId }
 import ./inputs { Paging }
 
-pub fn add_routes(edit router: http.Router<Text>) { router.read("GET /events", list_events) }
+pub fn add_routes(edit router: http.Router<Caller>) { router.read("GET /events", list_events) }
 
 pub type EventId = Int
 
@@ -73,14 +73,14 @@ pub Event is db.Recorded {
 pub check Turn { pub now: EventId, done_by: Int }
 
 // Call this before reading anything, so that what's read is still true at the commit.
-pub fn take_turn(edit tx: Tx, caller: SignedIn<Text>) -> Turn {
+pub fn take_turn(edit tx: Tx, caller: SignedIn<Caller>) -> Turn {
   now = row.required(
     tx.execute_one<EventId>(
       "update {access.event_counter()} set latest = latest + 1 returning latest"
     )
   )
 
-  Turn { now, done_by: caller.id.to_int() else panic("a caller's id is an account's number") }
+  Turn { now, done_by: caller.id.account_id }
 }
 
 pub fn Turn.finish<R>(self, take entry: Entry, take reply: R) -> Recorded<R> {
@@ -102,7 +102,7 @@ data Filter is http.Query {
   sailing_id: SailingId? = none,
 }
 
-fn list_events(_: SignedIn<Text>, filter: Filter, paging: Paging) -> Page<EventView> {
+fn list_events(_: SignedIn<Caller>, filter: Filter, paging: Paging) -> Page<EventView> {
   var rows = access.events().where("id >= {filter.from}")
   if filter.room_id is some(id) { rows = rows.where("room_id = {id}") }
   if filter.lot_id is some(id) {

@@ -3,7 +3,7 @@ import json { Json }
 import server/db { Page, Tx }
 import server/http { Created, SignedIn }
 import server/verbs { Verbs }
-import ./access { ContainerId, ItemId, LotId, Packer, RoomId, SailingId }
+import ./access { Caller, ContainerId, ItemId, LotId, Packer, RoomId, SailingId }
 import ./inputs { Note, Paging, Quantity, ToRoom }
 import ./items
 import ./journal { Action, Entry, Recorded }
@@ -14,7 +14,7 @@ import ./rules/refusal { Refusal }
 import ./stock
 import ./views { LotView }
 
-pub fn add_routes(edit router: http.Router<Text>) {
+pub fn add_routes(edit router: http.Router<Caller>) {
   router.read("GET /lots", list_lots)
   router.query("GET /lots/:id", show_lot)
   router.change("POST /lots", receive)
@@ -32,7 +32,7 @@ data Filter is http.Query {
   is_cleared: Bool? = none,
 }
 
-fn list_lots(_: SignedIn<Text>, filter: Filter, paging: Paging) -> Page<LotView> {
+fn list_lots(_: SignedIn<Caller>, filter: Filter, paging: Paging) -> Page<LotView> {
   var rows = access.lots()
   if filter.item_id is some(id) { rows = rows.where("item_id = {id}") }
   if filter.room_id is some(id) { rows = rows.where("room_id = {id}") }
@@ -42,7 +42,7 @@ fn list_lots(_: SignedIn<Text>, filter: Filter, paging: Paging) -> Page<LotView>
   Page { items: page.items.map(views.of_lot), next: page.next }
 }
 
-fn show_lot(_: SignedIn<Text>, edit tx: Tx, id: LotId) -> LotView {
+fn show_lot(_: SignedIn<Caller>, edit tx: Tx, id: LotId) -> LotView {
   views.of_lot(stock.find_lot(edit tx, id))
 }
 

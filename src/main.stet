@@ -8,7 +8,7 @@ import system
 import server/config
 import server/db { Db, Tx }
 import server/http
-import ./access
+import ./access { Caller }
 import ./accounts
 import ./boarding
 import ./checks
@@ -45,7 +45,7 @@ claim never uses Db.write except [
   Tx.save,
 ]
 
-fn add_routes(edit router: http.Router<Text>) {
+fn add_routes(edit router: http.Router<Caller>) {
   accounts.add_routes(edit router)
   rooms.add_routes(edit router)
   journal.add_routes(edit router)

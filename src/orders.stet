@@ -6,7 +6,7 @@ import sql { Row }
 import server/db { Tx }
 import server/http { SignedIn }
 import server/verbs { Verbs }
-import ./access { IslandId, ItemId, LotId, Packer, SailingId, Warden }
+import ./access { Caller, IslandId, ItemId, LotId, Packer, SailingId, Warden }
 import ./inputs { Quantity }
 import ./items
 import ./journal { Entry, Recorded }
@@ -17,7 +17,7 @@ import ./sailings { Island, Sailing }
 import ./stock
 import ./views { LotView }
 
-pub fn add_routes(edit router: http.Router<Text>) {
+pub fn add_routes(edit router: http.Router<Caller>) {
   router.query("GET /islands/:id/order", show_next_order)
   router.query("GET /sailings/:id/order", show_order)
   router.change("PUT /sailings/:id/order/:item_id", set_line)
@@ -66,12 +66,12 @@ fn order_of(edit tx: Tx, sailing: Sailing) -> Order {
   Order { island, sailing, lines: totals.map(Totals.line) }
 }
 
-fn show_order(_: SignedIn<Text>, edit tx: Tx, id: SailingId) -> Order {
+fn show_order(_: SignedIn<Caller>, edit tx: Tx, id: SailingId) -> Order {
   sailing = sailings.find(edit tx, id)
   order_of(edit tx, sailing)
 }
 
-fn show_next_order(_: SignedIn<Text>, edit tx: Tx, id: IslandId) -> Order {
+fn show_next_order(_: SignedIn<Caller>, edit tx: Tx, id: IslandId) -> Order {
   island = sailings.find_island(edit tx, id)
   sailing = sailings.next_to(edit tx, island)
   order_of(edit tx, sailing)

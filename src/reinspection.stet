@@ -6,10 +6,10 @@ import sql { Row }
 import server/db { Page }
 import server/http { SignedIn }
 import server/verbs { Verbs }
-import ./access { RoomId, SailingId }
+import ./access { Caller, RoomId, SailingId }
 import ./inputs { Paging }
 
-pub fn add_routes(edit router: http.Router<Text>) { router.read("GET /reinspections", list_jobs) }
+pub fn add_routes(edit router: http.Router<Caller>) { router.read("GET /reinspections", list_jobs) }
 
 type Kind = container | lot
 Kind is Row
@@ -74,7 +74,7 @@ fn Ranked.job(self) -> Job {
   Job { priority: Priority.all[@rank], exposure: format.Flat(@exposure) }
 }
 
-fn list_jobs(_: SignedIn<Text>, paging: Paging) -> Page<Job> {
+fn list_jobs(_: SignedIn<Caller>, paging: Paging) -> Page<Job> {
   page = db.page<Ranked>(ranked(), "rank, due, can_wait, kind, id", paging.page())
   Page { items: page.items.map(Ranked.job), next: page.next }
 }

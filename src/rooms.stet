@@ -3,18 +3,18 @@ import json { Json }
 import server/db { Page, Tx }
 import server/http { Created, SignedIn }
 import server/verbs { Verbs }
-import ./access { RoomId, Warden }
+import ./access { Caller, RoomId, Warden }
 import ./inputs { Name, Paging }
 import ./journal { Entry, Recorded }
 import ./rules/refusal { Refusal }
 import ./rules/room { Room, RoomKind }
 
-pub fn add_routes(edit router: http.Router<Text>) {
+pub fn add_routes(edit router: http.Router<Caller>) {
   router.read("GET /rooms", list_rooms)
   router.change("POST /rooms", add_room)
 }
 
-fn list_rooms(_: SignedIn<Text>, paging: Paging) -> Page<Room> {
+fn list_rooms(_: SignedIn<Caller>, paging: Paging) -> Page<Room> {
   db.page<Room>(access.rooms(), "id", paging.page())
 }
 

@@ -6,12 +6,12 @@ import server/db { Page, Tx }
 import server/http { Created, SignedIn }
 import server/row
 import server/verbs { Verbs }
-import ./access { IslandId, SailingId, Warden }
+import ./access { Caller, IslandId, SailingId, Warden }
 import ./inputs { Name, Paging }
 import ./journal { Entry, Recorded }
 import ./rules/refusal { Refusal }
 
-pub fn add_routes(edit router: http.Router<Text>) {
+pub fn add_routes(edit router: http.Router<Caller>) {
   router.read("GET /islands", list_islands)
   router.change("POST /islands", add_island)
   router.read("GET /sailings", list_sailings)
@@ -51,7 +51,7 @@ pub fn next_to(edit tx: Tx, island: Island) -> Sailing {
     else fail error.not_found("no sailing to that island is planned")
 }
 
-fn list_islands(_: SignedIn<Text>, paging: Paging) -> Page<Island> {
+fn list_islands(_: SignedIn<Caller>, paging: Paging) -> Page<Island> {
   db.page<Island>(access.islands(), "id", paging.page())
 }
 
@@ -70,7 +70,7 @@ fn add_island(warden: Warden, edit tx: Tx, new: NewIsland) -> Recorded<Created<I
 
 data Filter is http.Query { has_departed: Bool? = none }
 
-fn list_sailings(_: SignedIn<Text>, filter: Filter, paging: Paging) -> Page<Sailing> {
+fn list_sailings(_: SignedIn<Caller>, filter: Filter, paging: Paging) -> Page<Sailing> {
   var rows = access.sailings()
   if filter.has_departed is some(wanted) { rows = rows.where("has_departed = {wanted}") }
   db.page<Sailing>(rows, "departs_at, id", paging.page())
