@@ -1,9 +1,11 @@
 // Who is calling, and the tables that statements can reach.
 
+import error
 import json { Json }
 import keys
 import sql { Row }
 import server/auth
+import server/db { Tx }
 import server/http
 import server/row_ids { Id }
 import server/tables
@@ -46,6 +48,14 @@ pub fn sign_in(request: http.SignInRequest, admin_token: keys.Key) -> auth.SignI
 }
 
 fn Caller.name(self) -> Text { "{@account_id}" }
+
+// Fails if their token has been replaced since they signed in.
+pub fn Caller.check_token(self, edit tx: Tx) {
+  hash = @token_hash else return
+  if tx.one<Int>("select id from {Accounts.rows()} where token_hash = {hash[..]}") is none {
+    fail error.new(401, "sign in to do this")
+  }
+}
 
 // ## Tables
 // Everyone works in the same stores, so no row has an owner.

@@ -4,7 +4,7 @@ import server/scenarios
 import server/test_db
 import ./database
 import ./main
-import ./scene { add_person, refusal, warden, with_server, with_token }
+import ./scene { add_person, refusal, warden, with_depot, with_server, with_token }
 
 with scenarios
 with Keys, KeyChecks = scene.test_keys()
@@ -60,5 +60,27 @@ test "a stolen token can't take the account back while it's being replaced" {
     })
 
     expect with_token("wendy", token).get("/rooms").status() == 200
+  })
+}
+
+test "no role saves a change with a token after it has been replaced" {
+  with_depot(depot => {
+    lot = depot.receive(5, depot.lab)
+    changes: List<(Text, Text, Text)> = [
+      ("packer", "{lot.path}/move", scene.just("room_id", depot.shed)),
+      ("inspector", "{lot.path}/checks", scene.clear),
+      ("warden", "/accounts", `{"name":"A friend","role":"warden"}`),
+    ]
+
+    (role, path, body) = changes[each(0..3)]
+    leaver = add_person("lee", role)
+    _ = replace_token_during(() => {
+      status = leaver.post(path, body).status()
+      expect status is 200 | 201 | 401
+      saved = test_db.rows("select id from event where done_by = 2")
+      expect saved.is_empty() == (status == 401)
+    })
+
+    expect test_db.rows("select done_by from event order by id desc limit 1")[0][0] == "1"
   })
 }

@@ -74,6 +74,10 @@ pub check Turn { pub now: EventId, done_by: Int }
 
 // Call this before reading anything, so that what's read is still true at the commit.
 pub fn take_turn(edit tx: Tx, caller: SignedIn<Caller>) -> Turn {
+  // A token can be replaced while its request waits, so it only counts if it's good after that.
+  claim if succeeds { Caller.check_token(caller.id, _) returned _ }
+  claim before Caller.check_token { Tx.execute_one returned _ }
+
   now = row.required(
     tx.execute_one<EventId>(
       "update {access.event_counter()} set latest = latest + 1 returning latest"
