@@ -84,6 +84,7 @@ pub fn take_turn(edit tx: Tx, caller: SignedIn<Caller>) -> Turn {
     )
   )
 
+  caller.id.check_token(edit tx)
   Turn { now, done_by: caller.id.account_id }
 }
 
