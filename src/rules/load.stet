@@ -31,6 +31,7 @@ pub fn Load.is_cleared(self) -> Bool {
 pub fn Load.seal(edit self) {
   claim @follows_from(old self)
   claim succeeds == (old @container.state == :open)
+  claim @container.room_id == old @container.room_id
   claim if succeeds {
     @container.state == :sealed and @is_cleared() == (old self).is_cleared()
   }
@@ -43,6 +44,7 @@ pub fn Load.seal(edit self) {
 pub fn Load.open(edit self, room: Room, now: EventId) {
   claim @follows_from(old self)
   claim succeeds == (old @container.state == :sealed)
+  claim @container.room_id == old @container.room_id
   claim if succeeds { @container.state == :open }
   claim if succeeds and (room.kind != :clean or room.is_infested) { @has_nothing_cleared() }
   claim if room.kind == :clean and not room.is_infested { @is_cleared() == (old self).is_cleared() }
