@@ -3,8 +3,11 @@
 ## Open questions about the spec
 - **Does a seal protect a bucket from a pest in its room?** Here it doesn't, since mice gnaw, and ants and seeds ride on the outside. The bucket and its goods are inspected again. A seal only keeps a clearance in a store where no pest turns up.
 - **Does exposure spread?** Here it passes between things that share a container, through any number of repackings. It doesn't pass to a room, or between things that only stand in the same room or on the same boat.
-- **Where did a pest come from, if an inspection finds it?** Here it counts against the room of the inspection. The inspector is shown the other rooms that the goods passed through, and decides whether to report those too.
-- **Does a pest on the boat count against what was unloaded earlier?** Here it doesn't, nor against what boards later, since the boat has no clear checks to count from. It exposes all the containers that are on that sailing when it's found, and so does one on the island.
+- **Where did a pest come from, if an inspection finds it?** Here it counts against the room of the inspection. The goods' `trail` lists other rooms that they passed through, and the inspector decides whether to report those too. Until then, the rest of a lot that they were split from, and the bucket that they came out of, stay cleared if they weren't in that room, and can board. The alternative is to expose everything that has shared a lot or a container with them.
+- **Does a pest on the boat count against what was unloaded earlier?** Here it doesn't, nor against what boards later, since the boat has no clear checks to count from. It exposes all the containers that are on that sailing when it's found, and so does one on the island. So a bucket that was unloaded just before can board again with no check.
+- **Does a pest in a bucket that has just been unloaded count against the boat?** Here it only counts against the room, so the rest of the cargo sails unless the inspector also reports it on a container that's still aboard. A bucket can't be opened on the boat, so this is the likely way to find one. The alternative, for this and the last question, is to treat the boat as a room, with a trail and clear checks of its own.
+- **Should a room's clear check be refused if a pest was reported while the inspector worked?** Here it's accepted, and reopens the room, since `?exposure_event` is only for lots and containers. What the pest exposed stays listed, but what enters afterward isn't exposed.
+- **Should a second check of something that's already cleared shorten its trail?** Here it does only if it names no exposure, since that number can't show whether the thing was moved or added to during the check. So a pest can list it once too often. To be exact, the API would need another number for clients to send.
 - **May an inspector clear what they packed themselves?** Here they may, since a team can be small. The journal shows who did each.
 
 ## Rules that must always hold
@@ -22,12 +25,14 @@
 - Ashore, only a loose lot or an open container can be cleared, and only in a clean room. A container's check covers all that's in it.
 - A room with a pest exposes whatever enters it, and nothing can be cleared there, until its next clear check. That check clears no goods.
 - In a room that has never had a clear check, a pest counts from the beginning.
-- A lot has to be unpacked before it's moved, split, discarded or checked by itself.
-- A sailing goes to one island, and carries one order. An island's order is that of its next sailing.
+- A lot has to be unpacked before it's moved, split, discarded or checked by itself. A pest in a packed lot is reported on its container.
+- A sailing goes to one island, and carries one order. An island's order is that of its next sailing, or in a tie the one that was planned first.
 - The next sailing is the earliest that hasn't departed, even if it's overdue. Sailings at the same time are all the next.
 - Only goods that are allocated to a sailing count toward its order, or as its essentials. Cleared goods fill the request first.
 - After the next sailing's essentials, the reinspection list has what's already on an island, then other allocated goods by sailing time with essentials first, and then spare stock. A container is as urgent as the most urgent goods in it. In a tie, containers come before loose lots, and older ones first.
 - A container on the boat has to be unloaded before it's opened or cleared. One that has sailed is cleared by a check on the island.
 - Goods that miss the boat go back to spare stock. What's missing isn't carried over to the next order.
 - A container that comes back from an island is added as a new one, and may use its old label.
+- A change that's still waiting when its token is replaced gets 401.
+- Names and labels are compared exactly, so "Blue 7" and "blue 7" are two buckets.
 - A quantity is a whole number of its item's unit, up to a billion. A container holds up to 200 lots. A name has up to 100 characters, and a note up to 1,000.

@@ -84,13 +84,14 @@ These hold for every input, of the functions in src/rules that make the decision
 - A container is let aboard exactly when it's sealed and ashore, it and all its goods were cleared after their latest recorded exposure, and the goods are allocated to that sailing.
 - Moving, sealing, opening, packing, unpacking, splitting, boarding and unloading never clear anything, never forget a pest or a room on a trail, and keep the goods' total quantity and their allocation.
 - Opening a container outside a clean room, or adding uncleared goods, leaves nothing in it cleared. A cleared container stays cleared if it's opened in a clean room that has no pest, is unloaded into any room that has none, or has cleared goods added.
-- A container's inspection, ashore or on the island, changes nothing but clearances. If it's later than their exposures, it leaves the container and all its goods cleared, with the same trail.
+- A container's inspection, ashore or on the island, changes nothing but clearances. If it's later than their exposures, it leaves the container and all its goods cleared, and sharing one trail.
+- A container or a loose lot that's left uncleared by a move, a packing or an unloading gets a new exposure number. That a check which names an old number is refused is only tested.
 - If a container and its goods agree on being cleared, on any pest and on their trail, they still agree after it's packed, sealed, opened, moved, boarded or unloaded.
 - Given the totals of cleared and uncleared stock, an order's three quantities add up to the request, none is negative, and none counts goods that aren't there.
 
 Those proofs stop at the functions. They don't show that a route passes the right rows, room and event number, or saves the answer, and they don't cover the SQL that traces a pest or departs a sailing.
 
-Of the whole program, it's proved that the handler of each change takes its turn before it reads or writes anything. That taking a turn makes other changes wait is only tested. The compiler also checks that each change is journaled, and that only the inspectors' routes call the functions that clear.
+Of the whole program, it's proved that the handler of each change takes its turn before it reads or writes anything, and that the caller's token is checked again once their turn has come. That taking a turn makes other changes wait, and that the check refuses a replaced token, are only tested. The compiler also checks that each change is journaled, and that only the inspectors' routes call the functions that clear.
 
 ### Checked by Postgres at each commit
 - No uncleared container or lot boards or sails.
@@ -98,8 +99,9 @@ Of the whole program, it's proved that the handler of each change takes its turn
 - A new container is open and uncleared. A new lot is uncleared unless it was split from a cleared one, and a split keeps the old lot's exposure and trail.
 - A container and its goods agree on being cleared, on any pest and on their trail.
 - No container is cleared while it's open in a store, or stands in a room with a pest.
+- The admin has no stored token.
 
 ### Only tested
 Long random runs compare the service with a model that replays the whole history. They cover tracing what a pest has exposed, the reinspection list and its exact order, totaling the stock for each order, allocating, discarding, departure, and checks on the boat and the island.
 
-Examples also test roles, retries, faults during a pest report, changes that are made at the same time, and which sailing an island's order comes from.
+Examples also test roles, retries, faults during a pest report, changes that are made at the same time, checks that are recorded late, and which sailing an island's order comes from.
