@@ -2,7 +2,8 @@ import keys { KeyChecks }
 import tasks
 import server/scenarios
 import server/test_db
-import ./scene { act, add_island, add_sailing, find_pest, just, refusal, warden, with_depot }
+import ./scene { act, add_island, add_sailing, find_pest, is_infested, just, refusal }
+import ./scene { report_pest, warden, with_depot }
 
 with scenarios
 with Keys, KeyChecks = scene.test_keys()
@@ -111,5 +112,101 @@ test "a pest on one boat doesn't hold up another" {
     expect other.status() == "cleared" and other.show().text_at("state") == "sailed"
     expect gnawed.show().text_at("state") == "aboard"
     expect refusal("/sailings/{held}/depart") == "uncleared_aboard"
+  })
+}
+
+test "a pest on the boat reaches what was unloaded, and closes the boat until its clear check" {
+  with_depot(depot => {
+    sailing = add_sailing(add_island("Skua"), 10)
+    [x, y, z] = ["X", "Y", "Z"].map(label => depot.bucket_for(label, sailing).0) else panic("three")
+    (boat, to_boat) = ("/sailings/{sailing}", just("sailing_id", sailing))
+    for bucket in [x, y] { bucket.board(sailing) }
+    y.unload(depot.shed)
+    expect report_pest(x.path) == (2, 2)
+    expect y.sailing_trail() == "[{sailing}]"
+    expect refusal("{y.path}/board", to_boat) == "not_cleared"
+
+    x.unload(depot.shed)
+    expect refusal("{boat}/depart") == "boat_infested"
+    expect refusal("{z.path}/board", to_boat) == "boat_infested"
+    listed = warden().get("{boat}/containers")
+    expect listed.text_at("items.1.obstacle") == "not_cleared"
+    expect listed.text_at("items.2.obstacle") == "boat_infested"
+
+    checked = act("{boat}/checks", scene.clear)
+    expect scene.place_field(boat, "last_clear_check") == checked.json_at("event")
+    z.board(sailing)
+    act("{boat}/depart")
+    expect scene.reinspections() == [x.path, y.path]
+  })
+}
+
+test "a pest in a bucket that was unloaded stops the rest of the cargo" {
+  with_depot(depot => {
+    (annex, sailing) = (scene.add_room("Lab 2", "clean"), add_sailing(add_island("Skua"), 10))
+    (x, y) = (depot.bucket_for("X", sailing).0, depot.bucket_for("Y", sailing).0)
+    for bucket in [x, y] { bucket.board(sailing) }
+    x.unload(annex)
+    x.open()
+    expect report_pest(x.path) == (2, 2)
+    expect is_infested("/rooms/{annex}") and is_infested("/sailings/{sailing}")
+    expect refusal("/sailings/{sailing}/depart") == "uncleared_aboard"
+  })
+}
+
+test "a pest on the boat spares what left before its clear check, or was cleared after leaving" {
+  with_depot(depot => {
+    (annex, sailing) = (scene.add_room("Lab 2", "clean"), add_sailing(add_island("Skua"), 10))
+    [x, y, z] = ["X", "Y", "Z"].map(label => depot.bucket_for(label, sailing).0) else panic("three")
+    for bucket in [x, y, z] { bucket.board(sailing) }
+    y.unload(depot.shed)
+    act("/sailings/{sailing}/checks", scene.clear)
+    z.unload(annex)
+    z.open()
+    z.pass()
+    expect report_pest("/sailings/{sailing}") == (1, 1) and scene.reinspections() == [x.path]
+  })
+}
+
+test "a pest on the boat is traced through repacking to another boat, which isn't infested" {
+  with_depot(depot => {
+    (annex, island) = (scene.add_room("Lab 2", "clean"), add_island("Skua"))
+    (first, second) = (add_sailing(island, 10), add_sailing(island, 20))
+    (y, lot) = depot.bucket_for("Y", first)
+    y.board(first)
+    y.unload(annex)
+    y.open()
+    w = scene.add_bucket("W", annex)
+    w.pass()
+    lot.unpack()
+    lot.pack(w)
+    lot.allocate(second)
+    w.seal()
+    w.board(second)
+    expect report_pest("/sailings/{first}") == (1, 2)
+    for thing in [y, w, lot] { expect thing.status() == "pest" }
+    expect lot.sailing_trail() == "[{first},{second}]" and not is_infested("/sailings/{second}")
+    expect refusal("/sailings/{second}/depart") == "uncleared_aboard"
+  })
+}
+
+test "a pest on the island reaches what was unloaded, and the boat can no longer be cleared" {
+  with_depot(depot => {
+    island = add_island("Skua")
+    (gone, other) = (add_sailing(island, 10), add_sailing(island, 20))
+    (x, y) = (depot.bucket_for("X", gone).0, depot.bucket_for("Y", gone).0)
+    for bucket in [x, y] { bucket.board(gone) }
+    y.unload(depot.shed)
+    act("/sailings/{gone}/depart")
+    expect report_pest(x.path) == (2, 2)
+    expect refusal("/sailings/{gone}/checks", scene.clear) == "sailing_departed"
+    x.pass()
+    packer = scene.add_person("pat", "packer")
+    expect packer.post("/sailings/{other}/checks", scene.clear).status() == 403
+
+    // It's still cargo, though it hasn't been aboard since its check.
+    expect x.sailing_trail() == "[]"
+    expect warden().get("/sailings/{gone}/containers").json_at("items.0.may_sail") == "true"
+    expect report_pest("/sailings/{gone}") == (2, 2) and x.status() == "pest"
   })
 }

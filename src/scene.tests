@@ -174,3 +174,35 @@ pub fn reinspection_jobs(page_size: Int = 2) -> List<(Text, Text)> {
 }
 
 pub fn reinspections() -> List<Text> { reinspection_jobs().map(((path, _)) => copy path) }
+
+// ## Pests on boats and in goods
+
+// A cleared, sealed bucket in the clean room, and its lot, which is allocated to that sailing.
+pub fn Depot.bucket_for(self, label: Str, sailing: Int) -> (Thing, Thing) {
+  (bucket, lot) = @cleared_bucket(label)
+  lot.allocate(sailing)
+  (bucket, lot)
+}
+
+pub fn Thing.board(self, sailing: Int) { act("{@path}/board", just("sailing_id", sailing)) }
+pub fn Thing.unload(self, room: Int) { act("{@path}/unload", just("room_id", room)) }
+pub fn Thing.sailing_trail(self) -> Text { @show().json_at("clearance.sailing_trail") }
+
+// Reports a pest on whatever has that path. Returns how many lots and containers it exposed.
+pub fn report_pest(path: Str) -> ignorable (Int, Int) {
+  reply = act("{path}/checks", pest)
+  (reply.int_at("exposed.lots"), reply.int_at("exposed.containers"))
+}
+
+// A field of the room or the sailing that has that path, as JSON.
+pub fn place_field(path: Str, field: Str) -> Text {
+  (list, id) = path.cut_last('/')
+  page = json.parse(warden().get(list).body)
+  for place in page.at("items").items() {
+    if place.at("id").int() == id?.to_int() { return place.at(field).json() }
+  }
+
+  panic("there's no such place")
+}
+
+pub fn is_infested(path: Str) -> Bool { place_field(path, "is_infested") == "true" }
