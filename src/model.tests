@@ -28,6 +28,8 @@ pub type Step =
   | find_clear(Place)
   | find_pest(Place)
   | find_pest_in(Int)
+  | find_boat_clear(SailingNumber)
+  | find_boat_pest(SailingNumber)
   | allocate(Int, SailingNumber?)
   | plan(day: Int)
   | reschedule(SailingNumber, Int)
@@ -52,7 +54,17 @@ pub data Thing {
 
 fn Thing.is_ashore(self) -> Bool { rooms.has(@place) }
 
-data Frame { step: Step, things: List<Thing> }
+fn Thing.is_cargo_of(self, sailing: SailingNumber) -> Bool {
+  @place is :boat | :island and @sailing == sailing
+}
+
+// If the step found a pest, `boats` are those that it counts against, and `exposed` what it reached.
+data Frame {
+  step: Step,
+  things: List<Thing>,
+  boats: List<SailingNumber> = [],
+  exposed: List<Int> = [],
+}
 
 // Where a pest was found in this step, whether in the place itself or in something there.
 fn Frame.pest_place(self) -> Place? {
@@ -61,12 +73,6 @@ fn Frame.pest_place(self) -> Place? {
     :find_pest_in(i) => @things[i].place
     else => none
   }
-}
-
-// A sailing has no clear checks, so a pest counts against what's on it at the time.
-fn Frame.finds_pest_in_cargo_with(self, thing: Thing) -> Bool {
-  :find_pest_in(i) = @step else return false
-  not @things[i].is_ashore() and not thing.is_ashore() and thing.sailing == @things[i].sailing
 }
 
 pub type Model {
@@ -82,6 +88,7 @@ pub const lot_size = 4
 pub fn Model.allows(self, step: Step) -> Bool {
   match step {
     :receive(_, _) | :add_bucket(_) | :find_clear(_) | :find_pest(_) | :plan(_) => true
+    :find_boat_pest(_) => true
     :move(i, _) => @things[i].inside is none and @things[i].is_ashore()
     :seal(i) => not @things[i].is_sealed
     :open(i) => @things[i].is_sealed and @things[i].is_ashore()
@@ -98,11 +105,13 @@ pub fn Model.allows(self, step: Step) -> Bool {
       and not @had_pest(@things[i].place, @history.size - 1)
     :board(i, sailing) =>
       @is_upcoming(sailing) and @things[i].is_ashore() and @may_sail(i, sailing, @statuses())
+    :find_boat_clear(sailing) => @is_upcoming(sailing)
     :unload(i, _) => @things[i].place == :boat
     :allocate(i, none) => @things[i].is_ashore()
     :allocate(i, some(sailing)) => @things[i].is_ashore() and @is_upcoming(sailing)
     :reschedule(sailing, _) | :order(sailing, _, _) => @is_upcoming(sailing)
-    :depart(sailing) => @is_upcoming(sailing) and not @is_held(sailing, @statuses())
+    :depart(sailing) =>
+      @is_upcoming(sailing) and not @is_held(sailing, @statuses()) and not @is_infested(sailing)
   }
 }
 
@@ -122,6 +131,7 @@ pub fn Model.is_held(self, sailing: SailingNumber, statuses: [Status]) -> Bool {
 fn Model.may_sail(self, bucket: Int, sailing: SailingNumber, statuses: [Status]) -> Bool {
   goods = @which(thing => thing.inside == bucket)
   @things[bucket].is_sealed
+    and not (@is_upcoming(sailing) and @is_infested(sailing))
     and statuses[bucket] == :cleared
     and goods.all(i => statuses[i] == :cleared and @things[i].sailing == sailing)
 }
@@ -155,6 +165,7 @@ pub fn Model.apply(edit self, step: Step) {
     }
     :discard(i) => @things[i] = Thing { is_bucket: false, place: :bin }
     :inspect(_) | :find_clear(_) | :find_pest(_) | :find_pest_in(_) => {}
+    :find_boat_clear(_) | :find_boat_pest(_) => {}
   }
 
   for i in 0..@things.size {
@@ -164,6 +175,71 @@ pub fn Model.apply(edit self, step: Step) {
   }
 
   @history.push(Frame { step, things: @things })
+  if step is :find_pest(_) | :find_pest_in(_) | :find_boat_pest(_) { @trace_new_pest(step) }
+}
+
+// ## Following a pest
+
+// Which things would carry a pest now, if it had been in the given things at the given times.
+fn Model.carriers(self, had_pest: fn(Int, Int) -> Bool) -> List<Bool> {
+  var carries = List<Bool>()
+  for time, frame in @history {
+    carries.grow_to(frame.things.size, frame.step is :split(i) and carries[i])
+    for i, thing in frame.things {
+      if frame.step == :inspect(thing.inside else i) { carries[i] = false }
+      if had_pest(time, i) { carries[i] = true }
+    }
+
+    for i, thing in frame.things {
+      if carries[i] { carries[thing.inside else i] = true }
+    }
+
+    for i, thing in frame.things { carries[i] = carries[thing.inside else i] }
+  }
+
+  carries
+}
+
+fn Model.last_time_of(self, step: Step) -> Int {
+  @history.find_last_where(frame => frame.step == step) else 0
+}
+
+fn Model.carriers_from_room(self, room: Place) -> List<Bool> {
+  start = @last_time_of(:find_clear(room))
+  @carriers((time, i) => time >= start and @history[time].things[i].place == room)
+}
+
+pub fn Model.carriers_from_boat(self, sailing: SailingNumber) -> List<Bool> {
+  start = @last_time_of(:find_boat_clear(sailing))
+  @carriers((time, i) => {
+    thing = @history[time].things[i]
+    time >= start and thing.place == :boat and thing.sailing == sailing
+  })
+}
+
+fn Model.trace_new_pest(edit self, step: Step) {
+  var boats = List<SailingNumber>(), reaches = List<List<Bool>>()
+  if @room_of_new_pest() is some(room) { reaches.push(@carriers_from_room(room)) }
+  for sailing in 0..@sailings.size {
+    var reach = @carriers_from_boat(sailing)
+    for i in @which(thing => thing.is_cargo_of(sailing)) { reach[i] = true }
+    if step == :find_boat_pest(sailing) or (step is :find_pest_in(i) and reach[i]) {
+      boats.push(sailing)
+      reaches.push(reach)
+    }
+  }
+
+  exposed = @which(thing => thing.place != :bin).filter(i => reaches.any(reach => reach[i]))
+  @history[@history.size - 1] = Frame { step, things: @things, boats, exposed }
+}
+
+// What the last step exposed, if it found a pest.
+pub fn Model.newly_exposed(self) -> List<Int> { @history[@history.size - 1].exposed }
+
+pub fn Model.boats_of_new_pest(self) -> List<SailingNumber> { @history[@history.size - 1].boats }
+
+pub fn Model.is_infested(self, sailing: SailingNumber) -> Bool {
+  @history[@last_time_of(:find_boat_clear(sailing))..].any(frame => frame.boats.has(sailing))
 }
 
 // The room, if the last step found a pest in one.
@@ -202,7 +278,7 @@ pub fn Model.statuses(self) -> List<Status> {
         statuses[i] = worse(statuses[i], :uncleared)
       }
 
-      if infested.has(thing.place) or frame.finds_pest_in_cargo_with(thing) { statuses[i] = :pest }
+      if infested.has(thing.place) or frame.exposed.has(i) { statuses[i] = :pest }
     }
 
     // A bucket and all that's in it are as bad as the worst of them.

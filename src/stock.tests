@@ -20,7 +20,13 @@ type Trial {
 }
 
 // What every run has to reach, so that a change to the weights can't quietly empty the test.
-type Milestone = boat_held | pest_in_cargo | island_check | essential_ahead_of_island
+type Milestone =
+  | boat_held
+  | boat_closed
+  | pest_in_cargo
+  | boat_pest_found_ashore
+  | island_check
+  | essential_ahead_of_island
 
 // ## Choosing steps
 
@@ -56,7 +62,7 @@ fn random_step(edit rng: random.Rng, world: Model) -> Step {
 
   goods = world.things.first_where(thing => thing.inside == bucket)
   line = Line { quantity: 1 + rng.below(10), is_essential: rng.below(3) > 0 }
-  match rng.below(130) {
+  match rng.below(136) {
     0..=21 => :move(any, room)
     22..=33 => :seal(bucket)
     34..=43 => :open(bucket)
@@ -76,6 +82,8 @@ fn random_step(edit rng: random.Rng, world: Model) -> Step {
     118 if world.sailings[sailing].lines[Int(item)].quantity > 0 => :order(sailing, item, Line {})
     118..=125 => :order(sailing, item, line)
     126..=127 => :reschedule(sailing, day)
+    128..=129 => :find_boat_pest(sailing)
+    130..=133 => :find_boat_clear(world.things[aboard.first() else bucket].sailing else sailing)
     else => :depart(world.things[aboard.first() else bucket].sailing else sailing)
   }
 }
@@ -96,7 +104,12 @@ fn preparation(edit rng: random.Rng, step: Step, world: Model) -> List<Step> {
         steps.append([:move(bucket, clean_room), :open(bucket), :inspect(bucket)])
       }
 
+      if world.is_infested(sailing) and rng.below(4) > 0 { steps.push(:find_boat_clear(sailing)) }
       steps + [Step.seal(bucket), :move(bucket, store)]
+    }
+    :find_pest_in(i) if world.things[i].is_bucket and rng.below(2) == 0 => {
+      board = Step.board(i, world.sailings.size - 1)
+      preparation(edit rng, board, world) + [board, :unload(i, store)]
     }
     :pack(lot, bucket) => {
       [:unpack(lot), :move(lot, clean_room), :move(bucket, clean_room), :open(bucket)]
@@ -152,6 +165,8 @@ fn Trial.request(self, step: Step) -> (Text, Text) {
     :unload(i, place) => ("{@things[i].path}/unload", just("room_id", @room(place)))
     :find_clear(place) => ("/rooms/{@room(place)}/checks", scene.clear)
     :find_pest(place) => ("/rooms/{@room(place)}/checks", scene.pest)
+    :find_boat_clear(sailing) => ("/sailings/{@sailings[sailing]}/checks", scene.clear)
+    :find_boat_pest(sailing) => ("/sailings/{@sailings[sailing]}/checks", scene.pest)
     :allocate(i, none) => ("{@things[i].path}/allocate", `{"sailing_id":null}`)
     :allocate(i, some(n)) => ("{@things[i].path}/allocate", just("sailing_id", @sailings[n]))
     :plan(day) => {
@@ -197,6 +212,10 @@ fn Trial.attempt(edit self, step: Step) {
     @things.push(scene.Thing { id, path })
   }
 
+  if step is :find_pest(_) | :find_pest_in(_) | :find_boat_pest(_) | :find_boat_clear(_) {
+    @compare_tracing(reply)
+  }
+
   statuses = @model.statuses()
   @note_milestones(step, statuses)
   @compare_stock(statuses)
@@ -205,12 +224,19 @@ fn Trial.attempt(edit self, step: Step) {
     if @model.is_held(sailing, statuses) {
       expect scene.refusal("/sailings/{@sailings[sailing]}/depart") == "uncleared_aboard"
       @reached.add(:boat_held)
+    } else if @model.is_upcoming(sailing) and @model.is_infested(sailing) {
+      expect scene.refusal("/sailings/{@sailings[sailing]}/depart") == "boat_infested"
+      @reached.add(:boat_closed)
     }
   }
 }
 
 fn Trial.note_milestones(edit self, step: Step, statuses: [Status]) {
-  if step is :find_pest_in(_) and @model.room_of_new_pest() is none { @reached.add(:pest_in_cargo) }
+  if step is :find_pest_in(_) and not @model.boats_of_new_pest().is_empty() {
+    is_ashore = @model.room_of_new_pest() is not none
+    @reached.add(if is_ashore { :boat_pest_found_ashore } else { :pest_in_cargo })
+  }
+
   if step is :inspect(i) and @model.things[i].place == :island { @reached.add(:island_check) }
   listed = @model.reinspections(statuses).map(((_, priority)) => priority)
   if listed.has(:next_sailing_essential) and listed.has(:on_island) {
@@ -250,6 +276,26 @@ fn Trial.compare_stock(self, statuses: [Status]) {
   expect shown.size == @model.things.count(thing => thing.place != :bin)
   expect scene.reinspection_jobs(page_size: 5)
     == @model.reinspections(statuses).map(((i, priority)) => (copy @things[i].path, "{priority}"))
+}
+
+// `checked` is the reply to the last step, which was a check.
+fn Trial.compare_tracing(self, checked: Reply) {
+  exposed = @model.newly_exposed()
+  buckets = exposed.count(i => @model.things[i].is_bucket)
+  expect checked.int_at("exposed.containers") == buckets
+  expect checked.int_at("exposed.lots") == exposed.size - buckets
+
+  var trails = List.filled(@things.size, List<Int>())
+  for sailing, id in @sailings {
+    expect scene.is_infested("/sailings/{id}") == @model.is_infested(sailing)
+    for i, carries in @model.carriers_from_boat(sailing) {
+      if carries { trails[i].push(id) }
+    }
+  }
+
+  for i in @model.which(thing => thing.place != :bin) {
+    expect @things[i].sailing_trail() == json.encode(trails[i])
+  }
 }
 
 fn Trial.compare_sailing(self, sailing: Int, statuses: [Status]) {
