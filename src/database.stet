@@ -248,5 +248,39 @@ pub Migrations is db.Schema {
     // The admin's token is a setting. A stored one would outlive a change of that.
     db.step("end_stored_admin_token", "update account set token_hash = null where id = 1"),
     db_rules.always("the_admin_has_no_stored_token", "account", "id <> 1 or token_hash is null"),
+    // An older build would keep no record of what has been aboard.
+    db.step(
+      "add_sailing_trails",
+      """
+        alter table container add sailing_trail bigint[] not null default '\{}';
+        alter table lot add sailing_trail bigint[] not null default '\{}';
+        create index container_by_sailing_trail on container using gin (sailing_trail);
+        create index lot_by_sailing_trail on lot using gin (sailing_trail)
+        """,
+    ).block_rollback(),
+    // All cargo has been aboard since its last check, unless that was on the island.
+    db.step(
+      "fill_sailing_trails",
+      """
+        update container set sailing_trail = array[sailing_id]
+        where sailing_id is not null and not exists (
+          select 1 from event
+          where event.container_id = container.id and event.sailing_id = container.sailing_id
+            and action = 'found_clear');
+        update lot set sailing_trail = container.sailing_trail from container
+        where container.id = lot.container_id and container.sailing_id is not null
+        """,
+    ),
+    db_rules.always(
+      "goods_share_a_sailing_trail",
+      "container",
+      """
+        not exists (
+          select 1 from lot
+          where lot.container_id = container.id
+            and not (lot.sailing_trail @> container.sailing_trail
+              and lot.sailing_trail <@ container.sailing_trail))
+        """,
+    ),
   ]
 }

@@ -2,7 +2,9 @@ import keys { KeyChecks }
 import sql
 import server/scenarios
 import server/test_db
-import ./scene { add_island, add_sailing, find_pest, with_depot }
+import ./database
+import ./main
+import ./scene { Thing, add_island, add_sailing, find_pest, with_depot }
 
 with scenarios
 with Keys, KeyChecks = scene.test_keys()
@@ -145,6 +147,19 @@ test "the database keeps a container and its goods in agreement" {
   })
 }
 
+test "the database gives a container and its goods one sailing trail" {
+  with_depot(depot => {
+    _ = depot.boarded_bucket("A", depot.shed, add_sailing(add_island("Skua"), 10))
+    slips: List<sql.Statement> = [
+      "update lot set sailing_trail = '\{}'",
+      "update container set sailing_trail = '\{}'",
+    ]
+
+    for slip in slips { expect broken_rule([slip]) == "goods_share_a_sailing_trail" }
+    expect broken_rule(slips) is none
+  })
+}
+
 test "the database leaves no container cleared that's open in a store, or stands with a pest" {
   with_depot(depot => {
     _ = depot.cleared_bucket("A")
@@ -168,5 +183,53 @@ test "the database stores no token for the admin" {
     expect broken_rule(["update account set token_hash = sha256('x') where id = 1"])
       == "the_admin_has_no_stored_token"
     expect broken_rule(["update account set token_hash = sha256('x') where id = 2"]) is none
+  })
+}
+
+// ## Upgrades
+
+// A database from before boats and contacts were traced. Container n holds lots 2n - 1 and 2n. The
+// first is open in the lab, the second is on boat 1, and the others sailed on boat 2. All are
+// cleared, the last by a check on the island. Lots 9 and 10 lie unchecked in the lab.
+const old_stock: Sql = """
+  insert into room (name, kind) values ('Lab', 'clean'), ('Annex', 'clean');
+  insert into item (name, kind, unit) values ('Rice', 'food', 'kg');
+  insert into island (name) values ('Skua');
+  insert into sailing (island_id, departs_at, has_departed)
+    values (1, now(), false), (1, now(), true);
+  insert into container (label, state, room_id, exposure, cause, trail)
+    select 'B' || n, 'open', 1, 1, 'unchecked', '\{1}' from generate_series(1, 4) n;
+  insert into lot (item_id, quantity, container_id, exposure, cause, trail)
+    select 1, 5, (n + 1) / 2, 1, 'unchecked', '\{1}' from generate_series(1, 8) n;
+  insert into lot (item_id, quantity, room_id, exposure, cause, trail)
+    select 1, 5, 1, 1, 'unchecked', '\{1}' from generate_series(9, 10);
+  insert into event (id, done_by, action, container_id)
+    select 1 + id, 1, 'found_clear', id from container;
+  update event set sailing_id = 2 where container_id = 4;
+  with checked as (update container set inspection = 1 + id)
+    update lot set inspection = 1 + container_id;
+  update container set state = 'sealed' where id > 1;
+  update container set state = 'aboard', room_id = null, sailing_id = 1 where id = 2;
+  update container set state = 'sailed', room_id = null, sailing_id = 2 where id > 2;
+  update event_counter set latest = 20
+  """
+
+// `later` is what else had happened by the upgrade.
+fn after_upgrade(later: [Sql], scene: fn()) {
+  test_db.run(main.main, database.Migrations.steps[..24], inserts: [old_stock] + later, scene)
+}
+
+fn old_container(id: Int) -> Thing { Thing { id, path: "/containers/{id}" } }
+fn old_lot(id: Int) -> Thing { Thing { id, path: "/lots/{id}" } }
+
+test "an upgrade puts each boat on the trail of its cargo" {
+  after_upgrade([], () => {
+    for i, trail in ["[]", "[1]", "[2]", "[]"] {
+      expect old_container(i + 1).sailing_trail() == trail
+      expect old_lot(2 * i + 1).sailing_trail() == trail
+    }
+
+    old_container(2).unload(2)
+    expect old_lot(3).sailing_trail() == "[1]"
   })
 }

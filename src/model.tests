@@ -58,7 +58,8 @@ fn Thing.is_cargo_of(self, sailing: SailingNumber) -> Bool {
   @place is :boat | :island and @sailing == sailing
 }
 
-// If the step found a pest, `boats` are those that it counts against, and `exposed` what it reached.
+// If the step found a pest, `boats` are those that it counts against, and `exposed` what it
+// reached.
 data Frame {
   step: Step,
   things: List<Thing>,

@@ -13,6 +13,7 @@ pub data ClearanceView {
   exposure_cause: Cause,
   inspection_event: EventId?,
   trail: List<RoomId>,
+  sailing_trail: List<SailingId>,
 }
 
 fn of_clearance(given: Clearance) -> ClearanceView {
@@ -22,6 +23,7 @@ fn of_clearance(given: Clearance) -> ClearanceView {
     exposure_cause: given.cause,
     inspection_event: given.inspection,
     trail: given.trail.keys().sorted_by(id => id.value),
+    sailing_trail: given.sailing_trail.keys().sorted_by(id => id.value),
   }
 }
 

@@ -1,6 +1,6 @@
 // What's known about the cleanliness of one lot or container. Only `clear` makes it any better.
 import sql { Row }
-import ../access { RoomId }
+import ../access { RoomId, SailingId }
 import ../journal { EventId }
 import ./room { Room }
 
@@ -18,6 +18,7 @@ pub type Clearance {
   // are the rooms where finding one would expose this: those that it, or anything it was packed
   // with, has been in since both its own last inspection and the room's last clear check.
   pub readonly trail: Set<RoomId>,
+  pub readonly sailing_trail: Set<SailingId>,  // The same, for boats.
 }
   claim every method except [clear] { @is_no_cleaner_than(old self) }
 
@@ -25,9 +26,16 @@ pub Clearance is Row
 
 pub fn Clearance.arriving(room: Room, now: EventId) -> Clearance {
   claim not result.is_cleared() and result.has_visited(room)
+  claim result.sailing_trail.is_empty()
 
   cause: Cause = if room.is_infested { :pest } else { :unchecked }
-  Clearance { exposure: now, cause, inspection: none, trail: Set.of([room.id]) }
+  Clearance {
+    exposure: now,
+    cause,
+    inspection: none,
+    trail: Set.of([room.id]),
+    sailing_trail: Set(),
+  }
 }
 
 pub fn Clearance.is_cleared(self) -> Bool {
@@ -68,6 +76,15 @@ pub fn Clearance.visit(edit self, room: Room, is_sealed: Bool, now: EventId) {
   }
 }
 
+pub fn Clearance.go_aboard(edit self, sailing: SailingId) {
+  claim identical(self, Clearance { ..old self, sailing_trail: @sailing_trail })
+  claim every id: SailingId {
+    @sailing_trail.has(id) == (id == sailing or (old @sailing_trail).has(id))
+  }
+
+  @sailing_trail.add(sailing)
+}
+
 // This now shares a container with `other`, so it may carry whatever that does.
 pub fn Clearance.touch(edit self, other: Clearance, now: EventId) {
   claim @is_no_cleaner_than(other)
@@ -75,6 +92,7 @@ pub fn Clearance.touch(edit self, other: Clearance, now: EventId) {
   claim @exposure == if @is_cleared() { old @exposure } else { now }
 
   @trail.add_all(other.trail)
+  @sailing_trail.add_all(other.sailing_trail)
   if other.needs_reinspection() {
     @expose(:pest, now)
   } else if not other.is_cleared() {
@@ -88,9 +106,11 @@ pub fn Clearance.touch(edit self, other: Clearance, now: EventId) {
 pub fn Clearance.clear(edit self, room_id: RoomId?, now: EventId) {
   claim @is_cleared() == (now > old @exposure)
   claim every id: RoomId { @trail.has(id) == (room_id == id) }
+  claim @sailing_trail.is_empty()
 
   @inspection = now
   @trail.clear()
+  @sailing_trail.clear()
   if room_id is some(id) { @trail.add(id) }
 }
 
@@ -108,6 +128,7 @@ pub spec fn Clearance.is_no_cleaner_than(self, other: Clearance) -> Bool {
   (other.is_cleared() or not @is_cleared())
     and (@needs_reinspection() or not other.needs_reinspection())
     and every id: RoomId { @trail.has(id) or not other.trail.has(id) }
+    and every id: SailingId { @sailing_trail.has(id) or not other.sailing_trail.has(id) }
 }
 
 // This has the doubts of both, and no others.
@@ -116,6 +137,9 @@ pub spec fn Clearance.combines(self, first: Clearance, second: Clearance) -> Boo
     and @needs_reinspection() == (first.needs_reinspection() or second.needs_reinspection())
     and every id: RoomId {
       @trail.has(id) == (first.trail.has(id) or second.trail.has(id))
+    }
+    and every id: SailingId {
+      @sailing_trail.has(id) == (first.sailing_trail.has(id) or second.sailing_trail.has(id))
     }
 }
 

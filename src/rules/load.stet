@@ -178,11 +178,15 @@ pub fn Load.board(edit self, sailing: SailingId) {
     identical(self, old self)
   }
 
+  claim if succeeds { @has_been_aboard(sailing) }
+
   if @obstacle(sailing) is some(reason) { fail reason.error() }
   @container.check_state(:sealed)
   @container.state = :aboard
   @container.room_id = none
   @container.sailing_id = sailing
+  @container.clearance.go_aboard(sailing)
+  for edit lot in @lots { lot.clearance.go_aboard(sailing) }
 }
 
 pub fn Load.unload(edit self, to: Room, now: EventId) {
@@ -227,7 +231,7 @@ spec fn Load.was_last_exposed_before(self, event: EventId) -> Bool {
   @container.clearance.exposure < event and every lot in @lots { lot.clearance.exposure < event }
 }
 
-// The container and each of its lots agree on being cleared, on any pest, and on their trail.
+// The container and each of its lots agree on being cleared, on any pest, and on their trails.
 spec fn Load.is_uniform(self) -> Bool {
   every lot in @lots {
     lot.clearance.is_no_cleaner_than(@container.clearance)
@@ -241,6 +245,11 @@ spec fn Load.has_nothing_cleared(self) -> Bool {
 
 spec fn Load.has_visited(self, room: Room) -> Bool {
   @container.clearance.has_visited(room) and every lot in @lots { lot.clearance.has_visited(room) }
+}
+
+spec fn Load.has_been_aboard(self, sailing: SailingId) -> Bool {
+  @container.clearance.sailing_trail.has(sailing)
+    and every lot in @lots { lot.clearance.sailing_trail.has(sailing) }
 }
 
 spec fn Load.is_fit_for(self, sailing: SailingId) -> Bool {
