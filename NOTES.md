@@ -4,8 +4,6 @@
 - **Does a seal protect a bucket from a pest in its room?** Here it doesn't, since mice gnaw, and ants and seeds ride on the outside. The bucket and its goods are inspected again. A seal only keeps a clearance in a store where no pest turns up.
 - **Does exposure spread?** Here it passes between things that share a container, through any number of repackings. It doesn't pass to a room, or between things that only stand in the same room or on the same boat.
 - **Where did a pest come from, if an inspection finds it?** Here it counts against the room of the inspection. The goods' `trail` lists other rooms that they passed through, and the inspector decides whether to report those too. Until then, the rest of a lot that they were split from, and the bucket that they came out of, stay cleared if they weren't in that room, and can board. The alternative is to expose everything that has shared a lot or a container with them.
-- **Does a pest on the boat count against what was unloaded earlier?** Here it doesn't, nor against what boards later, since the boat has no clear checks to count from. It exposes all the containers that are on that sailing when it's found, and so does one on the island. So a bucket that was unloaded just before can board again with no check.
-- **Does a pest in a bucket that has just been unloaded count against the boat?** Here it only counts against the room, so the rest of the cargo sails unless the inspector also reports it on a container that's still aboard. A bucket can't be opened on the boat, so this is the likely way to find one. The alternative, for this and the last question, is to treat the boat as a room, with a trail and clear checks of its own.
 - **Should a room's clear check be refused if a pest was reported while the inspector worked?** Here it's accepted, and reopens the room, since `?exposure_event` is only for lots and containers. What the pest exposed stays listed, but what enters afterward isn't exposed.
 - **Should a second check of something that's already cleared shorten its trail?** Here it does only if it names no exposure, since that number can't show whether the thing was moved or added to during the check. So a pest can list it once too often. To be exact, the API would need another number for clients to send.
 - **May an inspector clear what they packed themselves?** Here they may, since a team can be small. The journal shows who did each.
@@ -17,6 +15,7 @@
 4. When a pest turns up, nothing that was exposed since the room's last clear check is missed, wherever it has gone.
 5. The next sailing's essentials come first on the reinspection list.
 6. An order's cleared, awaiting and missing quantities add up to what was requested, and no goods are counted twice.
+7. Nothing boards, and the boat doesn't leave, while a pest counts against it.
 
 ## Other rules
 - Things count as happening when they're recorded. Nothing can be backdated or undone.
@@ -25,6 +24,10 @@
 - Ashore, only a loose lot or an open container can be cleared, and only in a clean room. A container's check covers all that's in it.
 - A room with a pest exposes whatever enters it, and nothing can be cleared there, until its next clear check. That check clears no goods.
 - In a room that has never had a clear check, a pest counts from the beginning.
+- Each sailing's boat is a place of its own. A thing's `sailing_trail` has the boats that it, or anything it was packed with, has been aboard since both its own last check and that boat's last clear check.
+- A pest counts against a sailing when it's reported on that sailing, on a container of its cargo, or on anything with it in its `sailing_trail`. Ashore, it counts against the room too. It exposes all the cargo, aboard or on the island, and everything with that sailing in its `sailing_trail`.
+- Until the boat's next clear check, boarding and departure get `boat_infested`, unless another refusal applies. Before departure, the sailing's list of containers gives that obstacle likewise. The clear check clears no goods.
+- After departure, a pest can still be reported on a sailing, but its clear check gets `sailing_departed`.
 - A lot has to be unpacked before it's moved, split, discarded or checked by itself. A pest in a packed lot is reported on its container.
 - A sailing goes to one island, and carries one order. An island's order is that of its next sailing, or in a tie the one that was planned first.
 - The next sailing is the earliest that hasn't departed, even if it's overdue. Sailings at the same time are all the next.

@@ -10,7 +10,8 @@ import ./journal { Entry, Recorded }
 import ./rules/container { Container, State }
 import ./rules/load { Load }
 import ./rules/refusal { Refusal }
-import ./sailings { Sailing }
+import ./rules/sailing { Sailing }
+import ./sailings
 import ./stock
 import ./views { ContainerView }
 
@@ -30,9 +31,9 @@ data Decision is Json {
   obstacle: Refusal?,
 }
 
-fn decide(load: Load, sailing: SailingId) -> Decision {
+fn decide(load: Load, sailing: Sailing) -> Decision {
   Container { id, label, state, room_id, .. } = load.container
-  obstacle = load.obstacle(sailing)
+  obstacle = load.obstacle(sailing.id) else sailing.obstacle()
   Decision { id, label, state, room_id, may_sail: obstacle is none, obstacle }
 }
 
@@ -51,7 +52,7 @@ fn list_decisions(
 
   page = tx.page<Container>(rows, "id", paging.page())
   loads = stock.with_lots(edit tx, page.items)
-  Page { items: loads.map(load => decide(load, sailing.id)), next: page.next }
+  Page { items: loads.map(load => decide(load, sailing)), next: page.next }
 }
 
 data ToSailing is Json { sailing_id: SailingId }
@@ -60,7 +61,7 @@ fn board(packer: Packer, edit tx: Tx, id: ContainerId, to: ToSailing) -> Recorde
   turn = journal.take_turn(edit tx, packer.caller)
   before = stock.find_load(edit tx, id)
   var load = copy before
-  load.board(sailings.find_upcoming(edit tx, to.sailing_id).id)
+  load.board(sailings.find_upcoming(edit tx, to.sailing_id))
   stock.save_load(edit tx, before, load)
   turn.finish(containers.entry(:board, load), views.of_load(load))
 }
@@ -80,10 +81,9 @@ fn depart(warden: Warden, edit tx: Tx, id: SailingId) -> Recorded<Sailing> {
   turn = journal.take_turn(edit tx, warden.caller)
   before = sailings.find_upcoming(edit tx, id)
   aboard = access.containers().where("sailing_id = {id}")
-  if tx.one<Int>("select id from {aboard} where not is_cleared limit 1") is not none {
-    fail Refusal.uncleared_aboard.error()
-  }
-
+  uncleared = tx.one<Int>("select id from {aboard} where not is_cleared limit 1")
+  var sailing = copy before
+  sailing.depart(has_uncleared_cargo: uncleared is not none)
   tx.execute("update {aboard} set state = 'sailed' where state = 'aboard'")
 
   // What missed the boat is spare again, so the order shows just what went.
@@ -93,7 +93,6 @@ fn depart(warden: Warden, edit tx: Tx, id: SailingId) -> Recorded<Sailing> {
       and not exists (select 1 from {aboard} where container.id = lot.container_id)
     """)
 
-  sailing = Sailing { ..before, has_departed: true }
   tx.save(access.sailings(), before, sailing)
   turn.finish(Entry { action: :depart, sailing_id: id }, sailing)
 }

@@ -1,21 +1,23 @@
-// The routes by which inspectors record checks of rooms, loose lots and containers.
+// The routes by which inspectors record checks of rooms, boats, loose lots and containers.
 import json { Json }
 import server/db { Tx }
 import server/http { Created }
 import server/verbs { Verbs }
-import ./access { Caller, ContainerId, Inspector, LotId, RoomId }
+import ./access { Caller, ContainerId, Inspector, LotId, RoomId, SailingId }
 import ./containers
 import ./inputs { Note }
 import ./journal { Action, Entry, EventId, Recorded, Turn }
 import ./lots
 import ./rules/clearance { Clearance }
-import ./rules/container { Container }
+import ./rules/pest { Pest }
 import ./rules/refusal { Refusal }
+import ./sailings
 import ./stock
 import ./tracing { Exposed }
 
 pub fn add_routes(edit router: http.Router<Caller>) {
   router.change("POST /rooms/:id/checks", check_room)
+  router.change("POST /sailings/:id/checks", check_boat)
   router.change("POST /lots/:id/checks", check_lot)
   router.change("POST /containers/:id/checks", check_container)
 }
@@ -63,10 +65,29 @@ fn check_room(
   turn = journal.take_turn(edit tx, inspector.caller)
   entry = Entry { action: report.result.action, room_id: id }
   if report.result == :pest {
-    return finish(turn, entry, report, tracing.pest_in_room(edit tx, turn, id))
+    return finish(turn, entry, report, tracing.trace(edit tx, turn, Pest { room: id }))
   }
 
   tracing.room_is_clear(edit tx, turn, id)
+  finish(turn, entry, report)
+}
+
+fn check_boat(
+  inspector: Inspector,
+  edit tx: Tx,
+  id: SailingId,
+  report: Report,
+) -> Recorded<Created<Checked>> {
+  turn = journal.take_turn(edit tx, inspector.caller)
+  entry = Entry { action: report.result.action, sailing_id: id }
+  if report.result == :pest {
+    return finish(turn, entry, report, tracing.trace(edit tx, turn, Pest {
+      sailings: Set.of([id]),
+    }))
+  }
+
+  sailings.find_upcoming(edit tx, id)
+  tracing.boat_is_clear(edit tx, turn, id)
   finish(turn, entry, report)
 }
 
@@ -82,7 +103,7 @@ fn check_lot(
   entry = lots.entry(report.result.action, before)
   room = stock.find_room(edit tx, before.check_loose())
   if report.result == :pest {
-    return finish(turn, entry, report, tracing.pest_in_room(edit tx, turn, room.id))
+    return finish(turn, entry, report, tracing.trace(edit tx, turn, Pest.in_lot(before)))
   }
 
   seen.check_current(before.clearance)
@@ -103,7 +124,7 @@ fn check_container(
   before = stock.find_load(edit tx, id)
   entry = containers.entry(report.result.action, before)
   if report.result == :pest {
-    return finish(turn, entry, report, trace_pest(edit tx, turn, before.container))
+    return finish(turn, entry, report, tracing.trace(edit tx, turn, Pest.in_load(before)))
   }
 
   seen.check_current(before.container.clearance)
@@ -116,11 +137,4 @@ fn check_container(
 
   if seen.vouches_for(before.container.clearance) { stock.save_load(edit tx, before, load) }
   finish(turn, entry, report)
-}
-
-fn trace_pest(edit tx: Tx, turn: Turn, found_in: Container) -> Exposed {
-  match found_in.sailing_id {
-    some(sailing) => tracing.pest_in_cargo(edit tx, turn, sailing)
-    none => tracing.pest_in_room(edit tx, turn, found_in.check_ashore())
-  }
 }

@@ -282,5 +282,13 @@ pub Migrations is db.Schema {
               and lot.sailing_trail <@ container.sailing_trail))
         """,
     ),
+    db.step(
+      "check_boats",
+      """
+        alter table sailing
+          add is_infested boolean not null default false,
+          add last_clear_check bigint
+        """,
+    ),
   ]
 }

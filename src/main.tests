@@ -41,12 +41,19 @@ fn set_up_team(name: Str) -> Customer {
     scene.just("room_id", shed),
   )
 
-  planning = "POST PUT DELETE /accounts/* /rooms /items /islands /sailings/*"
+  act("/sailings/{sailing}/checks", scene.clear)
+
+  planning = "POST PUT DELETE /accounts/* /rooms /items /islands /sailings"
   Customer {
     people: [add_person("{name} w", "warden"), inspector, packer],
     refused: [
       (inspector, planning),
+      (
+        inspector,
+        "POST PUT DELETE /sailings/:id/reschedule /sailings/:id/order/* /sailings/:id/depart",
+      ),
       (packer, planning),
+      (packer, "POST PUT DELETE /sailings/*"),
       (packer, "POST /rooms/:id/checks /lots/:id/checks /containers/:id/checks"),
     ],
   }

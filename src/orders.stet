@@ -12,8 +12,9 @@ import ./items
 import ./journal { Entry, Recorded }
 import ./lots
 import ./rules/lot { Lot }
+import ./rules/sailing { Sailing }
 import ./rules/tally { Amount, Tally }
-import ./sailings { Island, Sailing }
+import ./sailings { Island }
 import ./stock
 import ./views { LotView }
 

@@ -10,6 +10,7 @@ import ./access { Caller, IslandId, SailingId, Warden }
 import ./inputs { Name, Paging }
 import ./journal { Entry, Recorded }
 import ./rules/refusal { Refusal }
+import ./rules/sailing { Sailing }
 
 pub fn add_routes(edit router: http.Router<Caller>) {
   router.read("GET /islands", list_islands)
@@ -20,13 +21,6 @@ pub fn add_routes(edit router: http.Router<Caller>) {
 }
 
 pub data Island is Json, Row { id: IslandId, name: Text }
-
-pub data Sailing is Json, Row {
-  id: SailingId,
-  island_id: IslandId,
-  departs_at: Moment,
-  has_departed: Bool,
-}
 
 pub fn find_island(edit tx: Tx, id: IslandId) -> Island {
   tx.find<Island>(access.islands(), id) else fail error.not_found("there's no such island")

@@ -1,48 +1,61 @@
-// What a room's check means for everything that has been through it. These statements change any
-// number of trails at once. `Clearance.trail` says what a trail is.
+// What a check means for everything that has been through a place. These statements change any
+// number of clearances at once. `Clearance.trail` says what a trail is.
 import sql
 import server/db { Tx }
 import ./access { Containers, Lots, RoomId, SailingId }
 import ./journal { Turn }
+import ./rules/pest { Pest }
 
 pub data Exposed { lots: Int = 0, containers: Int = 0 }
 
-// The pest may have been there at any time since the room's last clear check.
-pub fn pest_in_room(edit tx: Tx, turn: Turn, room: RoomId) -> Exposed {
-  tx.must_change("update {access.rooms()} set is_infested = true where id = {room}")
-  expose(
-    edit tx,
-    turn,
-    access.lots().where("trail @> array[{room}::bigint]"),
-    access.containers().where("trail @> array[{room}::bigint]"),
-  )
-}
+type LotRows = sql.Writable<Lots, sql.Everyone>
+type ContainerRows = sql.Writable<Containers, sql.Everyone>
 
-// A pest has turned up in a container on the boat or on the island, beside the rest of the cargo.
-pub fn pest_in_cargo(edit tx: Tx, turn: Turn, sailing: SailingId) -> Exposed {
-  cargo = access.containers().where("sailing_id = {sailing}")
-  expose(
-    edit tx,
-    turn,
-    access.lots().where("container_id in (select container.id from {cargo})"),
-    cargo,
-  )
-}
-
-fn expose(
-  edit tx: Tx,
-  turn: Turn,
-  lots: sql.Writable<Lots, sql.Everyone>,
-  containers: sql.Writable<Containers, sql.Everyone>,
-) -> Exposed {
-  Exposed {
-    lots: tx.execute_and_count(
-      "update {lots} set exposure = {turn.now}, cause = 'pest', inspection = null"
-    ),
-    containers: tx.execute_and_count(
-      "update {containers} set exposure = {turn.now}, cause = 'pest', inspection = null"
-    ),
+// The pest may have been in each of its places at any time since that place's last clear check.
+pub fn trace(edit tx: Tx, turn: Turn, pest: Pest) -> Exposed {
+  var exposed = Exposed {}
+  if pest.room is some(room) {
+    tx.must_change("update {access.rooms()} set is_infested = true where id = {room}")
+    exposed.add(
+      edit tx,
+      turn,
+      access.lots().where("trail @> array[{room}::bigint]"),
+      access.containers().where("trail @> array[{room}::bigint]"),
+    )
   }
+
+  for sailing in pest.sailings {
+    tx.must_change("update {access.sailings()} set is_infested = true where id = {sailing}")
+    exposed.add(
+      edit tx,
+      turn,
+      access.lots().where("sailing_trail @> array[{sailing}::bigint]"),
+      access.containers().where("sailing_trail @> array[{sailing}::bigint]"),
+    )
+
+    // What has been checked on the island has no trail, but stands beside the rest of the cargo.
+    cargo = access.containers().where("sailing_id = {sailing}")
+    exposed.add(edit tx, turn, packed_in(cargo), cargo)
+  }
+
+  exposed
+}
+
+fn packed_in(containers: ContainerRows) -> LotRows {
+  access.lots().where("container_id in (select container.id from {containers})")
+}
+
+// Exposes those rows, and counts the ones that this pest hadn't already reached in another way.
+fn Exposed.add(edit self, edit tx: Tx, turn: Turn, lots: LotRows, containers: ContainerRows) {
+  @lots += tx.execute_and_count("""
+    update {lots} set exposure = {turn.now}, cause = 'pest', inspection = null
+    where exposure <> {turn.now}
+    """)
+
+  @containers += tx.execute_and_count("""
+    update {containers} set exposure = {turn.now}, cause = 'pest', inspection = null
+    where exposure <> {turn.now}
+    """)
 }
 
 // A later pest can't have reached what has already left. This clears no goods.
@@ -63,5 +76,26 @@ pub fn room_is_clear(edit tx: Tx, turn: Turn, room: RoomId) {
       and not exists (
         select 1 from {access.containers()}
         where container.id = lot.container_id and container.room_id = {room})
+    """)
+}
+
+// The same, for a boat that hasn't departed.
+pub fn boat_is_clear(edit tx: Tx, turn: Turn, sailing: SailingId) {
+  tx.must_change("""
+    update {access.sailings()} set is_infested = false, last_clear_check = {turn.now}
+    where id = {sailing}
+    """)
+
+  tx.execute("""
+    update {access.containers()} set sailing_trail = array_remove(sailing_trail, {sailing}::bigint)
+    where sailing_trail @> array[{sailing}::bigint] and sailing_id is distinct from {sailing}
+    """)
+
+  tx.execute("""
+    update {access.lots()} set sailing_trail = array_remove(sailing_trail, {sailing}::bigint)
+    where sailing_trail @> array[{sailing}::bigint]
+      and not exists (
+        select 1 from {access.containers()}
+        where container.id = lot.container_id and container.sailing_id = {sailing})
     """)
 }

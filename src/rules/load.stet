@@ -6,6 +6,7 @@ import ./container { Container }
 import ./lot { Lot }
 import ./refusal { Refusal }
 import ./room { Room }
+import ./sailing { Sailing }
 
 const max_lots = 200
 
@@ -169,24 +170,28 @@ pub fn Load.obstacle(self, sailing: SailingId) -> Refusal? {
   none
 }
 
-pub fn Load.board(edit self, sailing: SailingId) {
+pub fn Load.board(edit self, sailing: Sailing) {
   claim @follows_from(old self)
-  claim succeeds == (old @container.state == :sealed and (old self).is_fit_for(sailing))
+  claim succeeds
+    == (old @container.state == :sealed
+      and (old self).is_fit_for(sailing.id)
+      and not sailing.is_infested)
   claim if succeeds {
-    @container.state == :aboard and @container.sailing_id == sailing and @is_fit_for(sailing)
+    @container.state == :aboard and @container.sailing_id == sailing.id and @is_fit_for(sailing.id)
   } else {
     identical(self, old self)
   }
 
-  claim if succeeds { @has_been_aboard(sailing) }
+  claim if succeeds { @has_been_aboard(sailing.id) }
 
-  if @obstacle(sailing) is some(reason) { fail reason.error() }
+  if @obstacle(sailing.id) is some(reason) { fail reason.error() }
   @container.check_state(:sealed)
+  if sailing.is_infested { fail Refusal.boat_infested.error() }
   @container.state = :aboard
   @container.room_id = none
-  @container.sailing_id = sailing
-  @container.clearance.go_aboard(sailing)
-  for edit lot in @lots { lot.clearance.go_aboard(sailing) }
+  @container.sailing_id = sailing.id
+  @container.clearance.go_aboard(sailing.id)
+  for edit lot in @lots { lot.clearance.go_aboard(sailing.id) }
 }
 
 pub fn Load.unload(edit self, to: Room, now: EventId) {

@@ -21,6 +21,7 @@ pub table Refusal    | message: Literal {
   not_cleared        | "the container, or something in it, hasn't been cleared since it was exposed"
   not_allocated      | "the container holds goods that aren't allocated to this sailing"
   uncleared_aboard   | "a container on the boat has lost its clearance, and has to be unloaded"
+  boat_infested      | "the boat has had no clear check since a pest counted against it"
 }
 
 pub Refusal is Json
