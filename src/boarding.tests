@@ -210,3 +210,47 @@ test "a pest on the island reaches what was unloaded, and the boat can no longer
     expect report_pest("/sailings/{gone}") == (2, 2) and x.status() == "pest"
   })
 }
+
+test "an infested boat is the last reason given for refusing a container" {
+  with_depot(depot => {
+    island = add_island("Skua")
+    (infested, other) = (add_sailing(island, 10), add_sailing(island, 20))
+    report_pest("/sailings/{infested}")
+    (empty, to_boat) = (scene.add_bucket("A", depot.lab), just("sailing_id", infested))
+    expect refusal("{empty.path}/board", to_boat) == "not_cleared"
+    empty.pass()
+    expect refusal("{empty.path}/board", to_boat) == "container_open"
+    empty.seal()
+    expect refusal("{empty.path}/board", to_boat) == "boat_infested"
+    expect refusal("{depot.bucket_for("B", other).0.path}/board", to_boat) == "not_allocated"
+    empty.board(other)
+    expect refusal("{empty.path}/board", to_boat) == "container_aboard"
+    for body in [scene.clear, scene.pest] {
+      expect warden().post("/sailings/9/checks", body).status() == 404
+    }
+  })
+}
+
+test "a pest that's found ashore as its boat is loaded stops that, unless it has already left" {
+  with_depot(depot => {
+    sailing = add_sailing(add_island("Skua"), 10)
+    unloaded = depot.boarded_bucket("A", depot.shed, sailing)
+    unloaded.unload(depot.barn)
+    (bucket, _) = depot.bucket_for("B", sailing)
+    requests: List<(Text, Text)> = [
+      ("{bucket.path}/board", just("sailing_id", sailing)),
+      ("{unloaded.path}/checks", scene.pest),
+      ("/sailings/{sailing}/depart", ""),
+    ]
+
+    (first, stride) = (each(0..3), each(1, 2))
+    _ = tasks.map_index(3, i => {
+      (path, body) = requests[(first + i * stride) % 3]
+      expect warden().post(path, body).status() is 200 | 201 | 409
+    })
+
+    expect test_db.rows("select action from event order by id desc limit 1")[0][0] == "found_pest"
+    is_ashore = bucket.show().text_at("state") == "sealed"
+    expect bucket.status() == if is_ashore { "cleared" } else { "pest" }
+  })
+}

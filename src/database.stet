@@ -290,5 +290,33 @@ pub Migrations is db.Schema {
           add last_clear_check bigint
         """,
     ),
+    // No boat has had a clear check yet, and an older build let containers board after a pest.
+    db.step(
+      "count_earlier_pests_on_boats",
+      """
+        update sailing set is_infested = true
+        where id in (select sailing_id from event where action = 'found_pest');
+        update container
+        set exposure = (select latest from event_counter), cause = 'pest', inspection = null
+        where is_cleared and sailing_trail && array(select id from sailing where is_infested);
+        update lot
+        set exposure = (select latest from event_counter), cause = 'pest', inspection = null
+        where is_cleared and sailing_trail && array(select id from sailing where is_infested)
+        """,
+    ),
+    // Only cleared containers board, so this also keeps everything off an infested boat.
+    db_rules.always(
+      "an_infested_boat_has_nothing_cleared",
+      "container",
+      """
+        not is_cleared or state <> 'aboard' or not exists (
+          select 1 from sailing where sailing.id = container.sailing_id and is_infested)
+        """,
+    ),
+    db_rules.on_update(
+      "an_infested_boat_stays",
+      "sailing",
+      "new.has_departed = old.has_departed or not (old.is_infested or new.is_infested)",
+    ),
   ]
 }

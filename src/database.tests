@@ -177,6 +177,28 @@ test "the database leaves no container cleared that's open in a store, or stands
   })
 }
 
+test "the database lets nothing board an infested boat, and doesn't let it leave" {
+  with_depot(depot => {
+    island = add_island("Skua")
+    (infested, loaded) = (add_sailing(island, 10), add_sailing(island, 20))
+    _ = depot.cleared_bucket("A")
+    _ = depot.boarded_bucket("B", depot.shed, loaded)
+    scene.report_pest("/sailings/{infested}")
+    slips: List<sql.Statement> = [
+      "update container set state = 'aboard', room_id = null, sailing_id = {infested} where id = 1",
+      "update sailing set is_infested = true where id = {loaded}",
+    ]
+
+    for slip in slips {
+      expect broken_rule([slip]) == "an_infested_boat_has_nothing_cleared"
+    }
+
+    expect broken_rule(["update sailing set has_departed = true where id = {infested}"])
+      == "an_infested_boat_stays"
+    expect broken_rule(["update sailing set has_departed = true where id = {loaded}"]) is none
+  })
+}
+
 test "the database stores no token for the admin" {
   with_depot(_ => {
     _ = scene.add_person("ann", "warden")
@@ -231,5 +253,16 @@ test "an upgrade puts each boat on the trail of its cargo" {
 
     old_container(2).unload(2)
     expect old_lot(3).sailing_trail() == "[1]"
+  })
+}
+
+test "after an upgrade, an earlier pest counts against its boat, and what boarded after it" {
+  reported: Sql =
+    "insert into event (id, done_by, action, sailing_id) values (10, 1, 'found_pest', 1)"
+  after_upgrade([reported], () => {
+    expect scene.is_infested("/sailings/1") and not scene.is_infested("/sailings/2")
+    expect scene.reinspections() == [old_container(2).path] and old_lot(3).status() == "pest"
+    old_container(2).unload(2)
+    expect scene.refusal("/sailings/1/depart") == "boat_infested"
   })
 }
