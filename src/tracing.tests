@@ -1,7 +1,7 @@
 import keys { KeyChecks }
 import tasks
 import server/scenarios
-import ./scene { clear_room, find_pest, with_depot }
+import ./scene { Thing, add_bucket, clear_room, find_pest, is_infested, report_pest, with_depot }
 
 with scenarios
 with Keys, KeyChecks = scene.test_keys()
@@ -80,5 +80,100 @@ test "whatever fails, a pest report takes effect wholly or not at all" {
     for thing in [bucket, lot] {
       expect thing.status() == if is_infested { "pest" } else { "cleared" }
     }
+  })
+}
+
+// ## A pest in goods
+
+// Carries it to a clean room that nothing else has been in, and finds a pest in it there.
+fn find_pest_elsewhere(thing: Thing) -> (Int, Int) {
+  thing.move(scene.add_room("Lab 2", "clean"))
+  report_pest(thing.path)
+}
+
+test "a pest in one half of a sack exposes the other, unless that has been cleared since" {
+  with_depot(depot => {
+    (x, _) = depot.cleared_bucket("X")
+    (sack, w) = (depot.receive(10, depot.lab), add_bucket("W", depot.lab))
+    for thing in [sack, w] { thing.pass() }
+    half = sack.split(4)
+    half.pack(w)
+    is_cleared_again = each(false, true)
+    if is_cleared_again { w.pass() }
+    w.seal()
+    expect find_pest_elsewhere(sack) == if is_cleared_again { (1, 0) } else { (2, 1) }
+    for thing in [half, w] {
+      expect thing.status() == if is_cleared_again { "cleared" } else { "pest" }
+    }
+
+    expect x.status() == "cleared" and not is_infested("/rooms/{depot.lab}")
+  })
+}
+
+test "a pest in a lot exposes the bucket that it came out of, unless it has been cleared since" {
+  with_depot(depot => {
+    w = add_bucket("W", depot.lab)
+    (a, b) = (depot.receive(5, depot.lab), depot.receive(5, depot.lab))
+    for lot in [a, b] { lot.pack(w) }
+    w.pass()
+    a.unpack()
+    is_cleared_again = each(false, true)
+    if is_cleared_again { a.pass() }
+    expect find_pest_elsewhere(a) == if is_cleared_again { (1, 0) } else { (2, 1) }
+    for thing in [b, w] {
+      expect thing.status() == if is_cleared_again { "cleared" } else { "pest" }
+    }
+  })
+}
+
+test "a pest in a bucket goes back through each lot in it, but not through one that has left" {
+  with_depot(depot => {
+    [(first, stays), (second, leaves), (third, _)] =
+      ["A", "B", "C"].map(label => depot.cleared_bucket(label)) else panic("three")
+    for bucket in [first, second, third] { bucket.open() }
+    for lot in [stays, leaves] {
+      lot.unpack()
+      lot.pack(third)
+    }
+
+    leaves.unpack()
+    expect find_pest_elsewhere(third) == (3, 2)
+    expect first.status() == "pest" and leaves.status() == "pest" and second.status() == "cleared"
+  })
+}
+
+test "a pest is traced through a lot that's been discarded, to a boat that isn't infested" {
+  with_depot(depot => {
+    sailing = scene.add_sailing(scene.add_island("Skua"), 10)
+    (bucket, _) = depot.bucket_for("A", sailing)
+    sack = depot.receive(10, depot.lab)
+    sack.pass()
+    (sample, found_in) = (sack.split(1), sack.split(1))
+    bucket.open()
+    sample.pack(bucket)
+    sample.unpack()
+    for lot in [sample, sack] { scene.act("{lot.path}/discard", `{"note":"Damp"}`) }
+    bucket.seal()
+    bucket.board(sailing)
+    expect find_pest_elsewhere(found_in) == (2, 1) and not is_infested("/sailings/{sailing}")
+    expect scene.refusal("/sailings/{sailing}/depart") == "uncleared_aboard"
+  })
+}
+
+test "a numbered second check of something cleared keeps its boats and its contacts" {
+  with_depot(depot => {
+    sailing = scene.add_sailing(scene.add_island("Skua"), 10)
+    (bucket, lot) = depot.bucket_for("A", sailing)
+    bucket.board(sailing)
+    bucket.unload(depot.lab)
+    bucket.open()
+    lot.unpack()
+    for thing in [bucket, lot] {
+      scene.act(thing.check_path(), scene.clear)
+      expect thing.sailing_trail() == "[{sailing}]"
+    }
+
+    scene.act("/sailings/{sailing}/checks", scene.clear)
+    expect find_pest_elsewhere(each(bucket, lot)) == (1, 1)
   })
 }
