@@ -218,9 +218,31 @@ pub fn Model.carriers_from_boat(self, sailing: SailingNumber) -> List<Bool> {
   })
 }
 
+// Where a pest that's found in this thing has been, as pairs of a time and a thing.
+fn Model.past_of(self, thing: Int) -> List<(Int, Int)> {
+  var past = List<(Int, Int)>(), host = thing
+  for time, frame in reverse @history {
+    past.push((time, host))
+    if frame.step == :inspect(frame.things[host].inside else host) { break }
+    if time == 0 or host == @history[time - 1].things.size {
+      :split(whole) = frame.step else break
+      host = whole
+    }
+  }
+
+  past
+}
+
+fn Model.carriers_from_thing(self, found_in: Int) -> List<Bool> {
+  hosts = [found_in] + @which(thing => thing.inside == found_in)
+  past = Set.of(hosts.flat_map(host => @past_of(host)))
+  @carriers((time, i) => past.has((time, i)))
+}
+
 fn Model.trace_new_pest(edit self, step: Step) {
   var boats = List<SailingNumber>(), reaches = List<List<Bool>>()
   if @room_of_new_pest() is some(room) { reaches.push(@carriers_from_room(room)) }
+  if step is :find_pest_in(i) { reaches.push(@carriers_from_thing(i)) }
   for sailing in 0..@sailings.size {
     var reach = @carriers_from_boat(sailing)
     for i in @which(thing => thing.is_cargo_of(sailing)) { reach[i] = true }

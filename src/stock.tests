@@ -19,6 +19,10 @@ type Trial {
   reached: Set<Milestone> = Set(),
 }
 
+fn Trial.new(depot: Depot) -> Trial {
+  Trial { depot, annex: scene.add_room("Annex", "clean"), island: scene.add_island("Skua") }
+}
+
 // What every run has to reach, so that a change to the weights can't quietly empty the test.
 type Milestone =
   | boat_held
@@ -318,13 +322,7 @@ test "the service agrees with a model that replays the whole history" {
   set_time_limit(10m)
   seed = each(1..=8)
   with_depot(depot => {
-    var rng = random.new(seed)
-    var trial = Trial {
-      depot,
-      annex: scene.add_room("Annex", "clean"),
-      island: scene.add_island("Skua"),
-    }
-
+    var rng = random.new(seed), trial = Trial(depot)
     for count in 0..1500 {
       if count >= 550 and trial.reached.size == Milestone.all.size { break }
       step = random_step(edit rng, trial.model)
@@ -341,5 +339,39 @@ test "the service agrees with a model that replays the whole history" {
     }
 
     for milestone in Milestone.all { expect trial.reached.has(milestone) }
+  })
+}
+
+// Goods are repacked in the lab, and taken to the annex for a pest to be found in them. So a room
+// seldom accounts for what's exposed, as it mostly does above.
+fn repacking_steps(edit rng: random.Rng, world: Model) -> List<Step> {
+  buckets = world.which(thing => thing.is_bucket)
+  lots = world.which(thing => thing.quantity > 0)
+  if buckets.size < 4 { return [:add_bucket(:lab)] }
+  if lots.size < 5 { return [:receive(:lab, :rice)] }
+
+  (bucket, lot) = (pick(edit rng, buckets), pick(edit rng, lots))
+  any = pick(edit rng, [bucket, lot])
+  take_out: List<Step> = if world.things[lot].inside is none { [] } else { [:unpack(lot)] }
+  steps: List<Step> = match rng.below(16) {
+    0..=3 => [:pack(lot, bucket)]
+    4..=5 => []
+    6..=7 if lots.size < 8 => [:split(lot)]
+    6..=7 => [:discard(lot)]
+    8..=12 => [:inspect(any)]
+    else => [:move(any, :annex), :find_pest_in(any), :move(any, :lab), :find_clear(:annex)]
+  }
+
+  take_out + steps
+}
+
+test "a pest in goods exposes what the model says, however they were split and repacked" {
+  set_time_limit(5m)
+  seed = each(1..=4)
+  with_depot(depot => {
+    var rng = random.new(seed), trial = Trial(depot)
+    for _ in 0..150 {
+      for step in repacking_steps(edit rng, trial.model) { trial.attempt(step) }
+    }
   })
 }
