@@ -120,6 +120,11 @@ pub Containers is row_ids.Table {
 
 pub fn containers() -> sql.Writable<Containers, sql.Everyone> { Containers.rows() }
 
+pub type ContactLinks {}
+ContactLinks is tables.Shared { name = "contact_link" }
+
+pub fn contact_links() -> sql.Writable<ContactLinks, sql.Everyone> { ContactLinks.rows() }
+
 pub type Islands {}
 Islands is tables.Shared { name = "island" }
 pub type IslandId = Id<Islands>

@@ -318,5 +318,40 @@ pub Migrations is db.Schema {
       "sailing",
       "new.has_departed = old.has_departed or not (old.is_infested or new.is_infested)",
     ),
+    // An older build would break the chain of contacts.
+    db.step(
+      "add_contacts",
+      """
+        create table contact_link (earlier bigint, later bigint, primary key (earlier, later));
+        alter table container
+          add origin bigint not null default 0,
+          add contact bigint not null default 0;
+        alter table lot
+          add origin bigint not null default 0,
+          add contact bigint not null default 0;
+        create index container_by_contact on container (contact);
+        create index loose_lot_by_contact on lot (contact) where container_id is null
+        """,
+    ).block_rollback(),
+    // Each load and each loose lot starts with a past of its own, under a number that no event has.
+    db.step(
+      "fill_contacts",
+      """
+        update container set origin = -2 * id, contact = -2 * id;
+        update lot set origin = coalesce(-2 * container_id, 1 - 2 * id),
+          contact = coalesce(-2 * container_id, 1 - 2 * id)
+        """,
+    ),
+    db_rules.on_insert(
+      "a_split_keeps_boats_and_contacts",
+      "lot",
+      """
+        not exists (
+          select 1 from event join lot on lot.id = event.lot_id
+          where event.new_lot_id = new.id
+            and not (lot.sailing_trail <@ new.sailing_trail
+              and lot.origin = new.origin and lot.contact = new.contact))
+        """,
+    ),
   ]
 }

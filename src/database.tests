@@ -94,16 +94,21 @@ test "the database takes a new container only if it's open and unchecked" {
 
 // How a faulty split might give the new lot a better past than the old one's.
 type Slip = cleared | pest_forgotten | trail_forgotten | exposed_earlier
+type TracingSlip = boat_forgotten | origin_forgotten | contact_forgotten
 
-fn split_by_sql(lot: Int, slip: Slip?) -> Text? {
+fn split_by_sql(lot: Int, slip: Slip?, tracing_slip: TracingSlip? = none) -> Text? {
   broken_rule([
     """
-      insert into lot (id, item_id, quantity, room_id, inspection, cause, trail, exposure)
+      insert into lot (id, item_id, quantity, room_id, inspection, cause, trail, exposure,
+        sailing_trail, origin, contact)
       select 100, item_id, 1, room_id,
         case when {slip == :cleared} then exposure + 1 else inspection end,
         case when {slip == :pest_forgotten} then 'unchecked' else cause end,
         case when {slip == :trail_forgotten} then array[room_id] else trail end,
-        case when {slip == :exposed_earlier} then 1 else exposure end
+        case when {slip == :exposed_earlier} then 1 else exposure end,
+        case when {tracing_slip == :boat_forgotten} then '\{}' else sailing_trail end,
+        case when {tracing_slip == :origin_forgotten} then 100 else origin end,
+        case when {tracing_slip == :contact_forgotten} then origin else contact end
       from lot where id = {lot}
       """,
     "insert into event (id, done_by, action, lot_id, new_lot_id) values (100, 1, 'split', {lot}, 100)",
@@ -122,6 +127,22 @@ test "the database lets no split make goods any cleaner" {
     }
 
     expect split_by_sql(exposed.id, none) is none
+  })
+}
+
+test "the database lets no split forget a boat or a contact" {
+  with_depot(depot => {
+    sailing = add_sailing(add_island("Skua"), 10)
+    (bucket, lot) = (depot.boarded_bucket("A", depot.shed, sailing), depot.receive(5, depot.lab))
+    bucket.unload(depot.lab)
+    bucket.open()
+    lot.pack(bucket)
+    lot.unpack()
+    for slip in TracingSlip.all {
+      expect split_by_sql(lot.id, none, slip) == "a_split_keeps_boats_and_contacts"
+    }
+
+    expect split_by_sql(lot.id, none) is none
   })
 }
 

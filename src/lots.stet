@@ -12,6 +12,7 @@ import ./rules/load { Load }
 import ./rules/lot { Lot }
 import ./rules/refusal { Refusal }
 import ./stock
+import ./tracing
 import ./views { LotView }
 
 pub fn add_routes(edit router: http.Router<Caller>) {
@@ -93,6 +94,7 @@ fn pack(packer: Packer, edit tx: Tx, id: LotId, to: ToContainer) -> Recorded<Lot
   var load = copy before
   load.pack(loose, turn.now)
   stock.save_load(edit tx, Load(before.container, before.lots + [loose]), load)
+  tracing.link_contacts(edit tx, turn, loose.clearance, before.container.clearance)
 
   packed = load.lots[load.lots.size - 1]
   turn.finish(entry(:pack, packed), views.of_lot(packed))

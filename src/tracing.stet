@@ -4,6 +4,7 @@ import sql
 import server/db { Tx }
 import ./access { Containers, Lots, RoomId, SailingId }
 import ./journal { Turn }
+import ./rules/clearance { Clearance }
 import ./rules/pest { Pest }
 
 pub data Exposed { lots: Int = 0, containers: Int = 0 }
@@ -56,6 +57,16 @@ fn Exposed.add(edit self, edit tx: Tx, turn: Turn, lots: LotRows, containers: Co
     update {containers} set exposure = {turn.now}, cause = 'pest', inspection = null
     where exposure <> {turn.now}
     """)
+}
+
+// Records that this turn's packing passes on whatever the lot or the container carried before it.
+// Rooms and boats are few, but a trail of contacts would grow with each lot that used a bucket.
+pub fn link_contacts(edit tx: Tx, turn: Turn, lot: Clearance, container: Clearance) {
+  for earlier in Set.of([lot.contact, container.contact]) {
+    tx.execute(
+      "insert into {access.contact_links()} (earlier, later) values ({earlier}, {turn.now})"
+    )
+  }
 }
 
 // A later pest can't have reached what has already left. This clears no goods.

@@ -19,14 +19,24 @@ pub type Clearance {
   // with, has been in since both its own last inspection and the room's last clear check.
   pub readonly trail: Set<RoomId>,
   pub readonly sailing_trail: Set<SailingId>,  // The same, for boats.
+
+  // A pest that's found in this counts as having been in it since this event, which is its last
+  // inspection or else its arrival. The parts of a split share it, as does an inspected load.
+  pub readonly origin: EventId,
+
+  // The last packing that could have passed it a pest since then, or else its origin. Packings are
+  // linked in src/tracing.stet. A packed lot goes by its container's, and takes that when it
+  // leaves.
+  pub readonly contact: EventId,
 }
-  claim every method except [clear] { @is_no_cleaner_than(old self) }
+  claim every method except [clear] { @is_no_cleaner_than(old self) and @origin == old @origin }
+  claim every method except [clear, note_contact] { @contact == old @contact }
 
 pub Clearance is Row
 
 pub fn Clearance.arriving(room: Room, now: EventId) -> Clearance {
   claim not result.is_cleared() and result.has_visited(room)
-  claim result.sailing_trail.is_empty()
+  claim result.sailing_trail.is_empty() and result.origin == now and result.contact == now
 
   cause: Cause = if room.is_infested { :pest } else { :unchecked }
   Clearance {
@@ -35,6 +45,8 @@ pub fn Clearance.arriving(room: Room, now: EventId) -> Clearance {
     inspection: none,
     trail: Set.of([room.id]),
     sailing_trail: Set(),
+    origin: now,
+    contact: now,
   }
 }
 
@@ -102,15 +114,23 @@ pub fn Clearance.touch(edit self, other: Clearance, now: EventId) {
   }
 }
 
+pub fn Clearance.note_contact(edit self, contact: EventId) {
+  claim identical(self, Clearance { ..old self, contact })
+
+  @contact = contact
+}
+
 // An inspector has found nothing, in that room or else on the island.
 pub fn Clearance.clear(edit self, room_id: RoomId?, now: EventId) {
   claim @is_cleared() == (now > old @exposure)
   claim every id: RoomId { @trail.has(id) == (room_id == id) }
-  claim @sailing_trail.is_empty()
+  claim @sailing_trail.is_empty() and @origin == now and @contact == now
 
   @inspection = now
   @trail.clear()
   @sailing_trail.clear()
+  @origin = now
+  @contact = now
   if room_id is some(id) { @trail.add(id) }
 }
 
@@ -129,6 +149,10 @@ pub spec fn Clearance.is_no_cleaner_than(self, other: Clearance) -> Bool {
     and (@needs_reinspection() or not other.needs_reinspection())
     and every id: RoomId { @trail.has(id) or not other.trail.has(id) }
     and every id: SailingId { @sailing_trail.has(id) or not other.sailing_trail.has(id) }
+}
+
+pub spec fn Clearance.differs_only_in_contact(self, earlier: Clearance) -> Bool {
+  identical(self, Clearance { ..earlier, contact: @contact })
 }
 
 // This has the doubts of both, and no others.

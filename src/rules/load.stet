@@ -84,6 +84,8 @@ pub fn Load.pack(edit self, lot: Lot, now: EventId) {
       and lot.room_id == @container.room_id
       and old @lots.size < max_lots)
   claim @container.clearance.is_no_cleaner_than(old @container.clearance)
+  claim @container.clearance.origin == old @container.clearance.origin
+  claim if succeeds { @container.clearance.contact == now }
   claim identical(@container, Container { ..old @container, clearance: @container.clearance })
   claim if succeeds {
     @lots.size == old @lots.size + 1
@@ -116,6 +118,7 @@ pub fn Load.pack(edit self, lot: Lot, now: EventId) {
   var packed = Lot { ..lot, room_id: none, container_id: @container.id }
   packed.clearance.touch(@container.clearance, now)
   @container.clearance.touch(lot.clearance, now)
+  @container.clearance.note_contact(now)
   for at, neighbor in @lots {
     invariant every i in 0..at { packed.clearance.is_no_cleaner_than(@lots[i].clearance) }
     invariant if (old self).is_uniform() {
@@ -217,6 +220,8 @@ pub fn Load.unload(edit self, to: Room, now: EventId) {
 // This holds the same goods as `earlier`, and nothing is any cleaner.
 pub spec fn Load.follows_from(self, earlier: Load) -> Bool {
   @container.clearance.is_no_cleaner_than(earlier.container.clearance)
+    and @container.clearance.origin == earlier.container.clearance.origin
+    and @container.clearance.contact == earlier.container.clearance.contact
     and @holds_same_goods(earlier)
     and every i in 0..@lots.size { @lots[i].follows_from(earlier.lots[i]) }
 }

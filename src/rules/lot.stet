@@ -24,7 +24,7 @@ pub Lot is Row
 pub fn Lot.check_loose(self) -> ignorable RoomId { @room_id else fail Refusal.lot_packed.error() }
 
 pub fn Lot.move(edit self, to: Room, now: EventId) {
-  claim @follows_from(old self)
+  claim @follows_from(old self) and @clearance.contact == old @clearance.contact
   claim succeeds == (old @room_id is not none)
   claim if succeeds { @room_id == to.id and @clearance.has_visited(to) }
   claim if succeeds { @clearance.outdates_checks_before(now) }
@@ -37,15 +37,17 @@ pub fn Lot.move(edit self, to: Room, now: EventId) {
   @clearance.visit(to, is_sealed: false, now)
 }
 
-// An open container's goods are already exposed to its room, so the clearance stays as it is.
+// An open container's goods are already exposed to its room, so this is no new exposure.
 pub fn Lot.unpack(edit self, from: Container) {
-  claim @follows_from(old self) and identical(@clearance, old @clearance)
+  claim @follows_from(old self) and @clearance.differs_only_in_contact(old @clearance)
   claim succeeds == (from.state == :open)
   claim if succeeds { @container_id is none and @room_id == from.room_id }
+  claim if succeeds { @clearance.contact == from.clearance.contact }
 
   from.check_state(:open)
   @container_id = none
   @room_id = from.room_id
+  @clearance.note_contact(from.clearance.contact)
 }
 
 // Takes `quantity` out of this lot, as a new one with the same past.
@@ -87,4 +89,5 @@ pub spec fn Lot.follows_from(self, earlier: Lot) -> Bool {
     and @quantity == earlier.quantity
     and @sailing_id == earlier.sailing_id
     and @clearance.is_no_cleaner_than(earlier.clearance)
+    and @clearance.origin == earlier.clearance.origin
 }
