@@ -287,3 +287,14 @@ test "after an upgrade, an earlier pest counts against its boat, and what boarde
     expect scene.refusal("/sailings/1/depart") == "boat_infested"
   })
 }
+
+test "after an upgrade, a pest in old goods reaches what's parted from them since, and no more" {
+  after_upgrade([], () => {
+    old_lot(1).unpack()
+    half = old_lot(9).split(2)
+    for (lot, exposed) in [(old_lot(1), (2, 1)), (half, (2, 0)), (old_lot(10), (1, 0))] {
+      lot.move(scene.add_room("Lab for {lot.id}", "clean"))
+      expect scene.report_pest(lot.path) == exposed
+    }
+  })
+}

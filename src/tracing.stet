@@ -1,9 +1,10 @@
-// What a check means for everything that has been through a place. These statements change any
-// number of clearances at once. `Clearance.trail` says what a trail is.
-import sql
+// What a check means for everything that has been through a place, or in contact with a pest. These
+// statements change any number of clearances at once. `Clearance` says what trails and contacts
+// are.
+import sql { Row }
 import server/db { Tx }
 import ./access { Containers, Lots, RoomId, SailingId }
-import ./journal { Turn }
+import ./journal { EventId, Turn }
 import ./rules/clearance { Clearance }
 import ./rules/pest { Pest }
 
@@ -17,42 +18,67 @@ pub fn trace(edit tx: Tx, turn: Turn, pest: Pest) -> Exposed {
   var exposed = Exposed {}
   if pest.room is some(room) {
     tx.must_change("update {access.rooms()} set is_infested = true where id = {room}")
-    exposed.add(
+    exposed.add_lots(edit tx, turn, access.lots().where("trail @> array[{room}::bigint]"))
+    exposed.add_containers(
       edit tx,
       turn,
-      access.lots().where("trail @> array[{room}::bigint]"),
       access.containers().where("trail @> array[{room}::bigint]"),
     )
   }
 
   for sailing in pest.sailings {
     tx.must_change("update {access.sailings()} set is_infested = true where id = {sailing}")
-    exposed.add(
-      edit tx,
-      turn,
-      access.lots().where("sailing_trail @> array[{sailing}::bigint]"),
-      access.containers().where("sailing_trail @> array[{sailing}::bigint]"),
-    )
+    lots = access.lots().where("sailing_trail @> array[{sailing}::bigint]")
+    containers = access.containers().where("sailing_trail @> array[{sailing}::bigint]")
+    exposed.add_lots(edit tx, turn, lots)
+    exposed.add_containers(edit tx, turn, containers)
 
     // What has been checked on the island has no trail, but stands beside the rest of the cargo.
-    cargo = access.containers().where("sailing_id = {sailing}")
-    exposed.add(edit tx, turn, packed_in(cargo), cargo)
+    exposed.add_loads(edit tx, turn, access.containers().where("sailing_id = {sailing}"))
+  }
+
+  if not pest.origins.is_empty() {
+    reached = contacts_from(pest.origins)
+    loose =
+      access.lots().where("container_id is null and contact in (select id from {reached} found)")
+    containers = access.containers().where("contact in (select id from {reached} found)")
+    exposed.add_lots(edit tx, turn, loose)
+    exposed.add_loads(edit tx, turn, containers)
   }
 
   exposed
 }
 
-fn packed_in(containers: ContainerRows) -> LotRows {
-  access.lots().where("container_id in (select container.id from {containers})")
+data Contact is Row { id: EventId }
+
+// Those origins, and every packing that a pest could have passed to from them.
+fn contacts_from(origins: [EventId]) -> sql.Rows<Contact> {
+  """
+    with recursive reached (id) as (
+      select unnest({origins}::bigint[])
+      union
+      select unnest(array(select later from {access.contact_links()} where earlier = reached.id))
+      from reached)
+    select id from reached
+    """
 }
 
-// Exposes those rows, and counts the ones that this pest hadn't already reached in another way.
-fn Exposed.add(edit self, edit tx: Tx, turn: Turn, lots: LotRows, containers: ContainerRows) {
+// Exposes those containers and all that's in them.
+fn Exposed.add_loads(edit self, edit tx: Tx, turn: Turn, containers: ContainerRows) {
+  packed = access.lots().where("container_id in (select container.id from {containers})")
+  @add_lots(edit tx, turn, packed)
+  @add_containers(edit tx, turn, containers)
+}
+
+// This and the next skip what the pest has already reached in another way, so each is counted once.
+fn Exposed.add_lots(edit self, edit tx: Tx, turn: Turn, lots: LotRows) {
   @lots += tx.execute_and_count("""
     update {lots} set exposure = {turn.now}, cause = 'pest', inspection = null
     where exposure <> {turn.now}
     """)
+}
 
+fn Exposed.add_containers(edit self, edit tx: Tx, turn: Turn, containers: ContainerRows) {
   @containers += tx.execute_and_count("""
     update {containers} set exposure = {turn.now}, cause = 'pest', inspection = null
     where exposure <> {turn.now}

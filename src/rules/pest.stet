@@ -1,10 +1,16 @@
 // What a pest report counts against.
 import ../access { RoomId, SailingId }
+import ../journal { EventId }
 import ./load { Load }
 import ./lot { Lot }
 
-// The places that it makes infested.
-pub data Pest { room: RoomId? = none, sailings: Set<SailingId> = Set() }
+// The places that it makes infested, and the origins of the things that it counts as having been
+// in.
+pub data Pest {
+  room: RoomId? = none,
+  sailings: Set<SailingId> = Set(),
+  origins: List<EventId> = [],
+}
 
 pub fn Pest.in_lot(lot: Lot) -> Pest {
   claim result.room == lot.room_id
@@ -12,7 +18,9 @@ pub fn Pest.in_lot(lot: Lot) -> Pest {
     result.sailings.has(id) == lot.clearance.sailing_trail.has(id)
   }
 
-  Pest { room: lot.room_id, sailings: lot.clearance.sailing_trail }
+  claim result.origins == [lot.clearance.origin]
+
+  Pest { room: lot.room_id, sailings: lot.clearance.sailing_trail, origins: [lot.clearance.origin] }
 }
 
 // A check on the island empties a container's sailing trail, but it's still that sailing's cargo.
@@ -23,7 +31,12 @@ pub fn Pest.in_load(load: Load) -> Pest {
       == (load.container.sailing_id == id or load.container.clearance.sailing_trail.has(id))
   }
 
+  claim result.origins.size == load.lots.size + 1
+  claim result.origins.has(load.container.clearance.origin)
+  claim every lot in load.lots { result.origins.has(lot.clearance.origin) }
+
   var sailings = load.container.clearance.sailing_trail
   if load.container.sailing_id is some(id) { sailings.add(id) }
-  Pest { room: load.container.room_id, sailings }
+  origins = load.lots.map(lot => lot.clearance.origin) + [load.container.clearance.origin]
+  Pest { room: load.container.room_id, sailings, origins }
 }
