@@ -175,3 +175,20 @@ test "a check that's recorded late leaves nothing cleaner than it would have on 
     }
   })
 }
+
+// ## Late checks of rooms and boats
+
+test "a clear check that began before a pest was reported doesn't reopen a room or a boat" {
+  with_depot(depot => {
+    sailing = scene.add_sailing(scene.add_island("Skua"), 10)
+    place = each("/rooms/{depot.shed}", "/sailings/{sailing}")
+    at_first = scene.place_field(place, "pest_event")
+    reported = scene.act("{place}/checks", scene.pest).json_at("event")
+    expect refusal("{place}/checks?pest_event=0", clear) == "pest_since"
+    expect scene.is_infested(place)
+    expect at_first == "0" and scene.place_field(place, "pest_event") == reported
+
+    scene.act("{place}/checks?pest_event={reported}", clear)
+    expect not scene.is_infested(place) and scene.place_field(place, "pest_event") == reported
+  })
+}
