@@ -76,7 +76,7 @@ Every route but `/healthz` needs a bearer token. The roles are `packer`, `inspec
 - A refused change gets 409, with a `code` from src/rules/refusal.stet.
 - Send an `Idempotency-Key` header to make a change safe to retry.
 - Add `?exposure_event=N` to a lot's or a container's check, with the number that its clearance showed when the inspection began. A `clear` is then refused if it has been exposed since. Until something is cleared, being moved, packed or added to counts as a new exposure. If it's already cleared, such a check is journaled, and leaves its trail as it is.
-- A room or a sailing shows `is_infested` and its `last_clear_check`.
+- A room or a sailing shows `is_infested`, its `last_clear_check`, and its `pest_event`, which is the number of the latest pest report that counted against it, or 0 for none.
 - A clearance's `trail` lists the rooms where finding a pest would expose it, and its `sailing_trail` lists the boats.
 
 ## What's proved, and what's tested

@@ -353,5 +353,17 @@ pub Migrations is db.Schema {
               and lot.origin = new.origin and lot.contact = new.contact))
         """,
     ),
+    db.step(
+      "add_pest_events",
+      """
+        alter table room add pest_event bigint not null default 0;
+        alter table sailing add pest_event bigint not null default 0;
+        update room set pest_event = (
+          select coalesce(max(id), 0) from event where room_id = room.id and action = 'found_pest');
+        update sailing set pest_event = (
+          select coalesce(max(id), 0) from event
+          where sailing_id = sailing.id and action = 'found_pest')
+        """,
+    ),
   ]
 }

@@ -298,3 +298,16 @@ test "after an upgrade, a pest in old goods reaches what's parted from them sinc
     }
   })
 }
+
+test "after an upgrade, each room and boat shows its latest pest" {
+  checks: Sql = """
+    insert into event (id, done_by, action, room_id, sailing_id)
+    values (10, 1, 'found_pest', 2, null), (11, 1, 'found_pest', 2, null),
+      (12, 1, 'found_clear', 2, null), (13, 1, 'found_pest', null, 2)
+    """
+
+  after_upgrade([checks], () => {
+    places: List<Text> = ["/rooms/1", "/rooms/2", "/sailings/1", "/sailings/2"]
+    expect places.map(place => scene.place_field(place, "pest_event")) == ["0", "11", "0", "13"]
+  })
+}

@@ -17,7 +17,9 @@ type ContainerRows = sql.Writable<Containers, sql.Everyone>
 pub fn trace(edit tx: Tx, turn: Turn, pest: Pest) -> Exposed {
   var exposed = Exposed {}
   if pest.room is some(room) {
-    tx.must_change("update {access.rooms()} set is_infested = true where id = {room}")
+    tx.must_change(
+      "update {access.rooms()} set is_infested = true, pest_event = {turn.now} where id = {room}"
+    )
     exposed.add_lots(edit tx, turn, access.lots().where("trail @> array[{room}::bigint]"))
     exposed.add_containers(
       edit tx,
@@ -27,7 +29,9 @@ pub fn trace(edit tx: Tx, turn: Turn, pest: Pest) -> Exposed {
   }
 
   for sailing in pest.sailings {
-    tx.must_change("update {access.sailings()} set is_infested = true where id = {sailing}")
+    tx.must_change(
+      "update {access.sailings()} set is_infested = true, pest_event = {turn.now} where id = {sailing}"
+    )
     lots = access.lots().where("sailing_trail @> array[{sailing}::bigint]")
     containers = access.containers().where("sailing_trail @> array[{sailing}::bigint]")
     exposed.add_lots(edit tx, turn, lots)

@@ -15,6 +15,7 @@ pub data Room {
   kind: RoomKind,
   is_infested: Bool,
   last_clear_check: EventId?,
+  pest_event: EventId,  // The latest report that counted against it, or 0 for none.
 }
 
 pub Room is Json

@@ -13,6 +13,7 @@ pub data Sailing {
   has_departed: Bool,
   is_infested: Bool,
   last_clear_check: EventId?,
+  pest_event: EventId,  // The latest report that counted against it, or 0 for none.
 }
 
 pub Sailing is Json

@@ -4,7 +4,14 @@ import ./clearance { Clearance }
 import ./room { Room, RoomKind }
 
 fn sample_room(id: Int, kind: RoomKind, is_infested: Bool) -> Room {
-  Room { id: RoomId(id), name: "Room {id}", kind, is_infested, last_clear_check: none }
+  Room {
+    id: RoomId(id),
+    name: "Room {id}",
+    kind,
+    is_infested,
+    last_clear_check: none,
+    pest_event: 0,
+  }
 }
 
 pub fn lab() -> Room { sample_room(1, :clean, false) }
