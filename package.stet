@@ -14,3 +14,4 @@ limits src/main.stet
   only src/rules/load, src/rules/lot may use src/rules/clearance.Clearance.clear
   only src/checks may use src/rules/lot.Lot.pass_inspection, src/rules/load.Load.pass_inspection
   only src/checks may use src/rules/load.Load.pass_island_inspection
+  only src/checks may use src/tracing.room_is_clear, src/tracing.boat_is_clear

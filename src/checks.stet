@@ -47,6 +47,10 @@ fn Seen.vouches_for(self, clearance: Clearance) -> Bool {
   @exposure_event is none or not clearance.is_cleared()
 }
 
+// The same, for a room or a boat.
+data SeenPest { pest_event: EventId? = none }
+SeenPest is http.Query { null_is_none = false }
+
 fn finish(
   turn: Turn,
   take entry: Entry,
@@ -60,8 +64,16 @@ fn check_room(
   inspector: Inspector,
   edit tx: Tx,
   id: RoomId,
+  seen: SeenPest,
   report: Report,
 ) -> Recorded<Created<Checked>> {
+  // Only an inspector who knew of the room's latest pest, or who names none, reopens it.
+  claim before tracing.room_is_clear(_, _, cleared) {
+    any stock.find_room(_, found) returned room {
+      found == cleared and (seen.pest_event is none or seen.pest_event == room.pest_event)
+    }
+  }
+
   turn = journal.take_turn(edit tx, inspector.caller)
   entry = Entry { action: report.result.action, room_id: id }
   if report.result == :pest {
@@ -76,8 +88,15 @@ fn check_boat(
   inspector: Inspector,
   edit tx: Tx,
   id: SailingId,
+  seen: SeenPest,
   report: Report,
 ) -> Recorded<Created<Checked>> {
+  claim before tracing.boat_is_clear(_, _, cleared) {
+    any sailings.find_upcoming(_, found) returned sailing {
+      found == cleared and (seen.pest_event is none or seen.pest_event == sailing.pest_event)
+    }
+  }
+
   turn = journal.take_turn(edit tx, inspector.caller)
   entry = Entry { action: report.result.action, sailing_id: id }
   if report.result == :pest {

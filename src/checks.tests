@@ -1,4 +1,5 @@
 import keys { KeyChecks }
+import tasks
 import server/scenarios
 import server/test_db
 import ./scene { Depot, Thing, add_bucket, add_person, clear, refusal, warden, with_depot }
@@ -190,5 +191,74 @@ test "a clear check that began before a pest was reported doesn't reopen a room 
 
     scene.act("{place}/checks?pest_event={reported}", clear)
     expect not scene.is_infested(place) and scene.place_field(place, "pest_event") == reported
+  })
+}
+
+// What may be recorded about a place while it's being checked.
+type News = nothing | pest_there | pest_in_goods | pest_elsewhere | clear_check
+
+test "a place's clear check is refused exactly if a pest has counted against it since it began" {
+  set_time_limit(5m)
+  (is_boat, before) = (each(true, false), each(News.all))
+  with_depot(depot => {
+    island = scene.add_island("Skua")
+    for (first, second) in News.all.flat_map(a => News.all.map(b => (a, b))) {
+      (store, sailing) = (scene.add_room(new_label(), "store"), scene.add_sailing(island, 10))
+      place: Text = if is_boat { "/sailings/{sailing}" } else { "/rooms/{store}" }
+      bucket = depot.boarded_bucket(new_label(), depot.barn, sailing)
+      if not is_boat { bucket.unload(store) }
+
+      var latest = "0", begun = ""
+      for i, news in [before, first, second] {
+        match news {
+          :nothing => {}
+          :pest_there => latest = scene.act("{place}/checks", scene.pest).json_at("event")
+          :pest_in_goods => latest = scene.act("{bucket.path}/checks", scene.pest).json_at("event")
+          :pest_elsewhere => { scene.find_pest(depot.shed) }
+          :clear_check => { scene.act("{place}/checks", clear) }
+        }
+
+        if i == 0 { begun = "{place}/checks?pest_event={latest}" }
+      }
+
+      expect scene.place_field(place, "pest_event") == latest
+      if [first, second].any(news => news is :pest_there | :pest_in_goods) {
+        was = (scene.is_infested(place), scene.place_field(place, "last_clear_check"))
+        expect refusal(begun, clear) == "pest_since"
+        expect (scene.is_infested(place), scene.place_field(place, "last_clear_check")) == was
+      } else {
+        scene.act(begun, clear)
+        expect not scene.is_infested(place)
+      }
+    }
+  })
+}
+
+test "only a clear is held to the number, and then any other is refused" {
+  with_depot(depot => {
+    sailing = scene.add_sailing(scene.add_island("Skua"), 10)
+    place = each("/rooms/{depot.shed}", "/sailings/{sailing}")
+    for number in [-1, 1, 1000] {
+      expect refusal("{place}/checks?pest_event={number}", clear) == "pest_since"
+      scene.act("{place}/checks?pest_event={number}", scene.pest)
+    }
+
+    expect warden().post("{place}/checks?pest_event=", clear).status() == 400
+    scene.act("{place}/checks", clear)
+    expect not scene.is_infested(place)
+  })
+}
+
+test "a place is infested if a pest is reported as its check is recorded, whichever comes first" {
+  with_depot(depot => {
+    sailing = scene.add_sailing(scene.add_island("Skua"), 10)
+    (place, reporter) = (each("/rooms/{depot.shed}", "/sailings/{sailing}"), each(0, 1))
+    _ = tasks.map_index(2, i => if i == reporter {
+      _ = scene.report_pest(place)
+    } else {
+      expect warden().post("{place}/checks?pest_event=0", clear).status() is 201 | 409
+    })
+
+    expect scene.is_infested(place)
   })
 }
