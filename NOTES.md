@@ -3,7 +3,6 @@
 ## Open questions about the spec
 - **Does a seal protect a bucket from a pest in its room?** Here it doesn't, since mice gnaw, and ants and seeds ride on the outside. The bucket and its goods are inspected again. A seal only keeps a clearance in a store where no pest turns up.
 - **Does exposure spread?** Here it passes between things that share a container, through any number of repackings. It doesn't pass to a room, or between things that only stand in the same room or on the same boat.
-- **Should a room's clear check be refused if a pest was reported while the inspector worked?** Here it's accepted, and reopens the room, since `?exposure_event` is only for lots and containers. What the pest exposed stays listed, but what enters afterward isn't exposed.
 - **Should a second check of something that's already cleared shorten its trail?** Here it does only if it names no exposure, since that number can't show whether the thing was moved or added to during the check. So a pest can list it once too often. To be exact, the API would need another number for clients to send.
 - **May an inspector clear what they packed themselves?** Here they may, since a team can be small. The journal shows who did each.
 
@@ -27,7 +26,7 @@
 - Each sailing's boat is a place of its own. A thing's `sailing_trail` has the boats that it, or anything it was packed with, has been aboard since both its own last check and that boat's last clear check.
 - A pest counts against a sailing when it's reported on that sailing, on a container of its cargo, or on anything with it in its `sailing_trail`. Ashore, it counts against the room too. It exposes all the cargo, aboard or on the island, and everything with that sailing in its `sailing_trail`.
 - Until the boat's next clear check, boarding and departure get `boat_infested`, unless another refusal applies. Before departure, the sailing's list of containers gives that obstacle likewise. The clear check clears no goods.
-- After departure, a pest can still be reported on a sailing, but its clear check gets `sailing_departed`.
+- After departure, a pest can still be reported on a sailing, but its clear check gets `sailing_departed`, whatever `pest_event` it names.
 - A pest that's found in a lot or a container counts as having been in it since its own last clear check, or else since it arrived. For a container, the same goes for each lot in it. A lot that was split off has the past of the lot that it came from.
 - So it exposes the other parts of any split in that time, and whatever shared a container with it in that time, and that passes on through later splitting and repacking. What has been cleared since that contact is spared, and the rooms and boats where those things stand don't become infested.
 - A reply's `exposed` counts each thing once, even if it was already listed.

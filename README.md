@@ -77,6 +77,7 @@ Every route but `/healthz` needs a bearer token. The roles are `packer`, `inspec
 - Send an `Idempotency-Key` header to make a change safe to retry.
 - Add `?exposure_event=N` to a lot's or a container's check, with the number that its clearance showed when the inspection began. A `clear` is then refused if it has been exposed since. Until something is cleared, being moved, packed or added to counts as a new exposure. If it's already cleared, such a check is journaled, and leaves its trail as it is.
 - A room or a sailing shows `is_infested`, its `last_clear_check`, and its `pest_event`, which is the number of the latest pest report that counted against it, or 0 for none.
+- Add `?pest_event=N` to a room's or a sailing's check, with the number that it showed when the check began. A `clear` with any other number gets `pest_since`, and changes nothing. A `pest` is always accepted.
 - A clearance's `trail` lists the rooms where finding a pest would expose it, and its `sailing_trail` lists the boats.
 
 ## What's proved, and what's tested

@@ -51,6 +51,10 @@ fn Seen.vouches_for(self, clearance: Clearance) -> Bool {
 data SeenPest { pest_event: EventId? = none }
 SeenPest is http.Query { null_is_none = false }
 
+fn SeenPest.check_current(self, latest: EventId) {
+  if @pest_event is some(seen) and seen != latest { fail Refusal.pest_since.error() }
+}
+
 fn finish(
   turn: Turn,
   take entry: Entry,
@@ -80,6 +84,7 @@ fn check_room(
     return finish(turn, entry, report, tracing.trace(edit tx, turn, Pest { room: id }))
   }
 
+  seen.check_current(stock.find_room(edit tx, id).pest_event)
   tracing.room_is_clear(edit tx, turn, id)
   finish(turn, entry, report)
 }
@@ -105,7 +110,7 @@ fn check_boat(
     }))
   }
 
-  sailings.find_upcoming(edit tx, id)
+  seen.check_current(sailings.find_upcoming(edit tx, id).pest_event)
   tracing.boat_is_clear(edit tx, turn, id)
   finish(turn, entry, report)
 }

@@ -17,6 +17,7 @@ pub table Refusal    | message: Literal {
   not_a_clean_room   | "things can only be cleared in a clean room"
   room_infested      | "the room has had no clear check since a pest was found in it"
   exposed_since      | "it has been exposed again since the inspection began"
+  pest_since         | "a pest has been reported since the check began"
   sailing_departed   | "the sailing has departed"
   not_cleared        | "the container, or something in it, hasn't been cleared since it was exposed"
   not_allocated      | "the container holds goods that aren't allocated to this sailing"
