@@ -2,9 +2,8 @@
 """A pest in a large store: a page of full containers, and as many lots again lying loose."""
 import os
 import subprocess
-import time
 
-from service import running
+from service import running, timed
 
 STOCK = """
 insert into item (name, kind, unit) select 'Item ' || n, 'food', 'g' from generate_series(1, 2000) n;
@@ -25,14 +24,6 @@ insert into lot (item_id, quantity, room_id, exposure, cause, trail)
   select 1, 1, 2, 1, 'unchecked', '{2}' from generate_series(1, 20000);
 analyze item, order_line, container, lot;
 """
-
-
-def timed(send, path, **fields):
-    start = time.monotonic()
-    reply = send(path, **fields)
-    print(f"{time.monotonic() - start:.2f} s {path}")
-    return reply
-
 
 with running() as service:
     get, post = service.get, service.post

@@ -37,6 +37,13 @@ class Service:
         return self.ok("POST", path, fields or None)
 
 
+def timed(send, path, **fields):
+    start = time.monotonic()
+    reply = send(path, **fields)
+    print(f"{time.monotonic() - start:.2f} s {path}")
+    return reply
+
+
 @contextlib.contextmanager
 def running(copy=0):
     port = int(os.environ["PORT"]) + copy
