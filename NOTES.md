@@ -1,10 +1,7 @@
 # Notes
 
 ## Open questions about the spec
-- **Does a seal protect a bucket from a pest in its room?** Here it doesn't, since mice gnaw, and ants and seeds ride on the outside. The bucket and its goods are inspected again. A seal only keeps a clearance in a store where no pest turns up.
-- **Does exposure spread?** Here it passes between things that share a container, through any number of repackings. It doesn't pass to a room, or between things that only stand in the same room or on the same boat.
-- **Should a second check of something that's already cleared shorten its trail?** Here it does only if it names no exposure, since that number can't show whether the thing was moved or added to during the check. So a pest can list it once too often. To be exact, the API would need another number for clients to send.
-- **May an inspector clear what they packed themselves?** Here they may, since a team can be small. The journal shows who did each.
+- **Should splitting or unpacking during a check make that check late?** Here it doesn't, since neither is an exposure. So if a lot is taken out of a bucket while an inspector checks the bucket, the check counts as coming after their contact, and a pest that's later found in the lot spares the bucket. The alternative is to give something uncleared a new `exposure_event` then too.
 
 ## Rules that must always hold
 1. A container boards only if it's sealed, and it and everything in it were cleared after their latest exposure. The boat doesn't leave with one that has since lost its clearance.
@@ -20,6 +17,11 @@
 - Things count as happening when they're recorded. Nothing can be backdated or undone.
 - New goods and new containers are unchecked. Cleared goods lose their clearance in an uncleared container, or loose in a store.
 - A clearance doesn't expire.
+- A seal doesn't protect a bucket from a pest in its room. It only keeps a clearance in a store where no pest turns up.
+- Mere exposure spreads only within a container, through any number of repackings. It doesn't pass to a room or a boat, or between things that only stand together.
+- An inspector may clear what they packed themselves.
+- A second check of something that's cleared keeps its past, including its rooms, boats and contacts, if it names an `exposure_event`. So a pest can list it once too often.
+- A pest in goods counts against the room where it's found. The inspector decides whether to report the other rooms on their `trail` too.
 - Ashore, only a loose lot or an open container can be cleared, and only in a clean room. A container's check covers all that's in it.
 - A room with a pest exposes whatever enters it, and nothing can be cleared there, until its next clear check. That check clears no goods.
 - In a room that has never had a clear check, a pest counts from the beginning.
@@ -35,7 +37,7 @@
 - The next sailing is the earliest that hasn't departed, even if it's overdue. Sailings at the same time are all the next.
 - Only goods that are allocated to a sailing count toward its order, or as its essentials. Cleared goods fill the request first.
 - After the next sailing's essentials, the reinspection list has what's already on an island, then other allocated goods by sailing time with essentials first, and then spare stock. A container is as urgent as the most urgent goods in it. In a tie, containers come before loose lots, and older ones first.
-- A container on the boat has to be unloaded before it's opened or cleared. One that has sailed is cleared by a check on the island.
+- A container on the boat has to be unloaded before it's opened or cleared. One that has sailed is cleared by a check on the island, even if its sailing is infested. That empties its trails, but it's still that sailing's cargo.
 - Goods that miss the boat go back to spare stock. What's missing isn't carried over to the next order.
 - A container that comes back from an island is added as a new one, and may use its old label.
 - A change that's still waiting when its token is replaced gets 401.

@@ -10,6 +10,11 @@ Build it with `stet build`. It needs Postgres 14 or later, and creates its own t
 
 That uses a development database, unless `DATABASE_URL` names another. It listens on `HOST` and `PORT`, which default to 127.0.0.1 and 8080, and `HOSTS` lists any names that it answers to. Several copies can share a database.
 
+### Upgrading
+Stop every older copy first. Once the database has been upgraded, a build from before boats and contacts were traced refuses to start on it.
+
+**Splits, unpackings and unloadings from before that upgrade aren't traced.** What shares a container or a boat at the upgrade is traced from then on. A boat on which a pest was already reported starts out infested, and whatever boarded after that report, and is still its unchecked cargo, is listed for reinspection.
+
 ## A first bucket
 A *lot* is a quantity of one item. It lies loose in a room, or is packed in a *container*.
 
@@ -78,32 +83,35 @@ Every route but `/healthz` needs a bearer token. The roles are `packer`, `inspec
 - Add `?exposure_event=N` to a lot's or a container's check, with the number that its clearance showed when the inspection began. A `clear` is then refused if it has been exposed since. Until something is cleared, being moved, packed or added to counts as a new exposure. If it's already cleared, such a check is journaled, and leaves its trail as it is.
 - A room or a sailing shows `is_infested`, its `last_clear_check`, and its `pest_event`, which is the number of the latest pest report that counted against it, or 0 for none.
 - Add `?pest_event=N` to a room's or a sailing's check, with the number that it showed when the check began. A `clear` with any other number gets `pest_since`, and changes nothing. A `pest` is always accepted.
-- A clearance's `trail` lists the rooms where finding a pest would expose it, and its `sailing_trail` lists the boats.
+- A clearance's `trail` lists the rooms where finding a pest would expose it, and its `sailing_trail` lists the boats, both in ascending order.
 
 ## What's proved, and what's tested
 ### Proved
 These hold for every input, of the functions in src/rules that make the decisions:
-- A container is let aboard exactly when it's sealed and ashore, it and all its goods were cleared after their latest recorded exposure, and the goods are allocated to that sailing.
-- Moving, sealing, opening, packing, unpacking, splitting, boarding and unloading never clear anything, never forget a pest or a room on a trail, and keep the goods' total quantity and their allocation.
+- A container is let aboard exactly when it's sealed and ashore, it and all its goods were cleared after their latest recorded exposure, the goods are allocated to that sailing, and the boat isn't infested. Boarding puts that boat on the sailing trail of the container and all its goods.
+- Given whether any of its cargo is uncleared, a boat is let go exactly when none is and it isn't infested.
+- A pest in a container or a loose lot counts against exactly the room that it's in, the sailing that it's cargo of, and those on its sailing trail. Tracing is asked to start from its last check or arrival, and that of each lot in it.
+- Moving, sealing, opening, packing, unpacking, splitting, boarding and unloading never clear anything, never forget a pest, or a room or a boat on a trail, never change how far back a pest in the goods would count, and keep the goods' total quantity and their allocation.
 - Opening a container outside a clean room, or adding uncleared goods, leaves nothing in it cleared. A cleared container stays cleared if it's opened in a clean room that has no pest, is unloaded into any room that has none, or has cleared goods added.
-- A container's inspection, ashore or on the island, changes nothing but clearances. If it's later than their exposures, it leaves the container and all its goods cleared, and sharing one trail.
+- A container's inspection, ashore or on the island, changes nothing but clearances. If it's later than their exposures, it leaves the container and all its goods cleared, and sharing their trails.
 - A container or a loose lot that's left uncleared by a move, a packing or an unloading gets a new exposure number. That a check which names an old number is refused is only tested.
-- If a container and its goods agree on being cleared, on any pest and on their trail, they still agree after it's packed, sealed, opened, moved, boarded or unloaded.
+- If a container and its goods agree on being cleared, on any pest and on their trails, they still agree after it's packed, sealed, opened, moved, boarded or unloaded.
 - Given the totals of cleared and uncleared stock, an order's three quantities add up to the request, none is negative, and none counts goods that aren't there.
 
-Those proofs stop at the functions. They don't show that a route passes the right rows, room and event number, or saves the answer, and they don't cover the SQL that traces a pest or departs a sailing.
+Those proofs stop at the functions. They don't show that a route passes the right rows, room and event number, or saves the answer, and they don't cover the SQL that links contacts, traces a pest, marks a place as infested or departs a sailing.
 
-Of the whole program, it's proved that the handler of each change takes its turn before it reads or writes anything, and that the caller's token is checked again once their turn has come. That taking a turn makes other changes wait, and that the check refuses a replaced token, are only tested. The compiler also checks that each change is journaled, and that only the inspectors' routes call the functions that clear.
+Of the whole program, it's proved that the handler of each change takes its turn before it reads or writes anything, and that the caller's token is checked again once their turn has come. That taking a turn makes other changes wait, and that the check refuses a replaced token, are only tested. It's also proved that a room's or a boat's clear check, if it names a `pest_event`, only reopens the place when that's the number in its row. Keeping that number up to date is only tested. The compiler also checks that each change is journaled, and that only the inspectors' routes call the functions that clear goods or reopen a place.
 
 ### Checked by Postgres at each commit
 - No uncleared container or lot boards or sails.
+- Nothing boards an infested boat, no container aboard one is cleared, and it doesn't leave.
 - Nothing uncleared becomes cleared without a later check in the journal.
-- A new container is open and uncleared. A new lot is uncleared unless it was split from a cleared one, and a split keeps the old lot's exposure and trail.
-- A container and its goods agree on being cleared, on any pest and on their trail.
+- A new container is open and uncleared. A new lot is uncleared unless it was split from a cleared one, and a split keeps the old lot's exposure, trails and contacts.
+- A container and its goods agree on being cleared, on any pest and on their trails.
 - No container is cleared while it's open in a store, or stands in a room with a pest.
 - The admin has no stored token.
 
 ### Only tested
-Long random runs compare the service with a model that replays the whole history. They cover tracing what a pest has exposed, the reinspection list and its exact order, totaling the stock for each order, allocating, discarding, departure, and checks on the boat and the island.
+Long random runs compare the service with a model that replays the whole history. They cover tracing and counting what a pest in a room, on a boat or in goods has exposed, which boats are infested, each sailing trail, the reinspection list and its exact order, totaling the stock for each order, allocating, discarding, departure, and checks on the boat and the island.
 
-Examples also test roles, retries, faults during a pest report, changes that are made at the same time, checks that are recorded late, and which sailing an island's order comes from.
+Examples also test roles, retries, faults during a pest report, changes that are made at the same time, checks that are recorded late, upgrades, and which sailing an island's order comes from.
