@@ -81,7 +81,7 @@ fn check_room(
   turn = journal.take_turn(edit tx, inspector.caller)
   entry = Entry { action: report.result.action, room_id: id }
   if report.result == :pest {
-    return finish(turn, entry, report, tracing.trace(edit tx, turn, Pest { room: id }))
+    return finish(turn, entry, report, tracing.expose(edit tx, turn, Pest { room: id }))
   }
 
   seen.check_current(stock.find_room(edit tx, id).pest_event)
@@ -105,7 +105,7 @@ fn check_boat(
   turn = journal.take_turn(edit tx, inspector.caller)
   entry = Entry { action: report.result.action, sailing_id: id }
   if report.result == :pest {
-    return finish(turn, entry, report, tracing.trace(edit tx, turn, Pest {
+    return finish(turn, entry, report, tracing.expose(edit tx, turn, Pest {
       sailings: Set.of([id]),
     }))
   }
@@ -127,7 +127,7 @@ fn check_lot(
   entry = lots.entry(report.result.action, before)
   room = stock.find_room(edit tx, before.check_loose())
   if report.result == :pest {
-    return finish(turn, entry, report, tracing.trace(edit tx, turn, Pest.in_lot(before)))
+    return finish(turn, entry, report, tracing.expose(edit tx, turn, Pest.in_lot(before)))
   }
 
   seen.check_current(before.clearance)
@@ -148,7 +148,7 @@ fn check_container(
   before = stock.find_load(edit tx, id)
   entry = containers.entry(report.result.action, before)
   if report.result == :pest {
-    return finish(turn, entry, report, tracing.trace(edit tx, turn, Pest.in_load(before)))
+    return finish(turn, entry, report, tracing.expose(edit tx, turn, Pest.in_load(before)))
   }
 
   seen.check_current(before.container.clearance)

@@ -1,6 +1,5 @@
 // What a check means for everything that has been through a place, or in contact with a pest. These
-// statements change any number of clearances at once. `Clearance` says what trails and contacts
-// are.
+// statements change any number of clearances at once. `Clearance` explains trails and contacts.
 import sql { Row }
 import server/db { Tx }
 import ./access { Containers, Lots, RoomId, SailingId }
@@ -13,44 +12,44 @@ pub data Exposed { lots: Int = 0, containers: Int = 0 }
 type LotRows = sql.Writable<Lots, sql.Everyone>
 type ContainerRows = sql.Writable<Containers, sql.Everyone>
 
-// The pest may have been in each of its places at any time since that place's last clear check.
-pub fn trace(edit tx: Tx, turn: Turn, pest: Pest) -> Exposed {
+pub fn expose(edit tx: Tx, turn: Turn, pest: Pest) -> Exposed {
   var exposed = Exposed {}
-  if pest.room is some(room) {
-    tx.must_change(
-      "update {access.rooms()} set is_infested = true, pest_event = {turn.now} where id = {room}"
-    )
-    exposed.add_lots(edit tx, turn, access.lots().where("trail @> array[{room}::bigint]"))
-    exposed.add_containers(
-      edit tx,
-      turn,
-      access.containers().where("trail @> array[{room}::bigint]"),
-    )
-  }
-
-  for sailing in pest.sailings {
-    tx.must_change(
-      "update {access.sailings()} set is_infested = true, pest_event = {turn.now} where id = {sailing}"
-    )
-    lots = access.lots().where("sailing_trail @> array[{sailing}::bigint]")
-    containers = access.containers().where("sailing_trail @> array[{sailing}::bigint]")
-    exposed.add_lots(edit tx, turn, lots)
-    exposed.add_containers(edit tx, turn, containers)
-
-    // What has been checked on the island has no trail, but stands beside the rest of the cargo.
-    exposed.add_loads(edit tx, turn, access.containers().where("sailing_id = {sailing}"))
-  }
-
-  if not pest.origins.is_empty() {
-    reached = contacts_from(pest.origins)
-    loose =
-      access.lots().where("container_id is null and contact in (select id from {reached} found)")
-    containers = access.containers().where("contact in (select id from {reached} found)")
-    exposed.add_lots(edit tx, turn, loose)
-    exposed.add_loads(edit tx, turn, containers)
-  }
-
+  if pest.room is some(room) { exposed.infest_room(edit tx, turn, room) }
+  for sailing in pest.sailings { exposed.infest_boat(edit tx, turn, sailing) }
+  if not pest.origins.is_empty() { exposed.add_contacts(edit tx, turn, pest.origins) }
   exposed
+}
+
+// The pest may have been there at any time since the room's last clear check.
+fn Exposed.infest_room(edit self, edit tx: Tx, turn: Turn, room: RoomId) {
+  tx.must_change("""
+    update {access.rooms()} set is_infested = true, pest_event = {turn.now} where id = {room}
+    """)
+
+  @add_lots(edit tx, turn, access.lots().where("trail @> array[{room}::bigint]"))
+  @add_containers(edit tx, turn, access.containers().where("trail @> array[{room}::bigint]"))
+}
+
+fn Exposed.infest_boat(edit self, edit tx: Tx, turn: Turn, sailing: SailingId) {
+  tx.must_change("""
+    update {access.sailings()} set is_infested = true, pest_event = {turn.now} where id = {sailing}
+    """)
+
+  lots = access.lots().where("sailing_trail @> array[{sailing}::bigint]")
+  containers = access.containers().where("sailing_trail @> array[{sailing}::bigint]")
+  @add_lots(edit tx, turn, lots)
+  @add_containers(edit tx, turn, containers)
+
+  // What has been checked on the island has no trail, but stands beside the rest of the cargo.
+  @add_loads(edit tx, turn, access.containers().where("sailing_id = {sailing}"))
+}
+
+fn Exposed.add_contacts(edit self, edit tx: Tx, turn: Turn, origins: [EventId]) {
+  reached = contacts_from(origins)
+  loose = access.lots().where("container_id is null")
+  containers = access.containers().where("contact in (select id from {reached} found)")
+  @add_lots(edit tx, turn, loose.where("contact in (select id from {reached} found)"))
+  @add_loads(edit tx, turn, containers)
 }
 
 data Contact is Row { id: EventId }

@@ -25,8 +25,7 @@ pub type Clearance {
   pub readonly origin: EventId,
 
   // The last packing that could have passed it a pest since then, or else its origin. Packings are
-  // linked in src/tracing.stet. A packed lot goes by its container's, and takes that when it
-  // leaves.
+  // linked in src/tracing.stet. A packed lot goes by its container's, and leaves with that.
   pub readonly contact: EventId,
 }
   claim every method except [clear] { @is_no_cleaner_than(old self) and @origin == old @origin }

@@ -4,8 +4,7 @@ import ../journal { EventId }
 import ./load { Load }
 import ./lot { Lot }
 
-// The places that it makes infested, and the origins of the things that it counts as having been
-// in.
+// The places that it makes infested, and the origins of the things that it may have been in.
 pub data Pest {
   room: RoomId? = none,
   sailings: Set<SailingId> = Set(),
