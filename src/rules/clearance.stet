@@ -35,7 +35,7 @@ pub Clearance is Row
 
 pub fn Clearance.arriving(room: Room, now: EventId) -> Clearance {
   claim not result.is_cleared() and result.has_visited(room)
-  claim result.sailing_trail.is_empty() and result.origin == now and result.contact == now
+  claim result.starts_from(now)
 
   cause: Cause = if room.is_infested { :pest } else { :unchecked }
   Clearance {
@@ -123,7 +123,7 @@ pub fn Clearance.note_contact(edit self, contact: EventId) {
 pub fn Clearance.clear(edit self, room_id: RoomId?, now: EventId) {
   claim @is_cleared() == (now > old @exposure)
   claim every id: RoomId { @trail.has(id) == (room_id == id) }
-  claim @sailing_trail.is_empty() and @origin == now and @contact == now
+  claim @starts_from(now)
 
   @inspection = now
   @trail.clear()
@@ -148,6 +148,11 @@ pub spec fn Clearance.is_no_cleaner_than(self, other: Clearance) -> Bool {
     and (@needs_reinspection() or not other.needs_reinspection())
     and every id: RoomId { @trail.has(id) or not other.trail.has(id) }
     and every id: SailingId { @sailing_trail.has(id) or not other.sailing_trail.has(id) }
+}
+
+// This has no boats or contacts from before that event.
+pub spec fn Clearance.starts_from(self, event: EventId) -> Bool {
+  @sailing_trail.is_empty() and @origin == event and @contact == event
 }
 
 pub spec fn Clearance.differs_only_in_contact(self, earlier: Clearance) -> Bool {

@@ -136,7 +136,7 @@ pub fn Load.pack(edit self, lot: Lot, now: EventId) {
 pub fn Load.pass_inspection(edit self, room: Room, now: EventId) {
   claim succeeds == (@container.state == :open and room.kind == :clean and not room.is_infested)
   claim @differs_only_in_clearance(old self)
-  claim if succeeds { @has_visited(room) }
+  claim if succeeds { @has_visited(room) and @starts_from(now) }
   claim if succeeds { @is_cleared() == (old self).was_last_exposed_before(now) }
   claim if succeeds and @is_cleared() { @is_uniform() }
   claim if fails { identical(self, old self) }
@@ -149,6 +149,7 @@ pub fn Load.pass_inspection(edit self, room: Room, now: EventId) {
 // This is how a container that sailed before its exposure came to light gets off the list.
 pub fn Load.pass_island_inspection(edit self, now: EventId) {
   claim succeeds == (@container.state == :sailed)
+  claim if succeeds { @starts_from(now) }
   claim @differs_only_in_clearance(old self)
   claim if succeeds { @is_cleared() == (old self).was_last_exposed_before(now) }
   claim if succeeds and @is_cleared() { @is_uniform() }
@@ -255,6 +256,11 @@ spec fn Load.has_nothing_cleared(self) -> Bool {
 
 spec fn Load.has_visited(self, room: Room) -> Bool {
   @container.clearance.has_visited(room) and every lot in @lots { lot.clearance.has_visited(room) }
+}
+
+spec fn Load.starts_from(self, event: EventId) -> Bool {
+  @container.clearance.starts_from(event)
+    and every lot in @lots { lot.clearance.starts_from(event) }
 }
 
 spec fn Load.has_been_aboard(self, sailing: SailingId) -> Bool {

@@ -69,7 +69,7 @@ pub fn Lot.split(edit self, quantity: Quantity, new_id: LotId) -> Lot {
 pub fn Lot.pass_inspection(edit self, room: Room, now: EventId) {
   claim succeeds == (room.kind == :clean and not room.is_infested)
   claim @differs_only_in_clearance(old self)
-  claim if succeeds { @clearance.has_visited(room) }
+  claim if succeeds { @clearance.has_visited(room) and @clearance.starts_from(now) }
   claim if succeeds and now > old @clearance.exposure { @clearance.is_cleared() }
 
   room.check_fit_for_inspection()
