@@ -41,7 +41,8 @@ fn set_up_team(name: Str) -> Customer {
     scene.just("room_id", shed),
   )
 
-  act("/sailings/{sailing}/checks", scene.clear)
+  act("/sailings/{sailing}/checks?pest_event=0", scene.clear)
+  act("/rooms/{lab}/checks?pest_event=0", scene.clear)
 
   planning = "POST PUT DELETE /accounts/* /rooms /items /islands /sailings"
   Customer {
@@ -66,5 +67,13 @@ test "each role is kept to its own routes" {
 
 test "no request breaks a rule or gets a 500" (seed: request_search.Seed) {
   set_time_limit(10m)
-  request_search.run(with_server, seed, set_up_team)
+
+  // Chance seldom meets all that these need, and waiting for it makes the search three times as
+  // long. It still sends them, and the random runs in src/stock.tests prepare for them.
+  seldom_saved: [Str] = [
+    "POST /lots/:id/pack",
+    "POST /containers/:id/board",
+    "POST /containers/:id/unload",
+  ]
+  request_search.run(with_server, seed, set_up_team, except: seldom_saved)
 }
