@@ -65,15 +65,10 @@ test "each role is kept to its own routes" {
   access_test.run(with_server, set_up_team, [:shared("/*")])
 }
 
-test "no request breaks a rule or gets a 500" (seed: request_search.Seed) {
-  set_time_limit(10m)
+// A seed's search takes about a minute, since it goes on while any route has hardly saved a change.
+type Seed = u8 where it < 32
 
-  // Chance seldom meets all that these need, and waiting for it makes the search three times as
-  // long. It still sends them, and the random runs in src/stock.tests prepare for them.
-  seldom_saved: [Str] = [
-    "POST /lots/:id/pack",
-    "POST /containers/:id/board",
-    "POST /containers/:id/unload",
-  ]
-  request_search.run(with_server, seed, set_up_team, except: seldom_saved)
+test "no request breaks a rule or gets a 500" (seed: Seed) {
+  set_time_limit(10m)
+  request_search.run(with_server, seed, set_up_team)
 }
