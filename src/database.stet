@@ -365,5 +365,13 @@ pub Migrations is db.Schema {
           where sailing_id = sailing.id and action = 'found_pest')
         """,
     ),
+    // An older build would let held containers board.
+    db.step(
+      "add_suspects",
+      """
+        alter table room add is_suspect boolean not null default false;
+        alter table sailing add is_suspect boolean not null default false
+        """,
+    ).block_rollback(),
   ]
 }

@@ -38,6 +38,7 @@ pub type Action =
   | board
   | unload
   | depart
+  | sighting
 
 Action is Row
 

@@ -18,6 +18,7 @@ import ./items
 import ./journal
 import ./lots
 import ./orders
+import ./places
 import ./reinspection
 import ./rooms
 import ./sailings
@@ -57,6 +58,7 @@ fn add_routes(edit router: http.Router<Caller>) {
   orders.add_routes(edit router)
   boarding.add_routes(edit router)
   reinspection.add_routes(edit router)
+  places.add_routes(edit router)
   router.health("/healthz", () => true)
 }
 

@@ -41,21 +41,25 @@ fn set_up_team(name: Str) -> Customer {
     scene.just("room_id", shed),
   )
 
-  act("/sailings/{sailing}/checks?pest_event=0", scene.clear)
-  act("/rooms/{lab}/checks?pest_event=0", scene.clear)
+  for place in ["/sailings/{sailing}", "/rooms/{lab}"] {
+    act("{place}/checks?pest_event=0", scene.clear)
+    act("{place}/sightings", `{"note":"A mouse"}`)
+    act("{place}/checks", scene.clear)
+  }
 
   planning = "POST PUT DELETE /accounts/* /rooms /items /islands /sailings"
+  scheduling = "POST PUT DELETE /sailings/:id/reschedule /sailings/:id/order/* /sailings/:id/depart"
   Customer {
     people: [add_person("{name} w", "warden"), inspector, packer],
     refused: [
       (inspector, planning),
-      (
-        inspector,
-        "POST PUT DELETE /sailings/:id/reschedule /sailings/:id/order/* /sailings/:id/depart",
-      ),
+      (inspector, scheduling),
       (packer, planning),
-      (packer, "POST PUT DELETE /sailings/*"),
-      (packer, "POST /rooms/:id/checks /lots/:id/checks /containers/:id/checks"),
+      (packer, scheduling),
+      (
+        packer,
+        "POST /rooms/:id/checks /sailings/:id/checks /lots/:id/checks /containers/:id/checks",
+      ),
     ],
   }
 }

@@ -206,3 +206,7 @@ pub fn place_field(path: Str, field: Str) -> Text {
 }
 
 pub fn is_infested(path: Str) -> Bool { place_field(path, "is_infested") == "true" }
+pub fn is_suspect(path: Str) -> Bool { place_field(path, "is_suspect") == "true" }
+
+// Reports a sighting in the place that has that path, and returns its event.
+pub fn sight(path: Str) -> ignorable Int { act("{path}/sightings", "\{}").int_at("event") }

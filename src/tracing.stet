@@ -98,10 +98,23 @@ pub fn link_contacts(edit tx: Tx, turn: Turn, lot: Clearance, container: Clearan
   }
 }
 
+// This exposes nothing.
+pub fn suspect_room(edit tx: Tx, turn: Turn, room: RoomId) {
+  tx.must_change("""
+    update {access.rooms()} set is_suspect = true, pest_event = {turn.now} where id = {room}
+    """)
+}
+
+pub fn suspect_boat(edit tx: Tx, turn: Turn, sailing: SailingId) {
+  tx.must_change("""
+    update {access.sailings()} set is_suspect = true, pest_event = {turn.now} where id = {sailing}
+    """)
+}
+
 // A later pest can't have reached what has already left. This clears no goods.
 pub fn room_is_clear(edit tx: Tx, turn: Turn, room: RoomId) {
   tx.must_change("""
-    update {access.rooms()} set is_infested = false, last_clear_check = {turn.now}
+    update {access.rooms()} set is_infested = false, is_suspect = false, last_clear_check = {turn.now}
     where id = {room}
     """)
 
@@ -122,7 +135,8 @@ pub fn room_is_clear(edit tx: Tx, turn: Turn, room: RoomId) {
 // The same, for a boat that hasn't departed.
 pub fn boat_is_clear(edit tx: Tx, turn: Turn, sailing: SailingId) {
   tx.must_change("""
-    update {access.sailings()} set is_infested = false, last_clear_check = {turn.now}
+    update {access.sailings()}
+    set is_infested = false, is_suspect = false, last_clear_check = {turn.now}
     where id = {sailing}
     """)
 

@@ -8,14 +8,16 @@ pub type RoomKind = clean | store
 pub RoomKind is Json
 pub RoomKind is Row
 
-// A room is infested from when a pest turns up in it until its next clear check.
+// A room is infested from when a pest turns up in it until its next clear check. It's suspect, for
+// as long, if one may be there.
 pub data Room {
   id: RoomId,
   name: Text,
   kind: RoomKind,
   is_infested: Bool,
+  is_suspect: Bool,
   last_clear_check: EventId?,
-  pest_event: EventId,  // The latest report that counted against it, or 0 for none.
+  pest_event: EventId,  // The latest that made it suspect or infested, or 0 for none.
 }
 
 pub Room is Json

@@ -5,15 +5,16 @@ import ../journal { EventId }
 import ./refusal { Refusal }
 
 // Its boat is a place, like a room. It's infested from when a pest counts against it until its next
-// clear check.
+// clear check, and suspect from a sighting until then.
 pub data Sailing {
   id: SailingId,
   island_id: IslandId,
   departs_at: Moment,
   has_departed: Bool,
   is_infested: Bool,
+  is_suspect: Bool,
   last_clear_check: EventId?,
-  pest_event: EventId,  // The latest report that counted against it, or 0 for none.
+  pest_event: EventId,  // The latest that made it suspect or infested, or 0 for none.
 }
 
 pub Sailing is Json

@@ -9,6 +9,7 @@ fn sample_room(id: Int, kind: RoomKind, is_infested: Bool) -> Room {
     name: "Room {id}",
     kind,
     is_infested,
+    is_suspect: false,
     last_clear_check: none,
     pest_event: 0,
   }

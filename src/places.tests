@@ -1,0 +1,47 @@
+import keys { KeyChecks }
+import server/scenarios
+import ./scene {
+  act, clear, is_infested, is_suspect, place_field, refusal, sight, warden, with_depot,
+}
+
+with scenarios
+with Keys, KeyChecks = scene.test_keys()
+
+test "a packer's sighting is journaled, and makes a place suspect until its next clear check" {
+  with_depot(depot => {
+    sailing = scene.add_sailing(scene.add_island("Skua"), 10)
+    (place, packer) =
+      (each("/rooms/{depot.shed}", "/sailings/{sailing}"), scene.add_person("pat", "packer"))
+    expect not is_suspect(place)
+    reply = packer.post("{place}/sightings", `{"note":"A mouse"}`)
+    expect reply.status() == 201 and is_suspect(place) and not is_infested(place)
+    first = reply.int_at("event")
+    expect place_field(place, "pest_event") == "{first}"
+    logged = warden().get("/events?from={first}")
+    expect logged.text_at("items.0.action") == "sighting"
+      and logged.text_at("items.0.note") == "A mouse"
+
+    scene.report_pest(place)
+    expect is_suspect(place) and is_infested(place)
+    second = sight(place)
+    expect refusal("{place}/checks?pest_event={first}", clear) == "pest_since"
+    expect packer.post("{place}/checks", clear).status() == 403 and is_suspect(place)
+    act("{place}/checks?pest_event={second}", clear)
+    expect not is_suspect(place) and not is_infested(place)
+  })
+}
+
+test "a sighting needs a place that exists and hasn't departed, but no note" {
+  with_depot(depot => {
+    sailing = scene.add_sailing(scene.add_island("Skua"), 10)
+    act("/sailings/{sailing}/depart")
+    expect refusal("/sailings/{sailing}/sightings", "\{}") == "sailing_departed"
+    for place in ["/rooms/9", "/sailings/9"] {
+      expect warden().post("{place}/sightings", "\{}").status() == 404
+    }
+
+    path = "/rooms/{depot.shed}/sightings"
+    expect warden().post(path, `{"note":5}`).status() == 400
+    for body in ["", "\{}", `{"note":null}`] { expect warden().post(path, body).status() == 201 }
+  })
+}
