@@ -11,6 +11,7 @@ import ./rules/container { Container, State }
 import ./rules/load { Load }
 import ./rules/refusal { Refusal }
 import ./rules/sailing { Sailing }
+import ./rules/suspects { Suspects }
 import ./sailings
 import ./stock
 import ./views { ContainerView }
@@ -31,9 +32,9 @@ data Decision is Json {
   obstacle: Refusal?,
 }
 
-fn decide(load: Load, sailing: Sailing) -> Decision {
-  Container { id, label, state, room_id, .. } = load.container
-  obstacle = load.obstacle(sailing.id) else sailing.obstacle()
+fn decide(load: Load, sailing: Sailing, suspects: Suspects) -> Decision {
+  Container { id, label, state, room_id, clearance, .. } = load.container
+  obstacle = load.obstacle(sailing.id) else sailing.obstacle(suspects.hold(clearance))
   Decision { id, label, state, room_id, may_sail: obstacle is none, obstacle }
 }
 
@@ -52,7 +53,8 @@ fn list_decisions(
 
   page = tx.page<Container>(rows, "id", paging.page())
   loads = stock.with_lots(edit tx, page.items)
-  Page { items: loads.map(load => decide(load, sailing)), next: page.next }
+  suspects = stock.find_suspects(edit tx)
+  Page { items: loads.map(load => decide(load, sailing, suspects)), next: page.next }
 }
 
 data ToSailing is Json { sailing_id: SailingId }
@@ -61,7 +63,8 @@ fn board(packer: Packer, edit tx: Tx, id: ContainerId, to: ToSailing) -> Recorde
   turn = journal.take_turn(edit tx, packer.caller)
   before = stock.find_load(edit tx, id)
   var load = copy before
-  load.board(sailings.find_upcoming(edit tx, to.sailing_id))
+  sailing = sailings.find_upcoming(edit tx, to.sailing_id)
+  load.board(sailing, stock.find_suspects(edit tx))
   stock.save_load(edit tx, before, load)
   turn.finish(containers.entry(:board, load), views.of_load(load))
 }
@@ -76,14 +79,22 @@ fn unload(packer: Packer, edit tx: Tx, id: ContainerId, to: ToRoom) -> Recorded<
   turn.finish(entry, views.of_load(load))
 }
 
-// A pest that's found ashore can cancel the clearance of a container that has already boarded.
+// A pest that's found ashore can cancel the clearance of a container that has already boarded, and
+// a sighting can hold one.
 fn depart(warden: Warden, edit tx: Tx, id: SailingId) -> Recorded<Sailing> {
   turn = journal.take_turn(edit tx, warden.caller)
   before = sailings.find_upcoming(edit tx, id)
   aboard = access.containers().where("sailing_id = {id}")
   uncleared = tx.one<Int>("select id from {aboard} where not is_cleared limit 1")
+  held = tx.one<Int>("""
+    select id from {aboard}
+    where trail && array(select room.id from {access.rooms()} where is_suspect)
+      or sailing_trail && array(select sailing.id from {access.sailings()} where is_suspect)
+    limit 1
+    """)
+
   var sailing = copy before
-  sailing.depart(has_uncleared_cargo: uncleared is not none)
+  sailing.depart(has_uncleared_cargo: uncleared is not none, has_held_cargo: held is not none)
   tx.execute("update {aboard} set state = 'sailed' where state = 'aboard'")
 
   // What missed the boat is spare again, so the order shows just what went.

@@ -3,7 +3,7 @@ import tasks
 import server/scenarios
 import server/test_db
 import ./scene { act, add_island, add_sailing, find_pest, is_infested, just, refusal }
-import ./scene { report_pest, warden, with_depot }
+import ./scene { obstacles, report_pest, sight, warden, with_depot, with_port }
 
 with scenarios
 with Keys, KeyChecks = scene.test_keys()
@@ -252,5 +252,137 @@ test "a pest that's found ashore as its boat is loaded stops that, unless it has
     expect test_db.rows("select action from event order by id desc limit 1")[0][0] == "found_pest"
     is_ashore = bucket.show().text_at("state") == "sealed"
     expect bucket.status() == if is_ashore { "cleared" } else { "pest" }
+  })
+}
+
+// ## Holds
+
+test "a sighting in a store holds what has been there, and exposes nothing" {
+  with_port((depot, port) => {
+    [x, y, z] =
+      ["X", "Y", "Z"].map(label => depot.bucket_for(label, port.next).0) else panic("three")
+    (shed, boat) = ("/rooms/{depot.shed}", "/sailings/{port.next}")
+    for bucket in [x, y] { bucket.move(depot.shed) }
+    x.board(port.next)
+    seen = sight(shed)
+    expect scene.is_suspect(shed) and not is_infested(shed)
+    expect scene.place_field(shed, "pest_event") == "{seen}"
+    expect y.boarding_refusal(port.next) == "held" and refusal("{boat}/depart") == "held"
+    expect obstacles(port.next) == ["held", "held", "none"]
+    z.board(port.next)
+    expect scene.tally_of(port.next) == [15, 15, 0, 0, 0] and scene.reinspections().is_empty()
+
+    expect refusal("{shed}/checks?pest_event=0", scene.clear) == "pest_since"
+    act("{shed}/checks?pest_event={seen}", scene.clear)
+    y.board(port.next)
+    act("{boat}/depart")
+
+    // It's too late to hold what has sailed.
+    sight("/rooms/{depot.lab}")
+    expect obstacles(port.next) == ["none", "none", "none"]
+  })
+}
+
+test "a sighting on a boat holds the boat, and what was unloaded from it" {
+  with_port((depot, port) => {
+    [(x, _), (y, lot), (z, _)] =
+      ["X", "Y", "Z"].map(label => depot.bucket_for(label, port.next)) else panic("three")
+    boat = "/sailings/{port.next}"
+    for bucket in [x, y] { bucket.board(port.next) }
+    y.unload(depot.shed)
+    lot.allocate(port.later)
+    sight(boat)
+    expect z.boarding_refusal(port.next) == "held" and y.boarding_refusal(port.later) == "held"
+    expect refusal("{boat}/depart") == "held"
+
+    act("{boat}/checks", scene.clear)
+    z.board(port.next)
+    y.board(port.later)
+    act("{boat}/depart")
+    expect refusal("{boat}/sightings") == "sailing_departed"
+  })
+}
+
+test "a suspect boat stays even if it's empty, and holds another that took its cargo" {
+  with_port((depot, port) => {
+    (bucket, lot) = depot.bucket_for("X", port.next)
+    bucket.board(port.next)
+    bucket.unload(depot.shed)
+    lot.allocate(port.later)
+    bucket.board(port.later)
+    sight("/sailings/{port.next}")
+    for sailing in [port.next, port.later] {
+      expect refusal("/sailings/{sailing}/depart") == "held"
+    }
+  })
+}
+
+test "a hold follows goods into another bucket, until that's checked" {
+  with_port((depot, port) => {
+    (x, lot) = depot.bucket_for("X", port.next)
+    for room in [depot.shed, port.lab_2] { x.move(room) }
+    sight("/rooms/{depot.shed}")
+    w = scene.add_bucket("W", port.lab_2)
+    w.pass()
+    x.open()
+    lot.unpack()
+    lot.pack(w)
+    w.seal()
+    expect w.boarding_refusal(port.next) == "held"
+
+    // A numbered check of something that's cleared leaves its trail as it is.
+    w.open()
+    act(w.check_path(), scene.clear)
+    w.seal()
+    expect w.boarding_refusal(port.next) == "held"
+
+    w.open()
+    w.pass()
+    w.seal()
+    w.board(port.next)
+    expect scene.is_suspect("/rooms/{depot.shed}")
+  })
+}
+
+test "a hold is the last reason given for refusing a container or a departure" {
+  with_port((depot, port) => {
+    (x, y) = (depot.bucket_for("X", port.next).0, depot.bucket_for("Y", port.next).0)
+    boat = "/sailings/{port.next}"
+    x.board(port.next)
+    for place in ["/rooms/{depot.lab}", boat] { sight(place) }
+    expect x.boarding_refusal(port.next) == "container_aboard"
+    expect y.boarding_refusal(port.later) == "not_allocated"
+    y.open()
+    expect y.boarding_refusal(port.next) == "container_open"
+    y.seal()
+
+    report_pest(boat)
+    expect y.boarding_refusal(port.next) == "boat_infested"
+    expect obstacles(port.next) == ["not_cleared", "boat_infested"]
+    expect refusal("{boat}/depart") == "uncleared_aboard"
+    x.unload(depot.shed)
+    expect refusal("{boat}/depart") == "boat_infested"
+  })
+}
+
+test "a sighting that's reported while the boat is loaded stops it, unless it has already left" {
+  with_port((depot, port) => {
+    (bucket, _) = depot.bucket_for("A", port.next)
+    requests: List<(Text, Text)> = [
+      ("{bucket.path}/board", just("sailing_id", port.next)),
+      ("/rooms/{depot.lab}/sightings", ""),
+      ("/sailings/{port.next}/depart", ""),
+    ]
+
+    (first, stride) = (each(0..3), each(1, 2))
+    _ = tasks.map_index(3, i => {
+      (path, body) = requests[(first + i * stride) % 3]
+      expect warden().post(path, body).status() is 200 | 201 | 409
+    })
+
+    latest =
+      test_db.rows("select action from event order by id desc limit 3").map(row => row[0] else "")
+    has_sailed = bucket.show().text_at("state") == "sailed"
+    expect has_sailed == (latest == ["sighting", "depart", "board"]) and latest[0] != "board"
   })
 }

@@ -210,3 +210,27 @@ pub fn is_suspect(path: Str) -> Bool { place_field(path, "is_suspect") == "true"
 
 // Reports a sighting in the place that has that path, and returns its event.
 pub fn sight(path: Str) -> ignorable Int { act("{path}/sightings", "\{}").int_at("event") }
+
+// ## Following up a pest
+
+// A depot with a second clean room, the next sailing, to which rice is essential, and a later one.
+pub data Port { lab_2: Int, next: Int, later: Int }
+
+pub fn with_port(scene: fn(Depot, Port)) {
+  with_depot(depot => {
+    island = add_island("Skua")
+    (next, later) = (add_sailing(island, 10), add_sailing(island, 20))
+    order(next, depot.rice, 15, is_essential: true)
+    scene(depot, Port { lab_2: add_room("Lab 2", "clean"), next, later })
+  })
+}
+
+pub fn Thing.boarding_refusal(self, sailing: Int) -> Text {
+  refusal("{@path}/board", just("sailing_id", sailing))
+}
+
+// Each container's obstacle in a sailing's list, or "none".
+pub fn obstacles(sailing: Int) -> List<Text> {
+  page = json.parse(warden().get("/sailings/{sailing}/containers").body)
+  page.at("items").items().map(bucket => bucket.at("obstacle").opt_text() else "none")
+}

@@ -2,14 +2,22 @@
 import error
 import server/db { Tx }
 import server/row
-import ./access { ContainerId, LotId, RoomId }
+import ./access { ContainerId, LotId, RoomId, SailingId }
 import ./rules/container { Container }
 import ./rules/load { Load }
 import ./rules/lot { Lot }
 import ./rules/room { Room }
+import ./rules/suspects { Suspects }
 
 pub fn find_room(edit tx: Tx, id: RoomId) -> Room {
   tx.find<Room>(access.rooms(), id) else fail error.not_found("there's no such room")
+}
+
+pub fn find_suspects(edit tx: Tx) -> Suspects {
+  Suspects {
+    rooms: Set.of(tx.all<RoomId>("select id from {access.rooms()} where is_suspect")),
+    sailings: Set.of(tx.all<SailingId>("select id from {access.sailings()} where is_suspect")),
+  }
 }
 
 pub fn find_lot(edit tx: Tx, id: LotId) -> Lot {

@@ -7,6 +7,7 @@ import ./lot { Lot }
 import ./refusal { Refusal }
 import ./room { Room }
 import ./sailing { Sailing }
+import ./suspects { Suspects }
 
 const max_lots = 200
 
@@ -174,12 +175,13 @@ pub fn Load.obstacle(self, sailing: SailingId) -> Refusal? {
   none
 }
 
-pub fn Load.board(edit self, sailing: Sailing) {
+pub fn Load.board(edit self, sailing: Sailing, suspects: Suspects) {
   claim @follows_from(old self)
   claim succeeds
     == (old @container.state == :sealed
       and (old self).is_fit_for(sailing.id)
-      and not sailing.is_infested)
+      and not (sailing.is_infested or sailing.is_suspect)
+      and suspects.spare(old @container.clearance))
   claim if succeeds {
     @container.state == :aboard and @container.sailing_id == sailing.id and @is_fit_for(sailing.id)
   } else {
@@ -191,6 +193,7 @@ pub fn Load.board(edit self, sailing: Sailing) {
   if @obstacle(sailing.id) is some(reason) { fail reason.error() }
   @container.check_state(:sealed)
   if sailing.is_infested { fail Refusal.boat_infested.error() }
+  if sailing.is_suspect or suspects.hold(@container.clearance) { fail Refusal.held.error() }
   @container.state = :aboard
   @container.room_id = none
   @container.sailing_id = sailing.id

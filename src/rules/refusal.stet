@@ -23,6 +23,7 @@ pub table Refusal    | message: Literal {
   not_allocated      | "the container holds goods that aren't allocated to this sailing"
   uncleared_aboard   | "a container on the boat has lost its clearance, and has to be unloaded"
   boat_infested      | "the boat has had no clear check since a pest counted against it"
+  held               | "the boat, or a place that a container has been in, is suspect until it's checked"
 }
 
 pub Refusal is Json

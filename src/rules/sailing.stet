@@ -20,18 +20,21 @@ pub data Sailing {
 pub Sailing is Json
 pub Sailing is Row
 
-// What the boat itself has against any container that's fit for it.
-pub fn Sailing.obstacle(self) -> Refusal? {
-  claim (result is none) == (@has_departed or not @is_infested)
+// Why a container that's fit for this sailing has to wait, if there's a reason.
+pub fn Sailing.obstacle(self, is_held: Bool) -> Refusal? {
+  claim (result is none) == (@has_departed or not (@is_infested or @is_suspect or is_held))
 
-  if @is_infested and not @has_departed { :boat_infested } else { none }
+  if @has_departed { return none }
+  if @is_infested { return :boat_infested }
+  if @is_suspect or is_held { :held } else { none }
 }
 
-pub fn Sailing.depart(edit self, has_uncleared_cargo: Bool) {
-  claim succeeds == not (has_uncleared_cargo or @is_infested)
+pub fn Sailing.depart(edit self, has_uncleared_cargo: Bool, has_held_cargo: Bool) {
+  claim succeeds == not (has_uncleared_cargo or has_held_cargo or @is_infested or @is_suspect)
   claim if succeeds { identical(self, Sailing { ..old self, has_departed: true }) }
 
   if has_uncleared_cargo { fail Refusal.uncleared_aboard.error() }
   if @is_infested { fail Refusal.boat_infested.error() }
+  if @is_suspect or has_held_cargo { fail Refusal.held.error() }
   @has_departed = true
 }
