@@ -111,8 +111,9 @@ pub fn Model.allows(self, step: Step) -> Bool {
     :allocate(i, none) => @things[i].is_ashore()
     :allocate(i, some(sailing)) => @things[i].is_ashore() and @is_upcoming(sailing)
     :reschedule(sailing, _) | :order(sailing, _, _) => @is_upcoming(sailing)
-    :depart(sailing) =>
-      @is_upcoming(sailing) and not @is_held(sailing, @statuses()) and not @is_infested(sailing)
+    :depart(sailing) => @is_upcoming(sailing)
+      and not @has_uncleared_cargo(sailing, @statuses())
+      and not @is_infested(sailing)
   }
 }
 
@@ -124,7 +125,7 @@ pub fn Model.is_upcoming(self, sailing: SailingNumber) -> Bool {
   not @sailings[sailing].has_departed
 }
 
-pub fn Model.is_held(self, sailing: SailingNumber, statuses: [Status]) -> Bool {
+pub fn Model.has_uncleared_cargo(self, sailing: SailingNumber, statuses: [Status]) -> Bool {
   aboard = @which(thing => thing.place == :boat and thing.sailing == sailing)
   aboard.any(i => statuses[i] != :cleared)
 }
@@ -182,7 +183,7 @@ pub fn Model.apply(edit self, step: Step) {
 // ## Following a pest
 
 // Which things would carry a pest now, if it had been in the given things at the given times.
-fn Model.carriers(self, had_pest: fn(Int, Int) -> Bool) -> List<Bool> {
+fn Model.reach(self, had_pest: fn(Int, Int) -> Bool) -> List<Bool> {
   var carries = List<Bool>()
   for time, frame in @history {
     carries.grow_to(frame.things.size, frame.step is :split(i) and carries[i])
@@ -205,14 +206,14 @@ fn Model.last_time_of(self, step: Step) -> Int {
   @history.find_last_where(frame => frame.step == step) else 0
 }
 
-fn Model.carriers_from_room(self, room: Place) -> List<Bool> {
+fn Model.reach_from_room(self, room: Place) -> List<Bool> {
   start = @last_time_of(:find_clear(room))
-  @carriers((time, i) => time >= start and @history[time].things[i].place == room)
+  @reach((time, i) => time >= start and @history[time].things[i].place == room)
 }
 
-pub fn Model.carriers_from_boat(self, sailing: SailingNumber) -> List<Bool> {
+pub fn Model.reach_from_boat(self, sailing: SailingNumber) -> List<Bool> {
   start = @last_time_of(:find_boat_clear(sailing))
-  @carriers((time, i) => {
+  @reach((time, i) => {
     thing = @history[time].things[i]
     time >= start and thing.place == :boat and thing.sailing == sailing
   })
@@ -233,18 +234,18 @@ fn Model.past_of(self, thing: Int) -> List<(Int, Int)> {
   past
 }
 
-fn Model.carriers_from_thing(self, found_in: Int) -> List<Bool> {
+fn Model.reach_from_thing(self, found_in: Int) -> List<Bool> {
   hosts = [found_in] + @which(thing => thing.inside == found_in)
   past = Set.of(hosts.flat_map(host => @past_of(host)))
-  @carriers((time, i) => past.has((time, i)))
+  @reach((time, i) => past.has((time, i)))
 }
 
 fn Model.trace_new_pest(edit self, step: Step) {
   var boats = List<SailingNumber>(), reaches = List<List<Bool>>()
-  if @room_of_new_pest() is some(room) { reaches.push(@carriers_from_room(room)) }
-  if step is :find_pest_in(i) { reaches.push(@carriers_from_thing(i)) }
+  if @room_of_new_pest() is some(room) { reaches.push(@reach_from_room(room)) }
+  if step is :find_pest_in(i) { reaches.push(@reach_from_thing(i)) }
   for sailing in 0..@sailings.size {
-    var reach = @carriers_from_boat(sailing)
+    var reach = @reach_from_boat(sailing)
     for i in @which(thing => thing.is_cargo_of(sailing)) { reach[i] = true }
     if step == :find_boat_pest(sailing) or (step is :find_pest_in(i) and reach[i]) {
       boats.push(sailing)

@@ -25,7 +25,7 @@ fn Trial.new(depot: Depot) -> Trial {
 
 // What every run has to reach, so that a change to the weights can't quietly empty the test.
 type Milestone =
-  | boat_held
+  | uncleared_aboard
   | boat_closed
   | pest_in_cargo
   | boat_pest_found_ashore
@@ -225,9 +225,9 @@ fn Trial.attempt(edit self, step: Step) {
   @compare_stock(statuses)
   for sailing in 0..@sailings.size {
     if @model.is_upcoming(sailing) or step is :depart(_) { @compare_sailing(sailing, statuses) }
-    if @model.is_held(sailing, statuses) {
+    if @model.has_uncleared_cargo(sailing, statuses) {
       expect scene.refusal("/sailings/{@sailings[sailing]}/depart") == "uncleared_aboard"
-      @reached.add(:boat_held)
+      @reached.add(:uncleared_aboard)
     } else if @model.is_upcoming(sailing) and @model.is_infested(sailing) {
       expect scene.refusal("/sailings/{@sailings[sailing]}/depart") == "boat_infested"
       @reached.add(:boat_closed)
@@ -292,7 +292,7 @@ fn Trial.compare_tracing(self, checked: Reply) {
   var trails = List.filled(@things.size, List<Int>())
   for sailing, id in @sailings {
     expect scene.is_infested("/sailings/{id}") == @model.is_infested(sailing)
-    for i, carries in @model.carriers_from_boat(sailing) {
+    for i, carries in @model.reach_from_boat(sailing) {
       if carries { trails[i].push(id) }
     }
   }
