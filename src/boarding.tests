@@ -108,6 +108,10 @@ test "a pest on one boat doesn't hold up another" {
     gnawed = depot.boarded_bucket("A", depot.shed, held)
     other = depot.boarded_bucket("B", depot.shed, free)
     act("{gnawed.path}/checks", scene.pest)
+
+    // Both buckets came through these rooms, which the pest has made suspect.
+    expect refusal("/sailings/{free}/depart") == "held"
+    for room in [depot.lab, depot.shed] { scene.clear_room(room) }
     act("/sailings/{free}/depart")
     expect other.status() == "cleared" and other.show().text_at("state") == "sailed"
     expect gnawed.show().text_at("state") == "aboard"
@@ -135,6 +139,8 @@ test "a pest on the boat reaches what was unloaded, and closes the boat until it
 
     checked = act("{boat}/checks", scene.clear)
     expect scene.place_field(boat, "last_clear_check") == checked.json_at("event")
+    expect refusal("{z.path}/board", to_boat) == "held"
+    scene.clear_room(depot.lab)
     z.board(sailing)
     act("{boat}/depart")
     expect scene.reinspections() == [x.path, y.path]

@@ -230,6 +230,9 @@ test "a place's clear check is refused exactly if a pest has counted against it 
         scene.act(begun, clear)
         expect not scene.is_infested(place)
       }
+
+      // A pest in the bucket made these suspect, which would hold the next one.
+      for room in [depot.lab, depot.barn] { scene.clear_room(room) }
     }
   })
 }

@@ -30,6 +30,8 @@ pub type Step =
   | find_pest_in(Int)
   | find_boat_clear(SailingNumber)
   | find_boat_pest(SailingNumber)
+  | sight(Place)
+  | sight_on_boat(SailingNumber)
   | allocate(Int, SailingNumber?)
   | plan(day: Int)
   | reschedule(SailingNumber, Int)
@@ -52,19 +54,20 @@ pub data Thing {
   is_sealed: Bool = false,
 }
 
-fn Thing.is_ashore(self) -> Bool { rooms.has(@place) }
+pub fn Thing.is_ashore(self) -> Bool { rooms.has(@place) }
 
 fn Thing.is_cargo_of(self, sailing: SailingNumber) -> Bool {
   @place is :boat | :island and @sailing == sailing
 }
 
 // If the step found a pest, `boats` are those that it counts against, and `exposed` what it
-// reached.
+// reached. `suspects` are the rooms that the step made suspect.
 data Frame {
   step: Step,
   things: List<Thing>,
   boats: List<SailingNumber> = [],
   exposed: List<Int> = [],
+  suspects: List<Place> = [],
 }
 
 // Where a pest was found in this step, whether in the place itself or in something there.
@@ -89,7 +92,7 @@ pub const lot_size = 4
 pub fn Model.allows(self, step: Step) -> Bool {
   match step {
     :receive(_, _) | :add_bucket(_) | :find_clear(_) | :find_pest(_) | :plan(_) => true
-    :find_boat_pest(_) => true
+    :find_boat_pest(_) | :sight(_) => true
     :move(i, _) => @things[i].inside is none and @things[i].is_ashore()
     :seal(i) => not @things[i].is_sealed
     :open(i) => @things[i].is_sealed and @things[i].is_ashore()
@@ -104,9 +107,10 @@ pub fn Model.allows(self, step: Step) -> Bool {
       and not @things[i].is_sealed
       and @things[i].place.is_clean_room()
       and not @had_pest(@things[i].place, @history.size - 1)
-    :board(i, sailing) =>
-      @is_upcoming(sailing) and @things[i].is_ashore() and @may_sail(i, sailing, @statuses())
-    :find_boat_clear(sailing) => @is_upcoming(sailing)
+    :board(i, sailing) => @is_upcoming(sailing)
+      and @things[i].is_ashore()
+      and @may_sail(i, sailing, @statuses(), @held())
+    :find_boat_clear(sailing) | :sight_on_boat(sailing) => @is_upcoming(sailing)
     :unload(i, _) => @things[i].place == :boat
     :allocate(i, none) => @things[i].is_ashore()
     :allocate(i, some(sailing)) => @things[i].is_ashore() and @is_upcoming(sailing)
@@ -114,6 +118,7 @@ pub fn Model.allows(self, step: Step) -> Bool {
     :depart(sailing) => @is_upcoming(sailing)
       and not @has_uncleared_cargo(sailing, @statuses())
       and not @is_infested(sailing)
+      and not @is_kept_in_port(sailing, @held())
   }
 }
 
@@ -130,10 +135,21 @@ pub fn Model.has_uncleared_cargo(self, sailing: SailingNumber, statuses: [Status
   aboard.any(i => statuses[i] != :cleared)
 }
 
-fn Model.may_sail(self, bucket: Int, sailing: SailingNumber, statuses: [Status]) -> Bool {
+pub fn Model.is_kept_in_port(self, sailing: SailingNumber, held: [Bool]) -> Bool {
+  @is_boat_suspect(sailing) or @which(thing => thing.is_cargo_of(sailing)).any(i => held[i])
+}
+
+fn Model.may_sail(
+  self,
+  bucket: Int,
+  sailing: SailingNumber,
+  statuses: [Status],
+  held: [Bool],
+) -> Bool {
   goods = @which(thing => thing.inside == bucket)
+  has_to_wait = @is_infested(sailing) or @is_boat_suspect(sailing) or held[bucket]
   @things[bucket].is_sealed
-    and not (@is_upcoming(sailing) and @is_infested(sailing))
+    and not (@is_upcoming(sailing) and has_to_wait)
     and statuses[bucket] == :cleared
     and goods.all(i => statuses[i] == :cleared and @things[i].sailing == sailing)
 }
@@ -167,7 +183,7 @@ pub fn Model.apply(edit self, step: Step) {
     }
     :discard(i) => @things[i] = Thing { is_bucket: false, place: :bin }
     :inspect(_) | :find_clear(_) | :find_pest(_) | :find_pest_in(_) => {}
-    :find_boat_clear(_) | :find_boat_pest(_) => {}
+    :find_boat_clear(_) | :find_boat_pest(_) | :sight(_) | :sight_on_boat(_) => {}
   }
 
   for i in 0..@things.size {
@@ -176,7 +192,8 @@ pub fn Model.apply(edit self, step: Step) {
     @things[i].is_sealed = bucket.is_sealed
   }
 
-  @history.push(Frame { step, things: @things })
+  suspects: List<Place> = if step is :sight(room) { [room] } else { [] }
+  @history.push(Frame { step, things: @things, suspects })
   if step is :find_pest(_) | :find_pest_in(_) | :find_boat_pest(_) { @trace_new_pest(step) }
 }
 
@@ -254,7 +271,11 @@ fn Model.trace_new_pest(edit self, step: Step) {
   }
 
   exposed = @which(thing => thing.place != :bin).filter(i => reaches.any(reach => reach[i]))
-  @history[@history.size - 1] = Frame { step, things: @things, boats, exposed }
+  suspects = rooms.filter(room => {
+    step is :find_pest_in(i) and @things[i].place != room and @reach_from_room(room)[i]
+  })
+
+  @history[@history.size - 1] = Frame { step, things: @things, boats, exposed, suspects }
 }
 
 // What the last step exposed, if it found a pest.
@@ -264,6 +285,25 @@ pub fn Model.boats_of_new_pest(self) -> List<SailingNumber> { @history[@history.
 
 pub fn Model.is_infested(self, sailing: SailingNumber) -> Bool {
   @history[@last_time_of(:find_boat_clear(sailing))..].any(frame => frame.boats.has(sailing))
+}
+
+pub fn Model.is_suspect(self, room: Place) -> Bool {
+  @history[@last_time_of(:find_clear(room))..].any(frame => frame.suspects.has(room))
+}
+
+pub fn Model.is_boat_suspect(self, sailing: SailingNumber) -> Bool {
+  since_check = @history[@last_time_of(:find_boat_clear(sailing))..]
+  since_check.any(frame => frame.step == :sight_on_boat(sailing))
+}
+
+// Whether a pest in some suspect place would have reached each thing.
+pub fn Model.held(self) -> List<Bool> {
+  var reaches = rooms.filter(room => @is_suspect(room)).map(room => @reach_from_room(room))
+  for sailing in 0..@sailings.size {
+    if @is_boat_suspect(sailing) { reaches.push(@reach_from_boat(sailing)) }
+  }
+
+  List.filled_by(@things.size, i => reaches.any(reach => reach[i]))
 }
 
 // The room, if the last step found a pest in one.
@@ -342,11 +382,18 @@ pub fn Model.order(self, sailing: SailingNumber, statuses: [Status]) -> List<(It
 }
 
 // The buckets that are on this sailing or hold goods for it, and whether each may go.
-pub fn Model.decisions(self, sailing: SailingNumber, statuses: [Status]) -> Map<Int, Bool> {
+pub fn Model.decisions(
+  self,
+  sailing: SailingNumber,
+  statuses: [Status],
+  held: [Bool],
+) -> Map<Int, Bool> {
   var decisions = Map<Int, Bool>()
   for i in @which(thing => thing.sailing == sailing) {
     bucket = @things[i].inside else i
-    if @things[bucket].is_bucket { decisions[bucket] = @may_sail(bucket, sailing, statuses) }
+    if @things[bucket].is_bucket {
+      decisions[bucket] = @may_sail(bucket, sailing, statuses, held)
+    }
   }
 
   decisions

@@ -1,7 +1,7 @@
 import keys { KeyChecks }
 import server/scenarios
 import ./scene {
-  act, clear, is_infested, is_suspect, place_field, refusal, sight, warden, with_depot,
+  act, clear, is_infested, is_suspect, place_field, refusal, sight, warden, with_depot, with_port,
 }
 
 with scenarios
@@ -43,5 +43,26 @@ test "a sighting needs a place that exists and hasn't departed, but no note" {
     path = "/rooms/{depot.shed}/sightings"
     expect warden().post(path, `{"note":5}`).status() == 400
     for body in ["", "\{}", `{"note":null}`] { expect warden().post(path, body).status() == 201 }
+  })
+}
+
+test "a pest in goods makes the other rooms on their trail suspect, which holds what's been there" {
+  with_port((depot, port) => {
+    (x, _) = depot.bucket_for("X", port.next)
+    x.move(depot.barn)
+    found_in = if each(true, false) {
+      depot.receive(5, depot.barn)
+    } else {
+      scene.add_bucket("W", depot.barn)
+    }
+
+    found_in.move(port.lab_2)
+    reported = act("{found_in.path}/checks", scene.pest).json_at("event")
+    (barn, lab_2) = ("/rooms/{depot.barn}", "/rooms/{port.lab_2}")
+    expect is_suspect(barn)
+      and not is_infested(barn)
+      and place_field(barn, "pest_event") == reported
+    expect is_infested(lab_2) and not is_suspect(lab_2) and not is_suspect("/rooms/{depot.lab}")
+    expect x.status() == "cleared" and x.boarding_refusal(port.next) == "held"
   })
 }

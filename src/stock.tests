@@ -27,6 +27,7 @@ fn Trial.new(depot: Depot) -> Trial {
 type Milestone =
   | uncleared_aboard
   | boat_closed
+  | cargo_held
   | pest_in_cargo
   | boat_pest_found_ashore
   | island_check
@@ -66,7 +67,7 @@ fn random_step(edit rng: random.Rng, world: Model) -> Step {
 
   goods = world.things.first_where(thing => thing.inside == bucket)
   line = Line { quantity: 1 + rng.below(10), is_essential: rng.below(3) > 0 }
-  match rng.below(136) {
+  match rng.below(140) {
     0..=21 => :move(any, room)
     22..=33 => :seal(bucket)
     34..=43 => :open(bucket)
@@ -88,6 +89,8 @@ fn random_step(edit rng: random.Rng, world: Model) -> Step {
     126..=127 => :reschedule(sailing, day)
     128..=129 => :find_boat_pest(sailing)
     130..=133 => :find_boat_clear(world.things[aboard.first() else bucket].sailing else sailing)
+    134..=136 => :sight(room)
+    137 => :sight_on_boat(sailing)
     else => :depart(world.things[aboard.first() else bucket].sailing else sailing)
   }
 }
@@ -108,12 +111,24 @@ fn preparation(edit rng: random.Rng, step: Step, world: Model) -> List<Step> {
         steps.append([:move(bucket, clean_room), :open(bucket), :inspect(bucket)])
       }
 
-      if world.is_infested(sailing) and rng.below(4) > 0 { steps.push(:find_boat_clear(sailing)) }
+      if (world.is_infested(sailing) or world.is_boat_suspect(sailing)) and rng.below(4) > 0 {
+        steps.push(:find_boat_clear(sailing))
+      }
+
+      for room in [clean_room, store] {
+        if world.is_suspect(room) and rng.below(4) > 0 { steps.push(:find_clear(room)) }
+      }
+
       steps + [Step.seal(bucket), :move(bucket, store)]
     }
     :find_pest_in(i) if world.things[i].is_bucket and rng.below(2) == 0 => {
       board = Step.board(i, world.sailings.size - 1)
       preparation(edit rng, board, world) + [board, :unload(i, store)]
+    }
+    :sight(room) if rng.below(2) == 0 => {
+      bucket = world.which(thing => thing.is_bucket and thing.is_ashore()).first() else return []
+      board = Step.board(bucket, world.sailings.size - 1)
+      preparation(edit rng, board, world) + [:move(bucket, room), board]
     }
     :pack(lot, bucket) => {
       [:unpack(lot), :move(lot, clean_room), :move(bucket, clean_room), :open(bucket)]
@@ -171,6 +186,8 @@ fn Trial.request(self, step: Step) -> (Text, Text) {
     :find_pest(place) => ("/rooms/{@room(place)}/checks", scene.pest)
     :find_boat_clear(sailing) => ("/sailings/{@sailings[sailing]}/checks", scene.clear)
     :find_boat_pest(sailing) => ("/sailings/{@sailings[sailing]}/checks", scene.pest)
+    :sight(place) => ("/rooms/{@room(place)}/sightings", "")
+    :sight_on_boat(sailing) => ("/sailings/{@sailings[sailing]}/sightings", "")
     :allocate(i, none) => ("{@things[i].path}/allocate", `{"sailing_id":null}`)
     :allocate(i, some(n)) => ("{@things[i].path}/allocate", just("sailing_id", @sailings[n]))
     :plan(day) => {
@@ -220,17 +237,23 @@ fn Trial.attempt(edit self, step: Step) {
     @compare_tracing(reply)
   }
 
-  statuses = @model.statuses()
+  (statuses, held) = (@model.statuses(), @model.held())
   @note_milestones(step, statuses)
   @compare_stock(statuses)
   for sailing in 0..@sailings.size {
-    if @model.is_upcoming(sailing) or step is :depart(_) { @compare_sailing(sailing, statuses) }
+    if @model.is_upcoming(sailing) or step is :depart(_) {
+      @compare_sailing(sailing, statuses, held)
+    }
+
     if @model.has_uncleared_cargo(sailing, statuses) {
       expect scene.refusal("/sailings/{@sailings[sailing]}/depart") == "uncleared_aboard"
       @reached.add(:uncleared_aboard)
     } else if @model.is_upcoming(sailing) and @model.is_infested(sailing) {
       expect scene.refusal("/sailings/{@sailings[sailing]}/depart") == "boat_infested"
       @reached.add(:boat_closed)
+    } else if @model.is_upcoming(sailing) and @model.is_kept_in_port(sailing, held) {
+      expect scene.refusal("/sailings/{@sailings[sailing]}/depart") == "held"
+      if not @model.is_boat_suspect(sailing) { @reached.add(:cargo_held) }
     }
   }
 }
@@ -302,7 +325,7 @@ fn Trial.compare_tracing(self, checked: Reply) {
   }
 }
 
-fn Trial.compare_sailing(self, sailing: Int, statuses: [Status]) {
+fn Trial.compare_sailing(self, sailing: Int, statuses: [Status], held: [Bool]) {
   order = json.parse(warden().get("/sailings/{@sailings[sailing]}/order").body)
   expect order.at("lines")
       .items()
@@ -315,7 +338,9 @@ fn Trial.compare_sailing(self, sailing: Int, statuses: [Status]) {
   expect page.at("items")
       .items()
       .map(bucket => (bucket.at("id").int(), bucket.at("may_sail").bool()))
-    == @model.decisions(sailing, statuses).map((i, may_sail) => (@things[i].id, may_sail)).sorted()
+    == @model.decisions(sailing, statuses, held)
+      .map((i, may_sail) => (@things[i].id, may_sail))
+      .sorted()
 }
 
 test "the service agrees with a model that replays the whole history" {

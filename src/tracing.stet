@@ -16,6 +16,7 @@ pub fn expose(edit tx: Tx, turn: Turn, pest: Pest) -> Exposed {
   var exposed = Exposed {}
   if pest.room is some(room) { exposed.infest_room(edit tx, turn, room) }
   for sailing in pest.sailings { exposed.infest_boat(edit tx, turn, sailing) }
+  for room in pest.suspect_rooms { suspect_room(edit tx, turn, room) }
   if not pest.origins.is_empty() { exposed.add_contacts(edit tx, turn, pest.origins) }
   exposed
 }

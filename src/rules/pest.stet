@@ -4,10 +4,12 @@ import ../journal { EventId }
 import ./load { Load }
 import ./lot { Lot }
 
-// The places that it makes infested, and the origins of the things that it may have been in.
+// The places that it makes infested, the rooms that it may have come from, and the origins of the
+// things that it may have been in.
 pub data Pest {
   room: RoomId? = none,
   sailings: Set<SailingId> = Set(),
+  suspect_rooms: Set<RoomId> = Set(),
   origins: List<EventId> = [],
 }
 
@@ -17,9 +19,18 @@ pub fn Pest.in_lot(lot: Lot) -> Pest {
     result.sailings.has(id) == lot.clearance.sailing_trail.has(id)
   }
 
+  claim every id: RoomId {
+    result.suspect_rooms.has(id) == (lot.clearance.trail.has(id) and lot.room_id != id)
+  }
+
   claim result.origins == [lot.clearance.origin]
 
-  Pest { room: lot.room_id, sailings: lot.clearance.sailing_trail, origins: [lot.clearance.origin] }
+  Pest {
+    room: lot.room_id,
+    sailings: lot.clearance.sailing_trail,
+    suspect_rooms: other_rooms(lot.clearance.trail, lot.room_id),
+    origins: [lot.clearance.origin],
+  }
 }
 
 // A check on the island empties a container's sailing trail, but it's still that sailing's cargo.
@@ -30,6 +41,11 @@ pub fn Pest.in_load(load: Load) -> Pest {
       == (load.container.sailing_id == id or load.container.clearance.sailing_trail.has(id))
   }
 
+  claim every id: RoomId {
+    result.suspect_rooms.has(id)
+      == (load.container.clearance.trail.has(id) and load.container.room_id != id)
+  }
+
   claim result.origins.size == load.lots.size + 1
   claim result.origins.has(load.container.clearance.origin)
   claim every lot in load.lots { result.origins.has(lot.clearance.origin) }
@@ -37,5 +53,11 @@ pub fn Pest.in_load(load: Load) -> Pest {
   var sailings = load.container.clearance.sailing_trail
   if load.container.sailing_id is some(id) { sailings.add(id) }
   origins = load.lots.map(lot => lot.clearance.origin) + [load.container.clearance.origin]
-  Pest { room: load.container.room_id, sailings, origins }
+  suspect_rooms = other_rooms(load.container.clearance.trail, load.container.room_id)
+  Pest { room: load.container.room_id, sailings, suspect_rooms, origins }
+}
+
+fn other_rooms(take trail: Set<RoomId>, found_in: RoomId?) -> Set<RoomId> {
+  if found_in is some(id) { _ = trail.swap_remove(id) }
+  trail
 }
