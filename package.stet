@@ -15,3 +15,7 @@ limits src/main.stet
   only src/checks may use src/rules/lot.Lot.pass_inspection, src/rules/load.Load.pass_inspection
   only src/checks may use src/rules/load.Load.pass_island_inspection
   only src/checks may use src/tracing.room_is_clear, src/tracing.boat_is_clear
+
+  // Nor can any other end a carrier.
+  only src/rules/load, src/rules/lot may use src/rules/clearance.Clearance.treat
+  only src/treatment may use src/rules/lot.Lot.treat, src/rules/load.Load.treat

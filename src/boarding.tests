@@ -206,6 +206,7 @@ test "a pest on the island reaches what was unloaded, and the boat can no longer
     act("/sailings/{gone}/depart")
     expect report_pest(x.path) == (2, 2)
     expect refusal("/sailings/{gone}/checks", scene.clear) == "sailing_departed"
+    x.treat()
     x.pass()
     packer = scene.add_person("pat", "packer")
     expect packer.post("/sailings/{other}/checks", scene.clear).status() == 403

@@ -58,6 +58,7 @@ test "a pest in the goods closes the clean room until its next clear check" {
     scene.act("{lot.path}/checks", `{"result":"pest","note":"Ants"}`)
     expect warden().get("/events?lot_id={lot.id}").text_at("items.1.note") == "Ants"
     expect bucket.status() == "pest" and refusal("{lot.path}/checks", clear) == "room_infested"
+    lot.treat()
     scene.clear_room(depot.lab)
     expect lot.status() == "pest"
     lot.pass()

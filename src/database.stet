@@ -373,5 +373,19 @@ pub Migrations is db.Schema {
         alter table sailing add is_suspect boolean not null default false
         """,
     ).block_rollback(),
+    // An older build would carry a pest into a room without infesting it.
+    db.step(
+      "add_carriers",
+      """
+        alter table container
+          add is_carrier boolean not null default false,
+          add constraint a_carrier_container_is_exposed
+            check (not is_carrier or (cause = 'pest' and inspection is null));
+        alter table lot
+          add is_carrier boolean not null default false,
+          add constraint a_carrier_lot_is_exposed
+            check (not is_carrier or (cause = 'pest' and inspection is null))
+        """,
+    ).block_rollback(),
   ]
 }

@@ -13,3 +13,4 @@ pub type Note = Text where it.char_count() <= 1000
 pub type Quantity = Int where 1 <= it <= 1_000_000_000
 
 pub data ToRoom is Json { room_id: RoomId }
+pub data Reason is Json { note: Note }

@@ -39,6 +39,7 @@ pub type Action =
   | unload
   | depart
   | sighting
+  | treat
 
 Action is Row
 

@@ -4,7 +4,7 @@ import server/db { Page, Tx }
 import server/http { Created, SignedIn }
 import server/verbs { Verbs }
 import ./access { Caller, ContainerId, ItemId, LotId, Packer, RoomId, SailingId }
-import ./inputs { Note, Paging, Quantity, ToRoom }
+import ./inputs { Paging, Quantity, Reason, ToRoom }
 import ./items
 import ./journal { Action, Entry, Recorded }
 import ./rules/clearance { Clearance }
@@ -124,8 +124,6 @@ fn split(packer: Packer, edit tx: Tx, id: LotId, portion: Portion) -> Recorded<C
     Created(views.of_lot(new)),
   )
 }
-
-data Reason is Json { note: Note }
 
 fn discard(packer: Packer, edit tx: Tx, id: LotId, reason: Reason) -> Recorded<()> {
   turn = journal.take_turn(edit tx, packer.caller)

@@ -22,6 +22,7 @@ import ./places
 import ./reinspection
 import ./rooms
 import ./sailings
+import ./treatment
 
 // A change takes its turn before it sends any other statement, so nothing that it reads is stale.
 // It can't skip its turn, since it has to return an event, and only a `Turn` makes one. The library
@@ -54,6 +55,7 @@ fn add_routes(edit router: http.Router<Caller>) {
   lots.add_routes(edit router)
   containers.add_routes(edit router)
   checks.add_routes(edit router)
+  treatment.add_routes(edit router)
   sailings.add_routes(edit router)
   orders.add_routes(edit router)
   boarding.add_routes(edit router)

@@ -26,6 +26,11 @@ fn set_up_team(name: Str) -> Customer {
   scene.order(sailing, rice, 5)
 
   loose = depot.receive(5, shed)
+  scene.report_pest(loose.path)
+  loose.treat()
+  gnawed = scene.add_bucket("{name} gnawed", shed)
+  scene.report_pest(gnawed.path)
+  gnawed.treat()
   scene.find_pest(shed)
   scene.clear_room(shed)
   spare = scene.add_bucket("{name} spare", shed)
@@ -56,6 +61,7 @@ fn set_up_team(name: Str) -> Customer {
       (inspector, scheduling),
       (packer, planning),
       (packer, scheduling),
+      (packer, "POST /lots/:id/treat /containers/:id/treat"),
       (
         packer,
         "POST /rooms/:id/checks /sailings/:id/checks /lots/:id/checks /containers/:id/checks",

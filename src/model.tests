@@ -23,6 +23,7 @@ pub type Step =
   | split(Int)
   | discard(Int)
   | inspect(Int)
+  | treat(Int)
   | board(Int, SailingNumber)
   | unload(Int, Place)
   | find_clear(Place)
@@ -52,6 +53,7 @@ pub data Thing {
   sailing: SailingNumber? = none,
   inside: Int? = none,
   is_sealed: Bool = false,
+  is_carrier: Bool = false,
 }
 
 pub fn Thing.is_ashore(self) -> Bool { rooms.has(@place) }
@@ -102,6 +104,8 @@ pub fn Model.allows(self, step: Step) -> Bool {
     :unpack(i) => @things[i].inside is not none and not @things[i].is_sealed
     :split(i) => @things[i].inside is none and @things[i].quantity > 1
     :discard(i) | :find_pest_in(i) => @things[i].inside is none
+    :treat(i) => @things[i].inside is none and @things[i].is_carrier
+    :inspect(i) if @things[i].is_carrier => false
     :inspect(i) if @things[i].place == :island => @things[i].is_bucket
     :inspect(i) => @things[i].inside is none
       and not @things[i].is_sealed
@@ -162,7 +166,12 @@ pub fn Model.apply(edit self, step: Step) {
     :move(i, place) => @things[i].place = place
     :seal(i) => @things[i].is_sealed = true
     :open(i) => @things[i].is_sealed = false
-    :pack(i, bucket) => @things[i].inside = bucket
+    :pack(i, bucket) => {
+      @things[i].inside = bucket
+      if @things[i].is_carrier { @things[bucket].is_carrier = true }
+    }
+    :find_pest_in(i) => @things[i].is_carrier = true
+    :treat(i) => @things[i].is_carrier = false
     :unpack(i) => @things[i].inside = none
     :split(i) => {
       @things[i].quantity -= 1
@@ -182,7 +191,7 @@ pub fn Model.apply(edit self, step: Step) {
       }
     }
     :discard(i) => @things[i] = Thing { is_bucket: false, place: :bin }
-    :inspect(_) | :find_clear(_) | :find_pest(_) | :find_pest_in(_) => {}
+    :inspect(_) | :find_clear(_) | :find_pest(_) => {}
     :find_boat_clear(_) | :find_boat_pest(_) | :sight(_) | :sight_on_boat(_) => {}
   }
 
@@ -190,6 +199,7 @@ pub fn Model.apply(edit self, step: Step) {
     bucket = @things[@things[i].inside else continue]
     @things[i].place = bucket.place
     @things[i].is_sealed = bucket.is_sealed
+    @things[i].is_carrier = bucket.is_carrier
   }
 
   suspects: List<Place> = if step is :sight(room) { [room] } else { [] }

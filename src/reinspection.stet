@@ -21,6 +21,7 @@ data Exposure is Row {
   room_id: RoomId?,
   sailing_id: SailingId?,
   is_essential: Bool,
+  is_carrier: Bool,
 }
 
 // A packed lot is inspected with its container, so it counts as an exposure of that.
@@ -31,7 +32,8 @@ fn exposures() -> sql.Rows<Exposure> {
       coalesce(container.label, item.name) as name,
       coalesce(lot.room_id, container.room_id) as room_id,
       lot.sailing_id,
-      coalesce(order_line.is_essential, false) as is_essential
+      coalesce(order_line.is_essential, false) as is_essential,
+      lot.is_carrier
     from {access.lots()}
     join {access.items()} on item.id = lot.item_id
     left join {access.containers()} on container.id = lot.container_id
@@ -39,7 +41,7 @@ fn exposures() -> sql.Rows<Exposure> {
       on order_line.sailing_id = lot.sailing_id and order_line.item_id = lot.item_id
     where lot.cause = 'pest' and not lot.is_cleared
     union all
-    select 'container', id, label, room_id, sailing_id, false
+    select 'container', id, label, room_id, sailing_id, false, is_carrier
     from {access.containers()} where cause = 'pest' and not is_cleared
     """
 }

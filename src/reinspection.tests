@@ -66,6 +66,7 @@ test "what has already sailed is listed until it's checked on the island" {
     found = act("{exposed.path}/checks", scene.pest)
     expect found.json_at("exposed") == `{"lots":2,"containers":2}`
     expect reinspections() == [exposed.path, beside_it.path]
+    exposed.treat()
     for bucket in [exposed, beside_it] { bucket.pass() }
     expect reinspections().is_empty()
   })

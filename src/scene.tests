@@ -234,3 +234,14 @@ pub fn obstacles(sailing: Int) -> List<Text> {
   page = json.parse(warden().get("/sailings/{sailing}/containers").body)
   page.at("items").items().map(bucket => bucket.at("obstacle").opt_text() else "none")
 }
+
+pub const treatment: Str = `{"note":"Frozen"}`
+
+pub fn Thing.treat(self) { act("{@path}/treat", treatment) }
+pub fn Thing.is_carrier(self) -> Bool { @show().json_at("clearance.is_carrier") == "true" }
+
+// Whether each entry on the reinspection list is a carrier.
+pub fn listed_carriers() -> List<Bool> {
+  page = json.parse(warden().get("/reinspections").body)
+  page.at("items").items().map(job => job.at("is_carrier").bool())
+}

@@ -67,7 +67,7 @@ fn random_step(edit rng: random.Rng, world: Model) -> Step {
 
   goods = world.things.first_where(thing => thing.inside == bucket)
   line = Line { quantity: 1 + rng.below(10), is_essential: rng.below(3) > 0 }
-  match rng.below(140) {
+  match rng.below(144) {
     0..=21 => :move(any, room)
     22..=33 => :seal(bucket)
     34..=43 => :open(bucket)
@@ -91,6 +91,7 @@ fn random_step(edit rng: random.Rng, world: Model) -> Step {
     130..=133 => :find_boat_clear(world.things[aboard.first() else bucket].sailing else sailing)
     134..=136 => :sight(room)
     137 => :sight_on_boat(sailing)
+    138..=141 => :treat(world.which(thing => thing.is_carrier).first() else any)
     else => :depart(world.things[aboard.first() else bucket].sailing else sailing)
   }
 }
@@ -101,12 +102,14 @@ fn preparation(edit rng: random.Rng, step: Step, world: Model) -> List<Step> {
   match step {
     :inspect(i) => {
       var steps: List<Step> = [:move(i, clean_room)]
+      if world.things[i].is_carrier and rng.below(4) > 0 { steps.insert(0, :treat(i)) }
       if world.things[i].is_bucket { steps.push(:open(i)) }
       steps
     }
     :board(bucket, sailing) => {
       goods = world.which(thing => thing.inside == bucket and thing.sailing != sailing)
       var steps = goods.map(lot => Step.allocate(lot, sailing))
+      if world.things[bucket].is_carrier { steps.push(:treat(bucket)) }
       if rng.below(4) > 0 {
         steps.append([:move(bucket, clean_room), :open(bucket), :inspect(bucket)])
       }
@@ -179,6 +182,7 @@ fn Trial.request(self, step: Step) -> (Text, Text) {
     :split(i) => ("{@things[i].path}/split", just("quantity", 1))
     :discard(i) => ("{@things[i].path}/discard", `{"note":"Damp"}`)
     :find_pest_in(i) => ("{@things[i].path}/checks", scene.pest)
+    :treat(i) => ("{@things[i].path}/treat", scene.treatment)
     :inspect(i) => ("{@things[i].path}/checks", scene.clear)
     :board(i, sailing) => ("{@things[i].path}/board", just("sailing_id", @sailings[sailing]))
     :unload(i, place) => ("{@things[i].path}/unload", just("room_id", @room(place)))
@@ -273,20 +277,22 @@ fn Trial.note_milestones(edit self, step: Step, statuses: [Status]) {
 
 // ## Comparing the two
 
-// What the service says of each thing, by its path.
-fn shown_statuses() -> Map<Text, Status> {
-  var shown = Map<Text, Status>()
+// Each thing's status, and whether it's a carrier, by its path.
+fn shown_statuses() -> Map<Text, (Status, Bool)> {
+  var shown = Map<Text, (Status, Bool)>()
   for list in ["/lots", "/containers"] {
     page = json.parse(warden().get(list).body)
     for item in page.at("items").items() {
       known = item.at("clearance")
-      shown["{list}/{item.at("id").int()}"] = if known.at("is_cleared").bool() {
+      status: Status = if known.at("is_cleared").bool() {
         :cleared
       } else if known.at("exposure_cause").text() == "pest" {
         :pest
       } else {
         :uncleared
       }
+
+      shown["{list}/{item.at("id").int()}"] = (status, known.at("is_carrier").bool())
     }
   }
 
@@ -297,7 +303,7 @@ fn Trial.compare_stock(self, statuses: [Status]) {
   shown = shown_statuses()
   for i, status in statuses {
     if @model.things[i].place == :bin { continue }
-    expect shown.get(@things[i].path) == status
+    expect shown.get(@things[i].path) == (status, @model.things[i].is_carrier)
   }
 
   expect shown.size == @model.things.count(thing => thing.place != :bin)
@@ -384,7 +390,13 @@ fn repacking_steps(edit rng: random.Rng, world: Model) -> List<Step> {
     6..=7 if lots.size < 8 => [:split(lot)]
     6..=7 => [:discard(lot)]
     8..=12 => [:inspect(any)]
-    else => [:move(any, :annex), :find_pest_in(any), :move(any, :lab), :find_clear(:annex)]
+    else => [
+      :move(any, :annex),
+      :find_pest_in(any),
+      :treat(any),
+      :move(any, :lab),
+      :find_clear(:annex),
+    ]
   }
 
   take_out + steps

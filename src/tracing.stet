@@ -18,7 +18,20 @@ pub fn expose(edit tx: Tx, turn: Turn, pest: Pest) -> Exposed {
   for sailing in pest.sailings { exposed.infest_boat(edit tx, turn, sailing) }
   for room in pest.suspect_rooms { suspect_room(edit tx, turn, room) }
   if not pest.origins.is_empty() { exposed.add_contacts(edit tx, turn, pest.origins) }
+  mark_carriers(edit tx, pest)
   exposed
+}
+
+// This comes last, since a carrier has to have been exposed.
+fn mark_carriers(edit tx: Tx, pest: Pest) {
+  if pest.lot is some(id) {
+    tx.must_change("update {access.lots()} set is_carrier = true where id = {id}")
+  }
+
+  if pest.container is some(id) {
+    tx.must_change("update {access.containers()} set is_carrier = true where id = {id}")
+    tx.execute("update {access.lots()} set is_carrier = true where container_id = {id}")
+  }
 }
 
 // The pest may have been there at any time since the room's last clear check.

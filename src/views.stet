@@ -9,6 +9,7 @@ import ./rules/lot { Lot }
 
 pub data ClearanceView {
   is_cleared: Bool,
+  is_carrier: Bool,
   exposure_event: EventId,
   exposure_cause: Cause,
   inspection_event: EventId?,
@@ -19,6 +20,7 @@ pub data ClearanceView {
 fn of_clearance(given: Clearance) -> ClearanceView {
   ClearanceView {
     is_cleared: given.is_cleared(),
+    is_carrier: given.is_carrier,
     exposure_event: given.exposure,
     exposure_cause: given.cause,
     inspection_event: given.inspection,

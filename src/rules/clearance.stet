@@ -1,4 +1,5 @@
-// What's known about the cleanliness of one lot or container. Only `clear` makes it any better.
+// What's known about the cleanliness of one lot or container. Only `treat` and `clear` make it
+// any better.
 import sql { Row }
 import ../access { RoomId, SailingId }
 import ../journal { EventId }
@@ -14,6 +15,10 @@ pub type Clearance {
   pub readonly cause: Cause,
   pub readonly inspection: EventId?,  // The one that cleared it, until that's canceled.
 
+  // A pest was found in this, or in what it has since been parted from or packed with, and it
+  // hasn't been treated. What was merely exposed isn't one.
+  pub readonly is_carrier: Bool,
+
   // A pest is found some time after it came, so what it exposed is only known with hindsight. These
   // are the rooms where finding one would expose this: those that it, or anything it was packed
   // with, has been in since both its own last inspection and the room's last clear check.
@@ -28,20 +33,25 @@ pub type Clearance {
   // linked in src/tracing.stet. A packed lot goes by its container's, and leaves with that.
   pub readonly contact: EventId,
 }
-  claim every method except [clear] { @is_no_cleaner_than(old self) and @origin == old @origin }
+  claim not @is_carrier or (@cause == :pest and @inspection is none)
+  claim every method except [clear, treat] {
+    @is_no_cleaner_than(old self) and @origin == old @origin
+  }
+  claim every method except [touch, treat] { @is_carrier == old @is_carrier }
   claim every method except [clear, note_contact] { @contact == old @contact }
 
 pub Clearance is Row
 
 pub fn Clearance.arriving(room: Room, now: EventId) -> Clearance {
   claim not result.is_cleared() and result.has_visited(room)
-  claim result.starts_from(now)
+  claim result.starts_from(now) and not result.is_carrier
 
   cause: Cause = if room.is_infested { :pest } else { :unchecked }
   Clearance {
     exposure: now,
     cause,
     inspection: none,
+    is_carrier: false,
     trail: Set.of([room.id]),
     sailing_trail: Set(),
     origin: now,
@@ -111,6 +121,8 @@ pub fn Clearance.touch(edit self, other: Clearance, now: EventId) {
   } else if not @is_cleared() {
     @expose(@cause, now)
   }
+
+  if other.is_carrier { @is_carrier = true }
 }
 
 pub fn Clearance.note_contact(edit self, contact: EventId) {
@@ -119,8 +131,16 @@ pub fn Clearance.note_contact(edit self, contact: EventId) {
   @contact = contact
 }
 
+// It has been frozen or fumigated, so it's now merely exposed.
+pub fn Clearance.treat(edit self) {
+  claim identical(self, Clearance { ..old self, is_carrier: false })
+
+  @is_carrier = false
+}
+
 // An inspector has found nothing, in that room or else on the island.
 pub fn Clearance.clear(edit self, room_id: RoomId?, now: EventId) {
+  require not @is_carrier
   claim @is_cleared() == (now > old @exposure)
   claim every id: RoomId { @trail.has(id) == (room_id == id) }
   claim @starts_from(now)
@@ -146,6 +166,7 @@ pub spec fn Clearance.was_cleared_after_exposure(self) -> Bool {
 pub spec fn Clearance.is_no_cleaner_than(self, other: Clearance) -> Bool {
   (other.is_cleared() or not @is_cleared())
     and (@needs_reinspection() or not other.needs_reinspection())
+    and (@is_carrier or not other.is_carrier)
     and every id: RoomId { @trail.has(id) or not other.trail.has(id) }
     and every id: SailingId { @sailing_trail.has(id) or not other.sailing_trail.has(id) }
 }
@@ -159,10 +180,15 @@ pub spec fn Clearance.differs_only_in_contact(self, earlier: Clearance) -> Bool 
   identical(self, Clearance { ..earlier, contact: @contact })
 }
 
+pub spec fn Clearance.is_treated_from(self, earlier: Clearance) -> Bool {
+  identical(self, Clearance { ..earlier, is_carrier: false })
+}
+
 // This has the doubts of both, and no others.
 pub spec fn Clearance.combines(self, first: Clearance, second: Clearance) -> Bool {
   @is_cleared() == (first.is_cleared() and second.is_cleared())
     and @needs_reinspection() == (first.needs_reinspection() or second.needs_reinspection())
+    and @is_carrier == (first.is_carrier or second.is_carrier)
     and every id: RoomId {
       @trail.has(id) == (first.trail.has(id) or second.trail.has(id))
     }

@@ -30,6 +30,12 @@ pub fn Load.is_cleared(self) -> Bool {
   @container.clearance.is_cleared() and @lots.all(lot => lot.clearance.is_cleared())
 }
 
+fn Load.has_carrier(self) -> Bool {
+  claim result == (@container.clearance.is_carrier or any lot in @lots { lot.clearance.is_carrier })
+
+  @container.clearance.is_carrier or @lots.any(lot => lot.clearance.is_carrier)
+}
+
 pub fn Load.seal(edit self) {
   claim @follows_from(old self)
   claim succeeds == (old @container.state == :open)
@@ -135,7 +141,11 @@ pub fn Load.pack(edit self, lot: Lot, now: EventId) {
 
 // An inspection of a container covers all that's in it. `room` is where it stands.
 pub fn Load.pass_inspection(edit self, room: Room, now: EventId) {
-  claim succeeds == (@container.state == :open and room.kind == :clean and not room.is_infested)
+  claim succeeds
+    == (@container.state == :open
+      and room.kind == :clean
+      and not room.is_infested
+      and not (old self).has_carrier())
   claim @differs_only_in_clearance(old self)
   claim if succeeds { @has_visited(room) and @starts_from(now) }
   claim if succeeds { @is_cleared() == (old self).was_last_exposed_before(now) }
@@ -149,7 +159,7 @@ pub fn Load.pass_inspection(edit self, room: Room, now: EventId) {
 
 // This is how a container that sailed before its exposure came to light gets off the list.
 pub fn Load.pass_island_inspection(edit self, now: EventId) {
-  claim succeeds == (@container.state == :sailed)
+  claim succeeds == (@container.state == :sailed and not (old self).has_carrier())
   claim if succeeds { @starts_from(now) }
   claim @differs_only_in_clearance(old self)
   claim if succeeds { @is_cleared() == (old self).was_last_exposed_before(now) }
@@ -161,8 +171,22 @@ pub fn Load.pass_island_inspection(edit self, now: EventId) {
 }
 
 fn Load.clear(edit self, room_id: RoomId?, now: EventId) {
+  if @has_carrier() { fail Refusal.untreated.error() }
   @container.clearance.clear(room_id, now)
   for edit lot in @lots { lot.clearance.clear(room_id, now) }
+}
+
+// A treatment reaches all that's in a container, wherever that is, and even if it's sealed.
+pub fn Load.treat(edit self) {
+  claim succeeds == (old self).has_carrier()
+  claim @differs_only_in_clearance(old self)
+  claim @container.clearance.is_treated_from(old @container.clearance)
+  claim every i in 0..@lots.size { @lots[i].clearance.is_treated_from((old @lots)[i].clearance) }
+  claim if succeeds { not @is_cleared() }
+
+  if not @has_carrier() { fail Refusal.not_carrier.error() }
+  @container.clearance.treat()
+  for edit lot in @lots { lot.clearance.treat() }
 }
 
 // Why this may not go on that sailing, if there's a reason.
@@ -245,7 +269,8 @@ spec fn Load.was_last_exposed_before(self, event: EventId) -> Bool {
   @container.clearance.exposure < event and every lot in @lots { lot.clearance.exposure < event }
 }
 
-// The container and each of its lots agree on being cleared, on any pest, and on their trails.
+// The container and each of its lots agree on being cleared, on any pest, on being carriers, and on
+// their trails.
 spec fn Load.is_uniform(self) -> Bool {
   every lot in @lots {
     lot.clearance.is_no_cleaner_than(@container.clearance)

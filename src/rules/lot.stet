@@ -67,13 +67,26 @@ pub fn Lot.split(edit self, quantity: Quantity, new_id: LotId) -> Lot {
 
 // `room` is where it lies loose.
 pub fn Lot.pass_inspection(edit self, room: Room, now: EventId) {
-  claim succeeds == (room.kind == :clean and not room.is_infested)
+  claim succeeds == (room.kind == :clean and not room.is_infested and not old @clearance.is_carrier)
   claim @differs_only_in_clearance(old self)
   claim if succeeds { @clearance.has_visited(room) and @clearance.starts_from(now) }
   claim if succeeds and now > old @clearance.exposure { @clearance.is_cleared() }
 
   room.check_fit_for_inspection()
+  if @clearance.is_carrier { fail Refusal.untreated.error() }
   @clearance.clear(room.id, now)
+}
+
+pub fn Lot.treat(edit self) {
+  claim succeeds == (@room_id is not none and old @clearance.is_carrier)
+  claim @differs_only_in_clearance(old self)
+  claim if succeeds {
+    @clearance.is_treated_from(old @clearance) and not @clearance.is_cleared()
+  }
+
+  @check_loose()
+  if not @clearance.is_carrier { fail Refusal.not_carrier.error() }
+  @clearance.treat()
 }
 
 // ## Terms for claims

@@ -1,12 +1,14 @@
 // What a pest report counts against.
-import ../access { RoomId, SailingId }
+import ../access { ContainerId, LotId, RoomId, SailingId }
 import ../journal { EventId }
 import ./load { Load }
 import ./lot { Lot }
 
-// The places that it makes infested, the rooms that it may have come from, and the origins of the
-// things that it may have been in.
+// Any thing that it was found in, the places that it makes infested, the rooms that it may have
+// come from, and the origins of the things that it may have been in.
 pub data Pest {
+  lot: LotId? = none,
+  container: ContainerId? = none,
   room: RoomId? = none,
   sailings: Set<SailingId> = Set(),
   suspect_rooms: Set<RoomId> = Set(),
@@ -14,6 +16,7 @@ pub data Pest {
 }
 
 pub fn Pest.in_lot(lot: Lot) -> Pest {
+  claim result.lot == lot.id and result.container is none
   claim result.room == lot.room_id
   claim every id: SailingId {
     result.sailings.has(id) == lot.clearance.sailing_trail.has(id)
@@ -26,6 +29,7 @@ pub fn Pest.in_lot(lot: Lot) -> Pest {
   claim result.origins == [lot.clearance.origin]
 
   Pest {
+    lot: lot.id,
     room: lot.room_id,
     sailings: lot.clearance.sailing_trail,
     suspect_rooms: other_rooms(lot.clearance.trail, lot.room_id),
@@ -35,6 +39,7 @@ pub fn Pest.in_lot(lot: Lot) -> Pest {
 
 // A check on the island empties a container's sailing trail, but it's still that sailing's cargo.
 pub fn Pest.in_load(load: Load) -> Pest {
+  claim result.container == load.container.id and result.lot is none
   claim result.room == load.container.room_id
   claim every id: SailingId {
     result.sailings.has(id)
@@ -54,7 +59,13 @@ pub fn Pest.in_load(load: Load) -> Pest {
   if load.container.sailing_id is some(id) { sailings.add(id) }
   origins = load.lots.map(lot => lot.clearance.origin) + [load.container.clearance.origin]
   suspect_rooms = other_rooms(load.container.clearance.trail, load.container.room_id)
-  Pest { room: load.container.room_id, sailings, suspect_rooms, origins }
+  Pest {
+    container: load.container.id,
+    room: load.container.room_id,
+    sailings,
+    suspect_rooms,
+    origins,
+  }
 }
 
 fn other_rooms(take trail: Set<RoomId>, found_in: RoomId?) -> Set<RoomId> {

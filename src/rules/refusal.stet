@@ -24,6 +24,8 @@ pub table Refusal    | message: Literal {
   uncleared_aboard   | "a container on the boat has lost its clearance, and has to be unloaded"
   boat_infested      | "the boat has had no clear check since a pest counted against it"
   held               | "the boat, or a place that a container has been in, is suspect until it's checked"
+  untreated          | "a carrier has to be treated first"
+  not_carrier        | "only a carrier of a pest can be treated"
 }
 
 pub Refusal is Json
