@@ -14,6 +14,7 @@ import ./rules/sailing { Sailing }
 import ./rules/suspects { Suspects }
 import ./sailings
 import ./stock
+import ./tracing
 import ./views { ContainerView }
 
 pub fn add_routes(edit router: http.Router<Caller>) {
@@ -75,6 +76,7 @@ fn unload(packer: Packer, edit tx: Tx, id: ContainerId, to: ToRoom) -> Recorded<
   var load = copy before
   load.unload(stock.find_room(edit tx, to.room_id), turn.now)
   stock.save_load(edit tx, before, load)
+  tracing.note_arrival(edit tx, turn, load.container.clearance, to.room_id)
   entry = Entry { ..containers.entry(:unload, load), sailing_id: before.container.sailing_id }
   turn.finish(entry, views.of_load(load))
 }

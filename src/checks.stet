@@ -78,6 +78,10 @@ fn check_room(
     }
   }
 
+  claim before tracing.room_is_clear(_, _, cleared) {
+    stock.has_carrier_in(_, cleared) returned false
+  }
+
   turn = journal.take_turn(edit tx, inspector.caller)
   entry = Entry { action: report.result.action, room_id: id }
   if report.result == :pest {
@@ -85,6 +89,7 @@ fn check_room(
   }
 
   seen.check_current(stock.find_room(edit tx, id).pest_event)
+  if stock.has_carrier_in(edit tx, id) { fail Refusal.untreated.error() }
   tracing.room_is_clear(edit tx, turn, id)
   finish(turn, entry, report)
 }
@@ -102,6 +107,10 @@ fn check_boat(
     }
   }
 
+  claim before tracing.boat_is_clear(_, _, cleared) {
+    stock.has_carrier_aboard(_, cleared) returned false
+  }
+
   turn = journal.take_turn(edit tx, inspector.caller)
   entry = Entry { action: report.result.action, sailing_id: id }
   if report.result == :pest {
@@ -111,6 +120,7 @@ fn check_boat(
   }
 
   seen.check_current(sailings.find_upcoming(edit tx, id).pest_event)
+  if stock.has_carrier_aboard(edit tx, id) { fail Refusal.untreated.error() }
   tracing.boat_is_clear(edit tx, turn, id)
   finish(turn, entry, report)
 }

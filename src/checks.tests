@@ -214,7 +214,10 @@ test "a place's clear check is refused exactly if a pest has counted against it 
         match news {
           :nothing => {}
           :pest_there => latest = scene.act("{place}/checks", scene.pest).json_at("event")
-          :pest_in_goods => latest = scene.act("{bucket.path}/checks", scene.pest).json_at("event")
+          :pest_in_goods => {
+            latest = scene.act("{bucket.path}/checks", scene.pest).json_at("event")
+            bucket.treat()
+          }
           :pest_elsewhere => { scene.find_pest(depot.shed) }
           :clear_check => { scene.act("{place}/checks", clear) }
         }

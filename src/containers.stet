@@ -11,6 +11,7 @@ import ./rules/container { Container, State }
 import ./rules/load { Load }
 import ./rules/refusal { Refusal }
 import ./stock
+import ./tracing
 import ./views { ContainerView }
 
 pub fn add_routes(edit router: http.Router<Caller>) {
@@ -82,6 +83,7 @@ fn move(packer: Packer, edit tx: Tx, id: ContainerId, to: ToRoom) -> Recorded<Co
   var load = copy before
   load.move(stock.find_room(edit tx, to.room_id), turn.now)
   stock.save_load(edit tx, before, load)
+  tracing.note_arrival(edit tx, turn, load.container.clearance, to.room_id)
   turn.finish(entry(:move, load), views.of_load(load))
 }
 

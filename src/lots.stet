@@ -82,6 +82,7 @@ fn move(packer: Packer, edit tx: Tx, id: LotId, to: ToRoom) -> Recorded<LotView>
   var lot = copy before
   lot.move(stock.find_room(edit tx, to.room_id), turn.now)
   tx.save(access.lots(), before, lot)
+  tracing.note_arrival(edit tx, turn, lot.clearance, to.room_id)
   turn.finish(entry(:move, lot), views.of_lot(lot))
 }
 

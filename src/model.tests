@@ -81,6 +81,14 @@ fn Frame.pest_place(self) -> Place? {
   }
 }
 
+// The room that this step brought a carrier into.
+fn Frame.carrier_place(self) -> Place? {
+  match @step {
+    :move(i, room) | :unload(i, room) if @things[i].is_carrier => room
+    else => none
+  }
+}
+
 pub type Model {
   pub readonly things: List<Thing> = [],
   pub readonly sailings: List<Sailing> = [],
@@ -93,7 +101,8 @@ pub const lot_size = 4
 
 pub fn Model.allows(self, step: Step) -> Bool {
   match step {
-    :receive(_, _) | :add_bucket(_) | :find_clear(_) | :find_pest(_) | :plan(_) => true
+    :receive(_, _) | :add_bucket(_) | :find_pest(_) | :plan(_) => true
+    :find_clear(room) => not @things.any(thing => thing.is_carrier and thing.place == room)
     :find_boat_pest(_) | :sight(_) => true
     :move(i, _) => @things[i].inside is none and @things[i].is_ashore()
     :seal(i) => not @things[i].is_sealed
@@ -114,7 +123,9 @@ pub fn Model.allows(self, step: Step) -> Bool {
     :board(i, sailing) => @is_upcoming(sailing)
       and @things[i].is_ashore()
       and @may_sail(i, sailing, @statuses(), @held())
-    :find_boat_clear(sailing) | :sight_on_boat(sailing) => @is_upcoming(sailing)
+    :find_boat_clear(sailing) => @is_upcoming(sailing)
+      and not @things.any(thing => thing.is_carrier and thing.is_cargo_of(sailing))
+    :sight_on_boat(sailing) => @is_upcoming(sailing)
     :unload(i, _) => @things[i].place == :boat
     :allocate(i, none) => @things[i].is_ashore()
     :allocate(i, some(sailing)) => @things[i].is_ashore() and @is_upcoming(sailing)
@@ -322,9 +333,11 @@ pub fn Model.room_of_new_pest(self) -> Place? {
   if rooms.has(place) { place } else { none }
 }
 
-// Whether a pest was found there, earlier or later, with no clear check in between.
+// Whether a pest was found there, earlier or later, or a carrier was brought there earlier, with no
+// clear check in between.
 fn Model.had_pest(self, place: Place, time: Int) -> Bool {
   start = @history[..time + 1].find_last_where(frame => frame.step == :find_clear(place)) else -1
+  if @history[start + 1..time + 1].any(frame => frame.carrier_place() == place) { return true }
   for frame in @history[start + 1..] {
     if frame.step == :find_clear(place) { return false }
     if frame.pest_place() == place { return true }

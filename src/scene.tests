@@ -245,3 +245,5 @@ pub fn listed_carriers() -> List<Bool> {
   page = json.parse(warden().get("/reinspections").body)
   page.at("items").items().map(job => job.at("is_carrier").bool())
 }
+
+pub fn latest_event() -> Text { test_db.rows("select max(id) from event")[0][0] else "0" }

@@ -20,6 +20,22 @@ pub fn find_suspects(edit tx: Tx) -> Suspects {
   }
 }
 
+pub fn has_carrier_in(edit tx: Tx, room: RoomId) -> Bool {
+  found = tx.one<Int>("""
+    select id from {access.lots()} where room_id = {room} and is_carrier
+    union all
+    select id from {access.containers()} where room_id = {room} and is_carrier
+    limit 1
+    """)
+
+  found is not none
+}
+
+pub fn has_carrier_aboard(edit tx: Tx, sailing: SailingId) -> Bool {
+  aboard = access.containers().where("sailing_id = {sailing}")
+  tx.one<Int>("select id from {aboard} where is_carrier limit 1") is not none
+}
+
 pub fn find_lot(edit tx: Tx, id: LotId) -> Lot {
   tx.find<Lot>(access.lots(), id) else fail error.not_found("there's no such lot")
 }

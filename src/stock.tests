@@ -28,6 +28,7 @@ type Milestone =
   | uncleared_aboard
   | boat_closed
   | cargo_held
+  | carrier_moved
   | pest_in_cargo
   | boat_pest_found_ashore
   | island_check
@@ -133,6 +134,9 @@ fn preparation(edit rng: random.Rng, step: Step, world: Model) -> List<Step> {
       board = Step.board(bucket, world.sailings.size - 1)
       preparation(edit rng, board, world) + [:move(bucket, room), board]
     }
+    :find_clear(room) => world
+      .which(thing => thing.is_carrier and thing.place == room and thing.inside is none)
+      .map(i => Step.treat(i))
     :pack(lot, bucket) => {
       [:unpack(lot), :move(lot, clean_room), :move(bucket, clean_room), :open(bucket)]
     }
@@ -268,6 +272,7 @@ fn Trial.note_milestones(edit self, step: Step, statuses: [Status]) {
     @reached.add(if is_ashore { :boat_pest_found_ashore } else { :pest_in_cargo })
   }
 
+  if step is :move(i, _) and @model.things[i].is_carrier { @reached.add(:carrier_moved) }
   if step is :inspect(i) and @model.things[i].place == :island { @reached.add(:island_check) }
   listed = @model.reinspections(statuses).map(((_, priority)) => priority)
   if listed.has(:next_sailing_essential) and listed.has(:on_island) {
@@ -365,6 +370,11 @@ test "the service agrees with a model that replays the whole history" {
 
       // Hindsight only matters in a room that isn't yet known to be infested.
       if trial.model.room_of_new_pest() is some(room) and rng.below(4) > 0 {
+        // A carrier is either treated where it is, or taken to a store.
+        if step is :find_pest_in(i) {
+          trial.attempt(pick(edit rng, [Step.treat(i), :move(i, :shed)]))
+        }
+
         trial.attempt(:find_clear(room))
       }
     }

@@ -36,12 +36,25 @@ fn mark_carriers(edit tx: Tx, pest: Pest) {
 
 // The pest may have been there at any time since the room's last clear check.
 fn Exposed.infest_room(edit self, edit tx: Tx, turn: Turn, room: RoomId) {
+  mark_infested(edit tx, turn, room)
+  @add_lots(edit tx, turn, access.lots().where("trail @> array[{room}::bigint]"))
+  @add_containers(edit tx, turn, access.containers().where("trail @> array[{room}::bigint]"))
+}
+
+// Call this once something with that clearance has been moved or unloaded into a room. A carrier
+// infests it, but can't have reached what has already left.
+pub fn note_arrival(edit tx: Tx, turn: Turn, arrived: Clearance, room: RoomId) {
+  if not arrived.is_carrier { return }
+  mark_infested(edit tx, turn, room)
+  var exposed = Exposed {}
+  exposed.add_lots(edit tx, turn, access.lots().where("room_id = {room}"))
+  exposed.add_loads(edit tx, turn, access.containers().where("room_id = {room}"))
+}
+
+fn mark_infested(edit tx: Tx, turn: Turn, room: RoomId) {
   tx.must_change("""
     update {access.rooms()} set is_infested = true, pest_event = {turn.now} where id = {room}
     """)
-
-  @add_lots(edit tx, turn, access.lots().where("trail @> array[{room}::bigint]"))
-  @add_containers(edit tx, turn, access.containers().where("trail @> array[{room}::bigint]"))
 }
 
 fn Exposed.infest_boat(edit self, edit tx: Tx, turn: Turn, sailing: SailingId) {

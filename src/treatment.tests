@@ -1,4 +1,5 @@
 import keys { KeyChecks }
+import tasks
 import server/scenarios
 import ./scene { act, clear, refusal, report_pest, treatment, warden, with_port }
 
@@ -24,7 +25,9 @@ test "what's split from a carrier or packed with it is one too, until it's treat
     expect treated.status() == 200 and treated.body == w.show().body
     expect not [w, later, other].any(thing => thing.is_carrier())
     expect refusal(path, treatment) == "not_carrier"
+    expect refusal("/rooms/{port.lab_2}/checks", clear) == "untreated"
     expect act("{sack.path}/treat", treatment).body == sack.show().body and not sack.is_carrier()
+    scene.clear_room(port.lab_2)
     expect scene.reinspections() == [w.path, sack.path, earlier.path]
 
     logged = warden().get("/events?lot_id={sack.id}")
@@ -64,5 +67,86 @@ test "a carrier on the island can't be cleared until it's treated" {
     expect x.status() == "pest"
     x.pass()
     expect scene.reinspections().is_empty()
+  })
+}
+
+// ## Carriers and places
+
+test "a carrier that's unloaded infests the room, and exposes what's there but not what has left" {
+  with_port((depot, port) => {
+    [x, y, z] =
+      ["X", "Y", "Z"].map(label => depot.bucket_for(label, port.next).0) else panic("three")
+    (shed, boat) = ("/rooms/{depot.shed}", "/sailings/{port.next}")
+    x.board(port.next)
+    for bucket in [y, z] { bucket.move(depot.shed) }
+    z.move(depot.barn)
+    scene.clear_room(depot.lab)
+    report_pest(x.path)
+    expect refusal("{boat}/checks?pest_event=0", clear) == "pest_since"
+    expect refusal("{boat}/checks", clear) == "untreated"
+
+    x.unload(depot.shed)
+    expect scene.is_infested(shed) and not scene.is_suspect(shed)
+    expect scene.place_field(shed, "pest_event") == scene.latest_event()
+    expect scene.reinspections() == [x.path, y.path] and scene.listed_carriers() == [true, false]
+    expect z.status() == "cleared"
+    act("{boat}/checks", clear)
+    z.board(port.next)
+  })
+}
+
+test "each move of a carrier infests a room afresh, until it's treated" {
+  with_port((depot, _) => {
+    carrier = if each(true, false) {
+      depot.receive(5, depot.barn)
+    } else {
+      scene.add_bucket("W", depot.barn)
+    }
+
+    (shed, there) = ("/rooms/{depot.shed}", depot.receive(5, depot.shed))
+    report_pest(carrier.path)
+    carrier.move(depot.shed)
+    begun = "{shed}/checks?pest_event={scene.latest_event()}"
+    expect there.status() == "pest" and depot.receive(5, depot.shed).status() == "pest"
+    for room in [depot.barn, depot.shed, depot.barn] { carrier.move(room) }
+    expect refusal(begun, clear) == "pest_since"
+
+    scene.clear_room(depot.shed)
+    carrier.treat()
+    carrier.move(depot.shed)
+    expect not scene.is_infested(shed) and carrier.status() == "pest"
+  })
+}
+
+test "what was merely exposed infests nothing, and boards once it's cleared again" {
+  with_port((depot, port) => {
+    (y, lot) = depot.bucket_for("Y", port.next)
+    shed = "/rooms/{depot.shed}"
+    y.move(depot.shed)
+    scene.sight(shed)
+    report_pest(shed)
+    expect [y, lot].all(thing => thing.status() == "pest" and not thing.is_carrier())
+    expect y.boarding_refusal(port.next) == "not_cleared"
+    y.move(port.lab_2)
+    expect not scene.is_infested("/rooms/{port.lab_2}")
+    y.open()
+    y.pass()
+    y.seal()
+    y.board(port.next)
+    expect scene.is_suspect(shed) and scene.is_infested(shed)
+  })
+}
+
+test "a room is infested if a carrier comes in as its check is recorded, whichever comes first" {
+  with_port((depot, _) => {
+    (carrier, mover) = (depot.receive(5, depot.barn), each(0, 1))
+    report_pest(carrier.path)
+    _ = tasks.map_index(2, i => if i == mover {
+      carrier.move(depot.shed)
+    } else {
+      expect warden().post("/rooms/{depot.shed}/checks", clear).status() is 201 | 409
+    })
+
+    expect scene.is_infested("/rooms/{depot.shed}")
   })
 }

@@ -8,8 +8,8 @@ pub type RoomKind = clean | store
 pub RoomKind is Json
 pub RoomKind is Row
 
-// A room is infested from when a pest turns up in it until its next clear check. It's suspect, for
-// as long, if one may be there.
+// A room is infested from when a pest turns up in it, or a carrier is brought in, until its next
+// clear check. It's suspect, for as long, if a pest may be there.
 pub data Room {
   id: RoomId,
   name: Text,
