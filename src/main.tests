@@ -29,7 +29,7 @@ fn set_up_team(name: Str) -> Customer {
   scene.report_pest(loose.path)
   loose.treat()
   gnawed = scene.add_bucket("{name} gnawed", shed)
-  scene.report_pest(gnawed.path)
+  act("{gnawed.path}/checks", `{"result":"pest","note":"A mouse"}`)
   gnawed.treat()
   scene.find_pest(shed)
   scene.clear_room(shed)

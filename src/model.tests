@@ -5,7 +5,7 @@ pub type Place = lab | annex | shed | barn | boat | island | bin
 pub type Item = rice | tea
 pub type Status = cleared | uncleared | pest  // From best to worst.
 
-pub const rooms: [Place; 4] = [:lab, :annex, :shed, :barn]
+pub const rooms: [Place; 4] = [:lab, :shed, :barn, :annex]  // In the order that they're added.
 
 fn Place.is_clean_room(self) -> Bool { self is :lab | :annex }
 
@@ -429,13 +429,16 @@ data Need { priority: Priority, day: Int = 0, is_essential: Bool = false }
 
 fn Need.rank(self) -> (Int, Int, Bool) { (Int(@priority), @day, not @is_essential) }
 
+fn Model.is_next(self, sailing: Sailing) -> Bool {
+  @sailings.all(other => other.has_departed or other.day >= sailing.day)
+}
+
 fn Model.need_for(self, thing: Thing) -> Need {
   sailing = @sailings[thing.sailing else return Need { priority: :spare }]
   is_essential = thing.item is some(item) and sailing.lines[Int(item)].is_essential
-  is_next = @sailings.all(other => other.has_departed or other.day >= sailing.day)
   priority: Priority = if sailing.has_departed {
     :on_island
-  } else if is_next and is_essential {
+  } else if @is_next(sailing) and is_essential {
     :next_sailing_essential
   } else {
     :allocated
@@ -459,4 +462,38 @@ pub fn Model.reinspections(self, statuses: [Status]) -> List<(Int, Priority)> {
 
   jobs.sort_by(((i, need)) => (need.rank(), not @things[i].is_bucket))
   jobs.map(((i, need)) => (i, need.priority))
+}
+
+pub type Site = room(Place) | boat(SailingNumber)
+
+// `time` is that of the last step that made it suspect or infested.
+pub data ToCheck { site: Site, is_suspect: Bool, is_infested: Bool, time: Int, is_urgent: Bool }
+
+// The sort is stable, so in a tie rooms come before boats, each in the order of their lists.
+pub fn Model.places_to_check(self, statuses: [Status]) -> List<ToCheck> {
+  needed = @which(thing => @need_for(thing).priority == :next_sailing_essential)
+    .filter(i => statuses[i] == :cleared)
+  var places = List<ToCheck>()
+  for room in rooms {
+    time = @history.find_last_where(frame => {
+      frame.suspects.has(room) or frame.pest_place() == room or frame.carrier_place() == room
+    }) else continue
+
+    (is_suspect, is_infested) = (@is_suspect(room), @had_pest(room, @history.size - 1))
+    is_urgent = is_suspect and needed.any(i => @reach_from_room(room)[i])
+    places.push(ToCheck { site: :room(room), is_suspect, is_infested, time, is_urgent })
+  }
+
+  for n, sailing in @sailings {
+    if sailing.has_departed { continue }
+    time = @history.find_last_where(frame => frame.boats.has(n) or frame.step == :sight_on_boat(n))
+      else continue
+
+    (is_suspect, is_infested) = (@is_boat_suspect(n), @is_infested(n))
+    is_urgent = @is_next(sailing) or (is_suspect and needed.any(i => @reach_from_boat(n)[i]))
+    places.push(ToCheck { site: :boat(n), is_suspect, is_infested, time, is_urgent })
+  }
+
+  places.retain(place => place.is_suspect or place.is_infested)
+  places.sorted_by(place => (not place.is_urgent, place.time))
 }

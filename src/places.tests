@@ -1,7 +1,8 @@
 import keys { KeyChecks }
 import server/scenarios
 import ./scene {
-  act, clear, is_infested, is_suspect, place_field, refusal, sight, warden, with_depot, with_port,
+  act, clear, is_infested, is_suspect, place_field, places_to_check, refusal, sight, warden,
+  with_depot, with_port,
 }
 
 with scenarios
@@ -64,5 +65,78 @@ test "a pest in goods makes the other rooms on their trail suspect, which holds 
       and place_field(barn, "pest_event") == reported
     expect is_infested(lab_2) and not is_suspect(lab_2) and not is_suspect("/rooms/{depot.lab}")
     expect x.status() == "cleared" and x.boarding_refusal(port.next) == "held"
+  })
+}
+
+// ## The places to check
+
+test "a pest in a sack from the barn is followed up until there's nowhere left to check" {
+  with_port((depot, port) => {
+    (x, _) = depot.bucket_for("X", port.next)
+    (barn, lab_2) = ("/rooms/{depot.barn}", "/rooms/{port.lab_2}")
+    x.move(depot.barn)
+    sack = depot.receive(5, depot.barn)
+    sack.move(port.lab_2)
+    expect scene.report_pest(sack.path) == (1, 0)
+    expect x.boarding_refusal(port.next) == "held"
+    expect places_to_check() == [(barn, true), (lab_2, false)]
+
+    expect refusal("{lab_2}/checks", clear) == "untreated"
+    act("{sack.path}/discard", `{"note":"Ants"}`)
+    for room in [port.lab_2, depot.barn] { scene.clear_room(room) }
+    x.board(port.next)
+    expect places_to_check().is_empty()
+  })
+}
+
+test "places are listed by urgency, then by the oldest pest, then rooms before boats, then by id" {
+  with_port((depot, port) => {
+    (lab, shed, barn) = ("/rooms/{depot.lab}", "/rooms/{depot.shed}", "/rooms/{depot.barn}")
+    (next, later) = ("/sailings/{port.next}", "/sailings/{port.later}")
+    sight("/rooms/{port.lab_2}")
+    bucket = depot.boarded_bucket("X", depot.barn, port.later)
+    bucket.unload(depot.shed)
+    scene.report_pest(bucket.path)
+    sight(next)
+    expect places_to_check() == [
+      (next, true),
+      ("/rooms/{port.lab_2}", false),
+      (lab, false),
+      (shed, false),
+      (barn, false),
+      (later, false),
+    ]
+
+    // Two sailings at one time are both the next.
+    act("{later}/reschedule", `{"departs_at":"2027-03-10T08:00:00Z"}`)
+    expect places_to_check()[..2] == [(later, true), (next, true)]
+  })
+}
+
+// How a lot can fall short of being one that the next sailing is waiting for.
+type Shortfall = nothing | uncleared | not_essential | for_later | discarded
+
+test "a suspect place is urgent only while it holds a cleared essential of the next sailing" {
+  with_port((depot, port) => {
+    (bucket, lot) = depot.bucket_for("X", port.later)
+    scene.order(port.later, depot.rice, 5, is_essential: true)
+    bucket.board(port.later)
+    bucket.unload(port.lab_2)
+    bucket.open()
+    lot.unpack()
+    lot.allocate(port.next)
+    places: List<Text> = ["/sailings/{port.later}", "/rooms/{depot.lab}"]
+    for place in places { sight(place) }
+
+    shortfall = each(Shortfall.all)
+    match shortfall {
+      :nothing => {}
+      :uncleared => lot.move(depot.shed)
+      :not_essential => scene.order(port.next, depot.rice, 5)
+      :for_later => lot.allocate(port.later)
+      :discarded => { act("{lot.path}/discard", `{"note":"Damp"}`) }
+    }
+
+    expect places_to_check() == places.map(place => (copy place, shortfall == :nothing))
   })
 }

@@ -246,4 +246,24 @@ pub fn listed_carriers() -> List<Bool> {
   page.at("items").items().map(job => job.at("is_carrier").bool())
 }
 
-pub fn latest_event() -> Text { test_db.rows("select max(id) from event")[0][0] else "0" }
+pub fn latest_event() -> Int {
+  test_db.rows("select max(id) from event")[0][0]?.to_int() else panic("nothing has happened")
+}
+
+// Every entry among the places to check, in order, as JSON.
+pub fn place_entries(page_size: Int = 2) -> List<Text> {
+  var entries = List<Text>(), after = ""
+  loop {
+    page = json.parse(warden().get("/places-to-check?limit={page_size}&after={after}").body)
+    for place in page.at("items").items() { entries.push(place.json()) }
+    after = page.at("next").opt_text() else return entries
+  }
+}
+
+// The path of each place to check, and whether it's urgent.
+pub fn places_to_check() -> List<(Text, Bool)> {
+  place_entries().map(entry => {
+    place = json.parse(entry)
+    ("/{place.at("kind").text()}s/{place.at("id").int()}", place.at("is_urgent").bool())
+  })
+}

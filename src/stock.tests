@@ -13,6 +13,7 @@ type Trial {
   depot: Depot,
   annex: Int,
   island: Int,
+  first_event: Int,  // Each step that's taken is one event.
   model: Model = Model(),
   things: List<scene.Thing> = [],
   sailings: List<Int> = [],
@@ -20,7 +21,8 @@ type Trial {
 }
 
 fn Trial.new(depot: Depot) -> Trial {
-  Trial { depot, annex: scene.add_room("Annex", "clean"), island: scene.add_island("Skua") }
+  (annex, island) = (scene.add_room("Annex", "clean"), scene.add_island("Skua"))
+  Trial { depot, annex, island, first_event: scene.latest_event() + 1 }
 }
 
 // What every run has to reach, so that a change to the weights can't quietly empty the test.
@@ -248,6 +250,7 @@ fn Trial.attempt(edit self, step: Step) {
   (statuses, held) = (@model.statuses(), @model.held())
   @note_milestones(step, statuses)
   @compare_stock(statuses)
+  @compare_places(statuses)
   for sailing in 0..@sailings.size {
     if @model.is_upcoming(sailing) or step is :depart(_) {
       @compare_sailing(sailing, statuses, held)
@@ -314,6 +317,26 @@ fn Trial.compare_stock(self, statuses: [Status]) {
   expect shown.size == @model.things.count(thing => thing.place != :bin)
   expect scene.reinspection_jobs(page_size: 5)
     == @model.reinspections(statuses).map(((i, priority)) => (copy @things[i].path, "{priority}"))
+}
+
+fn Trial.compare_places(self, statuses: [Status]) {
+  expected = @model.places_to_check(statuses).map(place => {
+    (kind, id) = match place.site {
+      :room(room) => ("room", @room(room))
+      :boat(sailing) => ("sailing", @sailings[sailing])
+    }
+
+    json.object()
+      .put("kind", kind)
+      .put("id", id)
+      .put("is_suspect", place.is_suspect)
+      .put("is_infested", place.is_infested)
+      .put("pest_event", @first_event + place.time)
+      .put("is_urgent", place.is_urgent)
+      .finish()
+  })
+
+  expect scene.place_entries(page_size: 4) == expected
 }
 
 // `checked` is the reply to the last step, which was a check.

@@ -60,6 +60,8 @@ test "a carrier on the island can't be cleared until it's treated" {
     for bucket in [x, y] { bucket.board(port.next) }
     act("/sailings/{port.next}/depart")
     report_pest(x.path)
+    expect scene.places_to_check() == [("/rooms/{depot.lab}", false)]
+    expect scene.is_suspect("/rooms/{depot.lab}")
     y.pass()
     expect refusal("{x.path}/checks?exposure_event=0", clear) == "exposed_since"
     expect refusal("{x.path}/checks", clear) == "untreated"
@@ -87,9 +89,9 @@ test "a carrier that's unloaded infests the room, and exposes what's there but n
 
     x.unload(depot.shed)
     expect scene.is_infested(shed) and not scene.is_suspect(shed)
-    expect scene.place_field(shed, "pest_event") == scene.latest_event()
+    expect scene.place_field(shed, "pest_event") == "{scene.latest_event()}"
     expect scene.reinspections() == [x.path, y.path] and scene.listed_carriers() == [true, false]
-    expect z.status() == "cleared"
+    expect z.status() == "cleared" and scene.places_to_check() == [(boat, true), (shed, false)]
     act("{boat}/checks", clear)
     z.board(port.next)
   })
