@@ -387,5 +387,76 @@ pub Migrations is db.Schema {
             check (not is_carrier or (cause = 'pest' and inspection is null))
         """,
     ).block_rollback(),
+    db_rules.on_update(
+      "nothing_held_boards_or_sails",
+      "container",
+      """
+        new.state = old.state or new.state in ('open', 'sealed') or not (
+          exists (select 1 from room where is_suspect and room.id = any(new.trail))
+          or exists (
+            select 1 from sailing
+            where is_suspect and sailing.id = any(new.sailing_trail || new.sailing_id)))
+        """,
+    ),
+    db_rules.on_update(
+      "a_suspect_boat_stays",
+      "sailing",
+      "new.has_departed = old.has_departed or not (old.is_suspect or new.is_suspect)",
+    ),
+    db_rules.on_update(
+      "a_room_is_suspect_until_checked",
+      "room",
+      """
+        new.is_suspect or not old.is_suspect or exists (
+          select 1 from event
+          where id = new.last_clear_check and id > old.pest_event and action = 'found_clear'
+            and room_id = new.id and lot_id is null and container_id is null)
+        """,
+    ),
+    db_rules.on_update(
+      "a_boat_is_suspect_until_checked",
+      "sailing",
+      """
+        new.is_suspect or not old.is_suspect or exists (
+          select 1 from event
+          where id = new.last_clear_check and id > old.pest_event and action = 'found_clear'
+            and sailing_id = new.id and container_id is null)
+        """,
+    ),
+    db_rules.always(
+      "a_carrier_container_infests_its_place",
+      "container",
+      """
+        not is_carrier
+          or exists (select 1 from room where room.id = container.room_id and is_infested)
+          or exists (select 1 from sailing where sailing.id = container.sailing_id and is_infested)
+        """,
+    ),
+    db_rules.always(
+      "a_carrier_lot_infests_its_room",
+      "lot",
+      """
+        not is_carrier or is_discarded
+          or not exists (select 1 from room where room.id = lot.room_id and not is_infested)
+        """,
+    ),
+    db_rules.always(
+      "goods_are_carriers_with_their_container",
+      "container",
+      """
+        not exists (
+          select 1 from lot
+          where lot.container_id = container.id and lot.is_carrier <> container.is_carrier)
+        """,
+    ),
+    db_rules.on_insert(
+      "a_split_from_a_carrier_is_one",
+      "lot",
+      """
+        new.is_carrier or not exists (
+          select 1 from event join lot on lot.id = event.lot_id
+          where event.new_lot_id = new.id and lot.is_carrier)
+        """,
+    ),
   ]
 }

@@ -10,12 +10,14 @@ with scenarios
 with Keys, KeyChecks = scene.test_keys()
 
 // Sends statements straight to the scene's database in one transaction, as a faulty route would.
-// Returns the rule that refused them, so that a test can't pass on the strength of another.
+// Returns the rule or the constraint that refused them, so that a test can't pass on the strength
+// of another.
 fn broken_rule(statements: [sql.Statement]) -> Text? {
   with db.Pool = db.new_pool(), db.Db = test_db.of_scene() {
     db.transaction(tx => {
       for statement in statements { tx.execute(statement) }
     }) catch e {
+      if e.cause is :constraint(name) { return copy name }
       expect e.cause == :rejected
       message = "{e}"
       return message.trim_prefix("it broke the rule ")
@@ -220,6 +222,98 @@ test "the database lets nothing board an infested boat, and doesn't let it leave
   })
 }
 
+test "the database lets nothing that's held board or sail" {
+  scene.with_port((depot, port) => {
+    _ = depot.cleared_bucket("A")
+    depot.cleared_bucket("B").0.move(depot.shed)
+    _ = depot.boarded_bucket("C", depot.shed, port.next)
+    depot.boarded_bucket("D", depot.barn, port.later).unload(depot.barn)
+    for place in ["/rooms/{depot.shed}", "/sailings/{port.later}"] { scene.sight(place) }
+    rule = "nothing_held_boards_or_sails"
+    for (id, sailing) in [(1, port.later), (2, port.next), (4, port.next)] {
+      expect board_by_sql(id, sailing) == rule
+    }
+
+    expect broken_rule(["update container set state = 'sailed' where id = 3"]) == rule
+    expect broken_rule(["update sailing set has_departed = true where id = {port.later}"])
+      == "a_suspect_boat_stays"
+    expect board_by_sql(1, port.next) is none
+  })
+}
+
+fn board_by_sql(id: Int, sailing: Int) -> Text? {
+  broken_rule([
+    "update container set state = 'aboard', room_id = null, sailing_id = {sailing} where id = {id}",
+  ])
+}
+
+test "the database keeps a place suspect until a later check of it is in the journal" {
+  scene.with_port((depot, port) => {
+    for place in ["/rooms/{depot.lab}", "/sailings/{port.next}"] {
+      scene.act("{place}/checks", scene.clear)
+      scene.sight(place)
+    }
+
+    depot.receive(1, depot.lab).pass()
+    expect broken_rule(["update sailing set is_suspect = false"])
+      == "a_boat_is_suspect_until_checked"
+    slips: List<sql.Statement> = [
+      "update room set is_suspect = false",
+      "update room set is_suspect = false, last_clear_check = {scene.latest_event()}",
+    ]
+
+    for slip in slips {
+      expect broken_rule([slip]) == "a_room_is_suspect_until_checked"
+    }
+  })
+}
+
+test "the database keeps a carrier's place infested" {
+  scene.with_port((depot, port) => {
+    aboard = depot.boarded_bucket("A", depot.shed, port.next)
+    (bucket, lot) = (scene.add_bucket("B", depot.shed), depot.receive(5, depot.barn))
+    for thing in [aboard, bucket, lot] { scene.report_pest(thing.path) }
+    slips: List<sql.Statement> = [
+      "update sailing set is_infested = false",
+      "update room set is_infested = false where id = {depot.shed}",
+      "update container set room_id = {port.lab_2}, trail = trail || {port.lab_2} where id = {bucket.id}",
+    ]
+
+    for slip in slips {
+      expect broken_rule([slip]) == "a_carrier_container_infests_its_place"
+    }
+
+    lot_slips: List<sql.Statement> = [
+      "update room set is_infested = false where id = {depot.barn}",
+      "update lot set room_id = {port.lab_2}, trail = trail || {port.lab_2} where id = {lot.id}",
+    ]
+
+    for slip in lot_slips {
+      expect broken_rule([slip]) == "a_carrier_lot_infests_its_room"
+    }
+  })
+}
+
+test "the database keeps a carrier exposed, and loses none in a container or a split" {
+  with_depot(depot => {
+    ((bucket, packed), loose) = (depot.cleared_bucket("A"), depot.receive(5, depot.lab))
+    for thing in [bucket, loose] { scene.report_pest(thing.path) }
+    slips: List<sql.Statement> = [
+      "update container set is_carrier = false",
+      "update lot set is_carrier = false where id = {packed.id}",
+    ]
+
+    for slip in slips {
+      expect broken_rule([slip]) == "goods_are_carriers_with_their_container"
+    }
+
+    expect split_by_sql(loose.id, none) == "a_split_from_a_carrier_is_one"
+    expect broken_rule(["update lot set cause = 'unchecked'"]) == "a_carrier_lot_is_exposed"
+    expect broken_rule(["update container set inspection = exposure + 1"])
+      == "a_carrier_container_is_exposed"
+  })
+}
+
 test "the database stores no token for the admin" {
   with_depot(_ => {
     _ = scene.add_person("ann", "warden")
@@ -309,5 +403,25 @@ test "after an upgrade, each room and boat shows its latest pest" {
   after_upgrade([checks], () => {
     places: List<Text> = ["/rooms/1", "/rooms/2", "/sailings/1", "/sailings/2"]
     expect places.map(place => scene.place_field(place, "pest_event")) == ["0", "11", "0", "13"]
+  })
+}
+
+test "after an upgrade, nothing is suspect or a carrier, though a pest was found in goods before" {
+  reported: Sql = """
+    insert into event (id, done_by, action, room_id, lot_id) values (10, 1, 'found_pest', 2, 9);
+    update room set is_infested = true where id = 2;
+    update lot set room_id = 2, trail = '\{1,2}', exposure = 10, cause = 'pest' where id = 9
+    """
+
+  after_upgrade([reported], () => {
+    expect scene.place_entries() == [
+      `{"kind":"room","id":2,"is_suspect":false,"is_infested":true,"pest_event":10,"is_urgent":false}`,
+    ]
+
+    expect scene.reinspections() == [old_lot(9).path] and scene.listed_carriers() == [false]
+    scene.clear_room(2)
+    scene.report_pest(old_lot(9).path)
+    expect old_lot(9).is_carrier() and scene.is_suspect("/rooms/1")
+    expect scene.refusal("/sailings/1/depart") == "held"
   })
 }
