@@ -43,10 +43,12 @@ with running() as service:
         found = timed(post, f"/lots/{lot}/checks", result="pest")
         assert found["exposed"] == {"lots": lots, "containers": 1}
 
+    timed(post, "/rooms/1/checks", result="clear")  # Those pests made the lab suspect.
     timed(post, "/containers/100/board", sailing_id=1)
     timed(post, "/containers/100/unload", room_id=1)
     found = timed(post, "/containers/1/checks", result="pest")
     assert found["exposed"] == {"lots": 20000, "containers": 100}
+    timed(post, "/containers/1/treat", note="Fumigated")
     timed(post, f"/sailings/1/checks?pest_event={found['event']}", result="clear")
     found = timed(post, "/sailings/1/checks", result="pest")
     assert found["exposed"] == {"lots": 19800, "containers": 99}
