@@ -18,6 +18,9 @@ pub type Load { pub readonly container: Container, pub readonly lots: List<Lot> 
     if (old self).is_uniform() { @is_uniform() }
   }
 
+  // Being exposed doesn't make a carrier.
+  claim every method except [pack, treat] { @has_carrier() == (old self).has_carrier() }
+
 pub fn Load.new(take container: Container, take lots: List<Lot>) -> Load {
   Load { container, lots }
 }
@@ -109,6 +112,11 @@ pub fn Load.pack(edit self, lot: Lot, now: EventId) {
         and @lots[i].clearance.is_no_cleaner_than(lot.clearance)
         and @lots[old @lots.size].clearance.is_no_cleaner_than((old @lots)[i].clearance)
     }
+  }
+
+  claim if succeeds and (old self).is_uniform() {
+    @container.clearance.is_carrier
+      == (old @container.clearance.is_carrier or lot.clearance.is_carrier)
   }
 
   claim if succeeds and not lot.clearance.is_cleared() { @has_nothing_cleared() }
@@ -213,6 +221,12 @@ pub fn Load.board(edit self, sailing: Sailing, suspects: Suspects) {
   }
 
   claim if succeeds { @has_been_aboard(sailing.id) }
+
+  // Neither a known pest nor a suspected one goes aboard in any of the goods.
+  claim if succeeds { not @has_carrier() }
+  claim if succeeds and (old self).is_uniform() {
+    every lot in old @lots { suspects.spare(lot.clearance) }
+  }
 
   if @obstacle(sailing.id) is some(reason) { fail reason.error() }
   @container.check_state(:sealed)

@@ -10,6 +10,12 @@ pub fn Suspects.hold(self, clearance: Clearance) -> Bool {
   clearance.trail.has_any(@rooms) or clearance.sailing_trail.has_any(@sailings)
 }
 
+// All handling leaves things no cleaner, as its claims say, so none of it lifts a hold.
+pub proof fn handling_lifts_no_hold(suspects: Suspects, earlier: Clearance, later: Clearance) {
+  require later.is_no_cleaner_than(earlier)
+  claim if suspects.hold(earlier) { suspects.hold(later) }
+}
+
 // ## Terms for claims
 
 pub spec fn Suspects.spare(self, clearance: Clearance) -> Bool {
