@@ -26,11 +26,6 @@ fn set_up_team(name: Str) -> Customer {
   scene.order(sailing, rice, 5)
 
   loose = depot.receive(5, shed)
-  scene.report_pest(loose.path)
-  loose.treat()
-  gnawed = scene.add_bucket("{name} gnawed", shed)
-  act("{gnawed.path}/checks", `{"result":"pest","note":"A mouse"}`)
-  gnawed.treat()
   scene.find_pest(shed)
   scene.clear_room(shed)
   spare = scene.add_bucket("{name} spare", shed)
@@ -50,6 +45,14 @@ fn set_up_team(name: Str) -> Customer {
     act("{place}/checks?pest_event=0", scene.clear)
     act("{place}/sightings", `{"note":"A mouse"}`)
     act("{place}/checks", scene.clear)
+  }
+
+  // These are left as carriers, so that the search can treat them or take them anywhere.
+  barn = scene.add_room("{name} barn", "store")
+  for carrier in [depot.receive(5, barn), scene.add_bucket("{name} gnawed", barn)] {
+    scene.report_pest(carrier.path)
+    carrier.treat()
+    scene.report_pest(carrier.path)
   }
 
   planning = "POST PUT DELETE /accounts/* /rooms /items /islands /sailings"
@@ -75,10 +78,7 @@ test "each role is kept to its own routes" {
   access_test.run(with_server, set_up_team, [:shared("/*")])
 }
 
-// A seed's search takes about a minute, since it goes on while any route has hardly saved a change.
-type Seed = u8 where it < 32
-
-test "no request breaks a rule or gets a 500" (seed: Seed) {
+test "no request breaks a rule or gets a 500" (seed: request_search.Seed) {
   set_time_limit(10m)
   request_search.run(with_server, seed, set_up_team)
 }
