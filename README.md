@@ -11,9 +11,11 @@ Build it with `stet build`. It needs Postgres 14 or later, and creates its own t
 That uses a development database, unless `DATABASE_URL` names another. It listens on `HOST` and `PORT`, which default to 127.0.0.1 and 8080, and `HOSTS` lists any names that it answers to. Several copies can share a database.
 
 ### Upgrading
-Stop every older copy first. Once the database has been upgraded, a build from before boats and contacts were traced refuses to start on it.
+Stop every older copy first. Once the database has been upgraded, a build from before holds and carriers refuses to start on it.
 
-**Splits, unpackings and unloadings from before that upgrade aren't traced.** What shares a container or a boat at the upgrade is traced from then on. A boat on which a pest was already reported starts out infested, and whatever boarded after that report, and is still its unchecked cargo, is listed for reinspection.
+**An upgraded database starts with nothing suspect and no carriers,** even where a pest was reported in goods before. Infested places stay infested, and exposed goods stay listed. To follow up such a pest, report it again on the lot or container.
+
+**Splits, unpackings and unloadings from before boats and contacts were traced can't be followed.** What shares a container or a boat at that upgrade is traced from then on. A boat on which a pest was already reported starts out infested, and whatever boarded after that report, and is still its unchecked cargo, is listed for reinspection.
 
 ## A first bucket
 A *lot* is a quantity of one item. It lies loose in a room, or is packed in a *container*.
@@ -39,6 +41,32 @@ A *lot* is a quantity of one item. It lies loose in a room, or is packed in a *c
     api GET /reinspections                            # Blue 7, a next_sailing_essential
     api POST /containers/1/board '{"sailing_id": 1}'  # 409, not_cleared
 
+## Following up a pest
+A *place* is a room or a sailing's boat. One where a pest may be is *suspect*, and *holds* the containers that have it on a trail. What a pest is found in is a *carrier*, and infests any room that it's taken to. This goes on from the first bucket.
+
+    api POST /rooms '{"name": "Barn", "kind": "store"}'
+    api POST /rooms '{"name": "Lab 2", "kind": "clean"}'
+    api POST /rooms/2/checks '{"result": "clear"}'
+    api POST /containers/1/move '{"room_id": 1}'
+    api POST /containers/1/open
+    api POST /containers/1/checks '{"result": "clear"}'
+    api POST /containers/1/seal
+    api POST /containers/1/move '{"room_id": 3}'      # Blue 7 is cleared again, and waits in the barn
+
+    api POST /rooms/3/sightings '{"note": "Ants by the sacks"}'
+    api POST /containers/1/board '{"sailing_id": 1}'  # 409, held, though it's still cleared
+    api POST /lots '{"item_id": 1, "quantity": 5, "room_id": 3}'
+    api POST /lots/2/move '{"room_id": 4}'
+    api POST /lots/2/checks '{"result": "pest"}'      # The sack is a carrier, and Lab 2 is infested
+    api GET /places-to-check                          # The barn, which is urgent, and then Lab 2
+
+    api POST /rooms/4/checks '{"result": "clear"}'    # 409, untreated
+    api POST /lots/2/treat '{"note": "Frozen for a week"}'
+    api POST /rooms/4/checks '{"result": "clear"}'
+    api POST /lots/2/checks '{"result": "clear"}'     # The treatment alone didn't clear it
+    api POST /rooms/3/checks '{"result": "clear"}'    # This lifts the hold
+    api POST /containers/1/board '{"sailing_id": 1}'
+
 ## The API
 Every route but `/healthz` needs a bearer token. The roles are `packer`, `inspector` and `warden`, and each may do all that those before it may. `ADMIN_TOKEN` is a warden's, that of account 1. To replace it, change the setting and restart.
 
@@ -55,7 +83,9 @@ Every route but `/healthz` needs a bearer token. The roles are `packer`, `inspec
 | | `POST /containers/:id/seal`, `/open` | |
 | | `POST /containers/:id/move`, `/unload` | `room_id` |
 | | `POST /containers/:id/board` | `sailing_id` |
+| | `POST /rooms/:id/sightings`, `/sailings/:id/sightings` | any `note` |
 | inspector | `POST /rooms/:id/checks`, `/sailings/:id/checks`, `/lots/:id/checks`, `/containers/:id/checks` | `result` (`clear` or `pest`), and any `note` |
+| | `POST /lots/:id/treat`, `/containers/:id/treat` | `note` |
 | warden | `POST /accounts` | `name`, `role` |
 | | `POST /accounts/:id/token`, which ends the last token | |
 | | `POST /rooms` | `name`, `kind` (`clean` or `store`) |
@@ -70,7 +100,8 @@ Every route but `/healthz` needs a bearer token. The roles are `packer`, `inspec
 |-|-|-|
 | `/islands/:id/order`, `/sailings/:id/order` | Each item's `requested`, `cleared`, `awaiting_inspection` and `missing`, and any `surplus` beyond them | |
 | `/sailings/:id/containers` | Whether each container `may_sail`, or else its `obstacle` | |
-| `/reinspections` | The containers and loose lots that pests have exposed, most urgent first | |
+| `/reinspections` | The containers and loose lots that pests have exposed, most urgent first, and whether each `is_carrier` | |
+| `/places-to-check` | The suspect or infested places, most urgent first, each with its `kind`, `id`, `is_suspect`, `is_infested`, `pest_event` and `is_urgent` | |
 | `/lots`, `/lots/:id` | Goods and their clearance | `item_id`, `room_id` (loose there), `sailing_id`, `is_cleared` |
 | `/containers`, `/containers/:id` | Containers and their goods | `label`, `room_id`, `state` |
 | `/events` | Who did what, in order | `from`, `room_id`, `lot_id`, `container_id`, `sailing_id` |
@@ -80,38 +111,45 @@ Every route but `/healthz` needs a bearer token. The roles are `packer`, `inspec
 - A list has up to 100 `items`. Pass its `next` as `after` for more.
 - A refused change gets 409, with a `code` from src/rules/refusal.stet.
 - Send an `Idempotency-Key` header to make a change safe to retry.
-- Add `?exposure_event=N` to a lot's or a container's check, with the number that its clearance showed when the inspection began. A `clear` is then refused if it has been exposed since. Until something is cleared, being moved, packed or added to counts as a new exposure. If it's already cleared, such a check is journaled, and leaves its trail as it is.
-- A room or a sailing shows `is_infested`, its `last_clear_check`, and its `pest_event`, which is the number of the latest pest report that counted against it, or 0 for none.
+- Add `?exposure_event=N` to a lot's or a container's check, with the number that its clearance showed when the inspection began. A `clear` is then refused if it has been exposed since. Until something is cleared, being moved, packed or added to counts as a new exposure. If it's already cleared, such a check is journaled, and leaves its trail as it is, so it lifts no hold.
+- A room or a sailing shows `is_suspect`, `is_infested`, its `last_clear_check`, and its `pest_event`, which is the number of the latest event that made it suspect or infested, or 0 for none.
 - Add `?pest_event=N` to a room's or a sailing's check, with the number that it showed when the check began. A `clear` with any other number gets `pest_since`, and changes nothing. A `pest` is always accepted.
-- A clearance's `trail` lists the rooms where finding a pest would expose it, and its `sailing_trail` lists the boats, both in ascending order.
+- A clearance's `trail` lists the rooms where finding a pest would expose it, and its `sailing_trail` lists the boats, both in ascending order. It also shows `is_carrier`.
 
 ## What's proved, and what's tested
 ### Proved
 These hold for every input, of the functions in src/rules that make the decisions:
-- A container is let aboard exactly when it's sealed and ashore, it and all its goods were cleared after their latest recorded exposure, the goods are allocated to that sailing, and the boat isn't infested. Boarding puts that boat on the sailing trail of the container and all its goods.
-- Given whether any of its cargo is uncleared, a boat is let go exactly when none is and it isn't infested.
-- A pest in a container or a loose lot counts against exactly the room that it's in, the sailing that it's cargo of, and those on its sailing trail. Tracing is asked to start from its last check or arrival, and that of each lot in it.
-- Moving, sealing, opening, packing, unpacking, splitting, boarding and unloading never clear anything, never forget a pest, or a room or a boat on a trail, never change how far back a pest in the goods would count, and keep the goods' total quantity and their allocation.
+- A container is let aboard exactly when it's sealed and ashore, it and all its goods were cleared after their latest recorded exposure, the goods are allocated to that sailing, the boat is neither infested nor suspect, and none of the places given as suspect is on its trails. No carrier is let aboard. Boarding puts that boat on the sailing trail of the container and all its goods.
+- Given whether any of its cargo is uncleared or held, a boat is let go exactly when none is and it's neither infested nor suspect.
+- A pest in a container or a loose lot counts against exactly the room that it's in, the sailing that it's cargo of, and those on its sailing trail. Exactly the other rooms on its trail are named as suspect. Tracing is asked to start from its last check or arrival, and that of each lot in it.
+- Moving, sealing, opening, packing, unpacking, splitting, boarding and unloading never clear anything, never forget a pest, a carrier, or a room or a boat on a trail, and so never lift a hold. They never change how far back a pest in the goods would count, and keep the goods' total quantity and their allocation.
 - Opening a container outside a clean room, or adding uncleared goods, leaves nothing in it cleared. A cleared container stays cleared if it's opened in a clean room that has no pest, is unloaded into any room that has none, or has cleared goods added.
+- What's split from a carrier is one. Packing a carrier makes the container and all its goods carriers, and so does packing into a container that's one with its goods. No other handling gives a container a carrier.
+- A carrier is never cleared, and fails inspection. Treatment succeeds exactly for a loose lot that's a carrier, or a container that is or holds one. It ends that for all of it, and changes nothing else, so a treated carrier is still uncleared, and due for reinspection.
 - A container's inspection, ashore or on the island, changes nothing but clearances. If it's later than their exposures, it leaves the container and all its goods cleared, and sharing their trails.
 - A container or a loose lot that's left uncleared by a move, a packing or an unloading gets a new exposure number. That a check which names an old number is refused is only tested.
-- If a container and its goods agree on being cleared, on any pest and on their trails, they still agree after it's packed, sealed, opened, moved, boarded or unloaded.
+- If a container and its goods agree on being cleared, on any pest, on being carriers and on their trails, they still agree after it's packed, sealed, opened, moved, boarded, unloaded or treated.
 - Given the totals of cleared and uncleared stock, an order's three quantities add up to the request, none is negative, and none counts goods that aren't there.
 
-Those proofs stop at the functions. They don't show that a route passes the right rows, room and event number, or saves the answer, and they don't cover the SQL that links contacts, traces a pest, marks a place as infested or departs a sailing.
+Those proofs stop at the functions. They don't show that a route passes the right rows, room and event number, or saves the answer, and they don't cover the SQL that links contacts, traces a pest, marks a carrier, makes a place suspect or infested, finds suspect places or held cargo, or departs a sailing.
 
-Of the whole program, it's proved that the handler of each change takes its turn before it reads or writes anything, and that the caller's token is checked again once their turn has come. That taking a turn makes other changes wait, and that the check refuses a replaced token, are only tested. It's also proved that a room's or a boat's clear check, if it names a `pest_event`, only reopens the place when that's the number in its row. Keeping that number up to date is only tested. The compiler also checks that each change is journaled, and that only the inspectors' routes call the functions that clear goods or reopen a place.
+Of the whole program, it's proved that the handler of each change takes its turn before it reads or writes anything, and that the caller's token is checked again once their turn has come. That taking a turn makes other changes wait, and that the check refuses a replaced token, are only tested. It's also proved that a room's or a boat's clear check, if it names a `pest_event`, only reopens the place when that's the number in its row. Keeping that number up to date is only tested. Nor does it reopen the place unless a search for carriers there found none, and that search is only tested. The compiler also checks that each change is journaled, and that only the inspectors' routes call the functions that clear goods, treat them or reopen a place.
 
 ### Checked by Postgres at each commit
 - No uncleared container or lot boards or sails.
 - Nothing boards an infested boat, no container aboard one is cleared, and it doesn't leave.
+- No held container boards or sails, nothing boards a suspect boat, and it doesn't leave.
+- A place stays suspect until a later clear check of it is in the journal.
+- A carrier is uncleared and exposed to a pest, and its room or boat is infested.
 - Nothing uncleared becomes cleared without a later check in the journal.
-- A new container is open and uncleared. A new lot is uncleared unless it was split from a cleared one, and a split keeps the old lot's exposure, trails and contacts.
-- A container and its goods agree on being cleared, on any pest and on their trails.
+- A new container is open and uncleared. A new lot is uncleared unless it was split from a cleared one, and a split keeps the old lot's exposure, trails and contacts. What's split from a carrier is one.
+- A container and its goods agree on being cleared, on any pest, on being carriers and on their trails.
 - No container is cleared while it's open in a store, or stands in a room with a pest.
 - The admin has no stored token.
 
 ### Only tested
-Long random runs compare the service with a model that replays the whole history. They cover tracing and counting what a pest in a room, on a boat or in goods has exposed, which boats are infested, each sailing trail, the reinspection list and its exact order, totaling the stock for each order, allocating, discarding, departure, and checks on the boat and the island.
+Long random runs compare the service with a model that replays the whole history. They cover tracing and counting what a pest in a room, on a boat or in goods has exposed, which places are suspect or infested, what's held, what's a carrier and what its arrival exposes, each sailing trail, the reinspection list and the places to check in their exact order, totaling the stock for each order, allocating, discarding, departure, and checks on the boat and the island.
+
+A search from 128 seeds sends generated requests, and fails if one breaks a rule of the database or gets a 500. `stet test --thorough` runs them all.
 
 Examples also test roles, retries, faults during a pest report, changes that are made at the same time, checks that are recorded late, upgrades, and which sailing an island's order comes from.
