@@ -141,7 +141,8 @@ pub fn suspect_boat(edit tx: Tx, turn: Turn, sailing: SailingId) {
 // A later pest can't have reached what has already left. This clears no goods.
 pub fn room_is_clear(edit tx: Tx, turn: Turn, room: RoomId) {
   tx.must_change("""
-    update {access.rooms()} set is_infested = false, is_suspect = false, last_clear_check = {turn.now}
+    update {access.rooms()}
+    set is_infested = false, is_suspect = false, last_clear_check = {turn.now}
     where id = {room}
     """)
 

@@ -23,7 +23,7 @@ pub table Refusal    | message: Literal {
   not_allocated      | "the container holds goods that aren't allocated to this sailing"
   uncleared_aboard   | "a container on the boat has lost its clearance, and has to be unloaded"
   boat_infested      | "the boat has had no clear check since a pest counted against it"
-  held               | "the boat, or a place that a container has been in, is suspect until it's checked"
+  held               | "the boat, or a place on a container's trail, is suspect and needs a check"
   untreated          | "a carrier has to be treated first"
   not_carrier        | "only a carrier of a pest can be treated"
 }
