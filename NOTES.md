@@ -1,7 +1,7 @@
 # Notes
 
 ## Open questions about the spec
-- **Should a numbered check lift a hold?** A check that names an `exposure_event` leaves the trails of something that's already cleared as they are, and held goods are still cleared. So here it's accepted, and the hold stays. The inspector lifts it by checking the place, or by a check with no number. The alternative needs a new number, which changes whenever cleared goods are moved or added to.
+- **Should pouring uncleared goods into a cleared lot be refused?** The ticket says that the lot keeps its clearance, but then goods that no inspector has cleared could board, against rules 1 to 3. So here it only stays cleared if both were. Otherwise the merge is accepted, since none of the ticket's refusals applies, and the whole lot needs a check. A new refusal would spare a packer that surprise.
 
 ## Rules that must always hold
 1. A container boards only if it's sealed, and it and everything in it were cleared after their latest exposure. The boat doesn't leave with one that has since lost its clearance.
@@ -15,15 +15,18 @@
 9. Nothing that's held boards or sails. Only an inspector's check lifts a hold.
 10. A room, or a boat that hasn't departed, is infested whenever it has a carrier in it.
 11. Treatment never makes goods clean.
+12. A merge neither makes nor loses goods. Each item's total for each sailing, and as spare stock, is as before.
+13. A merge that's refused changes nothing.
 
 ## Other rules
 - Things count as happening when they're recorded. Nothing can be backdated or undone.
 - New goods and new containers are unchecked. Cleared goods lose their clearance in an uncleared container, or loose in a store.
 - A clearance doesn't expire.
 - A seal doesn't protect a bucket from a pest in its room. It only keeps a clearance in a store where no pest turns up.
-- Mere exposure spreads only within a container, through any number of repackings. It doesn't pass to a room or a boat, or between things that only stand together.
+- A merged lot keeps its clearance if both lots were cleared. Otherwise it's uncleared, with a new exposure, so a check that began before the merge is late. It's listed for reinspection if either was, and has the trails of both, so it's held if either was.
+- Mere exposure spreads only within a container or a merged lot, through any number of repackings. It doesn't pass to a room or a boat, or between things that only stand together.
 - An inspector may clear what they packed themselves.
-- A second check of something that's cleared keeps its past, including its rooms, boats and contacts, if it names an `exposure_event`. So a pest can list it once too often.
+- A second check of something that's cleared keeps its past, including its rooms, boats and contacts, if it names an `exposure_event`. So that check lifts no hold, and a pest can list it once too often.
 - Splitting or unpacking during a check doesn't make it late, since inspectors take goods out as they work.
 - A pest in goods counts against the room where it's found, and makes the other rooms on their `trail` suspect.
 - Ashore, only a loose lot or an open container can be cleared, and only in a clean room. A container's check covers all that's in it.
@@ -33,12 +36,12 @@
 - A pest counts against a sailing when it's reported on that sailing, on a container of its cargo, or on anything with it in its `sailing_trail`. Ashore, it counts against the room too. It exposes all the cargo, aboard or on the island, and everything with that sailing in its `sailing_trail`.
 - Until the boat's next clear check, boarding and departure get `boat_infested`, unless another refusal applies. Before departure, the sailing's list of containers gives that obstacle likewise. The clear check clears no goods.
 - After departure, a pest can still be reported on a sailing, but its clear check gets `sailing_departed`, whatever `pest_event` it names.
-- A pest that's found in a lot or a container counts as having been in it since its own last clear check, or else since it arrived. For a container, the same goes for each lot in it. A lot that was split off has the past of the lot that it came from.
-- So it exposes the other parts of any split in that time, and whatever shared a container with it in that time, and that passes on through later splitting and repacking. What has been cleared since that contact is spared, and the rooms and boats where those things stand don't become infested.
+- A pest that's found in a lot or a container counts as having been in it since its own last clear check, or else since it arrived. For a container, the same goes for each lot in it. A lot that was split off has the past of the lot that it came from, and a merged lot has the pasts of both, each back to its own check or arrival.
+- So it exposes the other parts of any split in that time, and whatever shared a container with it in that time, and that passes on through later splitting, merging and repacking. What has been cleared since that contact is spared, and the rooms and boats where those things stand don't become infested.
 - A place is a room or a sailing's boat. A sighting makes it suspect until its next clear check, even if it's infested too. A departed sailing takes no sightings.
 - A container is held while a suspect place is on its `trail` or `sailing_trail`. Boarding gets `held` if the container is held or the boat is suspect, and departure if any cargo is held or the boat is suspect. Before departure, the sailing's list of containers gives that obstacle likewise.
 - A hold exposes nothing. Held goods stay cleared, count as cleared in orders, and aren't listed for reinspection. Goods can be cleared in a suspect clean room, and are then held by it.
-- The lot or container on which a pest is reported becomes a carrier, with all that's in it. What was merely exposed doesn't. What's split or unpacked from a carrier is one too, and if either side of a packing is one, so are the container and all its goods.
+- The lot or container on which a pest is reported becomes a carrier, with all that's in it. What was merely exposed doesn't. What's split or unpacked from a carrier is one too, and if either side of a packing is one, so are the container and all its goods. A merged lot is one if either lot was.
 - Moving or unloading a carrier into a room infests the room, even if it was there already. That exposes what's there, and what enters before its next clear check, but not what has already left.
 - The clear check of a carrier, or of a place with one in it, gets `untreated`. A discarded lot is in no place.
 - Treatment works anywhere, sealed or not. It ends being a carrier, for a loose lot or for a container and all that's in it, and changes nothing else. So it doesn't make a check late.
@@ -46,7 +49,7 @@
 - Every other refusal comes before `held` and `untreated`. So ashore, a carrier's clear check gets `room_infested` or another, and only on the island `untreated`.
 - The places to check are those that are suspect or infested, apart from departed sailings. The next sailing's boat is urgent, and so is a suspect place on either trail of a cleared lot that's among the next sailing's essentials. Urgent places come first, then the lowest `pest_event`, then rooms before boats, then the lowest id.
 - A reply's `exposed` counts each thing once, even if it was already listed.
-- A lot has to be unpacked before it's moved, split, discarded, treated or checked by itself. A pest in a packed lot is reported on its container.
+- A lot has to be unpacked before it's moved, split, merged, discarded, treated or checked by itself. A pest in a packed lot is reported on its container.
 - A sailing goes to one island, and carries one order. An island's order is that of its next sailing, or in a tie the one that was planned first.
 - The next sailing is the earliest that hasn't departed, even if it's overdue. Sailings at the same time are all the next.
 - Only goods that are allocated to a sailing count toward its order, or as its essentials. Cleared goods fill the request first.
