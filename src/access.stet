@@ -106,7 +106,7 @@ pub Lots is row_ids.Table {
   fn column() -> row_ids.Column { Lots.whole().ids_in("id") }
 }
 
-// A discarded lot's row is only kept for the journal.
+// The row of a lot that's been discarded, or poured into another, is only kept for the journal.
 pub fn lots() -> sql.Writable<Lots, sql.Everyone> { Lots.rows().where("not is_discarded") }
 
 pub type Containers {}

@@ -40,6 +40,7 @@ pub type Action =
   | depart
   | sighting
   | treat
+  | merge
 
 Action is Row
 
@@ -50,7 +51,7 @@ pub data Entry {
   room_id: RoomId? = none,
   item_id: ItemId? = none,
   lot_id: LotId? = none,
-  new_lot_id: LotId? = none,
+  new_lot_id: LotId? = none,  // Where a split or a merge put `quantity` of that lot.
   container_id: ContainerId? = none,
   island_id: IslandId? = none,
   sailing_id: SailingId? = none,

@@ -23,6 +23,7 @@ pub fn add_routes(edit router: http.Router<Caller>) {
   router.change("POST /lots/:id/pack", pack)
   router.change("POST /lots/:id/unpack", unpack)
   router.change("POST /lots/:id/split", split)
+  router.change("POST /lots/:id/merge", merge)
   router.change("POST /lots/:id/discard", discard)
 }
 
@@ -126,10 +127,23 @@ fn split(packer: Packer, edit tx: Tx, id: LotId, portion: Portion) -> Recorded<C
   )
 }
 
+data FromLot is Json { lot_id: LotId }
+
+fn merge(packer: Packer, edit tx: Tx, id: LotId, from: FromLot) -> Recorded<LotView> {
+  turn = journal.take_turn(edit tx, packer.caller)
+  before = stock.find_lot(edit tx, id)
+  poured = stock.find_lot(edit tx, from.lot_id)
+  var lot = copy before
+  lot.merge(poured, turn.now)
+  tx.save(access.lots(), before, lot)
+  stock.remove_lot(edit tx, poured.id)
+  turn.finish(Entry { ..entry(:merge, poured), new_lot_id: id }, views.of_lot(lot))
+}
+
 fn discard(packer: Packer, edit tx: Tx, id: LotId, reason: Reason) -> Recorded<()> {
   turn = journal.take_turn(edit tx, packer.caller)
   lot = stock.find_lot(edit tx, id)
   lot.check_loose()
-  tx.must_change("update {access.lots()} set is_discarded = true where id = {id}")
+  stock.remove_lot(edit tx, id)
   turn.finish(Entry { ..entry(:discard, lot), note: reason.note }, ())
 }

@@ -31,6 +31,7 @@ fn set_up_team(name: Str) -> Customer {
   spare = scene.add_bucket("{name} spare", shed)
   loose.pack(spare)
   loose.unpack()
+  loose.merge(loose.split(1))
   loose.split(1).pack(spare)
   (reopened, _) = depot.cleared_bucket("{name} reopened")
   reopened.open()

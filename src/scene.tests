@@ -103,6 +103,10 @@ pub fn Thing.split(self, quantity: Int) -> Thing {
   Thing { id, path: "/lots/{id}" }
 }
 
+pub fn Thing.merge(self, poured: Thing) -> ignorable Reply {
+  act("{@path}/merge", just("lot_id", poured.id))
+}
+
 pub const clear: Str = `{"result":"clear"}`
 pub const pest: Str = `{"result":"pest"}`
 

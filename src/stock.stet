@@ -64,6 +64,10 @@ pub fn save_load(edit tx: Tx, before: Load, after: Load) {
   for i, lot in after.lots { tx.save(access.lots(), before.lots[i], lot) }
 }
 
+pub fn remove_lot(edit tx: Tx, id: LotId) {
+  tx.must_change("update {access.lots()} set is_discarded = true where id = {id}")
+}
+
 pub fn new_container_id(edit tx: Tx) -> ContainerId {
   row.required(tx.execute_one<ContainerId>("select nextval('container_id_seq')"))
 }

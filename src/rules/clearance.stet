@@ -106,7 +106,7 @@ pub fn Clearance.go_aboard(edit self, sailing: SailingId) {
   @sailing_trail.add(sailing)
 }
 
-// This now shares a container with `other`, so it may carry whatever that does.
+// This now shares a container or a lot with `other`, so it may carry whatever that does.
 pub fn Clearance.touch(edit self, other: Clearance, now: EventId) {
   claim @is_no_cleaner_than(other)
   claim @combines(old self, other)

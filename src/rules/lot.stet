@@ -65,6 +65,16 @@ pub fn Lot.split(edit self, quantity: Quantity, new_id: LotId) -> Lot {
   Lot { ..self, id: new_id, quantity }
 }
 
+// Pours all of another lot into this one, which only stays cleared if that's cleared too.
+pub fn Lot.merge(edit self, poured: Lot, now: EventId) {
+  if poured.id == @id { fail Refusal.same_lot.error() }
+  if @check_loose() != poured.check_loose() { fail Refusal.different_rooms.error() }
+  if poured.item_id != @item_id { fail Refusal.different_items.error() }
+  if poured.sailing_id != @sailing_id { fail Refusal.different_sailings.error() }
+  @quantity = Quantity.of(@quantity + poured.quantity) else fail Refusal.lot_too_large.error()
+  @clearance.touch(poured.clearance, now)
+}
+
 // `room` is where it lies loose.
 pub fn Lot.pass_inspection(edit self, room: Room, now: EventId) {
   claim succeeds == (room.kind == :clean and not room.is_infested and not old @clearance.is_carrier)

@@ -10,10 +10,14 @@ pub table Refusal    | message: Literal {
   container_aboard   | "the container is on the boat"
   container_sailed   | "the container has sailed"
   container_full     | "the container holds as many lots as it can"
-  different_rooms    | "the lot and the container are in different rooms"
+  different_rooms    | "the lot and what it's being put in are in different rooms"
+  different_items    | "the lots aren't the same item"
+  different_sailings | "the lots aren't for the same sailing"
+  same_lot           | "a lot can't be poured into itself"
   lot_packed         | "the lot is in a container, and has to be unpacked first"
   lot_loose          | "the lot isn't in a container"
   lot_too_small      | "a split has to leave something in the lot"
+  lot_too_large      | "a lot's quantity can't be over a billion"
   not_a_clean_room   | "things can only be cleared in a clean room"
   room_infested      | "the room has had no clear check since a pest was found in it"
   exposed_since      | "it has been exposed again since the inspection began"
