@@ -125,6 +125,11 @@ ContactLinks is tables.Shared { name = "contact_link" }
 
 pub fn contact_links() -> sql.Writable<ContactLinks, sql.Everyone> { ContactLinks.rows() }
 
+pub type OriginLinks {}
+OriginLinks is tables.Shared { name = "origin_link" }
+
+pub fn origin_links() -> sql.Writable<OriginLinks, sql.Everyone> { OriginLinks.rows() }
+
 pub type Islands {}
 Islands is tables.Shared { name = "island" }
 pub type IslandId = Id<Islands>

@@ -458,5 +458,10 @@ pub Migrations is db.Schema {
           where event.new_lot_id = new.id and lot.is_carrier)
         """,
     ),
+    // An older build wouldn't follow a pest in a merged lot back to what it was made from.
+    db.step(
+      "add_origin_links",
+      "create table origin_link (earlier bigint, later bigint, primary key (later, earlier))",
+    ).block_rollback(),
   ]
 }

@@ -425,3 +425,13 @@ test "after an upgrade, nothing is suspect or a carrier, though a pest was found
     expect scene.refusal("/sailings/1/depart") == "held"
   })
 }
+
+test "after an upgrade, old lots can be merged, and a pest is followed back through both" {
+  after_upgrade([], () => {
+    parts = [9, 10].map(id => old_lot(id).split(1))
+    expect old_lot(9).merge(old_lot(10)).int_at("quantity") == 8
+    old_lot(9).move(2)
+    expect scene.report_pest(old_lot(9).path) == (3, 0)
+    expect parts.all(part => part.status() == "pest")
+  })
+}

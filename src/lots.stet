@@ -137,6 +137,7 @@ fn merge(packer: Packer, edit tx: Tx, id: LotId, from: FromLot) -> Recorded<LotV
   lot.merge(poured, turn.now)
   tx.save(access.lots(), before, lot)
   stock.remove_lot(edit tx, poured.id)
+  tracing.link_merge(edit tx, turn, poured.clearance, before.clearance)
   turn.finish(Entry { ..entry(:merge, poured), new_lot_id: id }, views.of_lot(lot))
 }
 

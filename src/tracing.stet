@@ -81,11 +81,18 @@ fn Exposed.add_contacts(edit self, edit tx: Tx, turn: Turn, origins: [EventId]) 
 
 data Contact is Row { id: EventId }
 
-// Those origins, and every packing that a pest could have passed to from them.
+// Those origins, any that they were merged from, and every packing or merge that a pest could have
+// passed to from them. The array between the two walks keeps Postgres from multiplying its guesses
+// at their sizes, and then spending most of a second compiling each statement.
 fn contacts_from(origins: [EventId]) -> sql.Rows<Contact> {
   """
-    with recursive reached (id) as (
+    with recursive source (id) as (
       select unnest({origins}::bigint[])
+      union
+      select unnest(array(select earlier from {access.origin_links()} where later = source.id))
+      from source),
+    reached (id) as (
+      select unnest(array(select id from source))
       union
       select unnest(array(select later from {access.contact_links()} where earlier = reached.id))
       from reached)
@@ -115,12 +122,22 @@ fn Exposed.add_containers(edit self, edit tx: Tx, turn: Turn, containers: Contai
     """)
 }
 
-// Records that this turn's packing passes on whatever the lot or the container carried before it.
+// Records that this turn passes on whatever the lot, or what it was put into, carried before it.
 // Rooms and boats are few, but a trail of contacts would grow with each lot that used a bucket.
-pub fn link_contacts(edit tx: Tx, turn: Turn, lot: Clearance, container: Clearance) {
-  for earlier in Set.of([lot.contact, container.contact]) {
+pub fn link_contacts(edit tx: Tx, turn: Turn, lot: Clearance, into: Clearance) {
+  for earlier in Set.of([lot.contact, into.contact]) {
     tx.execute(
       "insert into {access.contact_links()} (earlier, later) values ({earlier}, {turn.now})"
+    )
+  }
+}
+
+// A merge is a contact, and also the new origin of the lot, which leads back to both of the old.
+pub fn link_merge(edit tx: Tx, turn: Turn, poured: Clearance, into: Clearance) {
+  link_contacts(edit tx, turn, poured, into)
+  for earlier in Set.of([poured.origin, into.origin]) {
+    tx.execute(
+      "insert into {access.origin_links()} (earlier, later) values ({earlier}, {turn.now})"
     )
   }
 }

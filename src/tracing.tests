@@ -1,7 +1,9 @@
 import keys { KeyChecks }
 import tasks
 import server/scenarios
-import ./scene { Thing, add_bucket, clear_room, find_pest, is_infested, report_pest, with_depot }
+import ./scene {
+  Depot, Thing, add_bucket, clear_room, find_pest, is_infested, report_pest, with_depot,
+}
 
 with scenarios
 with Keys, KeyChecks = scene.test_keys()
@@ -175,5 +177,56 @@ test "a numbered second check of something cleared keeps its boats and its conta
 
     scene.act("/sailings/{sailing}/checks", scene.clear)
     expect find_pest_elsewhere(each(bucket, lot)) == (1, 1)
+  })
+}
+
+// ## A pest in merged goods
+
+// Two cleared lots, each of which has had a part split off since its own check.
+fn Depot.two_split_sacks(self) -> List<(Thing, Thing)> {
+  List.filled_by(2, _ => {
+    sack = @receive(10, @lab)
+    sack.pass()
+    (sack, sack.split(4))
+  })
+}
+
+test "a pest in a merged lot goes back through both lots, unless it has been cleared since" {
+  with_depot(depot => {
+    [(a, from_a), (b, from_b)] = depot.two_split_sacks() else panic("two")
+    (last, bystander) = (depot.receive(1, depot.lab), depot.receive(1, depot.lab))
+    for lot in [last, bystander] { lot.pass() }
+    a.merge(b)
+    last.merge(a)
+    is_cleared_again = each(false, true)
+    if is_cleared_again { last.pass() }
+    expect find_pest_elsewhere(last.split(1)) == if is_cleared_again { (2, 0) } else { (4, 0) }
+    for lot in [from_a, from_b] {
+      expect lot.status() == if is_cleared_again { "cleared" } else { "pest" }
+    }
+
+    expect bystander.status() == "cleared"
+  })
+}
+
+test "a pest in a part of either lot reaches the merged one, but not the other's earlier parts" {
+  with_depot(depot => {
+    [(a, from_a), (b, from_b)] = depot.two_split_sacks() else panic("two")
+    a.merge(b)
+    later = a.split(1)
+    (found_in, spared) = each((from_a, from_b), (from_b, from_a))
+    expect find_pest_elsewhere(found_in) == (3, 0)
+    expect a.status() == "pest" and later.status() == "pest" and spared.status() == "cleared"
+  })
+}
+
+test "a pest passes either way between a merged lot and the bucket that a part came out of" {
+  with_depot(depot => {
+    ((bucket, poured), sack) = (depot.cleared_bucket("A"), depot.receive(5, depot.lab))
+    sack.pass()
+    bucket.open()
+    poured.unpack()
+    sack.merge(poured)
+    expect find_pest_elsewhere(each(sack, bucket)) == (1, 1)
   })
 }

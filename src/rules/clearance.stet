@@ -26,19 +26,20 @@ pub type Clearance {
   pub readonly sailing_trail: Set<SailingId>,  // The same, for boats.
 
   // A pest that's found in this counts as having been in it since this event, which is its last
-  // inspection or else its arrival. The parts of a split share it, as does an inspected load.
+  // inspection or else its arrival. The parts of a split share it, as does an inspected load. After
+  // a merge it's that merge, which stands for the origins of both lots.
   pub readonly origin: EventId,
 
-  // The last packing that could have passed it a pest since then, or else its origin. Packings are
-  // linked in src/tracing.stet. A packed lot goes by its container's, and leaves with that.
+  // The last packing that could have passed it a pest since then, or else its origin. Packings and
+  // merges are linked in src/tracing.stet. A packed lot goes by its container's, and leaves with
+  // that.
   pub readonly contact: EventId,
 }
   claim not @is_carrier or (@cause == :pest and @inspection is none)
-  claim every method except [clear, treat] {
-    @is_no_cleaner_than(old self) and @origin == old @origin
-  }
-  claim every method except [touch, treat] { @is_carrier == old @is_carrier }
-  claim every method except [clear, note_contact] { @contact == old @contact }
+  claim every method except [clear, treat] { @is_no_cleaner_than(old self) }
+  claim every method except [clear, merge] { @origin == old @origin }
+  claim every method except [touch, merge, treat] { @is_carrier == old @is_carrier }
+  claim every method except [clear, merge, note_contact] { @contact == old @contact }
 
 pub Clearance is Row
 
@@ -123,6 +124,13 @@ pub fn Clearance.touch(edit self, other: Clearance, now: EventId) {
   }
 
   if other.is_carrier { @is_carrier = true }
+}
+
+// `other` has been poured into this, so a pest in this may have come with either.
+pub fn Clearance.merge(edit self, other: Clearance, now: EventId) {
+  @touch(other, now)
+  @origin = now
+  @contact = now
 }
 
 pub fn Clearance.note_contact(edit self, contact: EventId) {

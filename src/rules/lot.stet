@@ -72,7 +72,7 @@ pub fn Lot.merge(edit self, poured: Lot, now: EventId) {
   if poured.item_id != @item_id { fail Refusal.different_items.error() }
   if poured.sailing_id != @sailing_id { fail Refusal.different_sailings.error() }
   @quantity = Quantity.of(@quantity + poured.quantity) else fail Refusal.lot_too_large.error()
-  @clearance.touch(poured.clearance, now)
+  @clearance.merge(poured.clearance, now)
 }
 
 // `room` is where it lies loose.
