@@ -21,6 +21,7 @@ pub type Step =
   | pack(Int, Int)
   | unpack(Int)
   | split(Int)
+  | merge(into: Int, poured: Int)
   | discard(Int)
   | inspect(Int)
   | treat(Int)
@@ -112,6 +113,12 @@ pub fn Model.allows(self, step: Step) -> Bool {
       and @things[i].place == @things[bucket].place
     :unpack(i) => @things[i].inside is not none and not @things[i].is_sealed
     :split(i) => @things[i].inside is none and @things[i].quantity > 1
+    :merge(i, poured) => i != poured
+      and @things[i].inside is none
+      and @things[poured].inside is none
+      and @things[i].place == @things[poured].place
+      and @things[i].item == @things[poured].item
+      and @things[i].sailing == @things[poured].sailing
     :discard(i) | :find_pest_in(i) => @things[i].inside is none
     :treat(i) => @things[i].inside is none and @things[i].is_carrier
     :inspect(i) if @things[i].is_carrier => false
@@ -188,6 +195,11 @@ pub fn Model.apply(edit self, step: Step) {
       @things[i].quantity -= 1
       @things.push(Thing { ..@things[i], quantity: 1 })
     }
+    :merge(i, poured) => {
+      @things[i].quantity += @things[poured].quantity
+      if @things[poured].is_carrier { @things[i].is_carrier = true }
+      @things[poured] = Thing { is_bucket: false, place: :bin }
+    }
     :board(i, sailing) => @things[i] = Thing { ..@things[i], place: :boat, sailing }
     :unload(i, place) => @things[i] = Thing { ..@things[i], place, sailing: none }
     :allocate(i, sailing) => @things[i].sailing = sailing
@@ -225,6 +237,7 @@ fn Model.reach(self, had_pest: fn(Int, Int) -> Bool) -> List<Bool> {
   var carries = List<Bool>()
   for time, frame in @history {
     carries.grow_to(frame.things.size, frame.step is :split(i) and carries[i])
+    if frame.step is :merge(i, poured) and carries[poured] { carries[i] = true }
     for i, thing in frame.things {
       if frame.step == :inspect(thing.inside else i) { carries[i] = false }
       if had_pest(time, i) { carries[i] = true }
@@ -259,17 +272,25 @@ pub fn Model.reach_from_boat(self, sailing: SailingNumber) -> List<Bool> {
 
 // Where a pest that's found in this thing has been, as pairs of a time and a thing.
 fn Model.past_of(self, thing: Int) -> List<(Int, Int)> {
-  var past = List<(Int, Int)>(), host = thing
-  for time, frame in reverse @history {
-    past.push((time, host))
-    if frame.step == :inspect(frame.things[host].inside else host) { break }
-    if time == 0 or host == @history[time - 1].things.size {
-      :split(whole) = frame.step else break
-      host = whole
-    }
+  var past = List<(Int, Int)>(), hosts = Set.of([thing])
+  for time in reverse 0..@history.size {
+    for host in hosts { past.push((time, host)) }
+    hosts = Set.of(hosts.keys().flat_map(host => @hosts_before(time, host)))
   }
 
   past
+}
+
+// Where a pest that was in `host` after that step may have been just before it.
+fn Model.hosts_before(self, time: Int, host: Int) -> List<Int> {
+  frame = @history[time]
+  is_new = time == 0 or host == @history[time - 1].things.size
+  match frame.step {
+    :inspect(i) if i == (frame.things[host].inside else host) => []
+    :split(whole) if is_new => [whole]
+    :merge(i, poured) if i == host => [host, poured]
+    else => if is_new { [] } else { [host] }
+  }
 }
 
 fn Model.reach_from_thing(self, found_in: Int) -> List<Bool> {
@@ -358,6 +379,7 @@ pub fn Model.statuses(self) -> List<Status> {
       if frame.step is :split(i) { statuses[i] } else { :uncleared },
     )
 
+    if frame.step is :merge(i, poured) { statuses[i] = worse(statuses[i], statuses[poured]) }
     infested = rooms.filter(room => @had_pest(room, time))
     for i, thing in frame.things {
       if frame.step == :inspect(thing.inside else i) { statuses[i] = :cleared }

@@ -31,6 +31,7 @@ type Milestone =
   | boat_closed
   | cargo_held
   | carrier_moved
+  | lots_merged
   | pest_in_cargo
   | boat_pest_found_ashore
   | island_check
@@ -70,7 +71,7 @@ fn random_step(edit rng: random.Rng, world: Model) -> Step {
 
   goods = world.things.first_where(thing => thing.inside == bucket)
   line = Line { quantity: 1 + rng.below(10), is_essential: rng.below(3) > 0 }
-  match rng.below(144) {
+  match rng.below(152) {
     0..=21 => :move(any, room)
     22..=33 => :seal(bucket)
     34..=43 => :open(bucket)
@@ -95,6 +96,10 @@ fn random_step(edit rng: random.Rng, world: Model) -> Step {
     134..=136 => :sight(room)
     137 => :sight_on_boat(sailing)
     138..=141 => :treat(world.which(thing => thing.is_carrier).first() else any)
+    142..=149 => {
+      alike = lots.filter(i => i != lot and world.things[i].item == world.things[lot].item)
+      :merge(lot, pick(edit rng, if alike.is_empty() or rng.below(8) == 0 { lots } else { alike }))
+    }
     else => :depart(world.things[aboard.first() else bucket].sailing else sailing)
   }
 }
@@ -142,6 +147,10 @@ fn preparation(edit rng: random.Rng, step: Step, world: Model) -> List<Step> {
     :pack(lot, bucket) => {
       [:unpack(lot), :move(lot, clean_room), :move(bucket, clean_room), :open(bucket)]
     }
+    :merge(lot, poured) => {
+      steps: List<Step> = [:allocate(poured, world.things[lot].sailing)]
+      steps + [lot, poured].flat_map(i => [Step.unpack(i), :move(i, clean_room)])
+    }
     :depart(sailing) => {
       statuses = world.statuses()
       aboard = world.which(thing => thing.is_bucket and thing.place == :boat)
@@ -186,6 +195,7 @@ fn Trial.request(self, step: Step) -> (Text, Text) {
     :pack(i, bucket) => ("{@things[i].path}/pack", just("container_id", @things[bucket].id))
     :unpack(i) => ("{@things[i].path}/unpack", "")
     :split(i) => ("{@things[i].path}/split", just("quantity", 1))
+    :merge(i, poured) => ("{@things[i].path}/merge", just("lot_id", @things[poured].id))
     :discard(i) => ("{@things[i].path}/discard", `{"note":"Damp"}`)
     :find_pest_in(i) => ("{@things[i].path}/checks", scene.pest)
     :treat(i) => ("{@things[i].path}/treat", scene.treatment)
@@ -276,6 +286,7 @@ fn Trial.note_milestones(edit self, step: Step, statuses: [Status]) {
   }
 
   if step is :move(i, _) and @model.things[i].is_carrier { @reached.add(:carrier_moved) }
+  if step is :merge(_, _) { @reached.add(:lots_merged) }
   if step is :inspect(i) and @model.things[i].place == :island { @reached.add(:island_check) }
   listed = @model.reinspections(statuses).map(((_, priority)) => priority)
   if listed.has(:next_sailing_essential) and listed.has(:on_island) {
@@ -285,9 +296,9 @@ fn Trial.note_milestones(edit self, step: Step, statuses: [Status]) {
 
 // ## Comparing the two
 
-// Each thing's status, and whether it's a carrier, by its path.
-fn shown_statuses() -> Map<Text, (Status, Bool)> {
-  var shown = Map<Text, (Status, Bool)>()
+// Each thing's status, whether it's a carrier, and any quantity, by its path.
+fn shown_statuses() -> Map<Text, (Status, Bool, Int)> {
+  var shown = Map<Text, (Status, Bool, Int)>()
   for list in ["/lots", "/containers"] {
     page = json.parse(warden().get(list).body)
     for item in page.at("items").items() {
@@ -300,7 +311,8 @@ fn shown_statuses() -> Map<Text, (Status, Bool)> {
         :uncleared
       }
 
-      shown["{list}/{item.at("id").int()}"] = (status, known.at("is_carrier").bool())
+      quantity = if list == "/lots" { item.at("quantity").int() } else { 0 }
+      shown["{list}/{item.at("id").int()}"] = (status, known.at("is_carrier").bool(), quantity)
     }
   }
 
@@ -310,8 +322,9 @@ fn shown_statuses() -> Map<Text, (Status, Bool)> {
 fn Trial.compare_stock(self, statuses: [Status]) {
   shown = shown_statuses()
   for i, status in statuses {
-    if @model.things[i].place == :bin { continue }
-    expect shown.get(@things[i].path) == (status, @model.things[i].is_carrier)
+    thing = @model.things[i]
+    if thing.place == :bin { continue }
+    expect shown.get(@things[i].path) == (status, thing.is_carrier, thing.quantity)
   }
 
   expect shown.size == @model.things.count(thing => thing.place != :bin)
@@ -417,12 +430,15 @@ fn repacking_steps(edit rng: random.Rng, world: Model) -> List<Step> {
   (bucket, lot) = (pick(edit rng, buckets), pick(edit rng, lots))
   any = pick(edit rng, [bucket, lot])
   take_out: List<Step> = if world.things[lot].inside is none { [] } else { [:unpack(lot)] }
-  steps: List<Step> = match rng.below(16) {
+  other = pick(edit rng, lots)
+  steps: List<Step> = match rng.below(22) {
     0..=3 => [:pack(lot, bucket)]
     4..=5 => []
     6..=7 if lots.size < 8 => [:split(lot)]
     6..=7 => [:discard(lot)]
     8..=12 => [:inspect(any)]
+    13..=15 => [:unpack(other), :merge(lot, other)]
+    16..=17 if lots.size < 8 => [:split(lot)]
     else => [
       :move(any, :annex),
       :find_pest_in(any),
@@ -435,12 +451,12 @@ fn repacking_steps(edit rng: random.Rng, world: Model) -> List<Step> {
   take_out + steps
 }
 
-test "a pest in goods exposes what the model says, however they were split and repacked" {
+test "a pest in goods exposes what the model says, however they were split, merged and repacked" {
   set_time_limit(5m)
   seed = each(1..=4)
   with_depot(depot => {
     var rng = random.new(seed), trial = Trial(depot)
-    for _ in 0..150 {
+    for _ in 0..200 {
       for step in repacking_steps(edit rng, trial.model) { trial.attempt(step) }
     }
   })
