@@ -463,5 +463,18 @@ pub Migrations is db.Schema {
       "add_origin_links",
       "create table origin_link (earlier bigint, later bigint, primary key (later, earlier))",
     ).block_rollback(),
+    db_rules.on_insert(
+      "a_merge_makes_nothing_cleaner",
+      "event",
+      """
+        new.action <> 'merge' or exists (
+          select 1 from lot poured, lot merged
+          where poured.id = new.lot_id and merged.id = new.new_lot_id
+            and (poured.is_cleared
+              or (not merged.is_cleared and (merged.cause = 'pest' or poured.cause <> 'pest')))
+            and (merged.is_carrier or not poured.is_carrier)
+            and poured.trail <@ merged.trail and poured.sailing_trail <@ merged.sailing_trail)
+        """,
+    ),
   ]
 }

@@ -148,6 +148,46 @@ test "the database lets no split forget a boat or a contact" {
   })
 }
 
+// What a faulty merge might overlook in the lot that's poured in.
+type Doubt = uncleared | pest | carrier | room | boat
+
+test "the database lets no merge make goods any cleaner" {
+  scene.with_port((depot, port) => {
+    (bucket, poured) = depot.bucket_for("A", port.next)
+    doubt = each(Doubt.all)
+    if doubt == :room { bucket.move(depot.shed) }
+    if doubt == :boat {
+      bucket.board(port.next)
+      bucket.unload(depot.lab)
+    }
+
+    bucket.move(depot.lab)
+    bucket.open()
+    if doubt == :uncleared { depot.receive(1, depot.lab).pack(bucket) }
+    poured.unpack()
+    if doubt is :pest | :carrier { scene.report_pest(poured.path) }
+    if doubt == :pest {
+      poured.treat()
+      scene.clear_room(depot.lab)
+    }
+
+    into = depot.receive(5, depot.lab)
+    if doubt is :uncleared | :room | :boat { into.pass() }
+    expect merge_by_sql(into, poured) == "a_merge_makes_nothing_cleaner"
+    expect merge_by_sql(poured, into) is none
+  })
+}
+
+// Journals a merge that has left both lots as they were.
+fn merge_by_sql(into: Thing, poured: Thing) -> Text? {
+  broken_rule([
+    """
+      insert into event (id, done_by, action, lot_id, new_lot_id)
+      values (100, 1, 'merge', {poured.id}, {into.id})
+      """,
+  ])
+}
+
 test "the database keeps a container and its goods in agreement" {
   with_depot(depot => {
     _ = depot.cleared_bucket("A")
