@@ -128,6 +128,10 @@ pub fn Clearance.touch(edit self, other: Clearance, now: EventId) {
 
 // `other` has been poured into this, so a pest in this may have come with either.
 pub fn Clearance.merge(edit self, other: Clearance, now: EventId) {
+  claim @combines(old self, other) and @outdates_checks_before(now)
+  claim @origin == now and @contact == now
+  claim if @is_cleared() { @has_same_check_as(old self) }
+
   @touch(other, now)
   @origin = now
   @contact = now
@@ -186,6 +190,10 @@ pub spec fn Clearance.starts_from(self, event: EventId) -> Bool {
 
 pub spec fn Clearance.differs_only_in_contact(self, earlier: Clearance) -> Bool {
   identical(self, Clearance { ..earlier, contact: @contact })
+}
+
+pub spec fn Clearance.has_same_check_as(self, earlier: Clearance) -> Bool {
+  @inspection == earlier.inspection and @exposure == earlier.exposure and @cause == earlier.cause
 }
 
 pub spec fn Clearance.is_treated_from(self, earlier: Clearance) -> Bool {

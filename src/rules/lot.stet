@@ -67,6 +67,35 @@ pub fn Lot.split(edit self, quantity: Quantity, new_id: LotId) -> Lot {
 
 // Pours all of another lot into this one, which only stays cleared if that's cleared too.
 pub fn Lot.merge(edit self, poured: Lot, now: EventId) {
+  claim succeeds
+    == (poured.id != @id
+      and @room_id is not none
+      and poured.room_id == @room_id
+      and poured.item_id == @item_id
+      and poured.sailing_id == @sailing_id
+      and old @quantity + poured.quantity <= 1_000_000_000)
+  claim if fails { identical(self, old self) }
+  claim identical(self, Lot { ..old self, quantity: @quantity, clearance: @clearance })
+  claim if succeeds {
+    @clearance.combines(old @clearance, poured.clearance) and @clearance.outdates_checks_before(now)
+  }
+
+  claim if @clearance.is_cleared() { @clearance.has_same_check_as(old @clearance) }
+
+  // No order, and no spare stock, gains or loses anything.
+  claim if succeeds {
+    every item: ItemId {
+      every sailing: SailingId? {
+        @amount_for(item, sailing)
+          == (old self).amount_for(item, sailing) + poured.amount_for(item, sailing)
+      }
+    }
+  }
+
+  // Nor can either lot's goods get past an inspector or a hold by way of the other.
+  claim @clearance.is_no_cleaner_than(old @clearance)
+  claim if succeeds { @clearance.is_no_cleaner_than(poured.clearance) }
+
   if poured.id == @id { fail Refusal.same_lot.error() }
   if @check_loose() != poured.check_loose() { fail Refusal.different_rooms.error() }
   if poured.item_id != @item_id { fail Refusal.different_items.error() }
@@ -103,6 +132,11 @@ pub fn Lot.treat(edit self) {
 
 pub spec fn Lot.differs_only_in_clearance(self, earlier: Lot) -> Bool {
   identical(self, Lot { ..earlier, clearance: @clearance })
+}
+
+// What this adds to that item's total for a sailing, or else as spare stock.
+spec fn Lot.amount_for(self, item: ItemId, sailing: SailingId?) -> Int {
+  if @item_id == item and @sailing_id == sailing { @quantity } else { 0 }
 }
 
 // These are the same goods as `earlier`, for the same sailing, and no cleaner.
