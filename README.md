@@ -11,9 +11,9 @@ Build it with `stet build`. It needs Postgres 14 or later, and creates its own t
 That uses a development database, unless `DATABASE_URL` names another. It listens on `HOST` and `PORT`, which default to 127.0.0.1 and 8080, and `HOSTS` lists any names that it answers to. Several copies can share a database.
 
 ### Upgrading
-Stop every older copy first. Once the database has been upgraded, a build from before holds and carriers refuses to start on it.
+Stop every older copy first. Once the database has been upgraded, a build from before merging refuses to start on it.
 
-**An upgraded database starts with nothing suspect and no carriers,** even where a pest was reported in goods before. Infested places stay infested, and exposed goods stay listed. To follow up such a pest, report it again on the lot or container.
+**A database from before holds and carriers starts with nothing suspect and no carriers,** even where a pest was reported in goods before. Infested places stay infested, and exposed goods stay listed. To follow up such a pest, report it again on the lot or container.
 
 **Splits, unpackings and unloadings from before boats and contacts were traced can't be followed.** What shares a container or a boat at that upgrade is traced from then on. A boat on which a pest was already reported starts out infested, and whatever boarded after that report, and is still its unchecked cargo, is listed for reinspection.
 
@@ -77,6 +77,7 @@ Every route but `/healthz` needs a bearer token. The roles are `packer`, `inspec
 | | `POST /lots/:id/pack` | `container_id` |
 | | `POST /lots/:id/unpack` | |
 | | `POST /lots/:id/split` | `quantity` for the new lot |
+| | `POST /lots/:id/merge` | `lot_id` of the lot to pour in |
 | | `POST /lots/:id/discard` | `note` |
 | | `POST /lots/:id/allocate` | `sailing_id`, or null for spare stock |
 | | `POST /containers` | `label`, `room_id` |
@@ -110,6 +111,8 @@ Every route but `/healthz` needs a bearer token. The roles are `packer`, `inspec
 
 - A list has up to 100 `items`. Pass its `next` as `after` for more.
 - A refused change gets 409, with a `code` from src/rules/refusal.stet.
+- A merge takes two loose lots of one item, in one room, that are both spare or for the same sailing. It replies with the lot in the path, which now has both quantities, and the other is gone. Its refusals, in order, are `same_lot`, `lot_packed`, `different_rooms`, `different_items`, `different_sailings` and `lot_too_large`. Its event has the `lot_id` and `quantity` that were poured in, and the lot that's left as `new_lot_id`.
+- **A merged lot only keeps its clearance if both lots were cleared.** It has the trails of both, is a carrier if either was, and a pest is traced through the pasts of both.
 - Send an `Idempotency-Key` header to make a change safe to retry.
 - Add `?exposure_event=N` to a lot's or a container's check, with the number that its clearance showed when the inspection began. A `clear` is then refused if it has been exposed since. Until something is cleared, being moved, packed or added to counts as a new exposure. If it's already cleared, such a check is journaled, and leaves its trail as it is, so it lifts no hold.
 - A room or a sailing shows `is_suspect`, `is_infested`, its `last_clear_check`, and its `pest_event`, which is the number of the latest event that made it suspect or infested, or 0 for none.
@@ -121,17 +124,19 @@ Every route but `/healthz` needs a bearer token. The roles are `packer`, `inspec
 These hold for every input, of the functions in src/rules that make the decisions:
 - A container is let aboard exactly when it's sealed and ashore, it and all its goods were cleared after their latest recorded exposure, the goods are allocated to that sailing, the boat is neither infested nor suspect, and none of the places given as suspect is on its trails. No carrier is let aboard. Boarding puts that boat on the sailing trail of the container and all its goods.
 - Given whether any of its cargo is uncleared or held, a boat is let go exactly when none is and it's neither infested nor suspect.
-- A pest in a container or a loose lot counts against exactly the room that it's in, the sailing that it's cargo of, and those on its sailing trail. Exactly the other rooms on its trail are named as suspect. Tracing is asked to start from its last check or arrival, and that of each lot in it.
+- A pest in a container or a loose lot counts against exactly the room that it's in, the sailing that it's cargo of, and those on its sailing trail. Exactly the other rooms on its trail are named as suspect. Tracing is asked to start from its last check, merge or arrival, and that of each lot in it.
 - Moving, sealing, opening, packing, unpacking, splitting, boarding and unloading never clear anything, never forget a pest, a carrier, or a room or a boat on a trail, and so never lift a hold. They never change how far back a pest in the goods would count, and keep the goods' total quantity and their allocation.
+- A merge succeeds exactly for two different loose lots in one room, of one item and allocation, that add up to no more than a billion. The merged lot has what both had of each item, for each sailing and as spare stock, and a refused merge leaves the lot as it was. Removing the poured lot, and which refusal is given, are only tested.
+- A merged lot is cleared exactly when both were, and then keeps its own inspection. It's a carrier, or due for reinspection, exactly when either was, and its trails are exactly those of both, so a merge lifts no hold.
 - Opening a container outside a clean room, or adding uncleared goods, leaves nothing in it cleared. A cleared container stays cleared if it's opened in a clean room that has no pest, is unloaded into any room that has none, or has cleared goods added.
 - What's split from a carrier is one. Packing a carrier makes the container and all its goods carriers, and so does packing into a container that's one with its goods. No other handling gives a container a carrier.
 - A carrier is never cleared, and fails inspection. Treatment succeeds exactly for a loose lot that's a carrier, or a container that is or holds one. It ends that for all of it, and changes nothing else, so a treated carrier is still uncleared, and due for reinspection.
 - A container's inspection, ashore or on the island, changes nothing but clearances. If it's later than their exposures, it leaves the container and all its goods cleared, and sharing their trails.
-- A container or a loose lot that's left uncleared by a move, a packing or an unloading gets a new exposure number. That a check which names an old number is refused is only tested.
+- A container or a loose lot that's left uncleared by a move, a packing, a merge or an unloading gets a new exposure number. That a check which names an old number is refused is only tested.
 - If a container and its goods agree on being cleared, on any pest, on being carriers and on their trails, they still agree after it's packed, sealed, opened, moved, boarded, unloaded or treated.
 - Given the totals of cleared and uncleared stock, an order's three quantities add up to the request, none is negative, and none counts goods that aren't there.
 
-Those proofs stop at the functions. They don't show that a route passes the right rows, room and event number, or saves the answer, and they don't cover the SQL that links contacts, traces a pest, marks a carrier, makes a place suspect or infested, finds suspect places or held cargo, or departs a sailing.
+Those proofs stop at the functions. They don't show that a route passes the right rows, room and event number, or saves the answer, and they don't cover the SQL that links contacts and merges, traces a pest, marks a carrier, makes a place suspect or infested, finds suspect places or held cargo, or departs a sailing.
 
 Of the whole program, it's proved that the handler of each change takes its turn before it reads or writes anything, and that the caller's token is checked again once their turn has come. That taking a turn makes other changes wait, and that the check refuses a replaced token, are only tested. It's also proved that a room's or a boat's clear check, if it names a `pest_event`, only reopens the place when that's the number in its row. Keeping that number up to date is only tested. Nor does it reopen the place unless a search for carriers there found none, and that search is only tested. The compiler also checks that each change is journaled, and that only the inspectors' routes call the functions that clear goods, treat them or reopen a place.
 
@@ -143,12 +148,13 @@ Of the whole program, it's proved that the handler of each change takes its turn
 - A carrier is uncleared and exposed to a pest, and its room or boat is infested.
 - Nothing uncleared becomes cleared without a later check in the journal.
 - A new container is open and uncleared. A new lot is uncleared unless it was split from a cleared one, and a split keeps the old lot's exposure, trails and contacts. What's split from a carrier is one.
+- A merged lot is no cleaner than the lot that was poured in. It has that lot's trails and any pest, and is a carrier if that was.
 - A container and its goods agree on being cleared, on any pest, on being carriers and on their trails.
 - No container is cleared while it's open in a store, or stands in a room with a pest.
 - The admin has no stored token.
 
 ### Only tested
-Long random runs compare the service with a model that replays the whole history. They cover tracing and counting what a pest in a room, on a boat or in goods has exposed, which places are suspect or infested, what's held, what's a carrier and what its arrival exposes, each sailing trail, the reinspection list and the places to check in their exact order, totaling the stock for each order, allocating, discarding, departure, and checks on the boat and the island.
+Long random runs compare the service with a model that replays the whole history. They cover tracing and counting what a pest in a room, on a boat or in goods has exposed, which places are suspect or infested, what's held, what's a carrier and what its arrival exposes, each sailing trail, the reinspection list and the places to check in their exact order, totaling the stock for each order, allocating, merging, discarding, departure, and checks on the boat and the island.
 
 A search from 128 seeds sends generated requests, and fails if one breaks a rule of the database or gets a 500. `stet test --thorough` runs them all.
 
