@@ -121,24 +121,35 @@ Every route but `/healthz` needs a bearer token. The roles are `packer`, `inspec
 
 ## What's proved, and what's tested
 ### Proved
-These hold for every input, of the functions in src/rules that make the decisions:
-- A container is let aboard exactly when it's sealed and ashore, it and all its goods were cleared after their latest recorded exposure, the goods are allocated to that sailing, the boat is neither infested nor suspect, and none of the places given as suspect is on its trails. No carrier is let aboard. Boarding puts that boat on the sailing trail of the container and all its goods.
+These hold for every input, of the functions in src/rules that make the decisions.
+
+Boarding and orders:
+- A container is let aboard exactly when it's sealed and ashore, it and all its goods were cleared after their latest recorded exposure, the goods are allocated to that sailing, the boat is neither infested nor suspect, and none of the places given as suspect is on its trails. That a sailing which has departed takes no more cargo is only tested.
+- No carrier is let aboard. Boarding puts the boat on the sailing trail of the container and all its goods.
 - Given whether any of its cargo is uncleared or held, a boat is let go exactly when none is and it's neither infested nor suspect.
-- A pest in a container or a loose lot counts against exactly the room that it's in, the sailing that it's cargo of, and those on its sailing trail. Exactly the other rooms on its trail are named as suspect. Tracing is asked to start from its last check, merge or arrival, and that of each lot in it.
-- Moving, sealing, opening, packing, unpacking, splitting, boarding and unloading never clear anything, never forget a pest, a carrier, or a room or a boat on a trail, and so never lift a hold. They never change how far back a pest in the goods would count, and keep the goods' total quantity and their allocation.
-- A merge succeeds exactly for two different loose lots in one room, of one item and allocation, that add up to no more than a billion. The merged lot has what both had of each item, for each sailing and as spare stock, and a refused merge leaves the lot as it was. Removing the poured lot, and which refusal is given, are only tested.
-- A merged lot is cleared exactly when both were, and then keeps its own inspection. It's a carrier, or due for reinspection, exactly when either was, and its trails are exactly those of both, so a merge lifts no hold.
-- Opening a container outside a clean room, or adding uncleared goods, leaves nothing in it cleared. A cleared container stays cleared if it's opened in a clean room that has no pest, is unloaded into any room that has none, or has cleared goods added.
-- What's split from a carrier is one. Packing a carrier makes the container and all its goods carriers, and so does packing into a container that's one with its goods. No other handling gives a container a carrier.
-- A carrier is never cleared, and fails inspection. Treatment succeeds exactly for a loose lot that's a carrier, or a container that is or holds one. It ends that for all of it, and changes nothing else, so a treated carrier is still uncleared, and due for reinspection.
-- A container's inspection, ashore or on the island, changes nothing but clearances. If it's later than their exposures, it leaves the container and all its goods cleared, and sharing their trails.
-- A container or a loose lot that's left uncleared by a move, a packing, a merge or an unloading gets a new exposure number. That a check which names an old number is refused is only tested.
-- If a container and its goods agree on being cleared, on any pest, on being carriers and on their trails, they still agree after it's packed, sealed, opened, moved, boarded, unloaded or treated.
 - Given the totals of cleared and uncleared stock, an order's three quantities add up to the request, none is negative, and none counts goods that aren't there.
 
-Those proofs stop at the functions. They don't show that a route passes the right rows, room and event number, or saves the answer, and they don't cover the SQL that links contacts and merges, traces a pest, marks a carrier, makes a place suspect or infested, finds suspect places or held cargo, or departs a sailing.
+Handling:
+- Moving, sealing, opening, packing, unpacking, splitting, boarding and unloading never clear anything. They never forget a pest, a carrier, or a place on a trail, so they lift no hold. They keep the goods' total quantity, their allocation, and how far back a pest in them would count.
+- Opening a container outside a clean room, or adding uncleared goods, leaves nothing in it cleared. A cleared container stays cleared if it's opened in a clean room that has no pest, is unloaded into any room that has none, or has cleared goods added.
+- If a container and its goods agree on being cleared, on any pest, on being carriers and on their trails, they still agree after it's packed, sealed, opened, moved, boarded, unloaded or treated.
+- A merge succeeds exactly for two different loose lots in one room, of one item and allocation, that add up to no more than a billion. The merged lot has both quantities, and keeps its item and allocation. A refused merge leaves it as it was. Removing the poured lot, and which refusal is given, are only tested.
+- A merged lot is cleared exactly when both were, and then keeps its own inspection. It's a carrier, or due for reinspection, exactly when either was. Its trails are exactly those of both, so a merge lifts no hold.
 
-Of the whole program, it's proved that the handler of each change takes its turn before it reads or writes anything, and that the caller's token is checked again once their turn has come. That taking a turn makes other changes wait, and that the check refuses a replaced token, are only tested. It's also proved that a room's or a boat's clear check, if it names a `pest_event`, only reopens the place when that's the number in its row. Keeping that number up to date is only tested. Nor does it reopen the place unless a search for carriers there found none, and that search is only tested. The compiler also checks that each change is journaled, and that only the inspectors' routes call the functions that clear goods, treat them or reopen a place.
+Checks and pests:
+- A container's clear check, ashore or on the island, changes nothing but clearances. If it's accepted, and is later than their exposures, the container and all its goods are cleared, and share their trails.
+- A container or a loose lot that's left uncleared by a move, a packing, a merge or an unloading gets a new exposure number. That a check which names an old number is refused is only tested.
+- A pest in a container or a loose lot counts against exactly the room that it's in, the sailing that it's cargo of, and those on its sailing trail. Exactly the other rooms on its trail are named as suspect.
+- Tracing that pest is asked to start from the last clear check, or else the arrival, of the lot, or of the container and each lot in it. For a merged lot, that it goes back through both parts is only tested.
+- What's split from a carrier is a carrier. Packing a carrier makes the container and all its goods carriers, and goods that are packed into a carrier become carriers. No other handling gives a container a carrier.
+- A carrier is never cleared, and fails inspection. Treatment succeeds exactly for a loose lot that's a carrier, or a container that is or holds one. Afterward none of it is a carrier, and nothing else has changed, so it's still uncleared, and due for reinspection.
+
+Those proofs stop at the functions. They don't show that a route passes the right rows, room and event number, or saves the answer. Nor do they cover the SQL that links contacts and merges, traces a pest, marks a carrier, makes a place suspect or infested, finds suspect places or held cargo, or departs a sailing.
+
+These are proved of the whole program, or checked by the compiler:
+- Each change takes its turn before it reads or writes anything, checks the caller's token again once that turn has come, and is journaled. That taking a turn makes other changes wait, and that a replaced token is refused, are only tested.
+- A room's or a boat's clear check only reopens the place if a search there found no carrier, and any `pest_event` that it names is the one that's stored. The search, and keeping that number up to date, are only tested.
+- Only the code for checks and treatments calls the functions that clear goods, treat them or reopen a place. That a packer can't use its routes is only tested.
 
 ### Checked by Postgres at each commit
 - No uncleared container or lot boards or sails.
