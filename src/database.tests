@@ -475,3 +475,18 @@ test "after an upgrade, old lots can be merged, and a pest is followed back thro
     expect parts.all(part => part.status() == "pest")
   })
 }
+
+test "after an upgrade, a pest can be reported in a lot that was discarded before" {
+  discarded: Sql = """
+    insert into event (id, done_by, action, room_id, lot_id, note)
+    values (10, 1, 'discard', 2, 9, '');
+    update lot set room_id = 2, trail = '\{1,2}', is_discarded = true where id = 9;
+    update room set last_clear_check = 11 where id = 1
+    """
+
+  after_upgrade([discarded], () => {
+    expect scene.report_pest(old_lot(9).path) == (0, 0)
+    expect scene.places_to_check() == [("/rooms/2", false)] and scene.is_infested("/rooms/2")
+    expect scene.warden().get("/events?lot_id=9").text_at("items.0.note") == ""
+  })
+}

@@ -97,6 +97,7 @@ pub fn Thing.seal(self) { act("{@path}/seal") }
 pub fn Thing.open(self) { act("{@path}/open") }
 pub fn Thing.pack(self, into: Thing) { act("{@path}/pack", just("container_id", into.id)) }
 pub fn Thing.unpack(self) { act("{@path}/unpack") }
+pub fn Thing.discard(self) { act("{@path}/discard", `{"note":"Weevils"}`) }
 
 pub fn Thing.split(self, quantity: Int) -> Thing {
   id = create("{@path}/split", just("quantity", quantity))
@@ -186,6 +187,18 @@ pub fn Depot.bucket_for(self, label: Str, sailing: Int) -> (Thing, Thing) {
   (bucket, lot) = @cleared_bucket(label)
   lot.allocate(sailing)
   (bucket, lot)
+}
+
+// Splits a cleared sack in the clean room, and seals one part in a cleared bucket for that sailing.
+// Returns the rest of the sack, the bucket and the part that's in it.
+pub fn Depot.split_sack(self, sailing: Int) -> (Thing, Thing, Thing) {
+  (sack, bucket) = (@receive(10, @lab), add_bucket("W", @lab))
+  for thing in [sack, bucket] { thing.pass() }
+  part = sack.split(4)
+  part.allocate(sailing)
+  part.pack(bucket)
+  bucket.seal()
+  (sack, bucket, part)
 }
 
 pub fn Thing.board(self, sailing: Int) { act("{@path}/board", just("sailing_id", sailing)) }

@@ -2,7 +2,8 @@ import keys { KeyChecks }
 import tasks
 import server/scenarios
 import ./scene {
-  Depot, Thing, add_bucket, clear_room, find_pest, is_infested, report_pest, with_depot,
+  Depot, Thing, add_bucket, clear_room, find_pest, is_infested, is_suspect, report_pest, warden,
+  with_depot, with_port,
 }
 
 with scenarios
@@ -228,5 +229,75 @@ test "a pest passes either way between a merged lot and the bucket that a part c
     poured.unpack()
     sack.merge(poured)
     expect find_pest_elsewhere(each(sack, bucket)) == (1, 1)
+  })
+}
+
+// ## A pest in discarded goods
+
+test "a pest in a discarded lot is traced as usual, and the lot stays gone" {
+  with_port((depot, port) => {
+    ((a, w, _), (y, _)) = (depot.split_sack(port.next), depot.bucket_for("Y", port.next))
+    for room in [depot.barn, depot.shed] { a.move(room) }
+    a.discard()
+    y.move(depot.shed)
+    expect report_pest(a.path) == (2, 2)
+    logged = warden().get("/events?lot_id={a.id}&from={scene.latest_event()}")
+    expect logged.text_at("items.0.action") == "found_pest"
+
+    expect is_infested("/rooms/{depot.shed}") and not is_suspect("/rooms/{depot.shed}")
+    for room in ["/rooms/{depot.lab}", "/rooms/{depot.barn}"] {
+      expect is_suspect(room) and not is_infested(room)
+    }
+
+    expect w.boarding_refusal(port.next) == "not_cleared"
+    expect scene.reinspections() == [w.path, y.path] and a.show().status() == 404
+    clear_room(depot.shed)
+  })
+}
+
+test "a pest in a discarded lot spares the rooms that have been checked since" {
+  with_port((depot, port) => {
+    ((a, w, _), (y, _)) = (depot.split_sack(port.next), depot.bucket_for("Y", port.next))
+    for room in [depot.barn, depot.shed] { a.move(room) }
+    a.discard()
+    y.move(depot.shed)
+    for room in [depot.shed, depot.barn] { clear_room(room) }
+    expect report_pest(a.path) == (1, 1) and scene.reinspections() == [w.path]
+    lab = "/rooms/{depot.lab}"
+    expect scene.places_to_check() == [(lab, true)] and is_suspect(lab) and not is_infested(lab)
+  })
+}
+
+test "a pest in a discarded lot counts against its boat, unless that has been checked since" {
+  with_port((depot, port) => {
+    (x, lot) = depot.bucket_for("X", port.next)
+    (boat, y) = ("/sailings/{port.next}", depot.boarded_bucket("Y", depot.barn, port.next))
+    x.board(port.next)
+    x.unload(port.lab_2)
+    x.open()
+    lot.unpack()
+    lot.discard()
+    is_checked = each(false, true)
+    if is_checked { scene.act("{boat}/checks", scene.clear) }
+    expect report_pest(lot.path) == if is_checked { (0, 1) } else { (1, 2) }
+    expect is_infested(boat) == not is_checked and not is_suspect(boat)
+    expect y.status() == if is_checked { "cleared" } else { "pest" }
+  })
+}
+
+test "a discarded lot takes only an inspector's pest report, and a poured one takes no check" {
+  with_depot(depot => {
+    (discarded, poured) = (depot.receive(5, depot.lab), depot.receive(5, depot.lab))
+    discarded.merge(poured)
+    discarded.discard()
+    for body in [scene.clear, scene.pest] {
+      expect warden().post("{poured.path}/checks", body).status() == 404
+    }
+
+    path = "{discarded.path}/checks"
+    expect warden().post(path, scene.clear).status() == 404
+    expect scene.add_person("pat", "packer").post(path, scene.pest).status() == 403
+    expect scene.add_person("ines", "inspector").post(path, scene.pest).status() == 201
+    expect warden().post("{discarded.path}/treat", scene.treatment).status() == 404
   })
 }
