@@ -55,31 +55,26 @@ pub data Thing {
   inside: Int? = none,
   is_sealed: Bool = false,
   is_carrier: Bool = false,
+  discarded_in: Place? = none,
 }
 
 pub fn Thing.is_ashore(self) -> Bool { rooms.has(@place) }
+
+pub fn Thing.was_poured_away(self) -> Bool { @place == :bin and @discarded_in is none }
 
 fn Thing.is_cargo_of(self, sailing: SailingNumber) -> Bool {
   @place is :boat | :island and @sailing == sailing
 }
 
-// If the step found a pest, `boats` are those that it counts against, and `exposed` what it
-// reached. `suspects` are the rooms that the step made suspect.
+// If the step found a pest, `pest_room` and `boats` are what it counts against, and `exposed` what
+// it reached. `suspects` are the rooms that the step made suspect.
 data Frame {
   step: Step,
   things: List<Thing>,
+  pest_room: Place? = none,
   boats: List<SailingNumber> = [],
   exposed: List<Int> = [],
   suspects: List<Place> = [],
-}
-
-// Where a pest was found in this step, whether in the place itself or in something there.
-fn Frame.pest_place(self) -> Place? {
-  match @step {
-    :find_pest(place) => place
-    :find_pest_in(i) => @things[i].place
-    else => none
-  }
 }
 
 // The room that this step brought a carrier into.
@@ -188,7 +183,7 @@ pub fn Model.apply(edit self, step: Step) {
       @things[i].inside = bucket
       if @things[i].is_carrier { @things[bucket].is_carrier = true }
     }
-    :find_pest_in(i) => @things[i].is_carrier = true
+    :find_pest_in(i) => @things[i].is_carrier = @things[i].place != :bin
     :treat(i) => @things[i].is_carrier = false
     :unpack(i) => @things[i].inside = none
     :split(i) => {
@@ -213,7 +208,11 @@ pub fn Model.apply(edit self, step: Step) {
         if thing.place == :boat { thing.place = :island } else { thing.sailing = none }
       }
     }
-    :discard(i) => @things[i] = Thing { is_bucket: false, place: :bin }
+    :discard(i) => @things[i] = Thing {
+      is_bucket: false,
+      place: :bin,
+      discarded_in: @things[i].place,
+    }
     :inspect(_) | :find_clear(_) | :find_pest(_) => {}
     :find_boat_clear(_) | :find_boat_pest(_) | :sight(_) | :sight_on_boat(_) => {}
   }
@@ -299,9 +298,23 @@ fn Model.reach_from_thing(self, found_in: Int) -> List<Bool> {
   @reach((time, i) => past.has((time, i)))
 }
 
+// The room that a pest which is found in this thing counts against.
+fn Model.room_for(self, found_in: Int) -> Place? {
+  thing = @things[found_in]
+  if thing.is_ashore() { return thing.place }
+  room = try thing.discarded_in
+  if @last_time_of(:find_clear(room)) > @last_time_of(:discard(found_in)) { none } else { room }
+}
+
 fn Model.trace_new_pest(edit self, step: Step) {
+  pest_room: Place? = match step {
+    :find_pest(room) => room
+    :find_pest_in(i) => @room_for(i)
+    else => none
+  }
+
   var boats = List<SailingNumber>(), reaches = List<List<Bool>>()
-  if @room_of_new_pest() is some(room) { reaches.push(@reach_from_room(room)) }
+  if pest_room is some(room) { reaches.push(@reach_from_room(room)) }
   if step is :find_pest_in(i) { reaches.push(@reach_from_thing(i)) }
   for sailing in 0..@sailings.size {
     var reach = @reach_from_boat(sailing)
@@ -314,10 +327,10 @@ fn Model.trace_new_pest(edit self, step: Step) {
 
   exposed = @which(thing => thing.place != :bin).filter(i => reaches.any(reach => reach[i]))
   suspects = rooms.filter(room => {
-    step is :find_pest_in(i) and @things[i].place != room and @reach_from_room(room)[i]
+    step is :find_pest_in(i) and pest_room != room and @reach_from_room(room)[i]
   })
 
-  @history[@history.size - 1] = Frame { step, things: @things, boats, exposed, suspects }
+  @history[@history.size - 1] = Frame { step, things: @things, pest_room, boats, exposed, suspects }
 }
 
 // What the last step exposed, if it found a pest.
@@ -349,10 +362,7 @@ pub fn Model.held(self) -> List<Bool> {
 }
 
 // The room, if the last step found a pest in one.
-pub fn Model.room_of_new_pest(self) -> Place? {
-  place = try (try @history.last()).pest_place()
-  if rooms.has(place) { place } else { none }
-}
+pub fn Model.room_of_new_pest(self) -> Place? { (try @history.last()).pest_room }
 
 // Whether a pest was found there, earlier or later, or a carrier was brought there earlier, with no
 // clear check in between.
@@ -361,7 +371,7 @@ fn Model.had_pest(self, place: Place, time: Int) -> Bool {
   if @history[start + 1..time + 1].any(frame => frame.carrier_place() == place) { return true }
   for frame in @history[start + 1..] {
     if frame.step == :find_clear(place) { return false }
-    if frame.pest_place() == place { return true }
+    if frame.pest_room == place { return true }
   }
 
   false
@@ -498,7 +508,7 @@ pub fn Model.places_to_check(self, statuses: [Status]) -> List<ToCheck> {
   var places = List<ToCheck>()
   for room in rooms {
     time = @history.find_last_where(frame => {
-      frame.suspects.has(room) or frame.pest_place() == room or frame.carrier_place() == room
+      frame.suspects.has(room) or frame.pest_room == room or frame.carrier_place() == room
     }) else continue
 
     (is_suspect, is_infested) = (@is_suspect(room), @had_pest(room, @history.size - 1))
