@@ -113,6 +113,7 @@ Every route but `/healthz` needs a bearer token. The roles are `packer`, `inspec
 - A refused change gets 409, with a `code` from src/rules/refusal.stet.
 - A merge takes two loose lots of one item, in one room, that are both spare or for the same sailing. It replies with the lot in the path, which now has both quantities, and the other is gone. Its refusals, in order, are `same_lot`, `lot_packed`, `different_rooms`, `different_items`, `different_sailings` and `lot_too_large`. Its event has the `lot_id` and `quantity` that were poured in, and the lot that's left as `new_lot_id`.
 - **A merged lot only keeps its clearance if both lots were cleared.** It has the trails of both, is a carrier if either was, and a pest is traced through the pasts of both.
+- A discarded lot still takes a `pest` check, which spares the places that have had a clear check since the discard. Anything else on it gets 404.
 - Send an `Idempotency-Key` header to make a change safe to retry.
 - Add `?exposure_event=N` to a lot's or a container's check, with the number that its clearance showed when the inspection began. A `clear` is then refused if it has been exposed since. Until something is cleared, being moved, packed or added to counts as a new exposure. If it's already cleared, such a check is journaled, and leaves its trail as it is, so it lifts no hold.
 - A room or a sailing shows `is_suspect`, `is_infested`, its `last_clear_check`, and its `pest_event`, which is the number of the latest event that made it suspect or infested, or 0 for none.
@@ -140,7 +141,8 @@ Checks and pests:
 - A container's clear check, ashore or on the island, changes nothing but clearances. If it's accepted, and is later than their exposures, the container and all its goods are cleared, and share their trails.
 - A container or a loose lot that's left uncleared by a move, a packing, a merge or an unloading gets a new exposure number. That a check which names an old number is refused is only tested.
 - A pest in a container or a loose lot counts against exactly the room that it's in, the sailing that it's cargo of, and those on its sailing trail. Exactly the other rooms on its trail are named as suspect.
-- Tracing that pest is asked to start from the last clear check, or else the arrival, of the lot, or of the container and each lot in it. For a merged lot, that it goes back through both parts is only tested.
+- Given the places on a discarded lot's trails that have had no clear check since, a pest in it counts against exactly those boats, and its own room if that's among them. Exactly the other rooms are named as suspect, and nothing is named as a carrier. Finding those places is only tested.
+- Tracing a pest in goods, discarded or not, is asked to start from the last clear check, or else the arrival, of the lot, or of the container and each lot in it. For a merged lot, that it goes back through both parts is only tested.
 - What's split from a carrier is a carrier. Packing a carrier makes the container and all its goods carriers, and goods that are packed into a carrier become carriers. No other handling gives a container a carrier.
 - A carrier is never cleared, and fails inspection. Treatment succeeds exactly for a loose lot that's a carrier, or a container that is or holds one. Afterward none of it is a carrier, and nothing else has changed, so it's still uncleared, and due for reinspection.
 
@@ -165,7 +167,7 @@ These are proved of the whole program, or checked by the compiler:
 - The admin has no stored token.
 
 ### Only tested
-Long random runs compare the service with a model that replays the whole history. They cover tracing and counting what a pest in a room, on a boat or in goods has exposed, which places are suspect or infested, what's held, what's a carrier and what its arrival exposes, each sailing trail, the reinspection list and the places to check in their exact order, totaling the stock for each order, allocating, merging, discarding, departure, and checks on the boat and the island.
+Long random runs compare the service with a model that replays the whole history. They cover tracing and counting what a pest in a room, on a boat or in goods, even discarded ones, has exposed, which places are suspect or infested, what's held, what's a carrier and what its arrival exposes, each sailing trail, the reinspection list and the places to check in their exact order, totaling the stock for each order, allocating, merging, discarding, departure, and checks on the boat and the island.
 
 A search from 128 seeds sends generated requests, and fails if one breaks a rule of the database or gets a 500. `stet test --thorough` runs them all.
 

@@ -106,8 +106,10 @@ pub Lots is row_ids.Table {
   fn column() -> row_ids.Column { Lots.whole().ids_in("id") }
 }
 
-// The row of a lot that's been discarded, or poured into another, is only kept for the journal.
 pub fn lots() -> sql.Writable<Lots, sql.Everyone> { Lots.rows().where("not is_discarded") }
+
+// Those that have been discarded, or poured into another, as they were then.
+pub fn removed_lots() -> sql.Rows<Lots> { Lots.rows().where("is_discarded").read_only() }
 
 pub type Containers {}
 Containers is tables.Shared { name = "container" }

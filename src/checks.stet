@@ -133,6 +133,11 @@ fn check_lot(
   report: Report,
 ) -> Recorded<Created<Checked>> {
   turn = journal.take_turn(edit tx, inspector.caller)
+  if report.result == :pest and stock.find_discarded(edit tx, id) is some(discarded) {
+    exposed = tracing.expose(edit tx, turn, Pest.in_discarded(discarded))
+    return finish(turn, lots.entry(:found_pest, discarded.lot), report, exposed)
+  }
+
   before = stock.find_lot(edit tx, id)
   entry = lots.entry(report.result.action, before)
   room = stock.find_room(edit tx, before.check_loose())

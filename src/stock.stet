@@ -1,11 +1,13 @@
 // Loads and saves the values that the rules work on.
 import error
+import sql
 import server/db { Tx }
 import server/row
 import ./access { ContainerId, LotId, RoomId, SailingId }
+import ./journal
 import ./rules/container { Container }
 import ./rules/load { Load }
-import ./rules/lot { Lot }
+import ./rules/lot { Discarded, Lot }
 import ./rules/room { Room }
 import ./rules/suspects { Suspects }
 
@@ -38,6 +40,25 @@ pub fn has_carrier_aboard(edit tx: Tx, sailing: SailingId) -> Bool {
 
 pub fn find_lot(edit tx: Tx, id: LotId) -> Lot {
   tx.find<Lot>(access.lots(), id) else fail error.not_found("there's no such lot")
+}
+
+// A place's clear check only shortens the trails of what's in stock, so this allows for any since.
+pub fn discarded_lots() -> sql.Rows<Discarded> {
+  """
+    select lot.*,
+      array(
+        select room.id from {access.rooms()}
+        where room.id = any(lot.trail) and coalesce(last_clear_check, 0) < event.id) as rooms,
+      array(
+        select sailing.id from {access.sailings()}
+        where sailing.id = any(lot.sailing_trail) and coalesce(last_clear_check, 0) < event.id
+      ) as sailings
+    from {access.removed_lots()} join {journal.discards()} on event.lot_id = lot.id
+    """
+}
+
+pub fn find_discarded(edit tx: Tx, id: LotId) -> Discarded? {
+  tx.one<Discarded>("select * from {discarded_lots()} discarded where id = {id}")
 }
 
 pub fn find_container(edit tx: Tx, id: ContainerId) -> Container {

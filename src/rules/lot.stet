@@ -20,6 +20,10 @@ pub data Lot {
 
 pub Lot is Row
 
+// A lot as it was thrown out, and the places on its trails that have had no clear check since.
+pub data Discarded { lot: Lot, rooms: Set<RoomId>, sailings: Set<SailingId> }
+pub Discarded is Row
+
 // Returns the room that it's loose in.
 pub fn Lot.check_loose(self) -> ignorable RoomId { @room_id else fail Refusal.lot_packed.error() }
 

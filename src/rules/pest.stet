@@ -2,9 +2,9 @@
 import ../access { ContainerId, LotId, RoomId, SailingId }
 import ../journal { EventId }
 import ./load { Load }
-import ./lot { Lot }
+import ./lot { Discarded, Lot }
 
-// Any thing that it was found in, the places that it makes infested, the rooms that it may have
+// Any thing that it makes a carrier, the places that it makes infested, the rooms that it may have
 // come from, and the origins of the things that it may have been in.
 pub data Pest {
   lot: LotId? = none,
@@ -33,6 +33,30 @@ pub fn Pest.in_lot(lot: Lot) -> Pest {
     room: lot.room_id,
     sailings: lot.clearance.sailing_trail,
     suspect_rooms: other_rooms(lot.clearance.trail, lot.room_id),
+    origins: [lot.clearance.origin],
+  }
+}
+
+// The lot is gone, so it doesn't become a carrier.
+pub fn Pest.in_discarded(discarded: Discarded) -> Pest {
+  claim result.lot is none and result.container is none
+  claim every id: RoomId {
+    (result.room == id) == (discarded.lot.room_id == id and discarded.rooms.has(id))
+      and result.suspect_rooms.has(id) == (discarded.lot.room_id != id and discarded.rooms.has(id))
+  }
+
+  // Throwing goods out hides nothing that they touched, and no place that's still unchecked.
+  claim result.origins == Pest.in_lot(discarded.lot).origins
+  claim every id: SailingId { result.sailings.has(id) == discarded.sailings.has(id) }
+  claim every id: RoomId {
+    if discarded.rooms.has(id) { result.room == id or result.suspect_rooms.has(id) }
+  }
+
+  Discarded { lot, rooms, sailings } = discarded
+  Pest {
+    room: if lot.room_id is some(id) and rooms.has(id) { id } else { none },
+    sailings,
+    suspect_rooms: other_rooms(rooms, lot.room_id),
     origins: [lot.clearance.origin],
   }
 }
