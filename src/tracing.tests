@@ -2,8 +2,8 @@ import keys { KeyChecks }
 import tasks
 import server/scenarios
 import ./scene {
-  Depot, Thing, add_bucket, clear_room, find_pest, is_infested, is_suspect, report_pest, warden,
-  with_depot, with_port,
+  Depot, Port, Thing, add_bucket, clear_room, find_pest, is_infested, is_suspect, report_pest,
+  warden, with_depot, with_port,
 }
 
 with scenarios
@@ -299,5 +299,65 @@ test "a discarded lot takes only an inspector's pest report, and a poured one ta
     expect scene.add_person("pat", "packer").post(path, scene.pest).status() == 403
     expect scene.add_person("ines", "inspector").post(path, scene.pest).status() == 201
     expect warden().post("{discarded.path}/treat", scene.treatment).status() == 404
+  })
+}
+
+// ## Cargo that has sailed
+
+// Finds a pest in a new lot that has come to the second clean room by way of the shed.
+fn find_pest_from_shed(depot: Depot, port: Port) -> (Thing, (Int, Int)) {
+  sack = depot.receive(5, depot.shed)
+  sack.move(port.lab_2)
+  (sack, report_pest(sack.path))
+}
+
+test "a room that a pest in goods makes suspect exposes what has sailed, and only holds the rest" {
+  with_port((depot, port) => {
+    [x, y, z] =
+      ["X", "Y", "Z"].map(label => depot.bucket_for(label, port.next).0) else panic("three")
+    for bucket in [x, y] { bucket.move(depot.shed) }
+    for bucket in [x, z] { bucket.board(port.next) }
+    scene.act("/sailings/{port.next}/depart")
+    (sack, exposed) = find_pest_from_shed(depot, port)
+    expect exposed == (2, 1) and not x.is_carrier() and not is_infested("/sailings/{port.next}")
+    expect y.status() == "cleared" and z.status() == "cleared"
+
+    clear_room(depot.shed)
+    expect scene.reinspection_jobs() == [(x.path, "on_island"), (sack.path, "spare")]
+    x.pass()
+    expect scene.reinspections() == [sack.path]
+  })
+}
+
+type Since = nothing | cargo_checked | room_checked
+
+test "a sighting exposes no cargo, but a later pest in goods does, unless there's been a check" {
+  with_port((depot, port) => {
+    x = depot.boarded_bucket("X", depot.shed, port.next)
+    scene.act("/sailings/{port.next}/depart")
+    scene.sight("/rooms/{depot.shed}")
+    expect scene.reinspections().is_empty()
+    since = each(Since.all)
+    if since == :cargo_checked { x.pass() }
+    if since == :room_checked { clear_room(depot.shed) }
+    (sack, _) = find_pest_from_shed(depot, port)
+    expect scene.reinspections()
+      == if since == :nothing { [x.path, sack.path] } else { [sack.path] }
+  })
+}
+
+test "cargo that sails as a pest is reported in goods is either held or listed" {
+  with_port((depot, port) => {
+    (x, sack) = (depot.boarded_bucket("X", depot.shed, port.next), depot.receive(5, depot.shed))
+    sack.move(port.lab_2)
+    reporter = each(0, 1)
+    _ = tasks.map_index(2, i => if i == reporter {
+      _ = report_pest(sack.path)
+    } else {
+      expect warden().post("/sailings/{port.next}/depart", "").status() is 200 | 409
+    })
+
+    has_sailed = x.show().text_at("state") == "sailed"
+    expect x.status() == if has_sailed { "pest" } else { "cleared" }
   })
 }
