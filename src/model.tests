@@ -256,7 +256,7 @@ fn Model.last_time_of(self, step: Step) -> Int {
   @history.find_last_where(frame => frame.step == step) else 0
 }
 
-fn Model.reach_from_room(self, room: Place) -> List<Bool> {
+pub fn Model.reach_from_room(self, room: Place) -> List<Bool> {
   start = @last_time_of(:find_clear(room))
   @reach((time, i) => time >= start and @history[time].things[i].place == room)
 }
@@ -292,7 +292,7 @@ fn Model.hosts_before(self, time: Int, host: Int) -> List<Int> {
   }
 }
 
-fn Model.reach_from_thing(self, found_in: Int) -> List<Bool> {
+pub fn Model.reach_from_thing(self, found_in: Int) -> List<Bool> {
   hosts = [found_in] + @which(thing => thing.inside == found_in)
   past = Set.of(hosts.flat_map(host => @past_of(host)))
   @reach((time, i) => past.has((time, i)))
@@ -325,11 +325,17 @@ fn Model.trace_new_pest(edit self, step: Step) {
     }
   }
 
-  exposed = @which(thing => thing.place != :bin).filter(i => reaches.any(reach => reach[i]))
   suspects = rooms.filter(room => {
     step is :find_pest_in(i) and pest_room != room and @reach_from_room(room)[i]
   })
 
+  // It's too late for a suspect room to hold what has sailed.
+  for room in suspects {
+    reach = @reach_from_room(room)
+    reaches.push(List.filled_by(@things.size, i => reach[i] and @things[i].place == :island))
+  }
+
+  exposed = @which(thing => thing.place != :bin).filter(i => reaches.any(reach => reach[i]))
   @history[@history.size - 1] = Frame { step, things: @things, pest_room, boats, exposed, suspects }
 }
 

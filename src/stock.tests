@@ -467,7 +467,7 @@ test "a pest in goods exposes what the model says, however they were split, merg
 // one of them. So the pest has clearances to cancel, and trails that no earlier one has cut short.
 
 // What every run of voyages has to reach.
-type Outcome = discard_room_infested | discard_room_spared
+type Outcome = discard_room_infested | discard_room_spared | sailed_cargo_listed
 
 // What may happen on a voyage, in this order, and how often. The bucket starts with a part of the
 // sack in it, and the bystander is another that starts empty.
@@ -562,9 +562,15 @@ fn Trial.attempt_all(edit self, steps: [Step]) {
 // The last step found a pest in that thing.
 fn outcomes(world: Model, found_in: Int) -> List<Outcome> {
   is_discarded = world.things[found_in].place == :bin
+  touched = world.reach_from_thing(found_in)
   Outcome.all.filter(outcome => match outcome {
     :discard_room_infested => is_discarded and world.room_of_new_pest() is not none
     :discard_room_spared => is_discarded and world.room_of_new_pest() is none
+    :sailed_cargo_listed => world.boats_of_new_pest().is_empty()
+      and world.newly_exposed().any(i => {
+        shared_the_room = world.room_of_new_pest() is some(room) and world.reach_from_room(room)[i]
+        world.things[i].place == :island and not touched[i] and not shared_the_room
+      })
   })
 }
 
