@@ -18,6 +18,7 @@
 12. A merge neither makes nor loses goods. Each item's total for each sailing, and as spare stock, is as before.
 13. A merge that's refused changes nothing.
 14. Throwing goods out never hides what a pest in them exposed.
+15. Sailed cargo is listed whenever a pest in goods makes a room on its trail suspect.
 
 ## Other rules
 - Things count as happening when they're recorded. Nothing can be backdated or undone.
@@ -29,7 +30,7 @@
 - An inspector may clear what they packed themselves.
 - A second check of something that's cleared keeps its past, including its rooms, boats and contacts, if it names an `exposure_event`. So that check lifts no hold, and a pest can list it once too often.
 - Splitting or unpacking during a check doesn't make it late, since inspectors take goods out as they work.
-- A pest in goods counts against the room where it's found, and makes the other rooms on their `trail` suspect.
+- A pest in goods counts against the room where it's found, and makes the other rooms on their `trail` suspect. That exposes everything that has sailed with one of those rooms on its `trail`, even if the room was already suspect, but doesn't make its sailing infested.
 - Ashore, only a loose lot or an open container can be cleared, and only in a clean room. A container's check covers all that's in it.
 - An infested room exposes whatever enters it, and nothing can be cleared there, until its next clear check. That check clears no goods.
 - In a room that has never had a clear check, a pest counts from the beginning.
@@ -43,7 +44,7 @@
 - A discarded lot stays gone, so it's never listed or counted in `exposed`. Its clear check gets 404, as does any check of a lot that was poured into another.
 - A place is a room or a sailing's boat. A sighting makes it suspect until its next clear check, even if it's infested too. A departed sailing takes no sightings.
 - A container is held while a suspect place is on its `trail` or `sailing_trail`. Boarding gets `held` if the container is held or the boat is suspect, and departure if any cargo is held or the boat is suspect. Before departure, the sailing's list of containers gives that obstacle likewise.
-- A hold exposes nothing. Held goods stay cleared, count as cleared in orders, and aren't listed for reinspection. Goods can be cleared in a suspect clean room, and are then held by it.
+- Neither a sighting nor a hold exposes anything. Held goods stay cleared, count as cleared in orders, and aren't listed for reinspection. Goods can be cleared in a suspect clean room, and are then held by it.
 - The lot or container on which a pest is reported becomes a carrier, with all that's in it. What was merely exposed doesn't. What's split or unpacked from a carrier is one too, and if either side of a packing is one, so are the container and all its goods. A merged lot is one if either lot was.
 - Moving or unloading a carrier into a room infests the room, even if it was there already. That exposes what's there, and what enters before its next clear check, but not what has already left.
 - The clear check of a carrier, or of a place with one in it, gets `untreated`. A discarded lot is in no place.

@@ -424,6 +424,7 @@ test "after an upgrade, an earlier pest counts against its boat, and what boarde
 
 test "after an upgrade, a pest in old goods reaches what's parted from them since, and no more" {
   after_upgrade([], () => {
+    scene.clear_room(1)  // Otherwise these pests would also expose what has sailed from the lab.
     old_lot(1).unpack()
     half = old_lot(9).split(2)
     for (lot, exposed) in [(old_lot(1), (2, 1)), (half, (2, 0)), (old_lot(10), (1, 0))] {
@@ -468,6 +469,7 @@ test "after an upgrade, nothing is suspect or a carrier, though a pest was found
 
 test "after an upgrade, old lots can be merged, and a pest is followed back through both" {
   after_upgrade([], () => {
+    scene.clear_room(1)  // Otherwise the pest would also expose what has sailed from the lab.
     parts = [9, 10].map(id => old_lot(id).split(1))
     expect old_lot(9).merge(old_lot(10)).int_at("quantity") == 8
     old_lot(9).move(2)
@@ -488,5 +490,13 @@ test "after an upgrade, a pest can be reported in a lot that was discarded befor
     expect scene.report_pest(old_lot(9).path) == (0, 0)
     expect scene.places_to_check() == [("/rooms/2", false)] and scene.is_infested("/rooms/2")
     expect scene.warden().get("/events?lot_id=9").text_at("items.0.note") == ""
+  })
+}
+
+test "after an upgrade, a pest in goods lists the old cargo that sailed from a room on its trail" {
+  after_upgrade([], () => {
+    old_lot(9).move(2)
+    expect scene.report_pest(old_lot(9).path) == (5, 2)
+    expect scene.reinspections() == [old_container(3).path, old_container(4).path, old_lot(9).path]
   })
 }

@@ -16,7 +16,10 @@ pub fn expose(edit tx: Tx, turn: Turn, pest: Pest) -> Exposed {
   var exposed = Exposed {}
   if pest.room is some(room) { exposed.infest_room(edit tx, turn, room) }
   for sailing in pest.sailings { exposed.infest_boat(edit tx, turn, sailing) }
-  for room in pest.suspect_rooms { suspect_room(edit tx, turn, room) }
+  if not pest.suspect_rooms.is_empty() {
+    exposed.suspect_rooms(edit tx, turn, pest.suspect_rooms.keys())
+  }
+
   if not pest.origins.is_empty() { exposed.add_contacts(edit tx, turn, pest.origins) }
   mark_carriers(edit tx, pest)
   exposed
@@ -69,6 +72,13 @@ fn Exposed.infest_boat(edit self, edit tx: Tx, turn: Turn, sailing: SailingId) {
 
   // What has been checked on the island has no trail, but stands beside the rest of the cargo.
   @add_loads(edit tx, turn, access.containers().where("sailing_id = {sailing}"))
+}
+
+// A suspect room holds what has been there, but it's too late to hold what has sailed.
+fn Exposed.suspect_rooms(edit self, edit tx: Tx, turn: Turn, rooms: [RoomId]) {
+  for room in rooms { suspect_room(edit tx, turn, room) }
+  sailed = access.containers().where("state = 'sailed'")
+  @add_loads(edit tx, turn, sailed.where("trail && {rooms}::bigint[]"))
 }
 
 fn Exposed.add_contacts(edit self, edit tx: Tx, turn: Turn, origins: [EventId]) {
