@@ -361,3 +361,96 @@ test "cargo that sails as a pest is reported in goods is either held or listed" 
     expect x.status() == if has_sailed { "pest" } else { "cleared" }
   })
 }
+
+// ## Boats that a pest is traced to
+
+test "a boat that had part of an infested sack aboard stays until its clear check" {
+  with_port((depot, port) => {
+    ((a, w, _), (x, _)) = (depot.split_sack(port.next), depot.bucket_for("X", port.next))
+    for bucket in [w, x] { bucket.board(port.next) }
+    a.move(port.lab_2)
+    boat = "/sailings/{port.next}"
+    expect report_pest(a.path) == (2, 1) and is_suspect(boat) and not is_infested(boat)
+    expect scene.place_field(boat, "pest_event") == "{scene.latest_event()}"
+    expect x.status() == "cleared"
+
+    w.unload(depot.shed)
+    clear_room(depot.lab)
+    expect scene.refusal("{boat}/depart") == "held"
+    scene.act("{boat}/checks", scene.clear)
+    scene.act("{boat}/depart")
+  })
+}
+
+test "a boat is suspect even if the room exposed the part first, unless it's been checked since" {
+  with_port((depot, port) => {
+    ((a, w, _), boat) = (depot.split_sack(port.next), "/sailings/{port.next}")
+    w.board(port.next)
+    w.unload(depot.lab)
+    is_checked = each(false, true)
+    if is_checked { scene.act("{boat}/checks", scene.clear) }
+    expect report_pest(a.path) == (2, 1) and is_suspect(boat) == not is_checked
+  })
+}
+
+test "a boat that has left with part of an infested sack is neither suspect nor infested" {
+  with_port((depot, port) => {
+    ((a, w, _), boat) = (depot.split_sack(port.next), "/sailings/{port.next}")
+    w.board(port.next)
+    scene.act("{boat}/depart")
+    report_pest(a.path)
+    expect scene.reinspections() == [w.path, a.path]
+    expect not is_suspect(boat) and not is_infested(boat)
+  })
+}
+
+test "throwing out the part that was aboard doesn't spare the boat, but a later check of it does" {
+  with_port((depot, port) => {
+    ((a, w, part), boat) = (depot.split_sack(port.next), "/sailings/{port.next}")
+    w.board(port.next)
+    w.unload(port.lab_2)
+    w.open()
+    part.unpack()
+    part.discard()
+    w.pass()
+    is_checked = each(false, true)
+    if is_checked { scene.act("{boat}/checks", scene.clear) }
+    expect report_pest(a.path) == (1, 0) and is_suspect(boat) == not is_checked
+  })
+}
+
+test "a part that was aboard makes the boat suspect through a merge, unless it's been cleared since" {
+  with_port((depot, port) => {
+    (a, w, part) = depot.split_sack(port.next)
+    w.board(port.next)
+    w.unload(port.lab_2)
+    w.open()
+    part.unpack()
+    w.pass()
+    into = depot.receive(1, port.lab_2)
+    into.allocate(port.next)
+    into.merge(part)
+    is_cleared = each(false, true)
+    if is_cleared { into.pass() }
+    report_pest(a.path)
+    expect is_suspect("/sailings/{port.next}") == not is_cleared
+  })
+}
+
+test "a boat that leaves as a pest is traced to it has either gone first, or stays" {
+  with_port((depot, port) => {
+    ((a, w, _), boat) = (depot.split_sack(port.next), "/sailings/{port.next}")
+    w.board(port.next)
+    w.unload(depot.shed)
+    reporter = each(0, 1)
+    _ = tasks.map_index(2, i => if i == reporter {
+      _ = report_pest(a.path)
+    } else {
+      expect warden().post("{boat}/depart", "").status() is 200 | 409
+    })
+
+    latest = warden().get("/events?from={scene.latest_event()}")
+    expect latest.text_at("items.0.action") == "found_pest"
+    expect is_suspect(boat) == (scene.place_field(boat, "has_departed") == "false")
+  })
+}
