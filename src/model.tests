@@ -67,7 +67,7 @@ fn Thing.is_cargo_of(self, sailing: SailingNumber) -> Bool {
 }
 
 // If the step found a pest, `pest_room` and `boats` are what it counts against, and `exposed` what
-// it reached. `suspects` are the rooms that the step made suspect.
+// it reached. `suspects` and `suspect_boats` are the places that the step made suspect.
 data Frame {
   step: Step,
   things: List<Thing>,
@@ -75,6 +75,7 @@ data Frame {
   boats: List<SailingNumber> = [],
   exposed: List<Int> = [],
   suspects: List<Place> = [],
+  suspect_boats: List<SailingNumber> = [],
 }
 
 // The room that this step brought a carrier into.
@@ -225,7 +226,8 @@ pub fn Model.apply(edit self, step: Step) {
   }
 
   suspects: List<Place> = if step is :sight(room) { [room] } else { [] }
-  @history.push(Frame { step, things: @things, suspects })
+  suspect_boats: List<SailingNumber> = if step is :sight_on_boat(n) { [n] } else { [] }
+  @history.push(Frame { step, things: @things, suspects, suspect_boats })
   if step is :find_pest(_) | :find_pest_in(_) | :find_boat_pest(_) { @trace_new_pest(step) }
 }
 
@@ -336,13 +338,32 @@ fn Model.trace_new_pest(edit self, step: Step) {
   }
 
   exposed = @which(thing => thing.place != :bin).filter(i => reaches.any(reach => reach[i]))
-  @history[@history.size - 1] = Frame { step, things: @things, pest_room, boats, exposed, suspects }
+  suspect_boats = List.filled_by(@sailings.size, n => n).filter(n => {
+    step is :find_pest_in(i)
+      and @is_upcoming(n)
+      and not boats.has(n)
+      and not @links_to_boat(i, n).is_empty()
+  })
+
+  @history[@history.size - 1] =
+    Frame { step, things: @things, pest_room, boats, exposed, suspects, suspect_boats }
+}
+
+// The things that a pest in this one has reached, and that have the boat on their sailing trail.
+// Throwing one out hides nothing, but a lot that was poured away is now part of another.
+pub fn Model.links_to_boat(self, found_in: Int, sailing: SailingNumber) -> List<Int> {
+  (touched, was_aboard) = (@reach_from_thing(found_in), @reach_from_boat(sailing))
+  @which(thing => not thing.was_poured_away()).filter(i => touched[i] and was_aboard[i])
 }
 
 // What the last step exposed, if it found a pest.
 pub fn Model.newly_exposed(self) -> List<Int> { @history[@history.size - 1].exposed }
 
 pub fn Model.boats_of_new_pest(self) -> List<SailingNumber> { @history[@history.size - 1].boats }
+
+pub fn Model.newly_suspect_boats(self) -> List<SailingNumber> {
+  @history[@history.size - 1].suspect_boats
+}
 
 pub fn Model.is_infested(self, sailing: SailingNumber) -> Bool {
   @history[@last_time_of(:find_boat_clear(sailing))..].any(frame => frame.boats.has(sailing))
@@ -354,7 +375,7 @@ pub fn Model.is_suspect(self, room: Place) -> Bool {
 
 pub fn Model.is_boat_suspect(self, sailing: SailingNumber) -> Bool {
   since_check = @history[@last_time_of(:find_boat_clear(sailing))..]
-  since_check.any(frame => frame.step == :sight_on_boat(sailing))
+  since_check.any(frame => frame.suspect_boats.has(sailing))
 }
 
 // Whether a pest in some suspect place would have reached each thing.
@@ -524,7 +545,7 @@ pub fn Model.places_to_check(self, statuses: [Status]) -> List<ToCheck> {
 
   for n, sailing in @sailings {
     if sailing.has_departed { continue }
-    time = @history.find_last_where(frame => frame.boats.has(n) or frame.step == :sight_on_boat(n))
+    time = @history.find_last_where(frame => frame.boats.has(n) or frame.suspect_boats.has(n))
       else continue
 
     (is_suspect, is_infested) = (@is_boat_suspect(n), @is_infested(n))

@@ -362,6 +362,7 @@ fn Trial.compare_tracing(self, checked: Reply) {
   var trails = List.filled(@things.size, List<Int>())
   for sailing, id in @sailings {
     expect scene.is_infested("/sailings/{id}") == @model.is_infested(sailing)
+    expect scene.is_suspect("/sailings/{id}") == @model.is_boat_suspect(sailing)
     for i, carries in @model.reach_from_boat(sailing) {
       if carries { trails[i].push(id) }
     }
@@ -467,7 +468,12 @@ test "a pest in goods exposes what the model says, however they were split, merg
 // one of them. So the pest has clearances to cancel, and trails that no earlier one has cut short.
 
 // What every run of voyages has to reach.
-type Outcome = discard_room_infested | discard_room_spared | sailed_cargo_listed
+type Outcome =
+  | discard_room_infested
+  | discard_room_spared
+  | sailed_cargo_listed
+  | boat_suspect_by_stock
+  | boat_suspect_by_discards
 
 // What may happen on a voyage, in this order, and how often. The bucket starts with a part of the
 // sack in it, and the bystander is another that starts empty.
@@ -563,6 +569,8 @@ fn Trial.attempt_all(edit self, steps: [Step]) {
 fn outcomes(world: Model, found_in: Int) -> List<Outcome> {
   is_discarded = world.things[found_in].place == :bin
   touched = world.reach_from_thing(found_in)
+  links = world.newly_suspect_boats().flat_map(boat => world.links_to_boat(found_in, boat))
+  has_link_in_stock = links.any(i => world.things[i].place != :bin)
   Outcome.all.filter(outcome => match outcome {
     :discard_room_infested => is_discarded and world.room_of_new_pest() is not none
     :discard_room_spared => is_discarded and world.room_of_new_pest() is none
@@ -571,6 +579,8 @@ fn outcomes(world: Model, found_in: Int) -> List<Outcome> {
         shared_the_room = world.room_of_new_pest() is some(room) and world.reach_from_room(room)[i]
         world.things[i].place == :island and not touched[i] and not shared_the_room
       })
+    :boat_suspect_by_stock => has_link_in_stock
+    :boat_suspect_by_discards => not links.is_empty() and not has_link_in_stock
   })
 }
 
