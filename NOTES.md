@@ -19,6 +19,7 @@
 13. A merge that's refused changes nothing.
 14. Throwing goods out never hides what a pest in them exposed.
 15. Sailed cargo is listed whenever a pest in goods makes a room on its trail suspect.
+16. A boat that a pest has been traced to doesn't leave without a clear check.
 
 ## Other rules
 - Things count as happening when they're recorded. Nothing can be backdated or undone.
@@ -40,6 +41,7 @@
 - After departure, a pest can still be reported on a sailing, but its clear check gets `sailing_departed`, whatever `pest_event` it names.
 - A pest that's found in a lot or a container counts as having been in it since its own last clear check, or else since it arrived. For a container, the same goes for each lot in it. A lot that was split off has the past of the lot that it came from, and a merged lot has the pasts of both, each back to its own check or arrival.
 - So it exposes the other parts of any split in that time, and whatever shared a container with it in that time, and that passes on through later splitting, merging and repacking. What has been cleared since that contact is spared, and the rooms and boats where those things stand don't become infested.
+- Each boat on the `sailing_trail` of something that it reaches in that way becomes suspect, unless it has departed or this pest counts against it. That includes the trail of a discarded lot, apart from a boat that has had a clear check since the discard.
 - A pest can be reported on a discarded lot, and is traced in the same way. It counts against the room where the lot was discarded and the boats on its sailing trail, and makes the other rooms on its trail suspect, apart from any place that has had a clear check since the discard.
 - A discarded lot stays gone, so it's never listed or counted in `exposed`. Its clear check gets 404, as does any check of a lot that was poured into another.
 - A place is a room or a sailing's boat. A sighting makes it suspect until its next clear check, even if it's infested too. A departed sailing takes no sightings.

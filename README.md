@@ -42,7 +42,7 @@ A *lot* is a quantity of one item. It lies loose in a room, or is packed in a *c
     api POST /containers/1/board '{"sailing_id": 1}'  # 409, not_cleared
 
 ## Following up a pest
-A *place* is a room or a sailing's boat. One where a pest may be is *suspect*, and *holds* the containers that have it on a trail. It's too late to hold what has sailed, so that's listed for reinspection if a pest in goods makes a room on its trail suspect. What a pest is found in is a *carrier*, and infests any room that it's taken to. This goes on from the first bucket.
+A *place* is a room or a sailing's boat. One where a pest may be is *suspect*, and *holds* the containers that have it on a trail. It's too late to hold what has sailed, so that's listed for reinspection if a pest in goods makes a room on its trail suspect. Such a pest also makes a boat suspect, if it's traced to something that has been aboard. What a pest is found in is a *carrier*, and infests any room that it's taken to. This goes on from the first bucket.
 
     api POST /rooms '{"name": "Barn", "kind": "store"}'
     api POST /rooms '{"name": "Lab 2", "kind": "clean"}'

@@ -345,8 +345,15 @@ fn Model.trace_new_pest(edit self, step: Step) {
       and not @links_to_boat(i, n).is_empty()
   })
 
-  @history[@history.size - 1] =
-    Frame { step, things: @things, pest_room, boats, exposed, suspects, suspect_boats }
+  @history[@history.size - 1] = Frame {
+    step,
+    things: @things,
+    pest_room,
+    boats,
+    exposed,
+    suspects,
+    suspect_boats,
+  }
 }
 
 // The things that a pest in this one has reached, and that have the boat on their sailing trail.

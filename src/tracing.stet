@@ -6,6 +6,7 @@ import ./access { Containers, Lots, RoomId, SailingId }
 import ./journal { EventId, Turn }
 import ./rules/clearance { Clearance }
 import ./rules/pest { Pest }
+import ./stock
 
 pub data Exposed { lots: Int = 0, containers: Int = 0 }
 
@@ -20,7 +21,13 @@ pub fn expose(edit tx: Tx, turn: Turn, pest: Pest) -> Exposed {
     exposed.suspect_rooms(edit tx, turn, pest.suspect_rooms.keys())
   }
 
-  if not pest.origins.is_empty() { exposed.add_contacts(edit tx, turn, pest.origins) }
+  if not pest.origins.is_empty() {
+    exposed.add_contacts(edit tx, turn, pest.origins)
+    for boat in boats_of_contacts(edit tx, pest.origins) {
+      if not pest.sailings.has(boat) { suspect_boat(edit tx, turn, boat) }
+    }
+  }
+
   mark_carriers(edit tx, pest)
   exposed
 }
@@ -87,6 +94,25 @@ fn Exposed.add_contacts(edit self, edit tx: Tx, turn: Turn, origins: [EventId]) 
   containers = access.containers().where("contact in (select id from {reached} found)")
   @add_lots(edit tx, turn, loose.where("contact in (select id from {reached} found)"))
   @add_loads(edit tx, turn, containers)
+}
+
+// The boats, still in port, on the sailing trail of anything that those origins reach, even if it
+// has been thrown out since. A packed lot has its container's trail. The arrays have Postgres look
+// up each contact by an index, and keep its guesses small, as below. A plain join can run out of
+// time on tables that have no statistics.
+fn boats_of_contacts(edit tx: Tx, origins: [EventId]) -> List<SailingId> {
+  tx.all<SailingId>("""
+    select id from {access.sailings()} where not has_departed and id = any(array(
+      select distinct unnest(array(
+        select unnest(sailing_trail) from {access.containers()} where contact = found.id
+        union all
+        select unnest(sailing_trail) from {access.lots()}
+        where container_id is null and contact = found.id
+        union all
+        select unnest(sailings) from {stock.discarded_lots()} discarded
+        where container_id is null and contact = found.id))
+      from unnest(array(select id from {contacts_from(origins)} reached)) found (id)))
+    """)
 }
 
 data Contact is Row { id: EventId }

@@ -5,7 +5,7 @@ import ../journal { EventId }
 import ./refusal { Refusal }
 
 // Its boat is a place, like a room. It's infested from when a pest counts against it until its next
-// clear check, and suspect from a sighting until then.
+// clear check, and suspect, for as long, from a sighting or from when a pest is traced to it.
 pub data Sailing {
   id: SailingId,
   island_id: IslandId,
