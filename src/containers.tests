@@ -1,6 +1,7 @@
+import json
 import keys { KeyChecks }
 import server/scenarios
-import ./scene { refusal, warden, with_depot }
+import ./scene { refusal, warden, with_depot, with_port }
 
 with scenarios
 with Keys, KeyChecks = scene.test_keys()
@@ -25,5 +26,44 @@ test "a label names one container" {
     second = scene.add_bucket("B2", depot.lab)
     expect refusal("/containers", `{"label":"B1","room_id":2}`) == "name_taken"
     expect warden().get("/containers?label=B2").int_at("items.0.id") == second.id
+  })
+}
+
+fn new_bucket(label: Str, room: Int) -> Text {
+  json.object().put("label", label).put("room_id", room).finish()
+}
+
+test "a label can't be added again while a bucket that sailed with it is a carrier" {
+  with_port((depot, port) => {
+    (x, y) = (depot.bucket_for("Blue 7", port.next).0, depot.bucket_for("Y", port.next).0)
+    for bucket in [x, y] { bucket.board(port.next) }
+    scene.act("/sailings/{port.next}/depart")
+    scene.report_pest(x.path)
+    before = scene.latest_event()
+    expect refusal("/containers", new_bucket("Blue 7", depot.shed)) == "untreated"
+    expect scene.latest_event() == before
+    _ = scene.add_bucket("Y", depot.shed)
+
+    x.treat()
+    back = scene.add_bucket("Blue 7", depot.shed)
+    expect back.status() == "unchecked" and not back.is_carrier()
+    expect scene.reinspections() == [x.path, y.path]
+  })
+}
+
+test "any bucket that sailed with a label counts, and the other refusals come first" {
+  with_port((depot, port) => {
+    sailed = [port.next, port.later].map(sailing => {
+      bucket = depot.boarded_bucket("Blue 7", depot.barn, sailing)
+      scene.act("/sailings/{sailing}/depart")
+      bucket
+    })
+
+    is_taken = each(false, true)
+    if is_taken { _ = scene.add_bucket("Blue 7", depot.shed) }
+    scene.report_pest(sailed[each(0, 1)].path)
+    expect warden().post("/containers", new_bucket("Blue 7", 9)).status() == 404
+    expect refusal("/containers", new_bucket("Blue 7", depot.shed))
+      == if is_taken { "name_taken" } else { "untreated" }
   })
 }
