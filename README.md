@@ -161,6 +161,7 @@ These are proved of the whole program, or checked by the compiler:
 - A carrier is uncleared and exposed to a pest, and its room or boat is infested.
 - Nothing uncleared becomes cleared without a later check in the journal.
 - A new container is open and uncleared. A new lot is uncleared unless it was split from a cleared one, and a split keeps the old lot's exposure, trails and contacts. What's split from a carrier is one.
+- No container is added under the label of a carrier.
 - A merged lot is no cleaner than the lot that was poured in. It has that lot's trails and any pest, and is a carrier if that was.
 - A container and its goods agree on being cleared, on any pest, on being carriers and on their trails.
 - No container is cleared while it's open in a store, or stands in a room with a pest.

@@ -476,5 +476,14 @@ pub Migrations is db.Schema {
             and poured.trail <@ merged.trail and poured.sailing_trail <@ merged.sailing_trail)
         """,
     ),
+    db.step(
+      "index_carrier_labels",
+      "create index carrier_by_label on container (label) where is_carrier",
+    ),
+    db_rules.on_insert(
+      "no_carrier_comes_back_as_new",
+      "container",
+      "not exists (select 1 from container where label = new.label and is_carrier and id <> new.id)",
+    ),
   ]
 }

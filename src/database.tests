@@ -354,6 +354,22 @@ test "the database keeps a carrier exposed, and loses none in a container or a s
   })
 }
 
+test "the database takes no new container under the label of a carrier" {
+  scene.with_port((depot, port) => {
+    sailed = depot.boarded_bucket("B", depot.shed, port.next)
+    scene.act("/sailings/{port.next}/depart")
+    scene.report_pest(sailed.path)
+    adding: sql.Statement = """
+      insert into container (label, state, room_id, exposure, cause, trail)
+      values ('B', 'open', 1, 1, 'unchecked', '\{1}')
+      """
+
+    expect broken_rule([adding]) == "no_carrier_comes_back_as_new"
+    sailed.treat()
+    expect broken_rule([adding]) is none
+  })
+}
+
 test "the database stores no token for the admin" {
   with_depot(_ => {
     _ = scene.add_person("ann", "warden")
