@@ -62,7 +62,7 @@
 - After the next sailing's essentials, the reinspection list has what's already on an island, then other allocated goods by sailing time with essentials first, and then spare stock. A container is as urgent as the most urgent goods in it. In a tie, containers come before loose lots, and older ones first.
 - A container on the boat has to be unloaded before it's opened or cleared. One that has sailed is cleared by a check on the island, even if its sailing is infested. That empties its trails, but it's still that sailing's cargo.
 - Goods that miss the boat go back to spare stock. What's missing isn't carried over to the next order.
-- A container that comes back from an island is added as a new one, and may use its old label.
+- A container that comes back from an island is added as a new one, and may use its old label. That gets `untreated` while any container that sailed with the label is a carrier.
 - A change that's still waiting when its token is replaced gets 401.
 - Names and labels are compared exactly, so "Blue 7" and "blue 7" are two buckets.
 - A quantity is a whole number of its item's unit, up to a billion. A container holds up to 200 lots. A name has up to 100 characters, and a note up to 1,000.

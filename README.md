@@ -120,6 +120,9 @@ Every route but `/healthz` needs a bearer token. The roles are `packer`, `inspec
 - Add `?pest_event=N` to a room's or a sailing's check, with the number that it showed when the check began. A `clear` with any other number gets `pest_since`, and changes nothing. A `pest` is always accepted.
 - A clearance's `trail` lists the rooms where finding a pest would expose it, and its `sailing_trail` lists the boats, both in ascending order. It also shows `is_carrier`.
 
+## Limits
+- **A bucket that comes back from an island is known only by its label, and only as it's added.** That gets `untreated` while one that sailed with the label is a carrier. Under another label it's just a new bucket, and a pest that's later reported on the old one doesn't reach it.
+
 ## What's proved, and what's tested
 ### Proved
 These hold for every input, of the functions in src/rules that make the decisions.

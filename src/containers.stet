@@ -58,6 +58,7 @@ fn add_container(
   turn = journal.take_turn(edit tx, packer.caller)
   room = stock.find_room(edit tx, new.room_id)
   if is_label_taken(edit tx, new.label) { fail Refusal.name_taken.error() }
+  if has_carrier_labeled(edit tx, new.label) { fail Refusal.untreated.error() }
   container = Container {
     id: stock.new_container_id(edit tx),
     label: new.label,
@@ -74,6 +75,11 @@ fn add_container(
 // A bucket that comes back from an island is added again, under the label that's painted on it.
 fn is_label_taken(edit tx: Tx, label: Str) -> Bool {
   tx.one<Int>("select id from {access.containers()} where label = {label} and state <> 'sailed'")
+    is not none
+}
+
+fn has_carrier_labeled(edit tx: Tx, label: Str) -> Bool {
+  tx.one<Int>("select id from {access.containers()} where label = {label} and is_carrier limit 1")
     is not none
 }
 
