@@ -269,3 +269,28 @@ test "a place is infested if a pest is reported as its check is recorded, whiche
     expect scene.is_infested(place)
   })
 }
+
+// ## Mistakes in a check's query
+
+test "a clear check of a lot or a bucket takes no name but exposure_event" {
+  with_depot(depot => {
+    for thing in [depot.receive(5, depot.lab), add_bucket("B1", depot.lab)] {
+      for query in ["exposure=1", "pest_event=0"] {
+        expect warden().post("{thing.path}/checks?{query}", clear).status() == 400
+      }
+
+      expect thing.status() == "unchecked"
+      thing.pass()
+    }
+  })
+}
+
+test "a clear check of a place takes no name but pest_event, though a pest report does" {
+  with_depot(depot => {
+    sailing = scene.add_sailing(scene.add_island("Skua"), 10)
+    place = each("/rooms/{depot.shed}", "/sailings/{sailing}")
+    path = "{place}/checks?exposure_event=0"
+    expect warden().post(path, scene.pest).status() == 201
+    expect warden().post(path, clear).status() == 400 and scene.is_infested(place)
+  })
+}

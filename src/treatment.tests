@@ -72,6 +72,22 @@ test "a carrier on the island can't be cleared until it's treated" {
   })
 }
 
+test "a treatment or a discard needs a note that isn't blank, but a sighting or a check doesn't" {
+  with_port((depot, _) => {
+    (lot, bucket) = (depot.receive(5, depot.lab), scene.add_bucket("W", depot.lab))
+    for thing in [lot, bucket] { report_pest(thing.path) }
+    for path in ["{lot.path}/treat", "{bucket.path}/treat", "{lot.path}/discard"] {
+      for body in [`{"note":""}`, `{"note":"  "}`] {
+        expect warden().post(path, body).status() == 400
+      }
+    }
+
+    expect lot.is_carrier() and bucket.is_carrier()
+    act("/rooms/{depot.shed}/sightings", `{"note":""}`)
+    act("/rooms/{depot.shed}/checks", `{"result":"clear","note":""}`)
+  })
+}
+
 // ## Carriers and places
 
 test "a carrier that's unloaded infests the room, and exposes what's there but not what has left" {
