@@ -294,3 +294,45 @@ test "a clear check of a place takes no name but pest_event, though a pest repor
     expect warden().post(path, clear).status() == 400 and scene.is_infested(place)
   })
 }
+
+// What a caller might write in place of that name.
+fn mistakes_for(name: Str) -> List<Text> {
+  others: List<Text> = ["pest_event", "exposure_event", "limit", "", "%ff", name.upper_ascii()]
+  dropped = List.filled_by(name.size, i => "{name[..i]}{name[i + 1..]}")
+  added = ["s", "+", "%5B%5D", ".0", ";"].flat_map(mark => ["{name}{mark}", "{mark}{name}"])
+  (others + dropped + added).filter(wrong => wrong != name)
+}
+
+test "a wrong name anywhere in its query stops a clear check, and never a pest report" {
+  with_depot(depot => {
+    sailing = scene.add_sailing(scene.add_island("Skua"), 10)
+    places: List<Text> = ["/rooms/{depot.shed}", "/sailings/{sailing}"]
+    things = [depot.receive(5, depot.lab), add_bucket("B1", depot.lab)]
+    which = each(0..4)
+    (path, name, number) = if which < 2 {
+      (places[which], "pest_event", 0)
+    } else {
+      thing = things[which - 2]
+      (thing.path, "exposure_event", thing.show().int_at("clearance.exposure_event"))
+    }
+
+    right = "{name}={number}"
+    queries = mistakes_for(name)
+        .flat_map(wrong => ["{wrong}={number}", "{wrong}=&{right}", "{right}&{wrong}={number}"])
+      + ["{number}", "{right}&late"]
+
+    before = scene.latest_event()
+    for query in queries {
+      expect warden().post("{path}/checks?{query}", clear).status() == 400
+    }
+
+    expect scene.latest_event() == before
+
+    // These are all just the right name, or none.
+    for query in [right.replace("_", "%5F"), "&{right}&", ""] {
+      scene.act("{path}/checks?{query}", clear)
+    }
+
+    for query in queries { scene.act("{path}/checks?{query}", scene.pest) }
+  })
+}

@@ -1,3 +1,4 @@
+import json
 import keys { KeyChecks }
 import tasks
 import server/scenarios
@@ -85,6 +86,30 @@ test "a treatment or a discard needs a note that isn't blank, but a sighting or 
     expect lot.is_carrier() and bucket.is_carrier()
     act("/rooms/{depot.shed}/sightings", `{"note":""}`)
     act("/rooms/{depot.shed}/checks", `{"result":"clear","note":""}`)
+  })
+}
+
+test "a treatment or a discard is recorded exactly if its note has something to read" {
+  with_port((depot, _) => {
+    (is_bucket, verb) = each((false, "treat"), (true, "treat"), (false, "discard"))
+    marks: List<Text> = ["", " ", "\t", "\n", "\u{a0}", "\u{200b}", "\u{3000}", "x"]
+    for i, note in marks.flat_map(first => marks.map(second => first + second)) {
+      thing = if is_bucket {
+        scene.add_bucket("B{i}", depot.lab)
+      } else {
+        depot.receive(1, depot.lab)
+      }
+
+      report_pest(thing.path)
+      before = (thing.show().body, scene.latest_event())
+      reply = warden().post("{thing.path}/{verb}", json.object().put("note", note).finish())
+      if note.contains("x") {
+        logged = warden().get("/events?from={before.1 + 1}")
+        expect logged.text_at("items.0.action") == verb and logged.text_at("items.0.note") == note
+      } else {
+        expect reply.status() == 400 and (thing.show().body, scene.latest_event()) == before
+      }
+    }
   })
 }
 
