@@ -118,6 +118,8 @@ Every route but `/healthz` needs a bearer token. The roles are `packer`, `inspec
 - Add `?exposure_event=N` to a lot's or a container's check, with the number that its clearance showed when the inspection began. A `clear` is then refused if it has been exposed since. Until something is cleared, being moved, packed or added to counts as a new exposure. If it's already cleared, such a check is journaled, and leaves its trail as it is, so it lifts no hold.
 - A room or a sailing shows `is_suspect`, `is_infested`, its `last_clear_check`, and its `pest_event`, which is the number of the latest event that made it suspect or infested, or 0 for none.
 - Add `?pest_event=N` to a room's or a sailing's check, with the number that it showed when the check began. A `clear` with any other number gets `pest_since`, and changes nothing. A `pest` is always accepted.
+- A `clear` whose query has any name but the one for that kind of check gets 400, and changes nothing. A `pest` ignores other names.
+- A treatment's or a discard's `note` can't be empty or blank.
 - A clearance's `trail` lists the rooms where finding a pest would expose it, and its `sailing_trail` lists the boats, both in ascending order. It also shows `is_carrier`.
 
 ## Limits

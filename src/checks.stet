@@ -1,5 +1,7 @@
 // The routes by which inspectors record checks of rooms, boats, loose lots and containers.
+import error
 import json { Json }
+import url
 import server/db { Tx }
 import server/http { Created }
 import server/verbs { Verbs }
@@ -29,6 +31,15 @@ table Finding | action: Action {
 
 data Report is Json { result: Finding, note: Note? = none }
 data Checked is Json { event: EventId, exposed: Exposed }
+
+// A number under any other name would be ignored, and a late check accepted. No slip of that kind
+// should lose a pest report.
+fn Report.check_query(self, request: http.Request, name: Literal) {
+  (_, query) = request.target().cut('?')
+  if @result == :clear and url.parse_query(query else "").any(given => given.name != name) {
+    fail error.bad_request("the only name that this check's query may have is {name}")
+  }
+}
 
 // What the inspector was shown before they began. It keeps a check from clearing an exposure that
 // came while they worked, as when a packer adds goods to the bucket.
@@ -70,6 +81,7 @@ fn check_room(
   id: RoomId,
   seen: SeenPest,
   report: Report,
+  request: http.Request,
 ) -> Recorded<Created<Checked>> {
   // Only an inspector who knew of the room's latest pest, or who names none, reopens it.
   claim before tracing.room_is_clear(_, _, cleared) {
@@ -82,6 +94,7 @@ fn check_room(
     stock.has_carrier_in(_, cleared) returned false
   }
 
+  report.check_query(request, "pest_event")
   turn = journal.take_turn(edit tx, inspector.caller)
   entry = Entry { action: report.result.action, room_id: id }
   if report.result == :pest {
@@ -100,6 +113,7 @@ fn check_boat(
   id: SailingId,
   seen: SeenPest,
   report: Report,
+  request: http.Request,
 ) -> Recorded<Created<Checked>> {
   claim before tracing.boat_is_clear(_, _, cleared) {
     any sailings.find_upcoming(_, found) returned sailing {
@@ -111,6 +125,7 @@ fn check_boat(
     stock.has_carrier_aboard(_, cleared) returned false
   }
 
+  report.check_query(request, "pest_event")
   turn = journal.take_turn(edit tx, inspector.caller)
   entry = Entry { action: report.result.action, sailing_id: id }
   if report.result == :pest {
@@ -131,7 +146,9 @@ fn check_lot(
   id: LotId,
   seen: Seen,
   report: Report,
+  request: http.Request,
 ) -> Recorded<Created<Checked>> {
+  report.check_query(request, "exposure_event")
   turn = journal.take_turn(edit tx, inspector.caller)
   if report.result == :pest and stock.find_discarded(edit tx, id) is some(discarded) {
     exposed = tracing.expose(edit tx, turn, Pest.in_discarded(discarded))
@@ -158,7 +175,9 @@ fn check_container(
   id: ContainerId,
   seen: Seen,
   report: Report,
+  request: http.Request,
 ) -> Recorded<Created<Checked>> {
+  report.check_query(request, "exposure_event")
   turn = journal.take_turn(edit tx, inspector.caller)
   before = stock.find_load(edit tx, id)
   entry = containers.entry(report.result.action, before)
