@@ -1,7 +1,8 @@
 # Notes
 
 ## Open questions about the spec
-- **Should pouring uncleared goods into a cleared lot be refused?** The ticket says that the lot keeps its clearance, but then goods that no inspector has cleared could board, against rules 1 to 3. So here it only stays cleared if both were. Otherwise the merge is accepted, since none of the ticket's refusals applies, and the whole lot needs a check. A new refusal would spare a packer that surprise.
+- **Should a suspect boat expose what has sailed, as a suspect room does?** A bucket is unloaded from boat S, and sails on T. A pest in other goods is then traced to S. It's too late to hold the bucket, but the rule for sailed cargo only names rooms, so here it stays cleared unless a pest is reported on S.
+- **Should a boat that's been checked since a discard be spared even if another part of the sack is still aboard?** Here the pest doesn't count against it, but it reaches that part, so the boat becomes suspect, by rule 16.
 
 ## Rules that must always hold
 1. A container boards only if it's sealed, and it and everything in it were cleared after their latest exposure. The boat doesn't leave with one that has since lost its clearance.
@@ -26,9 +27,10 @@
 - New goods and new containers are unchecked. Cleared goods lose their clearance in an uncleared container, or loose in a store.
 - A clearance doesn't expire.
 - A seal doesn't protect a bucket from a pest in its room. It only keeps a clearance in a store where no pest turns up.
-- A merged lot keeps its clearance if both lots were cleared. Otherwise it's uncleared, with a new exposure, so a check that began before the merge is late. It's listed for reinspection if either was, and has the trails of both, so it's held if either was.
+- Uncleared goods may be poured into a cleared lot, which then needs a check. A merged lot keeps its clearance if both lots were cleared. Otherwise it's uncleared, with a new exposure, so a check that began before the merge is late. It's listed for reinspection if either was, and has the trails of both, so it's held if either was.
 - Mere exposure spreads only within a container or a merged lot, through any number of repackings. It doesn't pass to a room or a boat, or between things that only stand together.
 - An inspector may clear what they packed themselves.
+- A clear check needn't name its `exposure_event` or `pest_event`, and is then never late.
 - A second check of something that's cleared keeps its past, including its rooms, boats and contacts, if it names an `exposure_event`. So that check lifts no hold, and a pest can list it once too often.
 - Splitting or unpacking during a check doesn't make it late, since inspectors take goods out as they work.
 - A pest in goods counts against the room where it's found, and makes the other rooms on their `trail` suspect. That exposes everything that has sailed with one of those rooms on its `trail`, even if the room was already suspect, but doesn't make its sailing infested.

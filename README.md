@@ -13,6 +13,8 @@ That uses a development database, unless `DATABASE_URL` names another. It listen
 ### Upgrading
 Stop every older copy first. Once the database has been upgraded, a build from before merging refuses to start on it.
 
+**An upgrade doesn't trace earlier pests again.** To list the sailed cargo, and hold the boats, that an older build's report left out, report the pest again on the lot or container. That works even on a lot that an older build discarded.
+
 **A database from before holds and carriers starts with nothing suspect and no carriers,** even where a pest was reported in goods before. Infested places stay infested, and exposed goods stay listed. To follow up such a pest, report it again on the lot or container.
 
 **Splits, unpackings and unloadings from before boats and contacts were traced can't be followed.** What shares a container or a boat at that upgrade is traced from then on. A boat on which a pest was already reported starts out infested, and whatever boarded after that report, and is still its unchecked cargo, is listed for reinspection.
@@ -124,6 +126,9 @@ Every route but `/healthz` needs a bearer token. The roles are `packer`, `inspec
 
 ## Limits
 - **A bucket that comes back from an island is known only by its label, and only as it's added.** That gets `untreated` while one that sailed with the label is a carrier. Under another label it's just a new bucket, and a pest that's later reported on the old one doesn't reach it.
+- **Every room needs regular clear checks,** clean rooms too. A pest report covers all that has been through the room since its last one, and over several hundred thousand lots it times out with 503, and isn't recorded. A clear check that's left that long can time out too.
+- **Lists can reorder between pages.** Something that becomes more urgent as you read can be on none of them, so read the list again from the top.
+- **The journal's order is that of its numbers,** and not of its times, which can be slightly out of order when several people are at work.
 
 ## What's proved, and what's tested
 ### Proved
@@ -151,7 +156,7 @@ Checks and pests:
 - What's split from a carrier is a carrier. Packing a carrier makes the container and all its goods carriers, and goods that are packed into a carrier become carriers. No other handling gives a container a carrier.
 - A carrier is never cleared, and fails inspection. Treatment succeeds exactly for a loose lot that's a carrier, or a container that is or holds one. Afterward none of it is a carrier, and nothing else has changed, so it's still uncleared, and due for reinspection.
 
-Those proofs stop at the functions. They don't show that a route passes the right rows, room and event number, or saves the answer. Nor do they cover the SQL that links contacts and merges, traces a pest, marks a carrier, makes a place suspect or infested, finds suspect places or held cargo, or departs a sailing.
+Those proofs stop at the functions. They don't show that a route passes the right rows, room and event number, or saves the answer. Nor do they cover the SQL that links contacts and merges, traces a pest, marks a carrier, makes a place suspect or infested, finds suspect places, held cargo or sailed cargo to list, or departs a sailing.
 
 These are proved of the whole program, or checked by the compiler:
 - Each change takes its turn before it reads or writes anything, checks the caller's token again once that turn has come, and is journaled. That taking a turn makes other changes wait, and that a replaced token is refused, are only tested.
@@ -173,8 +178,8 @@ These are proved of the whole program, or checked by the compiler:
 - The admin has no stored token.
 
 ### Only tested
-Long random runs compare the service with a model that replays the whole history. They cover tracing and counting what a pest in a room, on a boat or in goods, even discarded ones, has exposed, which places are suspect or infested, what's held, what's a carrier and what its arrival exposes, each sailing trail, the reinspection list and the places to check in their exact order, totaling the stock for each order, allocating, merging, discarding, departure, and checks on the boat and the island.
+Long random runs compare the service with a model that replays the whole history. They cover tracing and counting what a pest in a room, on a boat or in goods, even discarded ones, has exposed, which places are suspect or infested, which sailed cargo is listed, what's held, what's a carrier and what its arrival exposes, each sailing trail, the reinspection list and the places to check in their exact order, totaling the stock for each order, allocating, merging, discarding, departure, and checks on the boat and the island.
 
 A search from 128 seeds sends generated requests, and fails if one breaks a rule of the database or gets a 500. `stet test --thorough` runs them all.
 
-Examples also test roles, retries, faults during a pest report, changes that are made at the same time, checks that are recorded late, upgrades, and which sailing an island's order comes from.
+Examples also test roles, retries, faults during a pest report, changes that are made at the same time, checks that are recorded late, wrong names in a check's query, blank notes, the refusal of a carrier's label, upgrades, and which sailing an island's order comes from.

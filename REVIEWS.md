@@ -1,4 +1,5 @@
 # Reviews
+The owner has answered questions 1 to 9 below. NOTES.md has the rules that came of them, and README.md the limits that stay.
 
 ## 2027-01-08, after merging was added (b000a94)
 **No bug was found.**
