@@ -419,7 +419,7 @@ test "throwing out the part that was aboard doesn't spare the boat, but a later 
   })
 }
 
-test "a part that was aboard makes the boat suspect through a merge, unless it's been cleared since" {
+test "a part that was aboard makes its boat suspect through a merge, unless that lot is cleared" {
   with_port((depot, port) => {
     (a, w, part) = depot.split_sack(port.next)
     w.board(port.next)
