@@ -1,9 +1,5 @@
 # Notes
 
-## Open questions about the spec
-- **Should a suspect boat expose what has sailed, as a suspect room does?** A bucket is unloaded from boat S, and sails on T. A pest in other goods is then traced to S. It's too late to hold the bucket, but the rule for sailed cargo only names rooms, so here it stays cleared unless a pest is reported on S.
-- **Should a boat that's been checked since a discard be spared even if another part of the sack is still aboard?** Here the pest doesn't count against it, but it reaches that part, so the boat becomes suspect, by rule 16.
-
 ## Rules that must always hold
 1. A container boards only if it's sealed, and it and everything in it were cleared after their latest exposure. The boat doesn't leave with one that has since lost its clearance.
 2. Repacking never makes exposed goods clean. Only an inspector's check does.
@@ -43,7 +39,7 @@
 - After departure, a pest can still be reported on a sailing, but its clear check gets `sailing_departed`, whatever `pest_event` it names.
 - A pest that's found in a lot or a container counts as having been in it since its own last clear check, or else since it arrived. For a container, the same goes for each lot in it. A lot that was split off has the past of the lot that it came from, and a merged lot has the pasts of both, each back to its own check or arrival.
 - So it exposes the other parts of any split in that time, and whatever shared a container with it in that time, and that passes on through later splitting, merging and repacking. What has been cleared since that contact is spared, and the rooms and boats where those things stand don't become infested.
-- Each boat on the `sailing_trail` of something that it reaches in that way becomes suspect, unless it has departed or this pest counts against it. That includes the trail of a discarded lot, apart from a boat that has had a clear check since the discard.
+- Each boat on the `sailing_trail` of something that it reaches in that way becomes suspect, unless it has departed or this pest counts against it. That includes the trail of a discarded lot, apart from a boat that has had a clear check since the discard. Such a boat still becomes suspect if another part of the sack is aboard.
 - A pest can be reported on a discarded lot, and is traced in the same way. It counts against the room where the lot was discarded and the boats on its sailing trail, and makes the other rooms on its trail suspect, apart from any place that has had a clear check since the discard.
 - A discarded lot stays gone, so it's never listed or counted in `exposed`. Its clear check gets 404, as does any check of a lot that was poured into another.
 - A place is a room or a sailing's boat. A sighting makes it suspect until its next clear check, even if it's infested too. A departed sailing takes no sightings.

@@ -126,6 +126,7 @@ Every route but `/healthz` needs a bearer token. The roles are `packer`, `inspec
 
 ## Limits
 - **A bucket that comes back from an island is known only by its label, and only as it's added.** That gets `untreated` while one that sailed with the label is a carrier. Under another label it's just a new bucket, and a pest that's later reported on the old one doesn't reach it.
+- **A suspect boat doesn't expose what has since sailed on another boat.** That cargo stays cleared, and a pest report on the suspect boat lists it.
 - **Every room needs regular clear checks,** clean rooms too. A pest report covers all that has been through the room since its last one, and over several hundred thousand lots it times out with 503, and isn't recorded. A clear check that's left that long can time out too.
 - **Lists can reorder between pages.** Something that becomes more urgent as you read can be on none of them, so read the list again from the top.
 - **The journal's order is that of its numbers,** and not of its times, which can be slightly out of order when several people are at work.
