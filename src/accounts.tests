@@ -9,6 +9,19 @@ import ./scene { add_person, refusal, warden, with_depot, with_server, with_toke
 with scenarios
 with Keys, KeyChecks = scene.test_keys()
 
+test "a new account has no token until one is asked for, and a list shows none" {
+  with_server(() => {
+    added = warden().post("/accounts", `{"name":"Pat","role":"packer"}`)
+    expect added.status() == 201 and added.body == `{"id":2}`
+    expect warden().get("/accounts").json_at("items")
+      == `[{"id":1,"name":"admin","role":"warden"},{"id":2,"name":"Pat","role":"packer"}]`
+
+    pat = with_token("Pat", scene.act("/accounts/2/token").text_at("token"))
+    expect pat.get("/rooms").status() == 200 and pat.get("/accounts").status() == 403
+    expect warden().post("/accounts/9/token", "").status() == 404
+  })
+}
+
 test "the admin's token is a setting, so a warden is told that it can't be replaced" {
   with_server(() => { expect refusal("/accounts/1/token") == "token_is_a_setting" })
 }

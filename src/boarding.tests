@@ -351,6 +351,16 @@ test "a hold follows goods into another bucket, until that's checked" {
   })
 }
 
+test "a bucket can be cleared in a suspect clean room, and is then held by it" {
+  with_port((depot, port) => {
+    sight("/rooms/{depot.lab}")
+    (x, _) = depot.bucket_for("X", port.next)
+    expect x.status() == "cleared" and x.boarding_refusal(port.next) == "held"
+    scene.clear_room(depot.lab)
+    x.board(port.next)
+  })
+}
+
 test "a hold is the last reason given for refusing a container or a departure" {
   with_port((depot, port) => {
     (x, y) = (depot.bucket_for("X", port.next).0, depot.bucket_for("Y", port.next).0)

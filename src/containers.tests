@@ -33,6 +33,14 @@ fn new_bucket(label: Str, room: Int) -> Text {
   json.object().put("label", label).put("room_id", room).finish()
 }
 
+test "labels are compared exactly, and have up to 100 characters" {
+  with_depot(depot => {
+    labels: List<Text> = ["Blue 7", "blue 7", "é".repeat(100), "é".repeat(101)]
+    expect labels.map(label => warden().post("/containers", new_bucket(label, depot.lab)).status())
+      == [201, 201, 201, 400]
+  })
+}
+
 test "a label can't be added again while a bucket that sailed with it is a carrier" {
   with_port((depot, port) => {
     (x, y) = (depot.bucket_for("Blue 7", port.next).0, depot.bucket_for("Y", port.next).0)

@@ -27,3 +27,15 @@ test "changes that are made at once are numbered without a gap" {
     for i in 0..4 { expect events.int_at("items.{i}.id") == i + 1 }
   })
 }
+
+test "a container's events include the packing of its goods, but not what came before" {
+  scene.with_port((depot, port) => {
+    (x, rice) = (scene.add_bucket("X", depot.lab), depot.receive(5, depot.lab))
+    rice.allocate(port.next)
+    rice.pack(x)
+    x.pass()
+    x.seal()
+    _ = depot.receive(1, depot.lab, depot.tea)
+    expect scene.actions("container_id={x.id}") == ["add_container", "pack", "found_clear", "seal"]
+  })
+}

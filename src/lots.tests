@@ -7,6 +7,10 @@ import ./scene { Thing, act, add_bucket, just, refusal, tally_of, warden, with_d
 with scenarios
 with Keys, KeyChecks = scene.test_keys()
 
+fn lot_ids(query: Str = "") -> List<Int> {
+  json.parse(warden().get("/lots{query}").body).at("items").items().map(lot => lot.at("id").int())
+}
+
 test "goods arrive unchecked, and are followed from room to room" {
   with_depot(depot => {
     lot = depot.receive(5, depot.shed)
@@ -19,6 +23,16 @@ test "goods arrive unchecked, and are followed from room to room" {
     expect warden().get("/lots?room_id={depot.lab}&is_cleared=false").int_at("items.size") == 1
     expect warden().get("/lots?room_id={depot.shed}").int_at("items.size") == 0
     expect warden().get("/lots?is_cleared=true").int_at("items.size") == 0
+  })
+}
+
+test "lots are listed by item, room or sailing, and an unknown filter is ignored" {
+  with_port((depot, port) => {
+    ((_, rice), tea) = (depot.bucket_for("X", port.next), depot.receive(1, depot.lab, depot.tea))
+    expect lot_ids("?item_id={depot.tea}") == [tea.id]
+    expect lot_ids("?room_id={depot.lab}") == [tea.id]
+    expect lot_ids("?sailing_id={port.next}") == [rice.id]
+    expect lot_ids("?color=red") == [rice.id, tea.id]
   })
 }
 
@@ -105,10 +119,6 @@ test "a discarded lot leaves the stock, and stays in the journal" {
 
 fn Thing.merge_refusal(self, poured: Thing) -> Text {
   refusal("{@path}/merge", just("lot_id", poured.id))
-}
-
-fn lot_ids() -> List<Int> {
-  json.parse(warden().get("/lots").body).at("items").items().map(lot => lot.at("id").int())
 }
 
 fn merge_count() -> Int {
@@ -255,6 +265,18 @@ test "a merge leaves nothing cleared that wasn't, whichever lot is poured" {
     expect tally_of(port.next) == [15, 0, 11, 4, 0]
     expect scene.reinspections() == if has_pest { [into.path] } else { [] }
     expect refusal(begun, scene.clear) == "exposed_since"
+  })
+}
+
+test "unchecked goods that are poured into a cleared lot expose it, as packing them would" {
+  with_depot(depot => {
+    (cleared, unchecked) = (depot.receive(10, depot.lab), depot.receive(1, depot.lab))
+    cleared.pass()
+    merged = cleared.merge(unchecked)
+    expect merged.int_at("quantity") == 11 and merged.json_at("clearance.is_cleared") == "false"
+    expect merged.text_at("clearance.exposure_cause") == "packed_with_uncleared"
+    logged = warden().get("/events?from={merged.int_at("clearance.exposure_event")}")
+    expect logged.int_at("items.size") == 1 and logged.text_at("items.0.action") == "merge"
   })
 }
 

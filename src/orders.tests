@@ -55,3 +55,26 @@ test "an island's order is that of its next sailing, even an overdue one" {
     expect warden().get("/islands/{island}/order").int_at("sailing.id") == later
   })
 }
+
+test "a line is deleted once, which is journaled as an order of nothing" {
+  with_depot(depot => {
+    sailing = add_sailing(add_island("Skua"), 10)
+    order(sailing, depot.rice, 5)
+    line = "/sailings/{sailing}/order/{depot.rice}"
+    expect warden().delete(line).status() == 204
+    before = scene.latest_event()
+    expect warden().delete(line).status() == 404 and scene.latest_event() == before
+
+    expect scene.actions("sailing_id={sailing}") == ["add_sailing", "order", "order"]
+    logged = warden().get("/events?sailing_id={sailing}")
+    expect logged.int_at("items.1.quantity") == 5 and logged.int_at("items.2.quantity") == 0
+  })
+}
+
+test "in a tie, an island's order is that of the sailing that was planned first" {
+  with_depot(_ => {
+    island = add_island("Skua")
+    (first, _) = (add_sailing(island, 10), add_sailing(island, 10))
+    expect warden().get("/islands/{island}/order").int_at("sailing.id") == first
+  })
+}

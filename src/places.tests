@@ -47,6 +47,15 @@ test "a sighting needs a place that exists and hasn't departed, but no note" {
   })
 }
 
+test "a sighting's note has up to 1,000 characters" {
+  with_depot(depot => {
+    for (size, status) in [(1000, 201), (1001, 400)] {
+      body = json.object().put("note", "é".repeat(size)).finish()
+      expect warden().post("/rooms/{depot.shed}/sightings", body).status() == status
+    }
+  })
+}
+
 test "a pest in goods makes the other rooms on their trail suspect, which holds what's been there" {
   with_port((depot, port) => {
     (x, _) = depot.bucket_for("X", port.next)

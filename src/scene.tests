@@ -263,6 +263,12 @@ pub fn listed_carriers() -> List<Bool> {
   page.at("items").items().map(job => job.at("is_carrier").bool())
 }
 
+// The action of each event that passes the filter, in order.
+pub fn actions(filter: Str) -> List<Text> {
+  page = json.parse(warden().get("/events?{filter}").body)
+  page.at("items").items().map(event => event.at("action").text())
+}
+
 pub fn latest_event() -> Int {
   test_db.rows("select max(id) from event")[0][0]?.to_int() else panic("nothing has happened")
 }

@@ -437,6 +437,41 @@ test "a part that was aboard makes its boat suspect through a merge, unless that
   })
 }
 
+test "a suspect boat doesn't expose what has since sailed on another, but a pest on it does" {
+  with_port((depot, port) => {
+    ((a, w, _), (x, lot)) = (depot.split_sack(port.next), depot.bucket_for("X", port.next))
+    for bucket in [w, x] { bucket.board(port.next) }
+    x.unload(depot.barn)
+    lot.allocate(port.later)
+    x.board(port.later)
+    scene.act("/sailings/{port.later}/depart")
+    clear_room(depot.lab)
+    a.move(port.lab_2)
+    boat = "/sailings/{port.next}"
+    expect report_pest(a.path) == (2, 1) and is_suspect(boat) and x.status() == "cleared"
+
+    report_pest(boat)
+    expect scene.reinspection_jobs().has((x.path, "on_island"))
+  })
+}
+
+test "a boat that's been checked since a discard is suspect if another part is aboard" {
+  with_port((depot, port) => {
+    ((_, w, part), boat) = (depot.split_sack(port.next), "/sailings/{port.next}")
+    w.board(port.next)
+    w.unload(depot.lab)
+    w.open()
+    part.unpack()
+    b = part.split(1)
+    part.pack(w)
+    w.seal()
+    w.board(port.next)
+    b.discard()
+    scene.act("{boat}/checks", scene.clear)
+    expect report_pest(b.path) == (2, 1) and is_suspect(boat) and not is_infested(boat)
+  })
+}
+
 test "a boat that leaves as a pest is traced to it has either gone first, or stays" {
   with_port((depot, port) => {
     ((a, w, _), boat) = (depot.split_sack(port.next), "/sailings/{port.next}")
