@@ -30,10 +30,7 @@ data Ranked is Row { can_wait: Bool, place: Place }
 // take.
 fn ranked() -> sql.Rows<Ranked> {
   """
-    with next as (
-      select id from {access.sailings()}
-      where not has_departed
-        and departs_at = (select min(departs_at) from {access.sailings()} where not has_departed)),
+    with next as (select id from {sailings.next()}),
     needed as (
       select distinct lot.trail, lot.sailing_trail from {access.lots()}
       join {access.order_lines()}

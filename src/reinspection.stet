@@ -8,6 +8,7 @@ import server/http { SignedIn }
 import server/verbs { Verbs }
 import ./access { Caller, RoomId, SailingId }
 import ./inputs { Paging }
+import ./sailings
 
 pub fn add_routes(edit router: http.Router<Caller>) { router.read("GET /reinspections", list_jobs) }
 
@@ -58,8 +59,7 @@ fn ranked() -> sql.Rows<Ranked> {
       case
         when sailing.id is null then 3
         when sailing.has_departed then 1
-        when exposed.is_essential and sailing.departs_at = (
-          select min(departs_at) from {access.sailings()} where not has_departed) then 0
+        when exposed.is_essential and sailing.id in (select id from {sailings.next()}) then 0
         else 2
       end as rank,
       coalesce(sailing.departs_at, 'epoch') as due,

@@ -6,7 +6,7 @@ import server/db { Page, Tx }
 import server/http { Created, SignedIn }
 import server/row
 import server/verbs { Verbs }
-import ./access { Caller, IslandId, SailingId, Warden }
+import ./access { Caller, IslandId, SailingId, Sailings, Warden }
 import ./inputs { Name, Paging }
 import ./journal { Entry, Recorded }
 import ./rules/refusal { Refusal }
@@ -36,7 +36,14 @@ pub fn find_upcoming(edit tx: Tx, id: SailingId) -> ignorable Sailing {
   sailing
 }
 
-// One that's overdue is still the next, since boats wait for the weather.
+// The next sailing to any island, or all of them in a tie. One that's overdue is still the next,
+// since boats wait for the weather.
+pub fn next() -> sql.Rows<Sailings> {
+  upcoming = access.sailings().where("not has_departed")
+  upcoming.where("departs_at = (select min(departs_at) from {upcoming})").read_only()
+}
+
+// The next to one island. In a tie, it's the one that was planned first.
 pub fn next_to(edit tx: Tx, island: Island) -> Sailing {
   tx.one<Sailing>("""
     select * from {access.sailings()} where island_id = {island.id} and not has_departed

@@ -230,8 +230,8 @@ pub fn Load.board(edit self, sailing: Sailing, suspects: Suspects) {
 
   if @obstacle(sailing.id) is some(reason) { fail reason.error() }
   @container.check_state(:sealed)
-  if sailing.is_infested { fail Refusal.boat_infested.error() }
-  if sailing.is_suspect or suspects.hold(@container.clearance) { fail Refusal.held.error() }
+  is_held = suspects.hold(@container.clearance)
+  if sailing.reason_to_wait(is_held) is some(reason) { fail reason.error() }
   @container.state = :aboard
   @container.room_id = none
   @container.sailing_id = sailing.id

@@ -20,13 +20,20 @@ pub data Sailing {
 pub Sailing is Json
 pub Sailing is Row
 
-// Why a container that's fit for this sailing has to wait, if there's a reason.
+// Why cargo that's fit for this sailing has to wait, if there's a reason. Boarding, departure and
+// the list of containers all ask this.
+pub fn Sailing.reason_to_wait(self, is_held: Bool) -> Refusal? {
+  if @is_infested { return :boat_infested }
+  if @is_suspect or is_held { :held } else { none }
+}
+
+// What the list of containers shows. It's too late to stop cargo that has left, so no pest or hold
+// is an obstacle to it. Boarding and departure never meet that case, since their routes refuse a
+// departed sailing first.
 pub fn Sailing.obstacle(self, is_held: Bool) -> Refusal? {
   claim (result is none) == (@has_departed or not (@is_infested or @is_suspect or is_held))
 
-  if @has_departed { return none }
-  if @is_infested { return :boat_infested }
-  if @is_suspect or is_held { :held } else { none }
+  if @has_departed { none } else { @reason_to_wait(is_held) }
 }
 
 pub fn Sailing.depart(edit self, has_uncleared_cargo: Bool, has_held_cargo: Bool) {
@@ -34,7 +41,6 @@ pub fn Sailing.depart(edit self, has_uncleared_cargo: Bool, has_held_cargo: Bool
   claim if succeeds { identical(self, Sailing { ..old self, has_departed: true }) }
 
   if has_uncleared_cargo { fail Refusal.uncleared_aboard.error() }
-  if @is_infested { fail Refusal.boat_infested.error() }
-  if @is_suspect or has_held_cargo { fail Refusal.held.error() }
+  if @reason_to_wait(has_held_cargo) is some(reason) { fail reason.error() }
   @has_departed = true
 }
