@@ -14,8 +14,11 @@ limits src/main.stet
   only src/rules/load, src/rules/lot may use src/rules/clearance.Clearance.clear
   only src/checks may use src/rules/lot.Lot.pass_inspection, src/rules/load.Load.pass_inspection
   only src/checks may use src/rules/load.Load.pass_island_inspection
-  only src/checks may use src/tracing.room_is_clear, src/tracing.boat_is_clear
+  only src/checks may use src/marking.reopen_room, src/marking.reopen_boat
 
   // Nor can any other end a carrier.
   only src/rules/load, src/rules/lot may use src/rules/clearance.Clearance.treat
   only src/treatment may use src/rules/lot.Lot.treat, src/rules/load.Load.treat
+
+  // A place is only infested along with exposing what's in it.
+  only src/tracing may use src/marking.make_room_infested, src/marking.make_boat_infested

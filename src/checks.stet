@@ -10,6 +10,7 @@ import ./containers
 import ./inputs { Note }
 import ./journal { Action, Entry, EventId, Recorded, Turn }
 import ./lots
+import ./marking
 import ./rules/clearance { Clearance }
 import ./rules/pest { Pest }
 import ./rules/refusal { Refusal }
@@ -84,13 +85,13 @@ fn check_room(
   request: http.Request,
 ) -> Recorded<Created<Checked>> {
   // Only an inspector who knew of the room's latest pest, or who names none, reopens it.
-  claim before tracing.room_is_clear(_, _, cleared) {
+  claim before marking.reopen_room(_, _, cleared) {
     any stock.find_room(_, found) returned room {
       found == cleared and (seen.pest_event is none or seen.pest_event == room.pest_event)
     }
   }
 
-  claim before tracing.room_is_clear(_, _, cleared) {
+  claim before marking.reopen_room(_, _, cleared) {
     stock.has_carrier_in(_, cleared) returned false
   }
 
@@ -103,7 +104,7 @@ fn check_room(
 
   seen.check_current(stock.find_room(edit tx, id).pest_event)
   if stock.has_carrier_in(edit tx, id) { fail Refusal.untreated.error() }
-  tracing.room_is_clear(edit tx, turn, id)
+  marking.reopen_room(edit tx, turn, id)
   finish(turn, entry, report)
 }
 
@@ -115,13 +116,13 @@ fn check_boat(
   report: Report,
   request: http.Request,
 ) -> Recorded<Created<Checked>> {
-  claim before tracing.boat_is_clear(_, _, cleared) {
+  claim before marking.reopen_boat(_, _, cleared) {
     any sailings.find_upcoming(_, found) returned sailing {
       found == cleared and (seen.pest_event is none or seen.pest_event == sailing.pest_event)
     }
   }
 
-  claim before tracing.boat_is_clear(_, _, cleared) {
+  claim before marking.reopen_boat(_, _, cleared) {
     stock.has_carrier_aboard(_, cleared) returned false
   }
 
@@ -136,7 +137,7 @@ fn check_boat(
 
   seen.check_current(sailings.find_upcoming(edit tx, id).pest_event)
   if stock.has_carrier_aboard(edit tx, id) { fail Refusal.untreated.error() }
-  tracing.boat_is_clear(edit tx, turn, id)
+  marking.reopen_boat(edit tx, turn, id)
   finish(turn, entry, report)
 }
 

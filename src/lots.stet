@@ -4,6 +4,7 @@ import server/db { Page, Tx }
 import server/http { Created, SignedIn }
 import server/verbs { Verbs }
 import ./access { Caller, ContainerId, ItemId, LotId, Packer, RoomId, SailingId }
+import ./contacts
 import ./inputs { Paging, Quantity, Reason, ToRoom }
 import ./items
 import ./journal { Action, Entry, Recorded }
@@ -96,7 +97,7 @@ fn pack(packer: Packer, edit tx: Tx, id: LotId, to: ToContainer) -> Recorded<Lot
   var load = copy before
   load.pack(loose, turn.now)
   stock.save_load(edit tx, Load(before.container, before.lots + [loose]), load)
-  tracing.link_contacts(edit tx, turn, loose.clearance, before.container.clearance)
+  contacts.link(edit tx, turn, loose.clearance, before.container.clearance)
 
   packed = load.lots[load.lots.size - 1]
   turn.finish(entry(:pack, packed), views.of_lot(packed))
@@ -137,7 +138,7 @@ fn merge(packer: Packer, edit tx: Tx, id: LotId, from: FromLot) -> Recorded<LotV
   lot.merge(poured, turn.now)
   tx.save(access.lots(), before, lot)
   stock.remove_lot(edit tx, poured.id)
-  tracing.link_merge(edit tx, turn, poured.clearance, before.clearance)
+  contacts.link_merge(edit tx, turn, poured.clearance, before.clearance)
   turn.finish(Entry { ..entry(:merge, poured), new_lot_id: id }, views.of_lot(lot))
 }
 

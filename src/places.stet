@@ -8,9 +8,9 @@ import server/verbs { Verbs }
 import ./access { Caller, Packer, RoomId, SailingId }
 import ./inputs { Note, Paging }
 import ./journal { Entry, EventId, Recorded }
+import ./marking
 import ./sailings
 import ./stock
-import ./tracing
 
 pub fn add_routes(edit router: http.Router<Caller>) {
   router.read("GET /places-to-check", list_places)
@@ -77,7 +77,7 @@ fn sight_in_room(
 ) -> Recorded<Created<Reported>> {
   note = read_note(body, sighting)
   turn = journal.take_turn(edit tx, packer.caller)
-  tracing.suspect_room(edit tx, turn, stock.find_room(edit tx, id).id)
+  marking.make_room_suspect(edit tx, turn, stock.find_room(edit tx, id).id)
   entry = Entry { action: :sighting, room_id: id, note }
   turn.finish(entry, Created(Reported { event: turn.now }))
 }
@@ -91,7 +91,7 @@ fn sight_on_boat(
 ) -> Recorded<Created<Reported>> {
   note = read_note(body, sighting)
   turn = journal.take_turn(edit tx, packer.caller)
-  tracing.suspect_boat(edit tx, turn, sailings.find_upcoming(edit tx, id).id)
+  marking.make_boat_suspect(edit tx, turn, sailings.find_upcoming(edit tx, id).id)
   entry = Entry { action: :sighting, sailing_id: id, note }
   turn.finish(entry, Created(Reported { event: turn.now }))
 }

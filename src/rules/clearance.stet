@@ -31,7 +31,7 @@ pub type Clearance {
   pub readonly origin: EventId,
 
   // The last packing that could have passed it a pest since then, or else its origin. Packings and
-  // merges are linked in src/tracing.stet. A packed lot goes by its container's, and leaves with
+  // merges are linked in src/contacts.stet. A packed lot goes by its container's, and leaves with
   // that.
   pub readonly contact: EventId,
 }
