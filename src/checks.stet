@@ -99,7 +99,7 @@ fn check_room(
   turn = journal.take_turn(edit tx, inspector.caller)
   entry = Entry { action: report.result.action, room_id: id }
   if report.result == :pest {
-    return finish(turn, entry, report, tracing.expose(edit tx, turn, Pest { room: id }))
+    return finish(turn, entry, report, tracing.follow(edit tx, turn, Pest { room: id }))
   }
 
   seen.check_current(stock.find_room(edit tx, id).pest_event)
@@ -130,7 +130,7 @@ fn check_boat(
   turn = journal.take_turn(edit tx, inspector.caller)
   entry = Entry { action: report.result.action, sailing_id: id }
   if report.result == :pest {
-    return finish(turn, entry, report, tracing.expose(edit tx, turn, Pest {
+    return finish(turn, entry, report, tracing.follow(edit tx, turn, Pest {
       sailings: Set.of([id]),
     }))
   }
@@ -152,7 +152,7 @@ fn check_lot(
   report.check_query(request, "exposure_event")
   turn = journal.take_turn(edit tx, inspector.caller)
   if report.result == :pest and stock.find_discarded(edit tx, id) is some(discarded) {
-    exposed = tracing.expose(edit tx, turn, Pest.in_discarded(discarded))
+    exposed = tracing.follow(edit tx, turn, Pest.in_discarded(discarded))
     return finish(turn, lots.entry(:found_pest, discarded.lot), report, exposed)
   }
 
@@ -160,7 +160,7 @@ fn check_lot(
   entry = lots.entry(report.result.action, before)
   room = stock.find_room(edit tx, before.check_loose())
   if report.result == :pest {
-    return finish(turn, entry, report, tracing.expose(edit tx, turn, Pest.in_lot(before)))
+    return finish(turn, entry, report, tracing.follow(edit tx, turn, Pest.in_lot(before)))
   }
 
   seen.check_current(before.clearance)
@@ -183,7 +183,7 @@ fn check_container(
   before = stock.find_load(edit tx, id)
   entry = containers.entry(report.result.action, before)
   if report.result == :pest {
-    return finish(turn, entry, report, tracing.expose(edit tx, turn, Pest.in_load(before)))
+    return finish(turn, entry, report, tracing.follow(edit tx, turn, Pest.in_load(before)))
   }
 
   seen.check_current(before.container.clearance)

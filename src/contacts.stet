@@ -53,8 +53,7 @@ pub fn reached_from(origins: [EventId]) -> sql.Rows<Contact> {
 //
 // The arrays have Postgres look up each contact by an index, and keep its guesses small, as above.
 // A plain join can run out of time on tables that have no statistics. A discarded lot is always
-// loose, but the index `loose_lot_by_contact` is only used if the query says
-// `container_id is null`.
+// loose, but Postgres needs `container_id is null` to use the index `loose_lot_by_contact`.
 pub fn boats_reached_from(edit tx: Tx, origins: [EventId]) -> List<SailingId> {
   tx.all<SailingId>("""
     select id from {access.sailings()} where not has_departed and id = any(array(

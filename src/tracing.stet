@@ -11,19 +11,30 @@ import ./rules/pest { Pest }
 
 pub data Exposed { lots: Int = 0, containers: Int = 0 }
 
-type LotRows = sql.Writable<Lots, sql.Everyone>
-type ContainerRows = sql.Writable<Containers, sql.Everyone>
+fn Exposed.plus(self, more: Exposed) -> Exposed {
+  Exposed { lots: @lots + more.lots, containers: @containers + more.containers }
+}
 
-pub fn expose(edit tx: Tx, turn: Turn, pest: Pest) -> Exposed {
+// Does all that a pest report calls for, and counts what that exposed.
+pub fn follow(edit tx: Tx, turn: Turn, pest: Pest) -> Exposed {
   var exposed = Exposed {}
-  if pest.room is some(room) { exposed.infest_room(edit tx, turn, room) }
-  for sailing in pest.sailings { exposed.infest_boat(edit tx, turn, sailing) }
+  if pest.room is some(room) {
+    marking.make_room_infested(edit tx, turn, room)
+    exposed = exposed.plus(expose_by_room(edit tx, turn, room))
+  }
+
+  for sailing in pest.sailings {
+    marking.make_boat_infested(edit tx, turn, sailing)
+    exposed = exposed.plus(expose_by_boat(edit tx, turn, sailing))
+  }
+
   if not pest.suspect_rooms.is_empty() {
-    exposed.suspect_rooms(edit tx, turn, pest.suspect_rooms.keys())
+    for room in pest.suspect_rooms { marking.make_room_suspect(edit tx, turn, room) }
+    exposed = exposed.plus(expose_sailed_cargo(edit tx, turn, pest.suspect_rooms.keys()))
   }
 
   if not pest.origins.is_empty() {
-    exposed.add_contacts(edit tx, turn, pest.origins)
+    exposed = exposed.plus(expose_by_contact(edit tx, turn, pest.origins))
     for boat in contacts.boats_reached_from(edit tx, pest.origins) {
       if not pest.sailings.has(boat) { marking.make_boat_suspect(edit tx, turn, boat) }
     }
@@ -31,6 +42,15 @@ pub fn expose(edit tx: Tx, turn: Turn, pest: Pest) -> Exposed {
 
   mark_carriers(edit tx, pest)
   exposed
+}
+
+// Call this once something with that clearance has been moved or unloaded into a room. A carrier
+// infests it, but can't have reached what has already left.
+pub fn note_arrival(edit tx: Tx, turn: Turn, arrived: Clearance, room: RoomId) {
+  if not arrived.is_carrier { return }
+  marking.make_room_infested(edit tx, turn, room)
+  expose_lots(edit tx, turn, access.lots().where("room_id = {room}"))
+  expose_loads(edit tx, turn, access.containers().where("room_id = {room}"))
 }
 
 // This comes last, since a carrier has to have been exposed.
@@ -45,67 +65,64 @@ fn mark_carriers(edit tx: Tx, pest: Pest) {
   }
 }
 
+// ## The ways that a pest spreads
+
 // The pest may have been there at any time since the room's last clear check.
-fn Exposed.infest_room(edit self, edit tx: Tx, turn: Turn, room: RoomId) {
-  marking.make_room_infested(edit tx, turn, room)
-  @add_lots(edit tx, turn, access.lots().where("trail @> array[{room}::bigint]"))
-  @add_containers(edit tx, turn, access.containers().where("trail @> array[{room}::bigint]"))
+fn expose_by_room(edit tx: Tx, turn: Turn, room: RoomId) -> Exposed {
+  lots = access.lots().where("trail @> array[{room}::bigint]")
+  containers = access.containers().where("trail @> array[{room}::bigint]")
+  expose_lots(edit tx, turn, lots).plus(expose_containers(edit tx, turn, containers))
 }
 
-// Call this once something with that clearance has been moved or unloaded into a room. A carrier
-// infests it, but can't have reached what has already left.
-pub fn note_arrival(edit tx: Tx, turn: Turn, arrived: Clearance, room: RoomId) {
-  if not arrived.is_carrier { return }
-  marking.make_room_infested(edit tx, turn, room)
-  var exposed = Exposed {}
-  exposed.add_lots(edit tx, turn, access.lots().where("room_id = {room}"))
-  exposed.add_loads(edit tx, turn, access.containers().where("room_id = {room}"))
-}
-
-fn Exposed.infest_boat(edit self, edit tx: Tx, turn: Turn, sailing: SailingId) {
-  marking.make_boat_infested(edit tx, turn, sailing)
+fn expose_by_boat(edit tx: Tx, turn: Turn, sailing: SailingId) -> Exposed {
   lots = access.lots().where("sailing_trail @> array[{sailing}::bigint]")
   containers = access.containers().where("sailing_trail @> array[{sailing}::bigint]")
-  @add_lots(edit tx, turn, lots)
-  @add_containers(edit tx, turn, containers)
+  by_trail = expose_lots(edit tx, turn, lots).plus(expose_containers(edit tx, turn, containers))
 
   // What has been checked on the island has no trail, but stands beside the rest of the cargo.
-  @add_loads(edit tx, turn, access.containers().where("sailing_id = {sailing}"))
+  by_trail.plus(expose_loads(edit tx, turn, access.containers().where("sailing_id = {sailing}")))
 }
 
 // A suspect room holds what has been there, but it's too late to hold what has sailed.
-fn Exposed.suspect_rooms(edit self, edit tx: Tx, turn: Turn, rooms: [RoomId]) {
-  for room in rooms { marking.make_room_suspect(edit tx, turn, room) }
+fn expose_sailed_cargo(edit tx: Tx, turn: Turn, suspect_rooms: [RoomId]) -> Exposed {
   sailed = access.containers().where("state = 'sailed'")
-  @add_loads(edit tx, turn, sailed.where("trail && {rooms}::bigint[]"))
+  expose_loads(edit tx, turn, sailed.where("trail && {suspect_rooms}::bigint[]"))
 }
 
-fn Exposed.add_contacts(edit self, edit tx: Tx, turn: Turn, origins: [EventId]) {
+fn expose_by_contact(edit tx: Tx, turn: Turn, origins: [EventId]) -> Exposed {
   reached = contacts.reached_from(origins)
   loose = access.lots().where("container_id is null")
+  lots = loose.where("contact in (select id from {reached} found)")
   containers = access.containers().where("contact in (select id from {reached} found)")
-  @add_lots(edit tx, turn, loose.where("contact in (select id from {reached} found)"))
-  @add_loads(edit tx, turn, containers)
+  expose_lots(edit tx, turn, lots).plus(expose_loads(edit tx, turn, containers))
 }
 
+// ## Exposing rows
+
+type LotRows = sql.Writable<Lots, sql.Everyone>
+type ContainerRows = sql.Writable<Containers, sql.Everyone>
+
 // Exposes those containers and all that's in them.
-fn Exposed.add_loads(edit self, edit tx: Tx, turn: Turn, containers: ContainerRows) {
+fn expose_loads(edit tx: Tx, turn: Turn, containers: ContainerRows) -> ignorable Exposed {
   packed = access.lots().where("container_id in (select container.id from {containers})")
-  @add_lots(edit tx, turn, packed)
-  @add_containers(edit tx, turn, containers)
+  expose_lots(edit tx, turn, packed).plus(expose_containers(edit tx, turn, containers))
 }
 
 // This and the next skip what the pest has already reached in another way, so each is counted once.
-fn Exposed.add_lots(edit self, edit tx: Tx, turn: Turn, lots: LotRows) {
-  @lots += tx.execute_and_count("""
+fn expose_lots(edit tx: Tx, turn: Turn, lots: LotRows) -> ignorable Exposed {
+  count = tx.execute_and_count("""
     update {lots} set exposure = {turn.now}, cause = 'pest', inspection = null
     where exposure <> {turn.now}
     """)
+
+  Exposed { lots: count }
 }
 
-fn Exposed.add_containers(edit self, edit tx: Tx, turn: Turn, containers: ContainerRows) {
-  @containers += tx.execute_and_count("""
+fn expose_containers(edit tx: Tx, turn: Turn, containers: ContainerRows) -> Exposed {
+  count = tx.execute_and_count("""
     update {containers} set exposure = {turn.now}, cause = 'pest', inspection = null
     where exposure <> {turn.now}
     """)
+
+  Exposed { containers: count }
 }
