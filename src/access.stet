@@ -10,6 +10,7 @@ import server/http
 import server/row_ids { Id }
 import server/tables
 import server/verbs
+import ./rules/lot { Discarded }
 
 // ## Callers
 
@@ -106,10 +107,27 @@ pub Lots is row_ids.Table {
   fn column() -> row_ids.Column { Lots.whole().ids_in("id") }
 }
 
+// The lots in stock. The column `is_discarded` is older than merging, and despite its name is also
+// set for a lot that was poured into another. Everywhere else, "discarded" means thrown out.
 pub fn lots() -> sql.Writable<Lots, sql.Everyone> { Lots.rows().where("not is_discarded") }
 
-// Those that have been discarded, or poured into another, as they were then.
-pub fn removed_lots() -> sql.Rows<Lots> { Lots.rows().where("is_discarded").read_only() }
+// The lots that were thrown out, as they were then. Only the journal tells them from those that
+// were poured, and says when. A place's clear check only shortens the trails of what's in stock, so
+// this allows for any since.
+pub fn discarded_lots() -> sql.Rows<Discarded> {
+  """
+    select lot.*,
+      array(
+        select room.id from {rooms()}
+        where room.id = any(lot.trail) and coalesce(last_clear_check, 0) < event.id) as rooms,
+      array(
+        select sailing.id from {sailings()}
+        where sailing.id = any(lot.sailing_trail) and coalesce(last_clear_check, 0) < event.id
+      ) as sailings
+    from {Lots.rows()} join {Events.rows()} on event.lot_id = lot.id
+    where lot.is_discarded and event.action = 'discard'
+    """
+}
 
 pub type Containers {}
 Containers is tables.Shared { name = "container" }

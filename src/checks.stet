@@ -12,6 +12,7 @@ import ./journal { Action, Entry, EventId, Recorded, Turn }
 import ./lots
 import ./marking
 import ./rules/clearance { Clearance }
+import ./rules/lot { Lot }
 import ./rules/pest { Pest }
 import ./rules/refusal { Refusal }
 import ./sailings
@@ -151,23 +152,29 @@ fn check_lot(
 ) -> Recorded<Created<Checked>> {
   report.check_query(request, "exposure_event")
   turn = journal.take_turn(edit tx, inspector.caller)
-  if report.result == :pest and stock.find_discarded(edit tx, id) is some(discarded) {
-    exposed = tracing.follow(edit tx, turn, Pest.in_discarded(discarded))
-    return finish(turn, lots.entry(:found_pest, discarded.lot), report, exposed)
+  if report.result == :pest {
+    (host, pest) = pest_in_lot(edit tx, id)
+    return finish(turn, lots.entry(:found_pest, host), report, tracing.follow(edit tx, turn, pest))
   }
 
   before = stock.find_lot(edit tx, id)
-  entry = lots.entry(report.result.action, before)
   room = stock.find_room(edit tx, before.check_loose())
-  if report.result == :pest {
-    return finish(turn, entry, report, tracing.follow(edit tx, turn, Pest.in_lot(before)))
-  }
-
   seen.check_current(before.clearance)
   var lot = copy before
   lot.pass_inspection(room, turn.now)
   if seen.vouches_for(before.clearance) { tx.save(access.lots(), before, lot) }
-  finish(turn, entry, report)
+  finish(turn, lots.entry(:found_clear, before), report)
+}
+
+// A pest can be reported in a loose lot or a discarded one. Returns the lot too.
+fn pest_in_lot(edit tx: Tx, id: LotId) -> (Lot, Pest) {
+  if stock.find_discarded(edit tx, id) is some(discarded) {
+    return (discarded.lot, Pest.in_discarded(discarded))
+  }
+
+  lot = stock.find_lot(edit tx, id)
+  lot.check_loose()
+  (lot, Pest.in_lot(lot))
 }
 
 fn check_container(

@@ -5,7 +5,6 @@ import server/db { Tx }
 import ./access { SailingId }
 import ./journal { EventId, Turn }
 import ./rules/clearance { Clearance }
-import ./stock
 
 // Records that this turn passes on whatever the lot, or what it was put into, carried before it.
 // Rooms and boats are few, but a trail of contacts would grow with each lot that used a bucket.
@@ -63,7 +62,7 @@ pub fn boats_reached_from(edit tx: Tx, origins: [EventId]) -> List<SailingId> {
         select unnest(sailing_trail) from {access.lots()}
         where container_id is null and contact = found.id
         union all
-        select unnest(sailings) from {stock.discarded_lots()} discarded
+        select unnest(sailings) from {access.discarded_lots()} discarded
         where container_id is null and contact = found.id))
       from unnest(array(select id from {reached_from(origins)} reached)) found (id)))
     """)

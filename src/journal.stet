@@ -7,7 +7,7 @@ import server/db { Page, Tx }
 import server/http { SignedIn }
 import server/row
 import server/verbs { Verbs }
-import ./access { Caller, ContainerId, Events, IslandId, ItemId, LotId, RoomId, SailingId }
+import ./access { Caller, ContainerId, IslandId, ItemId, LotId, RoomId, SailingId }
 import ./inputs { Paging }
 
 pub fn add_routes(edit router: http.Router<Caller>) { router.read("GET /events", list_events) }
@@ -94,9 +94,6 @@ pub fn take_turn(edit tx: Tx, caller: SignedIn<Caller>) -> Turn {
 pub fn Turn.finish<R>(self, take entry: Entry, take reply: R) -> Recorded<R> {
   http.Noted { note: Event { id: @now, done_by: @done_by, entry }, reply }
 }
-
-// Only this tells a lot that was discarded from one that was poured into another, and says when.
-pub fn discards() -> sql.Rows<Events> { access.events().where("action = 'discard'").read_only() }
 
 data StoredEvent is Row { event: Event, at: Moment }
 data EventView is Json { id: EventId, at: Moment, done_by: Int, entry: format.Flat<Entry> }

@@ -50,15 +50,15 @@ fn order_of(edit tx: Tx, sailing: Sailing) -> Order {
     select item.id as item_id, item.name, item.unit,
       coalesce(asked.is_essential, false) as is_essential,
       coalesce(asked.quantity, 0) as requested,
-      coalesce(held.cleared, 0)::bigint as cleared,
-      coalesce(held.uncleared, 0)::bigint as uncleared
+      coalesce(allocated.cleared, 0)::bigint as cleared,
+      coalesce(allocated.uncleared, 0)::bigint as uncleared
     from (select * from {access.order_lines()} where sailing_id = {sailing.id}) asked
     full join (
       select item_id,
         sum(quantity) filter (where is_cleared) as cleared,
         sum(quantity) filter (where not is_cleared) as uncleared
       from {access.lots()} where sailing_id = {sailing.id} group by item_id
-    ) held using (item_id)
+    ) allocated using (item_id)
     join {access.items()} on item.id = item_id
     order by item.id
     """)

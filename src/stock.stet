@@ -1,10 +1,8 @@
 // Loads and saves the values that the rules work on.
 import error
-import sql
 import server/db { Tx }
 import server/row
 import ./access { ContainerId, LotId, RoomId, SailingId }
-import ./journal
 import ./rules/container { Container }
 import ./rules/load { Load }
 import ./rules/lot { Discarded, Lot }
@@ -42,23 +40,8 @@ pub fn find_lot(edit tx: Tx, id: LotId) -> Lot {
   tx.find<Lot>(access.lots(), id) else fail error.not_found("there's no such lot")
 }
 
-// A place's clear check only shortens the trails of what's in stock, so this allows for any since.
-pub fn discarded_lots() -> sql.Rows<Discarded> {
-  """
-    select lot.*,
-      array(
-        select room.id from {access.rooms()}
-        where room.id = any(lot.trail) and coalesce(last_clear_check, 0) < event.id) as rooms,
-      array(
-        select sailing.id from {access.sailings()}
-        where sailing.id = any(lot.sailing_trail) and coalesce(last_clear_check, 0) < event.id
-      ) as sailings
-    from {access.removed_lots()} join {journal.discards()} on event.lot_id = lot.id
-    """
-}
-
 pub fn find_discarded(edit tx: Tx, id: LotId) -> Discarded? {
-  tx.one<Discarded>("select * from {discarded_lots()} discarded where id = {id}")
+  tx.one<Discarded>("select * from {access.discarded_lots()} discarded where id = {id}")
 }
 
 pub fn find_container(edit tx: Tx, id: ContainerId) -> Container {
@@ -85,6 +68,7 @@ pub fn save_load(edit tx: Tx, before: Load, after: Load) {
   for i, lot in after.lots { tx.save(access.lots(), before.lots[i], lot) }
 }
 
+// Takes it out of stock, whether it was thrown out or poured into another.
 pub fn remove_lot(edit tx: Tx, id: LotId) {
   tx.must_change("update {access.lots()} set is_discarded = true where id = {id}")
 }

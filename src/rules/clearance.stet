@@ -5,6 +5,8 @@ import ../access { RoomId, SailingId }
 import ../journal { EventId }
 import ./room { Room }
 
+// These names are stored, and are in the API. `packed_with_uncleared` is older than merging, and is
+// also the cause when an uncleared lot is poured in.
 pub type Cause = unchecked | outside_clean_room | packed_with_uncleared | pest
 pub Cause is Row
 
