@@ -20,10 +20,10 @@ import ./stock
 import ./tracing { Exposed }
 
 pub fn add_routes(edit router: http.Router<Caller>) {
-  router.change("POST /rooms/:id/checks", check_room)
-  router.change("POST /sailings/:id/checks", check_boat)
-  router.change("POST /lots/:id/checks", check_lot)
-  router.change("POST /containers/:id/checks", check_container)
+  router.change("POST /rooms/:id/checks", inspect_room)
+  router.change("POST /sailings/:id/checks", inspect_boat)
+  router.change("POST /lots/:id/checks", inspect_lot)
+  router.change("POST /containers/:id/checks", inspect_container)
 }
 
 table Finding | action: Action {
@@ -34,39 +34,48 @@ table Finding | action: Action {
 data Report is Json { result: Finding, note: Note? = none }
 data Checked is Json { event: EventId, exposed: Exposed }
 
+// ## Late checks
+
+// Where a check's query gives its number, and the refusal if that's out of date.
+table Field      | if_late: Refusal {
+  exposure_event | :exposed_since
+  pest_event     | :pest_since
+}
+
+// The number that the inspector was shown before they began, if they give it. It keeps a check from
+// clearing what came while they worked, as when a packer adds goods to the bucket.
+data Seen { field: Field, event: EventId? }
+
+data GoodsQuery { exposure_event: EventId? = none }
+GoodsQuery is http.Query { null_is_none = false }
+
+fn GoodsQuery.seen(self) -> Seen { Seen { field: :exposure_event, event: @exposure_event } }
+
+data PlaceQuery { pest_event: EventId? = none }
+PlaceQuery is http.Query { null_is_none = false }
+
+fn PlaceQuery.seen(self) -> Seen { Seen { field: :pest_event, event: @pest_event } }
+
 // A number under any other name would be ignored, and a late check accepted. No slip of that kind
 // should lose a pest report.
-fn Report.check_query(self, request: http.Request, name: Literal) {
+fn Seen.check_names(self, request: http.Request, result: Finding) {
   (_, query) = request.target().cut('?')
-  if @result == :clear and url.parse_query(query else "").any(given => given.name != name) {
-    fail error.bad_request("the only name that this check's query may have is {name}")
+  if result == :clear and url.parse_query(query else "").any(given => given.name != @field.name) {
+    fail error.bad_request("the only name that this check's query may have is {@field}")
   }
 }
 
-// What the inspector was shown before they began. It keeps a check from clearing an exposure that
-// came while they worked, as when a packer adds goods to the bucket.
-data Seen { exposure_event: EventId? = none }
-Seen is http.Query { null_is_none = false }
-
-fn Seen.check_current(self, clearance: Clearance) {
-  if @exposure_event is some(seen) and seen != clearance.exposure {
-    fail Refusal.exposed_since.error()
-  }
+fn Seen.check_current(self, latest: EventId) {
+  if @event is some(seen) and seen != latest { fail @field.if_late.error() }
 }
 
 // Something that's cleared can be carried about and added to with no new exposure, so the number
 // can't show that the check came after that. It then keeps the clearance and the trail that it has.
 fn Seen.vouches_for(self, clearance: Clearance) -> Bool {
-  @exposure_event is none or not clearance.is_cleared()
+  @event is none or not clearance.is_cleared()
 }
 
-// The same, for a room or a boat.
-data SeenPest { pest_event: EventId? = none }
-SeenPest is http.Query { null_is_none = false }
-
-fn SeenPest.check_current(self, latest: EventId) {
-  if @pest_event is some(seen) and seen != latest { fail Refusal.pest_since.error() }
-}
+// ## Routes
 
 fn finish(
   turn: Turn,
@@ -77,18 +86,18 @@ fn finish(
   turn.finish(Entry { ..entry, note: report.note }, Created(Checked { event: turn.now, exposed }))
 }
 
-fn check_room(
+fn inspect_room(
   inspector: Inspector,
   edit tx: Tx,
   id: RoomId,
-  seen: SeenPest,
+  query: PlaceQuery,
   report: Report,
   request: http.Request,
 ) -> Recorded<Created<Checked>> {
   // Only an inspector who knew of the room's latest pest, or who names none, reopens it.
   claim before marking.reopen_room(_, _, cleared) {
     any stock.find_room(_, found) returned room {
-      found == cleared and (seen.pest_event is none or seen.pest_event == room.pest_event)
+      found == cleared and (query.pest_event is none or query.pest_event == room.pest_event)
     }
   }
 
@@ -96,7 +105,8 @@ fn check_room(
     stock.has_carrier_in(_, cleared) returned false
   }
 
-  report.check_query(request, "pest_event")
+  seen = query.seen()
+  seen.check_names(request, report.result)
   turn = journal.take_turn(edit tx, inspector.caller)
   entry = Entry { action: report.result.action, room_id: id }
   if report.result == :pest {
@@ -109,17 +119,17 @@ fn check_room(
   finish(turn, entry, report)
 }
 
-fn check_boat(
+fn inspect_boat(
   inspector: Inspector,
   edit tx: Tx,
   id: SailingId,
-  seen: SeenPest,
+  query: PlaceQuery,
   report: Report,
   request: http.Request,
 ) -> Recorded<Created<Checked>> {
   claim before marking.reopen_boat(_, _, cleared) {
     any sailings.find_upcoming(_, found) returned sailing {
-      found == cleared and (seen.pest_event is none or seen.pest_event == sailing.pest_event)
+      found == cleared and (query.pest_event is none or query.pest_event == sailing.pest_event)
     }
   }
 
@@ -127,7 +137,8 @@ fn check_boat(
     stock.has_carrier_aboard(_, cleared) returned false
   }
 
-  report.check_query(request, "pest_event")
+  seen = query.seen()
+  seen.check_names(request, report.result)
   turn = journal.take_turn(edit tx, inspector.caller)
   entry = Entry { action: report.result.action, sailing_id: id }
   if report.result == :pest {
@@ -142,15 +153,16 @@ fn check_boat(
   finish(turn, entry, report)
 }
 
-fn check_lot(
+fn inspect_lot(
   inspector: Inspector,
   edit tx: Tx,
   id: LotId,
-  seen: Seen,
+  query: GoodsQuery,
   report: Report,
   request: http.Request,
 ) -> Recorded<Created<Checked>> {
-  report.check_query(request, "exposure_event")
+  seen = query.seen()
+  seen.check_names(request, report.result)
   turn = journal.take_turn(edit tx, inspector.caller)
   if report.result == :pest {
     (host, pest) = pest_in_lot(edit tx, id)
@@ -159,7 +171,7 @@ fn check_lot(
 
   before = stock.find_lot(edit tx, id)
   room = stock.find_room(edit tx, before.check_loose())
-  seen.check_current(before.clearance)
+  seen.check_current(before.clearance.exposure)
   var lot = copy before
   lot.pass_inspection(room, turn.now)
   if seen.vouches_for(before.clearance) { tx.save(access.lots(), before, lot) }
@@ -177,15 +189,16 @@ fn pest_in_lot(edit tx: Tx, id: LotId) -> (Lot, Pest) {
   (lot, Pest.in_lot(lot))
 }
 
-fn check_container(
+fn inspect_container(
   inspector: Inspector,
   edit tx: Tx,
   id: ContainerId,
-  seen: Seen,
+  query: GoodsQuery,
   report: Report,
   request: http.Request,
 ) -> Recorded<Created<Checked>> {
-  report.check_query(request, "exposure_event")
+  seen = query.seen()
+  seen.check_names(request, report.result)
   turn = journal.take_turn(edit tx, inspector.caller)
   before = stock.find_load(edit tx, id)
   entry = containers.entry(report.result.action, before)
@@ -193,7 +206,7 @@ fn check_container(
     return finish(turn, entry, report, tracing.follow(edit tx, turn, Pest.in_load(before)))
   }
 
-  seen.check_current(before.container.clearance)
+  seen.check_current(before.container.clearance.exposure)
   var load = copy before
   if load.container.state == :sailed {
     load.pass_island_inspection(turn.now)
