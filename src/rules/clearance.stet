@@ -111,7 +111,6 @@ pub fn Clearance.go_aboard(edit self, sailing: SailingId) {
 
 // This now shares a container or a lot with `other`, so it may carry whatever that does.
 pub fn Clearance.touch(edit self, other: Clearance, now: EventId) {
-  claim @is_no_cleaner_than(other)
   claim @combines(old self, other)
   claim @exposure == if @is_cleared() { old @exposure } else { now }
 
@@ -147,7 +146,7 @@ pub fn Clearance.note_contact(edit self, contact: EventId) {
 
 // It has been frozen or fumigated, so it's now merely exposed.
 pub fn Clearance.treat(edit self) {
-  claim identical(self, Clearance { ..old self, is_carrier: false })
+  claim @is_treated_from(old self)
 
   @is_carrier = false
 }

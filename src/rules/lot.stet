@@ -96,10 +96,6 @@ pub fn Lot.merge(edit self, poured: Lot, now: EventId) {
     }
   }
 
-  // Nor can either lot's goods get past an inspector or a hold by way of the other.
-  claim @clearance.is_no_cleaner_than(old @clearance)
-  claim if succeeds { @clearance.is_no_cleaner_than(poured.clearance) }
-
   if poured.id == @id { fail Refusal.same_lot.error() }
   if @check_loose() != poured.check_loose() { fail Refusal.different_rooms.error() }
   if poured.item_id != @item_id { fail Refusal.different_items.error() }

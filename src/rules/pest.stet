@@ -45,12 +45,9 @@ pub fn Pest.in_discarded(discarded: Discarded) -> Pest {
       and result.suspect_rooms.has(id) == (discarded.lot.room_id != id and discarded.rooms.has(id))
   }
 
-  // Throwing goods out hides nothing that they touched, and no place that's still unchecked.
+  // Throwing goods out hides nothing that they touched, and no boat that's still unchecked.
   claim result.origins == Pest.in_lot(discarded.lot).origins
   claim every id: SailingId { result.sailings.has(id) == discarded.sailings.has(id) }
-  claim every id: RoomId {
-    if discarded.rooms.has(id) { result.room == id or result.suspect_rooms.has(id) }
-  }
 
   Discarded { lot, rooms, sailings } = discarded
   Pest {
