@@ -2,7 +2,7 @@ import keys { KeyChecks }
 import tasks
 import server/scenarios
 import server/test_db
-import ./scene { act, add_island, add_sailing, find_pest, is_infested, just, refusal }
+import ./scene { act, add_island, add_sailing, is_infested, just, refusal }
 import ./scene { obstacles, report_pest, sight, warden, with_depot, with_port }
 
 with scenarios
@@ -40,10 +40,10 @@ test "the boat waits until a container that has lost its clearance is unloaded" 
     sailing = add_sailing(add_island("Skua"), 10)
     exposed = depot.boarded_bucket("A", depot.shed, sailing)
     safe = depot.boarded_bucket("B", depot.barn, sailing)
-    find_pest(depot.shed)
+    report_pest("/rooms/{depot.shed}")
     expect refusal("/sailings/{sailing}/depart") == "uncleared_aboard"
     expect refusal("{exposed.path}/checks", scene.clear) == "container_aboard"
-    act("{exposed.path}/unload", just("room_id", depot.barn))
+    exposed.unload(depot.barn)
     act("/sailings/{sailing}/depart")
 
     expect safe.show().text_at("state") == "sailed" and exposed.status() == "pest"
@@ -56,8 +56,7 @@ test "the boat waits until a container that has lost its clearance is unloaded" 
 test "a pest that's reported while the boat is loaded stops it, unless it has already left" {
   with_depot(depot => {
     sailing = add_sailing(add_island("Skua"), 10)
-    (bucket, lot) = depot.cleared_bucket("A")
-    lot.allocate(sailing)
+    (bucket, _) = depot.bucket_for("A", sailing)
     bucket.move(depot.shed)
     requests: List<(Text, Text)> = [
       ("{bucket.path}/board", just("sailing_id", sailing)),
@@ -83,8 +82,8 @@ test "a pest in one container on the boat exposes the rest of the cargo" {
     sailing = add_sailing(add_island("Skua"), 10)
     gnawed = depot.boarded_bucket("A", depot.shed, sailing)
     other = depot.boarded_bucket("B", depot.barn, sailing)
-    act("{gnawed.path}/checks", scene.pest)
-    act("{gnawed.path}/unload", just("room_id", depot.shed))
+    report_pest(gnawed.path)
+    gnawed.unload(depot.shed)
     expect other.status() == "pest" and refusal("/sailings/{sailing}/depart") == "uncleared_aboard"
   })
 }
@@ -97,7 +96,7 @@ test "goods that miss the boat go back to spare stock, and show as missing from 
     for lot in [depot.receive(3, depot.shed), depot.cleared_bucket("B").1] { lot.allocate(sailing) }
     act("/sailings/{sailing}/depart")
     expect scene.tally_of(sailing) == [20, 5, 0, 15, 0]
-    find_pest(depot.shed)
+    report_pest("/rooms/{depot.shed}")
     expect warden().get("/reinspections").text_at("items.0.priority") == "spare"
   })
 }
@@ -107,7 +106,7 @@ test "a pest on one boat doesn't hold up another" {
     (held, free) = (add_sailing(add_island("Skua"), 10), add_sailing(add_island("Tern"), 10))
     gnawed = depot.boarded_bucket("A", depot.shed, held)
     other = depot.boarded_bucket("B", depot.shed, free)
-    act("{gnawed.path}/checks", scene.pest)
+    report_pest(gnawed.path)
 
     // Both buckets came through these rooms, which the pest has made suspect.
     expect refusal("/sailings/{free}/depart") == "held"

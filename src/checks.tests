@@ -91,7 +91,7 @@ test "a check that names the exposure it saw doesn't vouch for cleared goods tha
     begun = bucket.check_path()
     rice.pack(bucket)
     expect refusal(begun, clear) == "exposed_since"
-    scene.find_pest(depot.shed)
+    scene.report_pest("/rooms/{depot.shed}")
     expect rice.status() == "pest" and bucket.status() == "pest"
   })
 }
@@ -169,7 +169,7 @@ test "a check that's recorded late leaves nothing cleaner than it would have on 
     })
 
     for room in [depot.shed, depot.barn, annex] {
-      scene.find_pest(room)
+      scene.report_pest("/rooms/{room}")
       for (prompt, late) in pairs {
         if late.status() == "cleared" { expect prompt.status() == "cleared" }
         if prompt.status() == "pest" { expect late.status() == "pest" }
@@ -218,7 +218,7 @@ test "a place's clear check is refused exactly if a pest has counted against it 
             latest = scene.act("{bucket.path}/checks", scene.pest).json_at("event")
             bucket.treat()
           }
-          :pest_elsewhere => { scene.find_pest(depot.shed) }
+          :pest_elsewhere => { scene.report_pest("/rooms/{depot.shed}") }
           :clear_check => { scene.act("{place}/checks", clear) }
         }
 

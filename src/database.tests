@@ -4,7 +4,7 @@ import server/scenarios
 import server/test_db
 import ./database
 import ./main
-import ./scene { Thing, add_island, add_sailing, find_pest, with_depot }
+import ./scene { Thing, add_island, add_sailing, report_pest, with_depot }
 
 with scenarios
 with Keys, KeyChecks = scene.test_keys()
@@ -32,7 +32,7 @@ test "the database lets no exposed container board or sail" {
     sailing = add_sailing(add_island("Skua"), 10)
     _ = depot.boarded_bucket("A", depot.shed, sailing)
     for label in ["B", "C"] { _ = depot.cleared_bucket(label) }
-    find_pest(depot.shed)
+    report_pest("/rooms/{depot.shed}")
     rule = "only_cleared_containers_sail"
     expect broken_rule(["update container set state = 'sailed' where id = 1"]) == rule
     expect broken_rule([
@@ -49,7 +49,7 @@ test "the database lets no exposed container board or sail" {
 test "the database clears nothing without a later check in the journal" {
   with_depot(depot => {
     _ = depot.cleared_bucket("A")
-    find_pest(depot.lab)
+    report_pest("/rooms/{depot.lab}")
     expect broken_rule(["update lot set inspection = exposure + 1"]) == "only_a_check_clears_a_lot"
     expect broken_rule(["update container set inspection = exposure + 1"])
       == "only_a_check_clears_a_container"
@@ -122,7 +122,7 @@ test "the database lets no split make goods any cleaner" {
     (exposed, cleared) = (depot.receive(5, depot.shed), depot.receive(5, depot.lab))
     exposed.move(depot.lab)
     cleared.pass()
-    find_pest(depot.shed)
+    report_pest("/rooms/{depot.shed}")
     expect cleared.split(1).status() == "cleared"
     for slip in Slip.all {
       expect split_by_sql(exposed.id, slip) == "a_split_keeps_the_past"
@@ -165,7 +165,7 @@ test "the database lets no merge make goods any cleaner" {
     bucket.open()
     if doubt == :uncleared { depot.receive(1, depot.lab).pack(bucket) }
     poured.unpack()
-    if doubt is :pest | :carrier { scene.report_pest(poured.path) }
+    if doubt is :pest | :carrier { report_pest(poured.path) }
     if doubt == :pest {
       poured.treat()
       scene.clear_room(depot.lab)
@@ -193,7 +193,7 @@ test "the database keeps a container and its goods in agreement" {
     _ = depot.cleared_bucket("A")
     depot.cleared_bucket("B").0.move(depot.shed)
     unchecked = depot.receive(1, depot.lab)
-    find_pest(depot.shed)
+    report_pest("/rooms/{depot.shed}")
     slips: List<sql.Statement> = [
       "update lot set inspection = null where id = 1",
       "update container set inspection = null where id = 1",
@@ -246,7 +246,7 @@ test "the database lets nothing board an infested boat, and doesn't let it leave
     (infested, loaded) = (add_sailing(island, 10), add_sailing(island, 20))
     _ = depot.cleared_bucket("A")
     _ = depot.boarded_bucket("B", depot.shed, loaded)
-    scene.report_pest("/sailings/{infested}")
+    report_pest("/sailings/{infested}")
     slips: List<sql.Statement> = [
       "update container set state = 'aboard', room_id = null, sailing_id = {infested} where id = 1",
       "update sailing set is_infested = true where id = {loaded}",
@@ -312,7 +312,7 @@ test "the database keeps a carrier's place infested" {
   scene.with_port((depot, port) => {
     aboard = depot.boarded_bucket("A", depot.shed, port.next)
     (bucket, lot) = (scene.add_bucket("B", depot.shed), depot.receive(5, depot.barn))
-    for thing in [aboard, bucket, lot] { scene.report_pest(thing.path) }
+    for thing in [aboard, bucket, lot] { report_pest(thing.path) }
     slips: List<sql.Statement> = [
       "update sailing set is_infested = false",
       "update room set is_infested = false where id = {depot.shed}",
@@ -337,7 +337,7 @@ test "the database keeps a carrier's place infested" {
 test "the database keeps a carrier exposed, and loses none in a container or a split" {
   with_depot(depot => {
     ((bucket, packed), loose) = (depot.cleared_bucket("A"), depot.receive(5, depot.lab))
-    for thing in [bucket, loose] { scene.report_pest(thing.path) }
+    for thing in [bucket, loose] { report_pest(thing.path) }
     slips: List<sql.Statement> = [
       "update container set is_carrier = false",
       "update lot set is_carrier = false where id = {packed.id}",
@@ -358,7 +358,7 @@ test "the database takes no new container under the label of a carrier" {
   scene.with_port((depot, port) => {
     sailed = depot.boarded_bucket("B", depot.shed, port.next)
     scene.act("/sailings/{port.next}/depart")
-    scene.report_pest(sailed.path)
+    report_pest(sailed.path)
     adding: sql.Statement = """
       insert into container (label, state, room_id, exposure, cause, trail)
       values ('B', 'open', 1, 1, 'unchecked', '\{1}')
@@ -445,7 +445,7 @@ test "after an upgrade, a pest in old goods reaches what's parted from them sinc
     half = old_lot(9).split(2)
     for (lot, exposed) in [(old_lot(1), (2, 1)), (half, (2, 0)), (old_lot(10), (1, 0))] {
       lot.move(scene.add_room("Lab for {lot.id}", "clean"))
-      expect scene.report_pest(lot.path) == exposed
+      expect report_pest(lot.path) == exposed
     }
   })
 }
@@ -477,7 +477,7 @@ test "after an upgrade, nothing is suspect or a carrier, though a pest was found
 
     expect scene.reinspections() == [old_lot(9).path] and scene.listed_carriers() == [false]
     scene.clear_room(2)
-    scene.report_pest(old_lot(9).path)
+    report_pest(old_lot(9).path)
     expect old_lot(9).is_carrier() and scene.is_suspect("/rooms/1")
     expect scene.refusal("/sailings/1/depart") == "held"
   })
@@ -489,7 +489,7 @@ test "after an upgrade, old lots can be merged, and a pest is followed back thro
     parts = [9, 10].map(id => old_lot(id).split(1))
     expect old_lot(9).merge(old_lot(10)).int_at("quantity") == 8
     old_lot(9).move(2)
-    expect scene.report_pest(old_lot(9).path) == (3, 0)
+    expect report_pest(old_lot(9).path) == (3, 0)
     expect parts.all(part => part.status() == "pest")
   })
 }
@@ -503,7 +503,7 @@ test "after an upgrade, a pest can be reported in a lot that was discarded befor
     """
 
   after_upgrade([discarded], () => {
-    expect scene.report_pest(old_lot(9).path) == (0, 0)
+    expect report_pest(old_lot(9).path) == (0, 0)
     expect scene.places_to_check() == [("/rooms/2", false)] and scene.is_infested("/rooms/2")
     expect scene.warden().get("/events?lot_id=9").text_at("items.0.note") == ""
   })
@@ -512,7 +512,7 @@ test "after an upgrade, a pest can be reported in a lot that was discarded befor
 test "after an upgrade, a pest in goods lists the old cargo that sailed from a room on its trail" {
   after_upgrade([], () => {
     old_lot(9).move(2)
-    expect scene.report_pest(old_lot(9).path) == (5, 2)
+    expect report_pest(old_lot(9).path) == (5, 2)
     expect scene.reinspections() == [old_container(3).path, old_container(4).path, old_lot(9).path]
   })
 }

@@ -2,7 +2,7 @@ import json
 import keys { KeyChecks }
 import tasks
 import server/scenarios
-import ./scene { Thing, act, add_bucket, just, refusal, tally_of, warden, with_depot, with_port }
+import ./scene { Thing, add_bucket, just, refusal, tally_of, warden, with_depot, with_port }
 
 with scenarios
 with Keys, KeyChecks = scene.test_keys()
@@ -109,9 +109,9 @@ test "a retry doesn't split twice, even if a reply is lost" {
 test "a discarded lot leaves the stock, and stays in the journal" {
   with_depot(depot => {
     lot = depot.receive(5, depot.shed)
-    act("{lot.path}/discard", `{"note":"Gnawed"}`)
+    lot.discard()
     expect lot.show().status() == 404 and warden().get("/lots").int_at("items.size") == 0
-    expect warden().get("/events?lot_id={lot.id}").text_at("items.1.note") == "Gnawed"
+    expect warden().get("/events?lot_id={lot.id}").text_at("items.1.note") == scene.discard_note
   })
 }
 
@@ -121,10 +121,7 @@ fn Thing.merge_refusal(self, poured: Thing) -> Text {
   refusal("{@path}/merge", just("lot_id", poured.id))
 }
 
-fn merge_count() -> Int {
-  page = json.parse(warden().get("/events").body)
-  page.at("items").items().list().count(event => event.at("action").text() == "merge")
-}
+fn merge_count() -> Int { scene.actions().count(action => action == "merge") }
 
 test "a packer pours one lot into another, and the journal has that under both" {
   with_depot(depot => {
@@ -255,7 +252,7 @@ test "a merge leaves nothing cleared that wasn't, whichever lot is poured" {
     (cleared, other) = (depot.receive(6, depot.lab), depot.receive(5, depot.shed))
     cleared.pass()
     has_pest = each(false, true)
-    if has_pest { scene.find_pest(depot.shed) }
+    if has_pest { scene.report_pest("/rooms/{depot.shed}") }
     other.move(depot.lab)
     for lot in [cleared, other] { lot.allocate(port.next) }
 

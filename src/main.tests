@@ -26,7 +26,7 @@ fn set_up_team(name: Str) -> Customer {
   scene.order(sailing, rice, 5)
 
   loose = depot.receive(5, shed)
-  scene.find_pest(shed)
+  scene.report_pest("/rooms/{shed}")
   scene.clear_room(shed)
   spare = scene.add_bucket("{name} spare", shed)
   loose.pack(spare)
@@ -37,10 +37,7 @@ fn set_up_team(name: Str) -> Customer {
   reopened.open()
   act(reopened.check_path(), scene.clear)
   _ = depot.boarded_bucket("{name} aboard", shed, sailing)
-  act(
-    "{depot.boarded_bucket("{name} unloaded", shed, sailing).path}/unload",
-    scene.just("room_id", shed),
-  )
+  depot.boarded_bucket("{name} unloaded", shed, sailing).unload(shed)
 
   for place in ["/sailings/{sailing}", "/rooms/{lab}"] {
     act("{place}/checks?pest_event=0", scene.clear)

@@ -18,7 +18,7 @@ test "an order shows what's cleared, awaiting inspection and missing" {
     expect tally_of(sailing) == [10, 5, 5, 0, 4]
 
     bucket.move(depot.shed)
-    scene.find_pest(depot.shed)
+    scene.report_pest("/rooms/{depot.shed}")
     expect tally_of(sailing) == [10, 0, 10, 0, 4]
     order(sailing, depot.rice, 20)
     expect tally_of(sailing) == [20, 0, 14, 6, 0]
@@ -36,7 +36,7 @@ test "goods count toward one order at a time" {
     lot.split(2).allocate(tern)
     expect tally_of(skua) == [5, 0, 3, 2, 0] and tally_of(tern) == [5, 0, 2, 3, 0]
 
-    scene.act("{lot.split(1).path}/discard", `{"note":"Damp"}`)
+    lot.split(1).discard()
     expect tally_of(skua) == [5, 0, 2, 3, 0]
     expect warden().post("{lot.path}/allocate", `{}`).status() == 400
     scene.act("{lot.path}/allocate", `{"sailing_id":null}`)

@@ -91,7 +91,7 @@ test "a pest in a sack from the barn is followed up until there's nowhere left t
     expect places_to_check() == [(barn, true), (lab_2, false)]
 
     expect refusal("{lab_2}/checks", clear) == "untreated"
-    act("{sack.path}/discard", `{"note":"Ants"}`)
+    sack.discard()
     for room in [port.lab_2, depot.barn] { scene.clear_room(room) }
     x.board(port.next)
     expect places_to_check().is_empty()
@@ -143,7 +143,7 @@ test "a suspect place is urgent only while it holds a cleared essential of the n
       :uncleared => lot.move(depot.shed)
       :not_essential => scene.order(port.next, depot.rice, 5)
       :for_later => lot.allocate(port.later)
-      :discarded => { act("{lot.path}/discard", `{"note":"Damp"}`) }
+      :discarded => lot.discard()
     }
 
     expect places_to_check() == places.map(place => (copy place, shortfall == :nothing))

@@ -1,6 +1,8 @@
 import keys { KeyChecks }
 import server/scenarios
-import ./scene { act, add_island, add_sailing, find_pest, order, reinspections, warden, with_depot }
+import ./scene {
+  act, add_island, add_sailing, order, reinspections, report_pest, warden, with_depot,
+}
 
 with scenarios
 with Keys, KeyChecks = scene.test_keys()
@@ -20,7 +22,7 @@ test "the next sailing's essentials come first, and the list follows a change of
     }
 
     expect reinspections().is_empty()
-    find_pest(depot.shed)
+    report_pest("/rooms/{depot.shed}")
     expect reinspections() == paths.reversed() + [spare.path]
     listed = warden().get("/reinspections")
     for i, priority in ["next_sailing_essential", "allocated", "allocated", "allocated", "spare"] {
@@ -41,7 +43,7 @@ test "a container is listed once, by its most urgent goods, which stay listed un
     (tea, rice) = (depot.receive(1, depot.shed, depot.tea), depot.receive(5, depot.shed))
     rice.allocate(sailing)
     for lot in [tea, rice] { lot.pack(mixed) }
-    find_pest(depot.shed)
+    report_pest("/rooms/{depot.shed}")
     scene.clear_room(depot.shed)
     expect reinspections() == [mixed.path, empty.path]
 
@@ -57,9 +59,9 @@ test "what has already sailed is listed until it's checked on the island" {
     sailing = add_sailing(add_island("Skua"), 10)
     exposed = depot.boarded_bucket("A", depot.shed, sailing)
     beside_it = depot.boarded_bucket("B", depot.barn, sailing)
-    depot.cleared_bucket("Left behind").1.allocate(sailing)
+    _ = depot.bucket_for("Left behind", sailing)
     act("/sailings/{sailing}/depart")
-    find_pest(depot.shed)
+    report_pest("/rooms/{depot.shed}")
     expect reinspections() == [exposed.path]
     expect warden().get("/reinspections").text_at("items.0.priority") == "on_island"
 
@@ -81,11 +83,11 @@ test "once a boat has left, the following one's essentials come first, and then 
     (tea, rice) = (depot.receive(5, depot.shed, depot.tea), depot.receive(5, depot.shed))
     for lot in [tea, rice] { lot.allocate(second) }
     landed = depot.boarded_bucket("A", depot.barn, first)
-    find_pest(depot.shed)
+    report_pest("/rooms/{depot.shed}")
     expect scene.reinspection_jobs()[0] == (rice.path, "allocated")
 
     act("/sailings/{first}/depart")
-    find_pest(depot.barn)
+    report_pest("/rooms/{depot.barn}")
     expect scene.reinspection_jobs() == [
       (rice.path, "next_sailing_essential"),
       (landed.path, "on_island"),
@@ -115,7 +117,7 @@ test "sailings that are centuries or a microsecond apart are ranked by time, acr
       copy lot.path
     })
 
-    find_pest(depot.shed)
+    report_pest("/rooms/{depot.shed}")
     jobs = scene.reinspection_jobs(page_size: 1)
     expect jobs.map(job => job.0) == paths.reversed()
     expect jobs.count(job => job.1 == "next_sailing_essential") == 1

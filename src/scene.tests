@@ -43,6 +43,16 @@ pub fn refusal(path: Str, body: Str = "") -> Text {
   reply.text_at("code")
 }
 
+// Every item of a list, in order, as JSON.
+fn read_pages(path: Str, page_size: Int) -> List<Text> {
+  var items = List<Text>(), after = ""
+  loop {
+    page = json.parse(warden().get("{path}?limit={page_size}&after={after}").body)
+    for item in page.at("items").items() { items.push(item.json()) }
+    after = page.at("next").opt_text() else return items
+  }
+}
+
 pub fn add_room(name: Str, kind: Str) -> Int {
   create("/rooms", json.object().put("name", name).put("kind", kind).finish())
 }
@@ -97,7 +107,12 @@ pub fn Thing.seal(self) { act("{@path}/seal") }
 pub fn Thing.open(self) { act("{@path}/open") }
 pub fn Thing.pack(self, into: Thing) { act("{@path}/pack", just("container_id", into.id)) }
 pub fn Thing.unpack(self) { act("{@path}/unpack") }
-pub fn Thing.discard(self) { act("{@path}/discard", `{"note":"Weevils"}`) }
+
+pub const discard_note: Str = "Weevils"
+
+pub fn Thing.discard(self) {
+  act("{@path}/discard", json.object().put("note", discard_note).finish())
+}
 
 pub fn Thing.split(self, quantity: Int) -> Thing {
   id = create("{@path}/split", just("quantity", quantity))
@@ -118,7 +133,6 @@ pub fn Thing.check_path(self) -> Text {
 
 pub fn Thing.pass(self) { act("{@path}/checks", clear) }
 pub fn clear_room(room: Int) { act("/rooms/{room}/checks", clear) }
-pub fn find_pest(room: Int) -> ignorable Reply { act("/rooms/{room}/checks", pest) }
 
 // Returns a sealed bucket in the clean room, and the 5 kg of rice that's in it.
 pub fn Depot.cleared_bucket(self, label: Str) -> (Thing, Thing) {
@@ -158,24 +172,18 @@ pub fn tally_of(sailing: Int) -> List<Int> {
 
 // A cleared bucket that has gone to the boat by way of that store.
 pub fn Depot.boarded_bucket(self, label: Str, store: Int, sailing: Int) -> Thing {
-  (bucket, lot) = @cleared_bucket(label)
-  lot.allocate(sailing)
+  (bucket, _) = @bucket_for(label, sailing)
   bucket.move(store)
-  act("{bucket.path}/board", just("sailing_id", sailing))
+  bucket.board(sailing)
   bucket
 }
 
 // The path and the priority of everything on the reinspection list, in order.
 pub fn reinspection_jobs(page_size: Int = 2) -> List<(Text, Text)> {
-  var jobs = List<(Text, Text)>(), after = ""
-  loop {
-    page = json.parse(warden().get("/reinspections?limit={page_size}&after={after}").body)
-    for job in page.at("items").items() {
-      jobs.push(("/{job.at("kind").text()}s/{job.at("id").int()}", job.at("priority").text()))
-    }
-
-    after = page.at("next").opt_text() else return jobs
-  }
+  read_pages("/reinspections", page_size).map(entry => {
+    job = json.parse(entry)
+    ("/{job.at("kind").text()}s/{job.at("id").int()}", job.at("priority").text())
+  })
 }
 
 pub fn reinspections() -> List<Text> { reinspection_jobs().map(((path, _)) => copy path) }
@@ -264,7 +272,7 @@ pub fn listed_carriers() -> List<Bool> {
 }
 
 // The action of each event that passes the filter, in order.
-pub fn actions(filter: Str) -> List<Text> {
+pub fn actions(filter: Str = "") -> List<Text> {
   page = json.parse(warden().get("/events?{filter}").body)
   page.at("items").items().map(event => event.at("action").text())
 }
@@ -274,14 +282,7 @@ pub fn latest_event() -> Int {
 }
 
 // Every entry among the places to check, in order, as JSON.
-pub fn place_entries(page_size: Int = 2) -> List<Text> {
-  var entries = List<Text>(), after = ""
-  loop {
-    page = json.parse(warden().get("/places-to-check?limit={page_size}&after={after}").body)
-    for place in page.at("items").items() { entries.push(place.json()) }
-    after = page.at("next").opt_text() else return entries
-  }
-}
+pub fn place_entries(page_size: Int = 2) -> List<Text> { read_pages("/places-to-check", page_size) }
 
 // The path of each place to check, and whether it's urgent.
 pub fn places_to_check() -> List<(Text, Bool)> {

@@ -2,8 +2,8 @@ import keys { KeyChecks }
 import tasks
 import server/scenarios
 import ./scene {
-  Depot, Port, Thing, add_bucket, clear_room, find_pest, is_infested, is_suspect, report_pest,
-  warden, with_depot, with_port,
+  Depot, Port, Thing, add_bucket, clear_room, is_infested, is_suspect, report_pest, warden,
+  with_depot, with_port,
 }
 
 with scenarios
@@ -20,7 +20,7 @@ test "a pest exposes what's been in the store since its last clear check, and no
     clear_room(depot.shed)
     left_after.move(depot.barn)
 
-    expect find_pest(depot.shed).json_at("exposed") == `{"lots":2,"containers":2}`
+    expect report_pest("/rooms/{depot.shed}") == (2, 2)
     expect left_after.status() == "pest" and stayed.status() == "pest"
     expect left_before.status() == "cleared" and elsewhere.status() == "cleared"
     elsewhere.move(depot.shed)
@@ -42,7 +42,7 @@ test "a pest is traced through repacking, to goods that were never in the store"
     neighbor.pack(third)
     expect stranger.status() == "cleared"
 
-    find_pest(depot.shed)
+    report_pest("/rooms/{depot.shed}")
     for thing in [first, second, third, carrier, neighbor, stranger] {
       expect thing.status() == "pest"
     }
@@ -54,7 +54,7 @@ test "what was inspected after it left the store stays cleared" {
     lot = depot.receive(5, depot.shed)
     lot.move(depot.lab)
     lot.pass()
-    find_pest(depot.shed)
+    report_pest("/rooms/{depot.shed}")
     expect lot.status() == "cleared"
   })
 }
@@ -66,7 +66,7 @@ test "a bucket that's carried in as the pest is reported is exposed, whichever c
     _ = tasks.map_index(2, i => if i == mover {
       bucket.move(depot.shed)
     } else {
-      _ = find_pest(depot.shed)
+      _ = report_pest("/rooms/{depot.shed}")
     })
 
     expect bucket.status() == "pest" and lot.status() == "pest"
@@ -155,7 +155,7 @@ test "a pest is traced through a lot that's been discarded, to a boat that isn't
     bucket.open()
     sample.pack(bucket)
     sample.unpack()
-    for lot in [sample, sack] { scene.act("{lot.path}/discard", `{"note":"Damp"}`) }
+    for lot in [sample, sack] { lot.discard() }
     bucket.seal()
     bucket.board(sailing)
     expect find_pest_elsewhere(found_in) == (2, 1) and not is_infested("/sailings/{sailing}")
