@@ -7,6 +7,8 @@ import server/test_db
 import ./database
 import ./main
 
+// ## The server and its callers
+
 const admin_token: Str = "the admin's token for tests"
 
 // The test database accepts any client, so its password is empty.
@@ -27,6 +29,8 @@ pub fn add_person(name: Str, role: Str) -> TestClient {
   with_token(name, act("/accounts/{id}/token").text_at("token"))
 }
 
+// ## Requests
+
 // Sends a change that has to succeed.
 pub fn act(path: Str, body: Str = "") -> ignorable Reply {
   reply = warden().post(path, body)
@@ -43,6 +47,9 @@ pub fn refusal(path: Str, body: Str = "") -> Text {
   reply.text_at("code")
 }
 
+// A body with one field.
+pub fn just(name: Str, value: Int) -> Text { json.object().put(name, value).finish() }
+
 // Every item of a list, in order, as JSON.
 fn read_pages(path: Str, page_size: Int) -> List<Text> {
   var items = List<Text>(), after = ""
@@ -53,6 +60,8 @@ fn read_pages(path: Str, page_size: Int) -> List<Text> {
   }
 }
 
+// ## Rooms, items, islands and sailings
+
 pub fn add_room(name: Str, kind: Str) -> Int {
   create("/rooms", json.object().put("name", name).put("kind", kind).finish())
 }
@@ -61,8 +70,15 @@ pub fn add_item(name: Str) -> Int {
   create("/items", json.object().put("name", name).put("kind", "food").put("unit", "kg").finish())
 }
 
-// A body with one field.
-pub fn just(name: Str, value: Int) -> Text { json.object().put(name, value).finish() }
+pub fn add_island(name: Str) -> Int { create("/islands", json.object().put("name", name).finish()) }
+
+// The day is in March 2027, and a scene begins on the first.
+pub fn morning_of(day: Int) -> Text { "2027-03-{day.zero_pad(2)}T08:00:00Z" }
+
+pub fn add_sailing(island: Int, day: Int) -> Int {
+  departs_at = morning_of(day)
+  create("/sailings", json.object().put("island_id", island).put("departs_at", departs_at).finish())
+}
 
 // The ids of a clean room, two stores and two items.
 pub data Depot { lab: Int, shed: Int, barn: Int, rice: Int, tea: Int }
@@ -76,6 +92,20 @@ pub fn with_depot(scene: fn(Depot)) {
     tea: add_item("Tea"),
   }))
 }
+
+// A depot with a second clean room, the next sailing, to which rice is essential, and a later one.
+pub data Port { lab_2: Int, next: Int, later: Int }
+
+pub fn with_port(scene: fn(Depot, Port)) {
+  with_depot(depot => {
+    island = add_island("Skua")
+    (next, later) = (add_sailing(island, 10), add_sailing(island, 20))
+    order(next, depot.rice, 15, is_essential: true)
+    scene(depot, Port { lab_2: add_room("Lab 2", "clean"), next, later })
+  })
+}
+
+// ## Handling lots and containers
 
 // A lot or a container.
 pub data Thing { id: Int, path: Text }
@@ -93,26 +123,11 @@ pub fn add_bucket(label: Str, room: Int) -> Thing {
   Thing { id, path: "/containers/{id}" }
 }
 
-pub fn Thing.show(self) -> Reply { warden().get(@path) }
-
-// Returns "cleared", or else the cause of its exposure.
-pub fn Thing.status(self) -> Text {
-  shown = @show()
-  if shown.json_at("clearance.is_cleared") == "true" { return "cleared" }
-  shown.text_at("clearance.exposure_cause")
-}
-
 pub fn Thing.move(self, room: Int) { act("{@path}/move", just("room_id", room)) }
 pub fn Thing.seal(self) { act("{@path}/seal") }
 pub fn Thing.open(self) { act("{@path}/open") }
 pub fn Thing.pack(self, into: Thing) { act("{@path}/pack", just("container_id", into.id)) }
 pub fn Thing.unpack(self) { act("{@path}/unpack") }
-
-pub const discard_note: Str = "Weevils"
-
-pub fn Thing.discard(self) {
-  act("{@path}/discard", json.object().put("note", discard_note).finish())
-}
 
 pub fn Thing.split(self, quantity: Int) -> Thing {
   id = create("{@path}/split", just("quantity", quantity))
@@ -123,8 +138,31 @@ pub fn Thing.merge(self, poured: Thing) -> ignorable Reply {
   act("{@path}/merge", just("lot_id", poured.id))
 }
 
+pub const discard_note: Str = "Weevils"
+
+pub fn Thing.discard(self) {
+  act("{@path}/discard", json.object().put("note", discard_note).finish())
+}
+
+// ## Clearances
+
+pub fn Thing.show(self) -> Reply { warden().get(@path) }
+
+// Returns "cleared", or else the cause of its exposure.
+pub fn Thing.status(self) -> Text {
+  shown = @show()
+  if shown.json_at("clearance.is_cleared") == "true" { return "cleared" }
+  shown.text_at("clearance.exposure_cause")
+}
+
+pub fn Thing.is_carrier(self) -> Bool { @show().json_at("clearance.is_carrier") == "true" }
+pub fn Thing.sailing_trail(self) -> Text { @show().json_at("clearance.sailing_trail") }
+
+// ## Checks, pests and treatments
+
 pub const clear: Str = `{"result":"clear"}`
 pub const pest: Str = `{"result":"pest"}`
+pub const treatment: Str = `{"note":"Frozen"}`
 
 // The path for a check that names the exposure which is shown now.
 pub fn Thing.check_path(self) -> Text {
@@ -132,28 +170,19 @@ pub fn Thing.check_path(self) -> Text {
 }
 
 pub fn Thing.pass(self) { act("{@path}/checks", clear) }
+pub fn Thing.treat(self) { act("{@path}/treat", treatment) }
 pub fn clear_room(room: Int) { act("/rooms/{room}/checks", clear) }
 
-// Returns a sealed bucket in the clean room, and the 5 kg of rice that's in it.
-pub fn Depot.cleared_bucket(self, label: Str) -> (Thing, Thing) {
-  (bucket, lot) = (add_bucket(label, @lab), @receive(5, @lab))
-  lot.pack(bucket)
-  bucket.pass()
-  bucket.seal()
-  (bucket, lot)
+// Reports a pest on whatever has that path. Returns how many lots and containers it exposed.
+pub fn report_pest(path: Str) -> ignorable (Int, Int) {
+  reply = act("{path}/checks", pest)
+  (reply.int_at("exposed.lots"), reply.int_at("exposed.containers"))
 }
 
-pub fn add_island(name: Str) -> Int { create("/islands", json.object().put("name", name).finish()) }
+// Reports a sighting in the place that has that path, and returns its event.
+pub fn sight(path: Str) -> ignorable Int { act("{path}/sightings", "\{}").int_at("event") }
 
-// The day is in March 2027, and a scene begins on the first.
-pub fn morning_of(day: Int) -> Text { "2027-03-{day.zero_pad(2)}T08:00:00Z" }
-
-pub fn add_sailing(island: Int, day: Int) -> Int {
-  departs_at = morning_of(day)
-  create("/sailings", json.object().put("island_id", island).put("departs_at", departs_at).finish())
-}
-
-pub fn Thing.allocate(self, sailing: Int) { act("{@path}/allocate", just("sailing_id", sailing)) }
+// ## Orders and boarding
 
 pub fn order(sailing: Int, item: Int, quantity: Int, is_essential: Bool = false) {
   body = json.object().put("quantity", quantity).put("is_essential", is_essential).finish()
@@ -170,31 +199,44 @@ pub fn tally_of(sailing: Int) -> List<Int> {
   tally_fields.map(field => shown.int_at("lines.0.{field}"))
 }
 
-// A cleared bucket that has gone to the boat by way of that store.
-pub fn Depot.boarded_bucket(self, label: Str, store: Int, sailing: Int) -> Thing {
-  (bucket, _) = @bucket_for(label, sailing)
-  bucket.move(store)
-  bucket.board(sailing)
-  bucket
+pub fn Thing.allocate(self, sailing: Int) { act("{@path}/allocate", just("sailing_id", sailing)) }
+pub fn Thing.board(self, sailing: Int) { act("{@path}/board", just("sailing_id", sailing)) }
+pub fn Thing.unload(self, room: Int) { act("{@path}/unload", just("room_id", room)) }
+
+pub fn Thing.boarding_refusal(self, sailing: Int) -> Text {
+  refusal("{@path}/board", just("sailing_id", sailing))
 }
 
-// The path and the priority of everything on the reinspection list, in order.
-pub fn reinspection_jobs(page_size: Int = 2) -> List<(Text, Text)> {
-  read_pages("/reinspections", page_size).map(entry => {
-    job = json.parse(entry)
-    ("/{job.at("kind").text()}s/{job.at("id").int()}", job.at("priority").text())
-  })
+// Each container's obstacle in a sailing's list, or "none".
+pub fn obstacles(sailing: Int) -> List<Text> {
+  page = json.parse(warden().get("/sailings/{sailing}/containers").body)
+  page.at("items").items().map(bucket => bucket.at("obstacle").opt_text() else "none")
 }
 
-pub fn reinspections() -> List<Text> { reinspection_jobs().map(((path, _)) => copy path) }
+// ## Buckets that are ready to go
 
-// ## Pests on boats and in goods
+// Returns a sealed bucket in the clean room, and the 5 kg of rice that's in it.
+pub fn Depot.cleared_bucket(self, label: Str) -> (Thing, Thing) {
+  (bucket, lot) = (add_bucket(label, @lab), @receive(5, @lab))
+  lot.pack(bucket)
+  bucket.pass()
+  bucket.seal()
+  (bucket, lot)
+}
 
 // A cleared, sealed bucket in the clean room, and its lot, which is allocated to that sailing.
 pub fn Depot.bucket_for(self, label: Str, sailing: Int) -> (Thing, Thing) {
   (bucket, lot) = @cleared_bucket(label)
   lot.allocate(sailing)
   (bucket, lot)
+}
+
+// A cleared bucket that has gone to the boat by way of that store.
+pub fn Depot.boarded_bucket(self, label: Str, store: Int, sailing: Int) -> Thing {
+  (bucket, _) = @bucket_for(label, sailing)
+  bucket.move(store)
+  bucket.board(sailing)
+  bucket
 }
 
 // Splits a cleared sack in the clean room, and seals one part in a cleared bucket for that sailing.
@@ -209,15 +251,7 @@ pub fn Depot.split_sack(self, sailing: Int) -> (Thing, Thing, Thing) {
   (sack, bucket, part)
 }
 
-pub fn Thing.board(self, sailing: Int) { act("{@path}/board", just("sailing_id", sailing)) }
-pub fn Thing.unload(self, room: Int) { act("{@path}/unload", just("room_id", room)) }
-pub fn Thing.sailing_trail(self) -> Text { @show().json_at("clearance.sailing_trail") }
-
-// Reports a pest on whatever has that path. Returns how many lots and containers it exposed.
-pub fn report_pest(path: Str) -> ignorable (Int, Int) {
-  reply = act("{path}/checks", pest)
-  (reply.int_at("exposed.lots"), reply.int_at("exposed.containers"))
-}
+// ## Places
 
 // A field of the room or the sailing that has that path, as JSON.
 pub fn place_field(path: Str, field: Str) -> Text {
@@ -233,54 +267,6 @@ pub fn place_field(path: Str, field: Str) -> Text {
 pub fn is_infested(path: Str) -> Bool { place_field(path, "is_infested") == "true" }
 pub fn is_suspect(path: Str) -> Bool { place_field(path, "is_suspect") == "true" }
 
-// Reports a sighting in the place that has that path, and returns its event.
-pub fn sight(path: Str) -> ignorable Int { act("{path}/sightings", "\{}").int_at("event") }
-
-// ## Following up a pest
-
-// A depot with a second clean room, the next sailing, to which rice is essential, and a later one.
-pub data Port { lab_2: Int, next: Int, later: Int }
-
-pub fn with_port(scene: fn(Depot, Port)) {
-  with_depot(depot => {
-    island = add_island("Skua")
-    (next, later) = (add_sailing(island, 10), add_sailing(island, 20))
-    order(next, depot.rice, 15, is_essential: true)
-    scene(depot, Port { lab_2: add_room("Lab 2", "clean"), next, later })
-  })
-}
-
-pub fn Thing.boarding_refusal(self, sailing: Int) -> Text {
-  refusal("{@path}/board", just("sailing_id", sailing))
-}
-
-// Each container's obstacle in a sailing's list, or "none".
-pub fn obstacles(sailing: Int) -> List<Text> {
-  page = json.parse(warden().get("/sailings/{sailing}/containers").body)
-  page.at("items").items().map(bucket => bucket.at("obstacle").opt_text() else "none")
-}
-
-pub const treatment: Str = `{"note":"Frozen"}`
-
-pub fn Thing.treat(self) { act("{@path}/treat", treatment) }
-pub fn Thing.is_carrier(self) -> Bool { @show().json_at("clearance.is_carrier") == "true" }
-
-// Whether each entry on the reinspection list is a carrier.
-pub fn listed_carriers() -> List<Bool> {
-  page = json.parse(warden().get("/reinspections").body)
-  page.at("items").items().map(job => job.at("is_carrier").bool())
-}
-
-// The action of each event that passes the filter, in order.
-pub fn actions(filter: Str = "") -> List<Text> {
-  page = json.parse(warden().get("/events?{filter}").body)
-  page.at("items").items().map(event => event.at("action").text())
-}
-
-pub fn latest_event() -> Int {
-  test_db.rows("select max(id) from event")[0][0]?.to_int() else panic("nothing has happened")
-}
-
 // Every entry among the places to check, in order, as JSON.
 pub fn place_entries(page_size: Int = 2) -> List<Text> { read_pages("/places-to-check", page_size) }
 
@@ -290,4 +276,34 @@ pub fn places_to_check() -> List<(Text, Bool)> {
     place = json.parse(entry)
     ("/{place.at("kind").text()}s/{place.at("id").int()}", place.at("is_urgent").bool())
   })
+}
+
+// ## The reinspection list
+
+// The path and the priority of everything on the reinspection list, in order.
+pub fn reinspection_jobs(page_size: Int = 2) -> List<(Text, Text)> {
+  read_pages("/reinspections", page_size).map(entry => {
+    job = json.parse(entry)
+    ("/{job.at("kind").text()}s/{job.at("id").int()}", job.at("priority").text())
+  })
+}
+
+pub fn reinspections() -> List<Text> { reinspection_jobs().map(((path, _)) => copy path) }
+
+// Whether each entry on the reinspection list is a carrier.
+pub fn listed_carriers() -> List<Bool> {
+  page = json.parse(warden().get("/reinspections").body)
+  page.at("items").items().map(job => job.at("is_carrier").bool())
+}
+
+// ## The journal
+
+// The action of each event that passes the filter, in order.
+pub fn actions(filter: Str = "") -> List<Text> {
+  page = json.parse(warden().get("/events?{filter}").body)
+  page.at("items").items().map(event => event.at("action").text())
+}
+
+pub fn latest_event() -> Int {
+  test_db.rows("select max(id) from event")[0][0]?.to_int() else panic("nothing has happened")
 }
