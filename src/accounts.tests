@@ -2,8 +2,6 @@ import keys { KeyChecks }
 import tasks
 import server/scenarios
 import server/test_db
-import ./database
-import ./main
 import ./scene { add_person, refusal, warden, with_depot, with_server, with_token }
 
 with scenarios
@@ -40,13 +38,12 @@ test "whoever's token is replaced, the old one stops working and the others don'
 }
 
 test "an upgrade ends any token that was stored for the admin, and no other" {
-  earlier = database.Migrations.steps[..22]
   stored: List<Sql> = [
     "update account set token_hash = sha256('a second token for the admin')",
     "insert into account (name, role, token_hash) values ('ann', 'packer', sha256('the token for ann'))",
   ]
 
-  test_db.run(main.main, earlier, inserts: stored, () => {
+  scene.with_upgrade_from(:before_admin_token_rule, stored, () => {
     expect with_token("admin", "a second token for the admin").get("/rooms").status() == 401
     expect with_token("ann", "the token for ann").get("/rooms").status() == 200
     expect warden().get("/rooms").status() == 200

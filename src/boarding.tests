@@ -2,7 +2,7 @@ import keys { KeyChecks }
 import tasks
 import server/scenarios
 import server/test_db
-import ./scene { act, add_island, add_sailing, is_infested, just, refusal }
+import ./scene { Thing, act, add_island, add_sailing, is_infested, just, refusal }
 import ./scene { obstacles, report_pest, sight, warden, with_depot, with_port }
 
 with scenarios
@@ -53,25 +53,30 @@ test "the boat waits until a container that has lost its clearance is unloaded" 
   })
 }
 
+// Boards the bucket, sends that report and lets the boat go, all at once, and starting in every
+// order. Returns the journal's last three actions, the latest first.
+fn race_with_loading(bucket: Thing, sailing: Int, report_path: Str, report: Str) -> List<Text> {
+  requests: List<(Text, Text)> = [
+    ("{bucket.path}/board", just("sailing_id", sailing)),
+    (report_path, report),
+    ("/sailings/{sailing}/depart", ""),
+  ]
+
+  (first, stride) = (each(0..3), each(1, 2))
+  _ = tasks.map_index(3, i => {
+    (path, body) = requests[(first + i * stride) % 3]
+    expect warden().post(path, body).status() is 200 | 201 | 409
+  })
+
+  test_db.rows("select action from event order by id desc limit 3").map(row => row[0] else "")
+}
+
 test "a pest that's reported while the boat is loaded stops it, unless it has already left" {
   with_depot(depot => {
     sailing = add_sailing(add_island("Skua"), 10)
     (bucket, _) = depot.bucket_for("A", sailing)
     bucket.move(depot.shed)
-    requests: List<(Text, Text)> = [
-      ("{bucket.path}/board", just("sailing_id", sailing)),
-      ("/rooms/{depot.shed}/checks", scene.pest),
-      ("/sailings/{sailing}/depart", ""),
-    ]
-
-    (first, stride) = (each(0..3), each(1, 2))
-    _ = tasks.map_index(3, i => {
-      (path, body) = requests[(first + i * stride) % 3]
-      expect warden().post(path, body).status() is 200 | 201 | 409
-    })
-
-    latest =
-      test_db.rows("select action from event order by id desc limit 3").map(row => row[0] else "")
+    latest = race_with_loading(bucket, sailing, "/rooms/{depot.shed}/checks", scene.pest)
     has_sailed = bucket.show().text_at("state") == "sailed"
     expect has_sailed == (latest == ["found_pest", "depart", "board"]) and bucket.status() == "pest"
   })
@@ -243,19 +248,8 @@ test "a pest that's found ashore as its boat is loaded stops that, unless it has
     unloaded = depot.boarded_bucket("A", depot.shed, sailing)
     unloaded.unload(depot.barn)
     (bucket, _) = depot.bucket_for("B", sailing)
-    requests: List<(Text, Text)> = [
-      ("{bucket.path}/board", just("sailing_id", sailing)),
-      ("{unloaded.path}/checks", scene.pest),
-      ("/sailings/{sailing}/depart", ""),
-    ]
-
-    (first, stride) = (each(0..3), each(1, 2))
-    _ = tasks.map_index(3, i => {
-      (path, body) = requests[(first + i * stride) % 3]
-      expect warden().post(path, body).status() is 200 | 201 | 409
-    })
-
-    expect test_db.rows("select action from event order by id desc limit 1")[0][0] == "found_pest"
+    latest = race_with_loading(bucket, sailing, "{unloaded.path}/checks", scene.pest)
+    expect latest[0] == "found_pest"
     is_ashore = bucket.show().text_at("state") == "sealed"
     expect bucket.status() == if is_ashore { "cleared" } else { "pest" }
   })
@@ -384,20 +378,7 @@ test "a hold is the last reason given for refusing a container or a departure" {
 test "a sighting that's reported while the boat is loaded stops it, unless it has already left" {
   with_port((depot, port) => {
     (bucket, _) = depot.bucket_for("A", port.next)
-    requests: List<(Text, Text)> = [
-      ("{bucket.path}/board", just("sailing_id", port.next)),
-      ("/rooms/{depot.lab}/sightings", ""),
-      ("/sailings/{port.next}/depart", ""),
-    ]
-
-    (first, stride) = (each(0..3), each(1, 2))
-    _ = tasks.map_index(3, i => {
-      (path, body) = requests[(first + i * stride) % 3]
-      expect warden().post(path, body).status() is 200 | 201 | 409
-    })
-
-    latest =
-      test_db.rows("select action from event order by id desc limit 3").map(row => row[0] else "")
+    latest = race_with_loading(bucket, port.next, "/rooms/{depot.lab}/sightings", "")
     has_sailed = bucket.show().text_at("state") == "sailed"
     expect has_sailed == (latest == ["sighting", "depart", "board"]) and latest[0] != "board"
   })

@@ -2,8 +2,6 @@ import keys { KeyChecks }
 import sql
 import server/scenarios
 import server/test_db
-import ./database
-import ./main
 import ./scene { Thing, add_island, add_sailing, report_pest, with_depot }
 
 with scenarios
@@ -408,8 +406,8 @@ const old_stock: Sql = """
   """
 
 // `later` is what else had happened by the upgrade.
-fn after_upgrade(later: [Sql], scene: fn()) {
-  test_db.run(main.main, database.Migrations.steps[..24], inserts: [old_stock] + later, scene)
+fn after_upgrade(later: [Sql], steps: fn()) {
+  scene.with_upgrade_from(:before_boats_and_contacts, [old_stock] + later, steps)
 }
 
 fn old_container(id: Int) -> Thing { Thing { id, path: "/containers/{id}" } }

@@ -1,6 +1,7 @@
 // What the tests of routes share. A scene runs the real server beside an empty database.
 import json
 import keys { FakeKeys }
+import sql
 import server/db { Schema }
 import server/scenarios { Reply, TestClient, as_user }
 import server/test_db
@@ -17,6 +18,17 @@ pub fn test_keys() -> FakeKeys {
 }
 
 pub fn with_server(scene: fn()) { test_db.run(main.main, database.Migrations.steps, scene) }
+
+// Earlier releases, each named for what it lacked, and how many migrations it had run.
+pub table Release           | migrations: Int {
+  before_admin_token_rule   | 22  // Up to `a_cleared_container_stands_safe`.
+  before_boats_and_contacts | 24  // Up to `the_admin_has_no_stored_token`.
+}
+
+// Starts today's server on a database that the release left with those rows.
+pub fn with_upgrade_from(release: Release, rows: [Sql], scene: fn()) {
+  test_db.run(main.main, database.Migrations.steps[..release.migrations], inserts: rows, scene)
+}
 
 pub fn with_token(name: Str, token: Str) -> TestClient {
   as_user(name).with_header("authorization", "Bearer {token}")
