@@ -1,9 +1,6 @@
 #!/usr/bin/env python3
 """A sighting, and then a carrier, in a store of 40,000 lots, with 5,000 other rooms to check."""
-import os
-import subprocess
-
-from service import running, timed
+from service import stocked, timed
 
 # Buckets 1 to 100 are full, cleared and in the shed, and as many lots again lie loose there.
 STOCK = """
@@ -25,20 +22,13 @@ insert into lot (item_id, quantity, room_id, exposure, cause, trail)
 analyze room, container, lot;
 """
 
-with running() as service:
+with stocked(STOCK, rooms=["Lab", "Shed", "Barn"]) as service:
     get, post = service.get, service.post
 
     def refusal(path, **fields):
         status, text = service.call("POST", path, fields or None)
         assert status == 409, (path, status, text)
         return text.decode()
-
-    for name in ["Lab", "Shed", "Barn"]:
-        post("/rooms", name=name, kind="clean" if name == "Lab" else "store")
-    post("/items", name="Rice", kind="food", unit="kg")
-    post("/islands", name="Skua")
-    post("/sailings", island_id=1, departs_at="2027-03-10T08:00:00Z")
-    subprocess.run(["psql", "-q", "-c", STOCK, os.environ["DATABASE_URL"]], check=True)
 
     timed(post, "/containers/1/board", sailing_id=1)
     timed(post, "/rooms/2/sightings", note="🐭" * 1000)

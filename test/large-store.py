@@ -1,9 +1,6 @@
 #!/usr/bin/env python3
 """A pest in a large store: a page of full containers, and as many lots again lying loose."""
-import os
-import subprocess
-
-from service import running, timed
+from service import stocked, timed
 
 STOCK = """
 insert into item (name, kind, unit) select 'Item ' || n, 'food', 'g' from generate_series(1, 2000) n;
@@ -25,13 +22,8 @@ insert into lot (item_id, quantity, room_id, exposure, cause, trail)
 analyze item, order_line, container, lot;
 """
 
-with running() as service:
+with stocked(STOCK, rooms=["Lab", "Shed"], items=[]) as service:
     get, post = service.get, service.post
-    post("/rooms", name="Lab", kind="clean")
-    post("/rooms", name="Shed", kind="store")
-    post("/islands", name="Skua")
-    post("/sailings", island_id=1, departs_at="2027-03-10T08:00:00Z")
-    subprocess.run(["psql", "-q", "-c", STOCK, os.environ["DATABASE_URL"]], check=True)
 
     assert sum(len(bucket["lots"]) for bucket in timed(get, "/containers")["items"]) == 20000
     assert all(bucket["may_sail"] for bucket in timed(get, "/sailings/1/containers")["items"])

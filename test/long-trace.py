@@ -1,9 +1,6 @@
 #!/usr/bin/env python3
 """A pest at the start of a long chain of repackings, and one on a boat with a large cargo."""
-import os
-import subprocess
-
-from service import running, timed
+from service import stocked, timed
 
 # Lots 1 to 20,000 went through one bucket in turn, which was never checked. Lots 20,001 to 40,000
 # fill 100 more buckets.
@@ -29,14 +26,8 @@ update event_counter set latest = 70000;
 analyze container, lot, contact_link;
 """
 
-with running() as service:
+with stocked(STOCK, rooms=["Lab", "Lab 2", "Lab 3"]) as service:
     post = service.post
-    for name in ["Lab", "Lab 2", "Lab 3"]:
-        post("/rooms", name=name, kind="clean")
-    post("/items", name="Rice", kind="food", unit="kg")
-    post("/islands", name="Skua")
-    post("/sailings", island_id=1, departs_at="2027-03-10T08:00:00Z")
-    subprocess.run(["psql", "-q", "-c", STOCK, os.environ["DATABASE_URL"]], check=True)
 
     for lot, room, lots in [(19991, 2, 10), (1, 3, 20000)]:
         post(f"/lots/{lot}/move", room_id=room)

@@ -1,9 +1,6 @@
 #!/usr/bin/env python3
 """A pest in a sack whose 20,000 other parts were thrown out, after 20,000 lots have sailed."""
-import os
-import subprocess
-
-from service import running, timed
+from service import stocked, timed
 
 # Buckets 1 to 100 are full, and went from the lab to the island on boat 1. Lots 20,001 to 40,001
 # are parts of one sack. All but the last were repacked, were aboard boat 2, and were discarded in
@@ -30,15 +27,8 @@ insert into lot (item_id, quantity, room_id, exposure, cause, trail, origin, con
 update event_counter set latest = 70000;
 """
 
-with running() as service:
+with stocked(STOCK, rooms=["Lab", "Shed", "Barn"], sailing_days=[10, 20]) as service:
     get, post = service.get, service.post
-    for name in ["Lab", "Shed", "Barn"]:
-        post("/rooms", name=name, kind="clean" if name == "Lab" else "store")
-    post("/items", name="Rice", kind="food", unit="kg")
-    post("/islands", name="Skua")
-    for day in [10, 20]:
-        post("/sailings", island_id=1, departs_at=f"2027-03-{day}T08:00:00Z")
-    subprocess.run(["psql", "-q", "-c", STOCK, os.environ["DATABASE_URL"]], check=True)
 
     assert timed(post, "/lots/40001/checks", result="pest")["exposed"] == {"lots": 1, "containers": 0}
     assert [boat["is_suspect"] for boat in get("/sailings")["items"]] == [False, True]

@@ -1,9 +1,6 @@
 #!/usr/bin/env python3
 """A pest in a sack that 20,000 lots were poured into, each of which left a part on the shelf."""
-import os
-import subprocess
-
-from service import running, timed
+from service import stocked, timed
 
 # Lot n is what's left of the delivery at event n. The rest of that went into lot 20,001 at event
 # 50,000 + n.
@@ -19,12 +16,8 @@ update event_counter set latest = 70000;
 analyze lot, contact_link, origin_link;
 """
 
-with running() as service:
+with stocked(STOCK, rooms=["Lab", "Lab 2", "Lab 3"], sailing_days=[]) as service:
     post = service.post
-    for name in ["Lab", "Lab 2", "Lab 3"]:
-        post("/rooms", name=name, kind="clean")
-    post("/items", name="Rice", kind="food", unit="kg")
-    subprocess.run(["psql", "-q", "-c", STOCK, os.environ["DATABASE_URL"]], check=True)
 
     assert timed(post, "/lots/20000/merge", lot_id=20001)["quantity"] == 1_000_000_000
 

@@ -62,3 +62,21 @@ def running(copy=0):
     finally:
         process.terminate()
         process.wait()
+
+
+@contextlib.contextmanager
+def stocked(stock, rooms, items=("Rice",), sailing_days=(10,)):
+    """Runs the service, adds those things, and then sends the SQL in `stock` to its database.
+
+    Each kind of thing is numbered from 1. A lab is a clean room, and the days are in March 2027.
+    """
+    with running() as service:
+        for name in rooms:
+            service.post("/rooms", name=name, kind="clean" if name.startswith("Lab") else "store")
+        for name in items:
+            service.post("/items", name=name, kind="food", unit="kg")
+        service.post("/islands", name="Skua")
+        for day in sailing_days:
+            service.post("/sailings", island_id=1, departs_at=f"2027-03-{day}T08:00:00Z")
+        subprocess.run(["psql", "-q", "-c", stock, os.environ["DATABASE_URL"]], check=True)
+        yield service
