@@ -1,34 +1,37 @@
 # Clean Stores for the Island
 
-An HTTP service on Postgres that follows supplies through inspection, sealing and storage on their way to pest-free islands, and decides which containers may board the boat.
+Seabird wardens have to keep mice, ants and seeds out of all that they take to an island. This HTTP service follows their supplies through inspection, sealing and storage, and decides which containers may board the boat. When a pest turns up, it lists what has to be inspected again.
+
+It uses a few terms:
+- A **lot** is a quantity of one item. It lies loose in a room, or is packed in a **container**, such as a bucket.
+- A **sailing** is one trip to an island, with an order to fill. A **place** is a room or a sailing's boat.
+- A lot or a container is **cleared** when an inspector's check finds nothing. It stays so until it's **exposed**, as it is by a pest, by unchecked goods, or by being opened in a store.
+- A thing's **trail** is the places where finding a pest would expose it. Those are the places that it, or anything it was packed with, has been in since both its own last check and that place's last clear check.
+- A place is **infested** when a pest counts against it, and **suspect** when one may be there. Both last until its next clear check. A suspect place **holds** each container that has it on its trail, so that it can't board or sail.
+- A **carrier** is a lot or a container that a pest was found in. It infests any room that it's taken to, until it's treated.
 
 ## Running it
-Build it with `stet build`. It needs Postgres 14 or later, and creates its own tables.
+The service needs Postgres 14 or later, and creates its own tables. These commands build it, start it and wait until it's ready.
 
+    stet build
     export ADMIN_TOKEN=$(openssl rand -hex 16)
     kit/bin/with-database tmp/main &
+    until curl -sf -o /dev/null 127.0.0.1:8080/healthz; do sleep 1; done
 
-That uses a development database, unless `DATABASE_URL` names another. It listens on `HOST` and `PORT`, which default to 127.0.0.1 and 8080, and `HOSTS` lists any names that it answers to. Several copies can share a database.
+That uses a development database, unless `DATABASE_URL` names another. The service listens on `HOST` and `PORT`, which default to 127.0.0.1 and 8080, and `HOSTS` lists any names that it answers to. Several copies can share a database.
 
-### Upgrading
-Stop every older copy first. Once the database has been upgraded, a build from before merging refuses to start on it.
+### From arrival to the boat
+The examples run in order, in the same shell, and start from an empty database. First a warden sets up the stores, and orders 20 kg of rice.
 
-**An upgrade doesn't trace earlier pests again.** To list the sailed cargo, and hold the boats, that an older build's report left out, report the pest again on the lot or container. That works even on a lot that an older build discarded.
-
-**A database from before holds and carriers starts with nothing suspect and no carriers,** even where a pest was reported in goods before. Infested places stay infested, and exposed goods stay listed. To follow up such a pest, report it again on the lot or container.
-
-**Splits, unpackings and unloadings from before boats and contacts were traced can't be followed.** What shares a container or a boat at that upgrade is traced from then on. A boat on which a pest was already reported starts out infested, and whatever boarded after that report, and is still its unchecked cargo, is listed for reinspection.
-
-## A first bucket
-A *lot* is a quantity of one item. It lies loose in a room, or is packed in a *container*.
-
-    api() { curl -s -w '\n' -H "Authorization: Bearer $ADMIN_TOKEN" -X "$1" "127.0.0.1:8080$2" ${3:+--json} ${3:+"$3"}; }
+    api() { curl -s -w '\n' -H "Authorization: Bearer ${TOKEN:-$ADMIN_TOKEN}" -X "$1" "127.0.0.1:8080$2" ${3:+--json} ${3:+"$3"}; }
     api POST /rooms '{"name": "Lab", "kind": "clean"}'
     api POST /rooms '{"name": "Shed", "kind": "store"}'
     api POST /items '{"name": "Rice", "kind": "food", "unit": "kg"}'
     api POST /islands '{"name": "Skua Rock"}'
     api POST /sailings '{"island_id": 1, "departs_at": "2027-03-10T08:00:00Z"}'
     api PUT /sailings/1/order/1 '{"quantity": 20, "is_essential": true}'
+
+Then 15 kg arrives. It's packed, checked and sealed in the lab, waits in the shed, and boards.
 
     api POST /lots '{"item_id": 1, "quantity": 15, "room_id": 1}'
     api POST /lots/1/allocate '{"sailing_id": 1}'
@@ -37,41 +40,36 @@ A *lot* is a quantity of one item. It lies loose in a room, or is packed in a *c
     api POST /containers/1/checks '{"result": "clear"}'
     api POST /containers/1/seal
     api POST /containers/1/move '{"room_id": 2}'
-    api GET /islands/1/order                          # 15 cleared, 0 awaiting inspection, 5 missing
+    api GET /islands/1/order                          # 15 kg is cleared, and 5 kg is missing.
+    api POST /containers/1/board '{"sailing_id": 1}'  # Blue 7 is aboard.
 
+The shed is still on the bucket's trail, so a sighting there holds it, and a pest there exposes it.
+
+    api POST /rooms/2/sightings '{"note": "Something rustled"}'
+    api POST /sailings/1/depart                       # This gets 409, held.
+    api GET /places-to-check                          # The shed is urgent.
     api POST /rooms/2/checks '{"result": "pest", "note": "Mouse droppings"}'
-    api GET /reinspections                            # Blue 7, a next_sailing_essential
-    api POST /containers/1/board '{"sailing_id": 1}'  # 409, not_cleared
+    api GET /reinspections                            # Blue 7 is a next_sailing_essential.
 
-## Following up a pest
-A *place* is a room or a sailing's boat. One where a pest may be is *suspect*, and *holds* the containers that have it on a trail. It's too late to hold what has sailed, so that's listed for reinspection if a pest in goods makes a room on its trail suspect. Such a pest also makes a boat suspect, if it's traced to something that has been aboard. What a pest is found in is a *carrier*, and infests any room that it's taken to. This goes on from the first bucket.
+The bucket goes back to the lab for another check, and then it can sail.
 
-    api POST /rooms '{"name": "Barn", "kind": "store"}'
-    api POST /rooms '{"name": "Lab 2", "kind": "clean"}'
-    api POST /rooms/2/checks '{"result": "clear"}'
-    api POST /containers/1/move '{"room_id": 1}'
+    api POST /containers/1/unload '{"room_id": 1}'
     api POST /containers/1/open
     api POST /containers/1/checks '{"result": "clear"}'
     api POST /containers/1/seal
-    api POST /containers/1/move '{"room_id": 3}'      # Blue 7 is cleared again, and waits in the barn
-
-    api POST /rooms/3/sightings '{"note": "Ants by the sacks"}'
-    api POST /containers/1/board '{"sailing_id": 1}'  # 409, held, though it's still cleared
-    api POST /lots '{"item_id": 1, "quantity": 5, "room_id": 3}'
-    api POST /lots/2/move '{"room_id": 4}'
-    api POST /lots/2/checks '{"result": "pest"}'      # The sack is a carrier, and Lab 2 is infested
-    api GET /places-to-check                          # The barn, which is urgent, and then Lab 2
-
-    api POST /rooms/4/checks '{"result": "clear"}'    # 409, untreated
-    api POST /lots/2/treat '{"note": "Frozen for a week"}'
-    api POST /rooms/4/checks '{"result": "clear"}'
-    api POST /lots/2/checks '{"result": "clear"}'     # The treatment alone didn't clear it
-    api POST /rooms/3/checks '{"result": "clear"}'    # This lifts the hold
     api POST /containers/1/board '{"sailing_id": 1}'
+    api POST /sailings/1/depart                       # The boat has departed.
+
+## Giving a packer a token
+Every route but `/healthz` needs a bearer token. The roles are `packer`, `inspector` and `warden`, and each may do all that those before it may. `ADMIN_TOKEN` is the token of account 1, which is a warden's. To replace it, change the setting and restart.
+
+A new account has no token until a warden asks for one. The token is shown only once, and asking again ends the last one.
+
+    api POST /accounts '{"name": "Pat", "role": "packer"}'  # The reply is {"id":2}.
+    PAT=$(api POST /accounts/2/token | cut -d '"' -f 4)     # The reply is {"token":"…"}.
+    TOKEN=$PAT api GET /rooms                               # Pat sees both rooms.
 
 ## The API
-Every route but `/healthz` needs a bearer token. The roles are `packer`, `inspector` and `warden`, and each may do all that those before it may. `ADMIN_TOKEN` is a warden's, that of account 1. To replace it, change the setting and restart.
-
 | Role | Change | Body |
 |-|-|-|
 | packer | `POST /lots` | `item_id`, `quantity`, `room_id` |
@@ -90,7 +88,7 @@ Every route but `/healthz` needs a bearer token. The roles are `packer`, `inspec
 | inspector | `POST /rooms/:id/checks`, `/sailings/:id/checks`, `/lots/:id/checks`, `/containers/:id/checks` | `result` (`clear` or `pest`), and any `note` |
 | | `POST /lots/:id/treat`, `/containers/:id/treat` | `note` |
 | warden | `POST /accounts` | `name`, `role` |
-| | `POST /accounts/:id/token`, which ends the last token | |
+| | `POST /accounts/:id/token` | |
 | | `POST /rooms` | `name`, `kind` (`clean` or `store`) |
 | | `POST /items` | `name`, `kind` (`food` or `gear`), `unit` |
 | | `POST /islands` | `name` |
@@ -111,76 +109,61 @@ Every route but `/healthz` needs a bearer token. The roles are `packer`, `inspec
 | `/sailings` | Sailings by time | `has_departed` |
 | `/rooms`, `/items`, `/islands`, and for wardens `/accounts` | | |
 
-- A list has up to 100 `items`. Pass its `next` as `after` for more.
-- A refused change gets 409, with a `code` from src/rules/refusal.stet.
-- A merge takes two loose lots of one item, in one room, that are both spare or for the same sailing. It replies with the lot in the path, which now has both quantities, and the other is gone. Its refusals, in order, are `same_lot`, `lot_packed`, `different_rooms`, `different_items`, `different_sailings` and `lot_too_large`. Its event has the `lot_id` and `quantity` that were poured in, and the lot that's left as `new_lot_id`.
-- **A merged lot only keeps its clearance if both lots were cleared.** It has the trails of both, is a carrier if either was, and a pest is traced through the pasts of both.
-- A discarded lot still takes a `pest` check, which spares the places that have had a clear check since the discard. Anything else on it gets 404.
-- Send an `Idempotency-Key` header to make a change safe to retry.
-- Add `?exposure_event=N` to a lot's or a container's check, with the number that its clearance showed when the inspection began. A `clear` is then refused if it has been exposed since. Until something is cleared, being moved, packed or added to counts as a new exposure. If it's already cleared, such a check is journaled, and leaves its trail as it is, so it lifts no hold.
-- A room or a sailing shows `is_suspect`, `is_infested`, its `last_clear_check`, and its `pest_event`, which is the number of the latest event that made it suspect or infested, or 0 for none.
-- Add `?pest_event=N` to a room's or a sailing's check, with the number that it showed when the check began. A `clear` with any other number gets `pest_since`, and changes nothing. A `pest` is always accepted.
-- A `clear` whose query has any name but the one for that kind of check gets 400, and changes nothing. A `pest` ignores other names.
-- A treatment's or a discard's `note` can't be empty or blank.
-- A clearance's `trail` lists the rooms where finding a pest would expose it, and its `sailing_trail` lists the boats, both in ascending order. It also shows `is_carrier`.
+A list has up to 100 `items`, and you get more by passing its `next` as `after`. A refused change gets 409, with a `code` from src/rules/refusal.stet. An `Idempotency-Key` header makes a change safe to retry. [NOTES.md](NOTES.md) has the finer rules.
 
-## Limits
-- **A bucket that comes back from an island is known only by its label, and only as it's added.** That gets `untreated` while one that sailed with the label is a carrier. Under another label it's just a new bucket, and a pest that's later reported on the old one doesn't reach it.
+A lot or a container shows its `clearance`, in which `trail` has the rooms on its trail and `sailing_trail` has the boats, both in ascending order. A room or a sailing shows `is_suspect`, `is_infested`, its `last_clear_check` and its `pest_event`. That's the number of the latest event that made it suspect or infested, even if it was already, or 0 for none.
+
+### The reinspection list
+Each entry has one of four priorities, and they come in this order. A container is as urgent as the most urgent goods in it.
+1. `next_sailing_essential` is for goods that are allocated to the next sailing, and are essential to its order.
+2. `on_island` is for what has already sailed.
+3. `allocated` is for anything else that's meant for a sailing.
+4. `spare` is for the rest.
+
+### Checks that are recorded late
+A check may name the number that was shown when it began, so that it can't clear what happened since. A `pest` is never late, and nor is a `clear` that names no number.
+- For a lot or a container, add `?exposure_event=N`, from its clearance. A `clear` with any other number gets `exposed_since`.
+- For a room or a sailing, add `?pest_event=N`. A `clear` with any other number gets `pest_since`.
+- A `clear` whose query has any other name gets 400. A `pest` ignores other names.
+
+### Merging and discarding
+A merge takes two loose lots of one item, in one room, that are both spare or both for the same sailing. The lot in the path gets both quantities and is the reply, and the other is gone. The merged lot is only cleared if both were. It has the trails of both, and is a carrier, or due for reinspection, if either was.
+
+A discarded lot still takes a `pest` check. Anything else on it gets 404, as does anything on a lot that was poured into another.
+
+### Limits
+- **A quantity is a whole number from 1 to a billion,** and a container holds up to 200 lots. A name has up to 100 characters, and a note up to 1,000. A treatment's or a discard's note can't be blank.
 - **A suspect boat doesn't expose what has since sailed on another boat.** That cargo stays cleared, and a pest report on the suspect boat lists it.
-- **Every room needs regular clear checks,** clean rooms too. A pest report covers all that has been through the room since its last one, and over several hundred thousand lots it times out with 503, and isn't recorded. A clear check that's left that long can time out too.
+- **A bucket that comes back from an island is added as a new one, and is known only by its label.** Adding it gets `untreated` while one that sailed with the label is a carrier. Under another label it's just a new bucket, and a pest that's later reported on the old one doesn't reach it.
+- **Every room needs regular clear checks,** clean rooms too. A pest report covers all that has been through the room since its last one. Over several hundred thousand lots it times out with 503, and isn't recorded, and a clear check can time out too.
+- **A pest report in a sack can time out in the same way** if some 20,000 parts of it were repacked, and those are most of the packings on record.
 - **Lists can reorder between pages.** Something that becomes more urgent as you read can be on none of them, so read the list again from the top.
-- **The journal's order is that of its numbers,** and not of its times, which can be slightly out of order when several people are at work.
+- **The journal's order is that of its numbers.** Its times can be slightly out of order when several people are at work.
+
+### Upgrading
+Stop every older copy first. A build from before merging refuses to start on an upgraded database.
+
+An upgrade doesn't trace earlier pests again, so an older build's report may have left out sailed cargo or a boat. A database from before holds and carriers also starts with nothing suspect and no carriers, though infested places stay infested and exposed goods stay listed. To follow up an earlier pest, report it again on the lot or container, even if that lot was discarded.
+
+Splits, unpackings and unloadings from before boats and contacts were traced can't be followed, but what shares a container or a boat at that upgrade is traced from then on. A boat on which a pest was already reported starts out infested, and its unchecked cargo that boarded after the report is listed for reinspection.
 
 ## What's proved, and what's tested
-### Proved
-These hold for every input, of the functions in src/rules that make the decisions.
+**These are proved of the functions in src/rules,** for every input that they're given:
+- A container is let aboard exactly when it's sealed, it and its goods were cleared after their latest exposure, the goods are for that sailing, the boat is neither infested nor suspect, and none of the places given as suspect is on its trail. No carrier is let aboard.
+- Given whether any cargo is uncleared or held, a boat is let go exactly when none is, and it's neither infested nor suspect.
+- Given the totals in stock, an order's three quantities add up to the request, and none counts goods that aren't there.
+- Moving, sealing, opening, packing, unpacking, splitting, merging, boarding and unloading never clear anything, lift a hold, or forget a pest or a carrier. They keep the goods' total quantity, provided that a poured lot is removed.
+- Opening a container outside a clean room, or adding uncleared goods, leaves nothing in it cleared.
+- A carrier fails inspection. Treatment ends being a carrier, and changes nothing else.
+- A pest in goods that are in stock counts against exactly the room that they're in, any sailing that they're cargo of, and the boats on their trail. Exactly the other rooms on the trail are named as suspect.
 
-Boarding and orders:
-- A container is let aboard exactly when it's sealed and ashore, it and all its goods were cleared after their latest recorded exposure, the goods are allocated to that sailing, the boat is neither infested nor suspect, and none of the places given as suspect is on its trails. That a sailing which has departed takes no more cargo is only tested.
-- No carrier is let aboard. Boarding puts the boat on the sailing trail of the container and all its goods.
-- Given whether any of its cargo is uncleared or held, a boat is let go exactly when none is and it's neither infested nor suspect.
-- Given the totals of cleared and uncleared stock, an order's three quantities add up to the request, none is negative, and none counts goods that aren't there.
+Those proofs don't show that a route passes the right rows or saves the answer, and they cover no SQL.
 
-Handling:
-- Moving, sealing, opening, packing, unpacking, splitting, boarding and unloading never clear anything. They never forget a pest, a carrier, or a place on a trail, so they lift no hold. They keep the goods' total quantity, their allocation, and how far back a pest in them would count.
-- Opening a container outside a clean room, or adding uncleared goods, leaves nothing in it cleared. A cleared container stays cleared if it's opened in a clean room that has no pest, is unloaded into any room that has none, or has cleared goods added.
-- If a container and its goods agree on being cleared, on any pest, on being carriers and on their trails, they still agree after it's packed, sealed, opened, moved, boarded, unloaded or treated.
-- A merge succeeds exactly for two different loose lots in one room, of one item and allocation, that add up to no more than a billion. The merged lot has both quantities, and keeps its item and allocation. A refused merge leaves it as it was. Removing the poured lot, and which refusal is given, are only tested.
-- A merged lot is cleared exactly when both were, and then keeps its own inspection. It's a carrier, or due for reinspection, exactly when either was. Its trails are exactly those of both, so a merge lifts no hold.
+**These are proved of the whole program,** or checked by the compiler:
+- Each change takes its turn before it reads or writes, then checks the caller's token again, and is journaled.
+- A clear check only reopens a place if a search there found no carrier, and any `pest_event` that it names is the stored one.
+- Only the code for checks and treatments calls the functions that clear goods, treat them or reopen a place.
 
-Checks and pests:
-- A container's clear check, ashore or on the island, changes nothing but clearances. If it's accepted, and is later than their exposures, the container and all its goods are cleared, and share their trails.
-- A container or a loose lot that's left uncleared by a move, a packing, a merge or an unloading gets a new exposure number. That a check which names an old number is refused is only tested.
-- A pest in a container or a loose lot counts against exactly the room that it's in, the sailing that it's cargo of, and those on its sailing trail. Exactly the other rooms on its trail are named as suspect.
-- Given the places on a discarded lot's trails that have had no clear check since, a pest in it counts against exactly those boats, and its own room if that's among them. Exactly the other rooms are named as suspect, and nothing is named as a carrier. Finding those places is only tested.
-- Tracing a pest in goods, discarded or not, is asked to start from the last clear check, or else the arrival, of the lot, or of the container and each lot in it. For a merged lot, that it goes back through both parts is only tested.
-- What's split from a carrier is a carrier. Packing a carrier makes the container and all its goods carriers, and goods that are packed into a carrier become carriers. No other handling gives a container a carrier.
-- A carrier is never cleared, and fails inspection. Treatment succeeds exactly for a loose lot that's a carrier, or a container that is or holds one. Afterward none of it is a carrier, and nothing else has changed, so it's still uncleared, and due for reinspection.
+**Postgres checks some rules again at each commit.** For example, nothing uncleared or held boards or sails, and nothing becomes cleared without a later check in the journal. src/database.stet has them all.
 
-Those proofs stop at the functions. They don't show that a route passes the right rows, room and event number, or saves the answer. Nor do they cover the SQL that links contacts and merges, traces a pest, marks a carrier, makes a place suspect or infested, finds suspect places, held cargo or sailed cargo to list, or departs a sailing.
-
-These are proved of the whole program, or checked by the compiler:
-- Each change takes its turn before it reads or writes anything, checks the caller's token again once that turn has come, and is journaled. That taking a turn makes other changes wait, and that a replaced token is refused, are only tested.
-- A room's or a boat's clear check only reopens the place if a search there found no carrier, and any `pest_event` that it names is the one that's stored. The search, and keeping that number up to date, are only tested.
-- Only the code for checks and treatments calls the functions that clear goods, treat them or reopen a place. That a packer can't use its routes is only tested.
-
-### Checked by Postgres at each commit
-- No uncleared container or lot boards or sails.
-- Nothing boards an infested boat, no container aboard one is cleared, and it doesn't leave.
-- No held container boards or sails, nothing boards a suspect boat, and it doesn't leave.
-- A place stays suspect until a later clear check of it is in the journal.
-- A carrier is uncleared and exposed to a pest, and its room or boat is infested.
-- Nothing uncleared becomes cleared without a later check in the journal.
-- A new container is open and uncleared. A new lot is uncleared unless it was split from a cleared one, and a split keeps the old lot's exposure, trails and contacts. What's split from a carrier is one.
-- No container is added under the label of a carrier.
-- A merged lot is no cleaner than the lot that was poured in. It has that lot's trails and any pest, and is a carrier if that was.
-- A container and its goods agree on being cleared, on any pest, on being carriers and on their trails.
-- No container is cleared while it's open in a store, or stands in a room with a pest.
-- The admin has no stored token.
-
-### Only tested
-Long random runs compare the service with a model that replays the whole history. They cover tracing and counting what a pest in a room, on a boat or in goods, even discarded ones, has exposed, which places are suspect or infested, which sailed cargo is listed, what's held, what's a carrier and what its arrival exposes, each sailing trail, the reinspection list and the places to check in their exact order, totaling the stock for each order, allocating, merging, discarding, departure, and checks on the boat and the island.
-
-A search from 128 seeds sends generated requests, and fails if one breaks a rule of the database or gets a 500. `stet test --thorough` runs them all.
-
-Examples also test roles, retries, faults during a pest report, changes that are made at the same time, checks that are recorded late, wrong names in a check's query, blank notes, the refusal of a carrier's label, upgrades, and which sailing an island's order comes from.
+**The rest is only tested.** That includes tracing a pest, marking places, finding carriers and held cargo, ordering both lists, totaling the stock, removing a poured lot, and refusing a sailing that has departed. Random runs compare the service with a model that replays the whole history, and a search sends generated requests to find a broken database rule or a 500. Examples cover roles, retries, faults, changes made at the same time, late checks and upgrades. To run it all, use `stet prove --thorough` and `stet test --thorough --scripts`.
